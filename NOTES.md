@@ -1,0 +1,22 @@
+# Notes
+
+## Open questions
+- **Does an approval depend on a document through another approval?** Taken as yes. If a release
+  relies on a permit, and the permit reads the invoice, correcting the invoice reopens both.
+  Otherwise a truck could leave on a release that was based on a wrong invoice.
+- **Does an expiry undo the approvals that relied on the expired one?** Taken as no. They stand, and
+  work on them that has begun goes on. The truck still waits for the renewal.
+- **Should an officer wait for a colleague, to inspect together?** Taken as no. Inspections are
+  combined only if their officers are free in the same minute, so a busy post combines few.
+- **Do the two countries follow different rules?** Taken as no. A country is only part of an
+  office's name, and an order such as "exit before entry" is one approval relying on another.
+
+## Rules that must always hold
+1. A truck leaves only when every approval required for its cargo is valid at that moment.
+2. Correcting a document reopens exactly the approvals that depend on it.
+3. The waits and work in a truck's chain add up to its whole stay, with no gap and no overlap.
+4. Whatever a chain says was happening really was happening then.
+5. The yard never holds more trucks than it has spaces, and no truck jumps the queue for it.
+6. No office works while it's closed, or on more approvals than it has officers.
+7. Nobody waits for nothing: a cleared truck leaves, a free space is filled, and a free officer
+   takes work that can start, including the renewal of whatever has expired.
