@@ -1,0 +1,197 @@
+// A scenario that has been checked, and whose names have been looked up.
+
+import graph
+import ./calendar { Calendar, week }
+import ./scenario { Approval, Cargo, Filing, Office, Problem, Scenario, Truck }
+
+// About 1,900 years, which keeps every sum of times far from overflowing.
+const max_minutes = 1_000_000_000
+
+pub data Plan {
+  yard_spaces: Size,
+  offices: List<Staffing>,
+  trips: List<Trip>,  // In the order of the scenario's trucks.
+  until: Int,
+}
+
+pub data Staffing { name: Text, officers: Size, calendar: Calendar }
+
+// One truck's visit to the post.
+pub data Trip { truck: Text, arrives: Int, procedure: Frozen<Procedure>, lodged: List<Filing> }
+
+// The approvals that a cargo requires. Each comes after those that it relies on.
+pub data Procedure { steps: List<Step> }
+  where every index, step in steps {
+    every earlier in step.relies_on { earlier < index }
+  }
+
+// An approval, as part of a Procedure.
+pub data Step {
+  name: Text,
+  office: Size,  // An index into the plan's offices.
+  is_inspection: Bool,
+  minutes: Int,
+  renewal_minutes: Int,
+  valid_for: Int?,
+  documents: List<Text>,
+  relies_on: List<Size> = [],  // Indexes into the procedure's steps.
+}
+
+pub fn Plan.of(scenario: Scenario) -> Plan fails Problem {
+  check_minutes(scenario.until, 0, "the end of the run")
+  yard_spaces = checked_count(scenario.yard_spaces, "the number of yard spaces")
+
+  offices = scenario.offices.map(staffing_of)
+  office_names = Names.of("office", offices.map(office => office.name))
+  approval_names = Names.of("approval", scenario.approvals.map(approval => approval.name))
+  cargo_names = Names.of("cargo", scenario.cargoes.map(cargo => cargo.name))
+  _ = Names.of("truck", scenario.trucks.map(truck => truck.name))
+
+  steps = scenario.approvals.map(approval => step_of(approval, offices, office_names))
+  reliances = reliances_of(scenario.approvals, approval_names)
+  procedures = scenario.cargoes.map(cargo => {
+    Frozen.of(procedure_of(cargo, steps, reliances, approval_names))
+  })
+
+  documents = Set.of(steps.flat_map(step => step.documents))
+  trips = scenario.trucks.map(truck => {
+    check_truck(truck, documents, scenario.until)
+    Trip {
+      truck: truck.name,
+      arrives: truck.arrives,
+      procedure: procedures[cargo_names.index_of(truck.cargo, "truck '{truck.name}'")],
+      lodged: truck.lodged,
+    }
+  })
+
+  Plan { yard_spaces, offices, trips, until: scenario.until }
+}
+
+fn staffing_of(office: Office) -> Staffing {
+  owner = "office '{office.name}'"
+  officers = checked_count(office.officers, "the number of officers in {owner}")
+  for shift in office.hours {
+    check_range(shift.opens, 0, week - 1, "an opening time of {owner}")
+    check_range(shift.closes, shift.opens + 1, shift.opens + week, "a closing time of {owner}")
+  }
+
+  calendar = Calendar.of(office.hours)
+    else fail Problem { kind: :never_grantable, message: "{owner} never opens" }
+
+  Staffing { name: office.name, officers, calendar }
+}
+
+fn step_of(approval: Approval, offices: [Staffing], office_names: Names) -> Step {
+  owner = "approval '{approval.name}'"
+  office = office_names.index_of(approval.office, owner)
+  renewal_minutes = approval.renewal_minutes else approval.minutes
+  check_minutes(approval.minutes, 1, "the work on {owner}")
+  check_minutes(renewal_minutes, 1, "the renewal of {owner}")
+  if approval.valid_for is some(minutes) { check_minutes(minutes, 1, "the validity of {owner}") }
+
+  longest = max(approval.minutes, renewal_minutes)
+  if approval.is_inspection and not offices[office].calendar.ever_stays_open(longest) {
+    message = "{owner} is an inspection, and takes longer than its office ever stays open"
+    fail Problem { kind: :never_grantable, message }
+  }
+
+  Step {
+    name: approval.name,
+    office,
+    is_inspection: approval.is_inspection,
+    minutes: approval.minutes,
+    renewal_minutes,
+    valid_for: approval.valid_for,
+    documents: approval.documents,
+  }
+}
+
+// Pairs each approval's index with the index of each approval that it relies on.
+fn reliances_of(approvals: [Approval], names: Names) -> List<(Size, Size)> {
+  var reliances = List<(Size, Size)>()
+  for index, approval in approvals {
+    for name in approval.relies_on {
+      reliances.push((index, names.index_of(name, "approval '{approval.name}'")))
+    }
+  }
+
+  reliances
+}
+
+fn procedure_of(cargo: Cargo, all: [Step], reliances: [(Size, Size)], names: Names) -> Procedure {
+  owner = "cargo '{cargo.name}'"
+  required = cargo.approvals.map(name => names.index_of(name, owner))
+  order = match graph.dependency_order(required, reliances) {
+    :sorted(indexes) => indexes
+    :cycle(ring) => {
+      members = ring.map(index => all[index].name).join(", ")
+      fail Problem { kind: :never_grantable, message: "approvals rely on each other: {members}" }
+    }
+  }
+
+  // The planner might have meant to require such an approval or to waive it, so neither is assumed.
+  if order.first_where(index => not required.has(index)) is some(missing) {
+    message = "{owner} doesn't require '{all[missing].name}', which one of its approvals relies on"
+    fail Problem { kind: :never_grantable, message }
+  }
+
+  var steps = order.map(index => all[index])
+  for (later, earlier) in reliances {
+    position = order.find(later) else continue
+    steps[position].relies_on.push(order.find(earlier) else panic("the order is complete"))
+  }
+
+  Procedure { steps }
+}
+
+fn check_truck(truck: Truck, documents: Set<Text>, until: Int) {
+  owner = "truck '{truck.name}'"
+  check_range(truck.arrives, 0, until, "the arrival of {owner}")
+  _ = Names.of("lodged document of {owner}", truck.lodged.map(filing => filing.document))
+  for filing in truck.lodged {
+    check_minutes(filing.at, 0, "the time of '{filing.document}' for {owner}")
+
+    // A misspelled document would otherwise be ignored.
+    if not documents.has(filing.document) {
+      message = "{owner} files '{filing.document}', which no approval reads"
+      fail Problem { kind: :unknown_name, message }
+    }
+  }
+}
+
+// The position of each name in a list of offices, approvals or the like.
+type Names { noun: Text, indexes: Map<Text, Size> }
+
+fn Names.of(noun: Str, names: [Text]) -> Names {
+  var indexes = Map<Text, Size>()
+  for index, name in names {
+    if indexes.has(name) {
+      fail Problem { kind: :duplicate_name, message: "more than one {noun} is called '{name}'" }
+    }
+
+    indexes[name] = index
+  }
+
+  Names { noun, indexes }
+}
+
+fn Names.index_of(self, name: Str, owner: Str) -> Size {
+  @indexes.get(name)
+    else fail Problem { kind: :unknown_name, message: "{owner} names an unknown {@noun}, '{name}'" }
+}
+
+fn check_minutes(minutes: Int, least: Int, what: Str) {
+  check_range(minutes, least, max_minutes, what)
+}
+
+fn checked_count(count: Int, what: Str) -> Size {
+  check_range(count, 1, Size.max_items(), what)
+  count
+}
+
+fn check_range(number: Int, least: Int, most: Int, what: Str) {
+  if not least <= number <= most {
+    bound = if number < least { "at least {least}" } else { "at most {most}" }
+    fail Problem { kind: :out_of_range, message: "{what} is {number}, and has to be {bound}" }
+  }
+}

@@ -1,0 +1,82 @@
+import ./calendar { Shift }
+import /tests/samples { filing, inspection, post_with, review, truck }
+
+fn sample() -> Scenario {
+  release = Approval { ..review("release", "customs", 10), relies_on: ["search"] }
+  search = Approval { ..inspection("search", "health", 30), documents: ["invoice"] }
+  post_with([release, search], [truck("A", 0)])
+}
+
+// What the sample is refused with after a change.
+fn refusal(change: fn(edit Scenario)) -> Text {
+  var changed = sample()
+  change(edit changed)
+  _ = Plan.of(changed) catch problem { return "{problem.kind.name}: {problem}" }
+  "accepted"
+}
+
+test "a step comes after those that it relies on" {
+  steps = Plan.of(sample()).trips[0].procedure.steps
+  expect steps.map(step => step.name) == ["search", "release"]
+  expect steps[1].relies_on == [0] and steps[0].office == 1
+}
+
+test "a name has to be unique" {
+  expect refusal((edit s) => s.trucks.push(truck("A", 5)))
+    == "duplicate_name: more than one truck is called 'A'"
+  expect refusal((edit s) => {
+    s.trucks[0].lodged = [filing("invoice", 1), filing("invoice", 2)]
+  }) == "duplicate_name: more than one lodged document of truck 'A' is called 'invoice'"
+}
+
+test "a name has to be known" {
+  expect refusal((edit s) => { s.trucks[0].cargo = "tee" })
+    == "unknown_name: truck 'A' names an unknown cargo, 'tee'"
+  expect refusal((edit s) => { s.approvals[0].office = "police" })
+    == "unknown_name: approval 'release' names an unknown office, 'police'"
+  expect refusal((edit s) => s.approvals[0].relies_on.push("visa"))
+    == "unknown_name: approval 'release' names an unknown approval, 'visa'"
+  expect refusal((edit s) => s.trucks[0].lodged.push(filing("invoce", 0)))
+    == "unknown_name: truck 'A' files 'invoce', which no approval reads"
+}
+
+test "an approval that could never be granted is refused" {
+  expect refusal((edit s) => s.approvals[1].relies_on.push("release"))
+    == "never_grantable: approvals rely on each other: release, search"
+  expect refusal((edit s) => s.approvals[1].relies_on.push("search"))
+    == "never_grantable: approvals rely on each other: search"
+  expect refusal((edit s) => { s.cargoes[0].approvals = ["release"] })
+    == "never_grantable: cargo 'tea' doesn't require 'search', which one of its approvals relies on"
+  expect refusal((edit s) => s.offices[0].hours.clear())
+    == "never_grantable: office 'customs' never opens"
+  expect refusal((edit s) => { s.offices[1].hours = [Shift { opens: 0, closes: 29 }] })
+    .starts_with("never_grantable: approval 'search' is an inspection")
+  expect refusal((edit s) => { s.offices[1].hours = [Shift { opens: 0, closes: 30 }] })
+    == "accepted"
+}
+
+test "every number has a range" {
+  number = each(Int.min_value(), -1, Int.max_value())
+  field = each(0..10)
+  answer = refusal((edit s) => match field {
+    0 => s.until = number
+    1 => s.yard_spaces = number
+    2 => s.offices[0].officers = number
+    3 => s.offices[0].hours[0].opens = number
+    4 => s.offices[0].hours[0].closes = number
+    5 => s.approvals[0].minutes = number
+    6 => s.approvals[0].valid_for = number
+    7 => s.approvals[0].renewal_minutes = number
+    8 => s.trucks[0].arrives = number
+    else => s.trucks[0].lodged = [filing("invoice", number)]
+  })
+
+  expect answer.starts_with("out_of_range: ") and answer.contains(" is {number}, ")
+}
+
+test "a yard needs a space, and a truck has to arrive before the run ends" {
+  expect refusal((edit s) => { s.yard_spaces = 0 })
+    == "out_of_range: the number of yard spaces is 0, and has to be at least 1"
+  expect refusal((edit s) => { s.trucks[0].arrives = 20_161 })
+    == "out_of_range: the arrival of truck 'A' is 20161, and has to be at most 20160"
+}
