@@ -19,6 +19,11 @@ pub data Staffing { name: Text, officers: Size, calendar: Calendar }
 // One truck's visit to the post.
 pub data Trip { truck: Text, arrives: Int, procedure: Frozen<Procedure>, lodged: List<Filing> }
 
+// When a document is lodged, or none if the driver carries it.
+pub fn Trip.lodged_at(self, document: Str) -> Int? {
+  @lodged.first_where(filing => filing.document == document)?.at
+}
+
 // The approvals that a cargo requires. Each comes after those that it relies on.
 pub data Procedure { steps: List<Step> }
   where every index, step in steps {

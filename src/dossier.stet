@@ -1,0 +1,107 @@
+// How far one truck and its approvals have got, and the rules on what may happen to them next.
+
+import ./plan { Step, Trip }
+import ./report { Permit, Round }
+
+pub data Progress { stage: Stage = :blocked, round: Round = :first }
+
+pub type Stage =
+  | blocked      // It isn't with its office, because it lacks something.
+  | queued(Int)  // It has waited for an officer since this minute.
+  | working(Work)
+  | granted(Int)
+
+pub data Work { ends: Int }
+
+pub type Dossier {
+  pub readonly trip: Trip,
+  pub readonly progress: List<Progress>,  // For each step of the trip's procedure.
+  pub readonly entered: Int? = none,
+  pub readonly departed: Int? = none,
+} where progress.size == trip.procedure.steps.size
+  // A truck leaves only when every approval required for its cargo is valid at that moment.
+  claim if @departed is some(moment) {
+    every index, step in @trip.procedure.steps { is_valid(step, @progress[index].stage, moment) }
+  }
+
+pub spec fn is_valid(step: Step, stage: Stage, moment: Int) -> Bool {
+  :granted(at) = stage else return false
+  at <= moment and if step.valid_for is some(minutes) { moment - at < minutes } else { true }
+}
+
+pub fn Dossier.new(take trip: Trip) -> Dossier {
+  Dossier { progress: List.filled(trip.procedure.steps.size, Progress {}), trip }
+}
+
+pub fn Dossier.steps(self) -> [Step] { @trip.procedure.steps }
+
+// The step's permit, if it has one that's valid now.
+pub fn Dossier.permit(self, index: Size, now: Int) -> Permit? {
+  claim (result is not none) == is_valid(@steps()[index], @progress[index].stage, now)
+
+  step = @steps()[index]
+  :granted(granted) = @progress[index].stage else return none
+  expires = step.valid_for.map(minutes => granted + minutes)
+  if now < granted or (expires is some(expiry) and expiry <= now) { return none }
+  Permit { approval: step.name, granted, expires }
+}
+
+// Whether a step has all that it needs for an officer to start on it.
+pub fn Dossier.is_ready(self, index: Size, now: Int) -> Bool {
+  // Otherwise a permit that was sought long ahead would be renewed over and over, for no truck.
+  if @progress[index].round is :renewal and now < @trip.arrives { return false }
+
+  step = @steps()[index]
+  (@entered is not none or not step.is_inspection)
+    and step.documents.all(document => @has_document(document, now))
+    and step.relies_on.all(earlier => @permit(earlier, now) is not none)
+}
+
+fn Dossier.has_document(self, document: Str, now: Int) -> Bool {
+  if @trip.lodged_at(document) is some(at) { at <= now } else { @entered is not none }
+}
+
+pub fn Dossier.enter_yard(edit self, now: Int) { @entered = now }
+
+// Puts a step in its office's queue, takes it out, or starts work on it. Only `grant_if_done` can
+// grant it.
+pub fn Dossier.move_to(edit self, index: Size, stage: Stage) {
+  require @departed is none and stage is not :granted(_)
+
+  @progress[index].stage = stage
+}
+
+// Grants a step if its work has ended, and returns whether it did.
+pub fn Dossier.grant_if_done(edit self, index: Size, now: Int) -> Bool {
+  require @departed is none
+
+  is_done = @progress[index].stage is :working(work) and work.ends <= now
+  if is_done { @progress[index].stage = :granted(now) }
+  is_done
+}
+
+// Sends a step back for renewal if its permit has run out, and returns whether it did.
+pub fn Dossier.expire_if_due(edit self, index: Size, now: Int) -> Bool {
+  require @departed is none
+
+  is_due = @progress[index].stage is :granted(_) and @permit(index, now) is none
+  if is_due { @progress[index] = Progress { round: :renewal } }
+  is_due
+}
+
+// Lets the truck out of the yard if it's cleared, and returns whether it did.
+pub fn Dossier.depart_if_cleared(edit self, now: Int) -> Bool {
+  require @departed is none
+  claim result
+    == (@entered is not none
+      and every index, step in @steps() { is_valid(step, @progress[index].stage, now) })
+  claim @departed == if result { some(now) } else { none }
+
+  if @entered is none { return false }
+  for index in 0..@progress.size {
+    if @permit(index, now) is none { return false }
+  }
+
+  @departed = now
+  true
+}
