@@ -20,3 +20,20 @@
 6. No office works while it's closed, or on more approvals than it has officers.
 7. Nobody waits for nothing: a cleared truck leaves, a free space is filled, and a free officer
    takes work that can start, including the renewal of whatever has expired.
+
+## Other rules
+- Within a minute, grants and expiries come first, then departures, then entries to the yard, and
+  then new work. So a permit is no use in the minute that it expires.
+- An office serves the approval that has been ready longest. Ties go to the truck that arrives
+  first, then to the truck listed first, and then to the approval that its cargo lists first.
+- An office passes over an inspection that can't start yet, which keeps its place.
+- An approval loses its place in a queue if one that it relies on stops being valid.
+- Work on a truck's approvals can begin when it arrives or its first document is lodged.
+- An approval that expires before its truck arrives isn't renewed until the truck does.
+- Nothing is renewed before it expires, and no approval is ever refused.
+- A truck that's already cleared still needs a yard space, and passes through in no time.
+- A cargo has to list every approval that its approvals rely on. One that's listed twice counts once.
+- A scenario is refused if an office never opens, an inspection fits none of its office's openings,
+  approvals rely on each other in a ring, a truck arrives after the run ends, or a truck files a
+  document that no approval in the scenario reads.
+- Times go up to a billion minutes, so that sums of them can't overflow.

@@ -61,6 +61,15 @@ fn Dossier.has_document(self, document: Str, now: Int) -> Bool {
   if @trip.lodged_at(document) is some(at) { at <= now } else { @entered is not none }
 }
 
+// How long an officer would take over a step, in its present round.
+pub fn Dossier.minutes_for(self, index: Size) -> Int {
+  @steps()[index].minutes_in(@progress[index].round)
+}
+
+pub fn Dossier.is_under_inspection(self) -> Bool {
+  any index, step in @steps() { step.is_inspection and @progress[index].stage is :working(_) }
+}
+
 pub fn Dossier.enter_yard(edit self, now: Int) { @entered = now }
 
 // Puts a step in its office's queue, takes it out, or starts work on it. Only `grant_if_done` can

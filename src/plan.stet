@@ -2,6 +2,7 @@
 
 import graph
 import ./calendar { Calendar, week }
+import ./report { Round }
 import ./scenario { Approval, Cargo, Filing, Office, Problem, Scenario, Truck }
 
 // About 1,900 years, which keeps every sum of times far from overflowing.
@@ -40,6 +41,10 @@ pub data Step {
   valid_for: Int?,
   documents: List<Text>,
   relies_on: List<Size> = [],  // Indexes into the procedure's steps.
+}
+
+pub fn Step.minutes_in(self, round: Round) -> Int {
+  if round is :renewal { @renewal_minutes } else { @minutes }
 }
 
 pub fn Plan.of(scenario: Scenario) -> Plan fails Problem {

@@ -1,10 +1,29 @@
-// What a planner gets back. A period includes its first minute, and not its last.
+// What a planner gets back. A period includes the minute `from`, and not the minute `to`.
 
-// Why an approval is being sought.
-pub type Round = first | renewal
+pub data Report {
+  crossings: List<Crossing>,  // In the order of the scenario's trucks.
+  blockages: List<Blockage>,
+}
+
+pub data Crossing {
+  truck: Text,
+  arrived: Int,
+  entered: Int?,          // This is none if the run ended with the truck on the road.
+  departed: Int?,         // This is none if the run ended with the truck at the post.
+  stay: Int,              // From its arrival to its departure, or else to the end of the run.
+  permits: List<Permit>,  // The approvals that were valid when its stay ended.
+  events: List<Event>,    // All that happened to its approvals, even before it arrived.
+}
 
 // An approval that's valid from `granted` up to `expires`, or for good if that's none.
 pub data Permit { approval: Text, granted: Int, expires: Int? }
+
+pub data Event { at: Int, approval: Text, kind: EventKind }
+
+pub type EventKind = started | granted | expired
+
+// Why an approval is being sought.
+pub type Round = first | renewal
 
 // A period when the yard was full and trucks were waiting on the road.
 pub data Blockage { from: Int, to: Int, longest_queue: Int }

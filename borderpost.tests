@@ -1,0 +1,93 @@
+import ./src/calendar { Shift, week }
+import ./src/report { Blockage, Crossing, Permit }
+import ./src/scenario { Approval, Truck }
+import ./tests/samples { filing, inspection, post_with, review, truck }
+
+fn departures(scenario: Scenario) -> List<Int> {
+  run(scenario).crossings.map(crossing => crossing.departed else panic("a truck is stuck"))
+}
+
+fn story(crossing: Crossing) -> List<Text> {
+  crossing.events.map(event => "{event.at} {event.approval} {event.kind.name}")
+}
+
+expect run(post_with([], [])) == Report { crossings: [], blockages: [] }
+expect departures(post_with([], [truck("A", 7)])) == [7]
+
+test "an office serves whoever has waited longest, and then goes by the list" {
+  var scenario =
+    post_with([review("entry", "customs", 10)], [truck("A", 5), truck("B", 0), truck("C", 0)])
+
+  expect departures(scenario) == [30, 10, 20]
+  scenario.offices[0].officers = 2
+  expect departures(scenario) == [20, 10, 10]
+}
+
+test "papers move ahead of their truck, or behind it" {
+  entry = Approval { ..review("entry", "customs", 10), documents: ["invoice"] }
+  early = Truck { ..truck("early", 100), lodged: [filing("invoice", 0)] }
+  late = Truck { ..truck("late", 100), lodged: [filing("invoice", 500)] }
+  expect departures(post_with([entry], [early, late, truck("carried", 100)])) == [100, 510, 110]
+}
+
+test "a truck that waits for a paper blocks the yard, even for one that's cleared" {
+  entry = Approval { ..review("entry", "customs", 10), documents: ["invoice"] }
+  late = Truck { ..truck("late", 0), lodged: [filing("invoice", 500)] }
+  cleared = Truck { ..truck("cleared", 100), lodged: [filing("invoice", 0)] }
+  scenario = Scenario { ..post_with([entry], [late, cleared]), yard_spaces: 1 }
+  expect departures(scenario) == [510, 510]
+  expect run(scenario).blockages == [Blockage { from: 100, to: 510, longest_queue: 1 }]
+}
+
+test "a review pauses at closing time, and an inspection waits for an opening that it fits" {
+  var scenario = post_with([review("entry", "customs", 30)], [truck("A", 71)])
+  scenario.offices[0].hours = [Shift { opens: 0, closes: 100 }]
+  expect departures(scenario) == [week + 1]
+  scenario.approvals[0].is_inspection = true
+  expect departures(scenario) == [week + 30]
+  scenario.trucks[0].arrives = 70
+  expect departures(scenario) == [100]
+}
+
+test "a permit that expires in the minute that the last approval is granted has to be renewed" {
+  licence = Approval { ..review("licence", "health", 10), valid_for: 90, renewal_minutes: 5 }
+  scenario = post_with([licence, review("assay", "standards", 100)], [truck("A", 0)])
+  crossing = run(scenario).crossings[0]
+  expect crossing.departed == 105
+  expect crossing.permits == [
+    Permit { approval: "licence", granted: 105, expires: 195 },
+    Permit { approval: "assay", granted: 100, expires: none },
+  ]
+}
+
+test "an approval leaves its queue when one that it relies on expires" {
+  licence = Approval { ..review("licence", "health", 10), valid_for: 85 }
+  release = Approval { ..review("release", "customs", 10), relies_on: ["licence"] }
+  var scenario = post_with([licence, release], [truck("A", 0)])
+  scenario.offices[0].hours = [Shift { opens: 100, closes: 200 }]
+  expect story(run(scenario).crossings[0]) == [
+    "0 licence started",
+    "10 licence granted",
+    "95 licence expired",
+    "95 licence started",
+    "105 licence granted",
+    "105 release started",
+    "115 release granted",
+  ]
+}
+
+test "a truck whose permits are never valid together is still there when the run ends" {
+  day = Approval { ..review("day", "customs", 10), valid_for: 100 }
+  night = Approval { ..review("night", "health", 10), valid_for: 100 }
+  var scenario = post_with([day, night], [truck("A", 0)])
+  scenario.offices[0].hours = [Shift { opens: 0, closes: 60 }]
+  scenario.offices[1].hours = [Shift { opens: 600, closes: 660 }]
+  crossing = run(scenario).crossings[0]
+  expect crossing.departed is none and crossing.stay == scenario.until
+}
+
+test "a truck can leave in the run's last minute" {
+  scenario = post_with([review("entry", "customs", 10)], [truck("A", 0)])
+  expect departures(Scenario { ..scenario, until: 10 }) == [10]
+  expect run(Scenario { ..scenario, until: 9 }).crossings[0].departed is none
+}

@@ -1,0 +1,33 @@
+// An office during a run: its queue, and how many of its officers are busy.
+
+import sorted { SortedSet }
+import ./plan { Staffing }
+
+// An approval's place in a queue. Tickets are served in the order of these fields.
+pub data Ticket { since: Int, arrives: Int, truck: Size, step: Size }
+
+pub Ticket is Ordered
+
+pub type Desk {
+  pub readonly office: Staffing,
+  pub queue: SortedSet<Ticket> = SortedSet.new(),
+  busy: Size = 0,
+}
+  // No office works on more approvals than it has officers.
+  claim @busy <= @office.officers
+
+pub fn Desk.new(take office: Staffing) -> Desk { Desk { office } }
+
+pub fn Desk.has_free_officer(self, now: Int) -> Bool {
+  @busy < @office.officers and @office.calendar.is_open(now)
+}
+
+// Gives a queued ticket to an officer, and returns false if none is free.
+pub fn Desk.serve(edit self, ticket: Ticket, now: Int) -> Bool {
+  if not @has_free_officer(now) { return false }
+  _ = @queue.remove(ticket)
+  @busy += 1
+  true
+}
+
+pub fn Desk.free_officer(edit self) { @busy -= 1 }

@@ -1,0 +1,139 @@
+// Moves the trucks and their papers through the post, skipping minutes in which nothing can change.
+
+import sorted { SortedSet }
+import ./desk { Desk, Ticket }
+import ./dossier { Work }
+import ./plan { Plan }
+import ./visit { Visit }
+import ./yard { Yard }
+
+pub type Post {
+  pub readonly desks: List<Desk>,    // For each of the plan's offices.
+  pub readonly visits: List<Visit>,  // For each of the plan's trips.
+  pub readonly yard: Yard,
+  // When to look at which truck. An entry that's no longer needed is harmless, so none is
+  // withdrawn.
+  agenda: SortedSet<(Int, Size)> = SortedSet.new(),
+  now: Int = 0,
+}
+
+// Returns the post as it stands after the plan's last minute.
+pub fn Post.after(plan: Plan) -> Post {
+  var post = Post {
+    desks: plan.offices.map(office => Desk.new(office)),
+    visits: plan.trips.map(Visit.new),
+    yard: Yard.new(plan.yard_spaces),
+  }
+
+  for truck, trip in plan.trips {
+    post.schedule(truck, trip.arrives)
+    for filing in trip.lodged { post.schedule(truck, filing.at) }
+  }
+
+  while post.next_minute() is some(minute) and minute <= plan.until { post.advance_to(minute) }
+  post
+}
+
+fn Post.schedule(edit self, truck: Size, minute: Int) { _ = @agenda.add((minute, truck)) }
+
+fn Post.next_minute(self) -> Int? {
+  var minutes = @desks.filter_map(desk => {
+    if desk.queue.is_empty() { none } else { desk.office.calendar.next_opening(@now) }
+  })
+
+  if @agenda.first() is some((minute, _)) { minutes.push(minute) }
+  minutes.min()
+}
+
+// The order here settles every tie within a minute, as NOTES.md describes.
+fn Post.advance_to(edit self, minute: Int) {
+  @now = minute
+
+  var changed = List<Size>()
+  while @agenda.first() is some((due, truck)) and due == minute {
+    _ = @agenda.pop_first()
+    if @visits[truck].dossier.departed is not none { continue }
+    if @visits[truck].dossier.trip.arrives == minute { @yard.arrive(truck, minute) }
+    @grant_and_expire(truck)
+    @depart_if_cleared(truck)
+    changed.push(truck)
+  }
+
+  while @yard.admit(minute) is some(admission) {
+    @visits[admission.truck].dossier.enter_yard(minute)
+    @depart_if_cleared(admission.truck)
+    changed.push(admission.truck)
+  }
+
+  for truck in changed { @update_queues(truck) }
+  while @next_ticket() is some(ticket) { @start(ticket) }
+}
+
+fn Post.grant_and_expire(edit self, truck: Size) {
+  edit visit = @visits[truck]
+  for index in 0..visit.dossier.progress.size {
+    if visit.dossier.expire_if_due(index, @now) { visit.log(@now, index, :expired) }
+    if visit.dossier.grant_if_done(index, @now) {
+      visit.log(@now, index, :granted)
+      @desks[visit.dossier.steps()[index].office].free_officer()
+      if visit.dossier.permit(index, @now)?.expires is some(expiry) {
+        _ = @agenda.add((expiry, truck))
+      }
+    }
+  }
+}
+
+fn Post.depart_if_cleared(edit self, truck: Size) {
+  if @visits[truck].dossier.depart_if_cleared(@now) { @yard.depart(truck) }
+}
+
+// Queues the truck's approvals that have become ready, and withdraws those that no longer are.
+fn Post.update_queues(edit self, truck: Size) {
+  edit dossier = @visits[truck].dossier
+  for step in 0..dossier.progress.size {
+    edit queue = @desks[dossier.steps()[step].office].queue
+    match dossier.progress[step].stage {
+      :blocked if dossier.is_ready(step, @now) => {
+        _ = queue.add(Ticket { since: @now, arrives: dossier.trip.arrives, truck, step })
+        dossier.move_to(step, :queued(@now))
+      }
+      :queued(since) if not dossier.is_ready(step, @now) => {
+        _ = queue.remove(Ticket { since, arrives: dossier.trip.arrives, truck, step })
+        dossier.move_to(step, :blocked)
+      }
+      else => {}
+    }
+  }
+}
+
+// The oldest ticket in any office that could be started now.
+fn Post.next_ticket(self) -> Ticket? {
+  @desks
+    .filter_map(desk => {
+      if not desk.has_free_officer(@now) { return none }
+      desk.queue.iter().first_where(ticket => @can_start(ticket))
+    })
+    .min()
+}
+
+// Whether a free officer could start on a ticket. An inspection can't be left half done at closing
+// time, or begin while the truck is undergoing another.
+fn Post.can_start(self, ticket: Ticket) -> Bool {
+  dossier = @visits[ticket.truck].dossier
+  step = dossier.steps()[ticket.step]
+  if not step.is_inspection { return true }
+
+  calendar = @desks[step.office].office.calendar
+  not dossier.is_under_inspection() and calendar.stays_open(@now, dossier.minutes_for(ticket.step))
+}
+
+fn Post.start(edit self, ticket: Ticket) {
+  edit visit = @visits[ticket.truck]
+  edit desk = @desks[visit.dossier.steps()[ticket.step].office]
+  if not desk.serve(ticket, @now) { panic("the next ticket has a free officer") }
+
+  ends = desk.office.calendar.finish(@now, visit.dossier.minutes_for(ticket.step))
+  visit.dossier.move_to(ticket.step, :working(Work { ends }))
+  visit.log(@now, ticket.step, :started)
+  @schedule(ticket.truck, ends)
+}
