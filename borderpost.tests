@@ -1,6 +1,6 @@
 import ./src/calendar { Shift, week }
 import ./src/report { Blockage, Crossing, Permit }
-import ./src/scenario { Approval, Truck }
+import ./src/scenario { Approval, Filing, Truck }
 import ./tests/samples { filing, inspection, post_with, review, truck }
 
 fn departures(scenario: Scenario) -> List<Int> {
@@ -90,4 +90,40 @@ test "a truck can leave in the run's last minute" {
   scenario = post_with([review("entry", "customs", 10)], [truck("A", 0)])
   expect departures(Scenario { ..scenario, until: 10 }) == [10]
   expect run(Scenario { ..scenario, until: 9 }).crossings[0].departed is none
+}
+
+test "inspections are combined when their officers are free together" {
+  approvals = [inspection("search", "customs", 30), inspection("sample", "health", 20)]
+  crossing = run(post_with(approvals, [truck("A", 0)])).crossings[0]
+  expect crossing.departed == 30
+  expect story(crossing)[..2] == ["0 search started_jointly", "0 sample started_jointly"]
+}
+
+test "an officer who comes a minute late has to inspect afterward" {
+  approvals = [inspection("search", "customs", 30), inspection("sample", "health", 20)]
+  var scenario = post_with(approvals, [truck("A", 0)])
+  scenario.offices[1].hours = [Shift { opens: 1, closes: 100 }]
+  expect departures(scenario) == [50]
+}
+
+test "one office needs two officers to combine two inspections" {
+  approvals = [inspection("search", "customs", 30), inspection("seals", "customs", 20)]
+  var scenario = post_with(approvals, [truck("A", 0)])
+  expect departures(scenario) == [50]
+  scenario.offices[0].officers = 2
+  expect departures(scenario) == [30]
+}
+
+test "an officer joins an inspection ahead of older work" {
+  approvals = [
+    inspection("search", "customs", 30),
+    Approval { ..review("licence", "health", 10), documents: ["invoice"] },
+    Approval { ..inspection("sample", "health", 20), documents: ["certificate"] },
+  ]
+
+  lodged: List<Filing> = [filing("invoice", 5), filing("certificate", 8)]
+  var scenario = post_with(approvals, [Truck { ..truck("A", 0), lodged }])
+  for edit office in scenario.offices { office.hours = [Shift { opens: 10, closes: 100 }] }
+  expect story(run(scenario).crossings[0])[..2]
+    == ["10 search started_jointly", "10 sample started_jointly"]
 }

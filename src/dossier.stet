@@ -11,7 +11,7 @@ pub type Stage =
   | working(Work)
   | granted(Int)
 
-pub data Work { ends: Int }
+pub data Work { ends: Int, is_joint: Bool = false }
 
 pub type Dossier {
   pub readonly trip: Trip,

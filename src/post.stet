@@ -3,7 +3,7 @@
 import sorted { SortedSet }
 import ./desk { Desk, Ticket }
 import ./dossier { Work }
-import ./plan { Plan }
+import ./plan { Plan, Step }
 import ./visit { Visit }
 import ./yard { Yard }
 
@@ -66,7 +66,10 @@ fn Post.advance_to(edit self, minute: Int) {
   }
 
   for truck in changed { @update_queues(truck) }
-  while @next_ticket() is some(ticket) { @start(ticket) }
+  while @next_ticket() is some(ticket) {
+    team = @assign_officers(ticket)
+    for member in team { @start(member, is_joint: team.size > 1) }
+  }
 }
 
 fn Post.grant_and_expire(edit self, truck: Size) {
@@ -119,21 +122,50 @@ fn Post.next_ticket(self) -> Ticket? {
 // Whether a free officer could start on a ticket. An inspection can't be left half done at closing
 // time, or begin while the truck is undergoing another.
 fn Post.can_start(self, ticket: Ticket) -> Bool {
-  dossier = @visits[ticket.truck].dossier
-  step = dossier.steps()[ticket.step]
+  step = @step_of(ticket)
   if not step.is_inspection { return true }
 
+  dossier = @visits[ticket.truck].dossier
   calendar = @desks[step.office].office.calendar
   not dossier.is_under_inspection() and calendar.stays_open(@now, dossier.minutes_for(ticket.step))
 }
 
-fn Post.start(edit self, ticket: Ticket) {
-  edit visit = @visits[ticket.truck]
-  edit desk = @desks[visit.dossier.steps()[ticket.step].office]
-  if not desk.serve(ticket, @now) { panic("the next ticket has a free officer") }
+// Assigns an officer to `lead`. If that's an inspection, the truck's other inspections join it,
+// ahead of their own queues, wherever an officer is free. Returns the tickets that got an officer.
+fn Post.assign_officers(edit self, lead: Ticket) -> List<Ticket> {
+  var candidates: List<Ticket> = [lead]
+  if @step_of(lead).is_inspection { candidates = @inspections_that_can_start(lead.truck) }
 
-  ends = desk.office.calendar.finish(@now, visit.dossier.minutes_for(ticket.step))
-  visit.dossier.move_to(ticket.step, :working(Work { ends }))
-  visit.log(@now, ticket.step, :started)
+  var team = List<Ticket>()
+  for ticket in candidates {
+    if @desks[@step_of(ticket).office].serve(ticket, @now) { team.push(ticket) }
+  }
+
+  team
+}
+
+// The oldest comes first.
+fn Post.inspections_that_can_start(self, truck: Size) -> List<Ticket> {
+  dossier = @visits[truck].dossier
+  var tickets = List<Ticket>()
+  for step, progress in dossier.progress {
+    :queued(since) = progress.stage else continue
+    ticket = Ticket { since, arrives: dossier.trip.arrives, truck, step }
+    if @step_of(ticket).is_inspection and @can_start(ticket) { tickets.push(ticket) }
+  }
+
+  tickets.sorted()
+}
+
+fn Post.start(edit self, ticket: Ticket, is_joint: Bool) {
+  calendar = @desks[@step_of(ticket).office].office.calendar
+  edit visit = @visits[ticket.truck]
+  ends = calendar.finish(@now, visit.dossier.minutes_for(ticket.step))
+  visit.dossier.move_to(ticket.step, :working(Work { ends, is_joint }))
+  visit.log(@now, ticket.step, if is_joint { :started_jointly } else { :started })
   @schedule(ticket.truck, ends)
+}
+
+fn Post.step_of(self, ticket: Ticket) -> read Step {
+  @visits[ticket.truck].dossier.steps()[ticket.step]
 }

@@ -20,7 +20,11 @@ pub data Permit { approval: Text, granted: Int, expires: Int? }
 
 pub data Event { at: Int, approval: Text, kind: EventKind }
 
-pub type EventKind = started | granted | expired
+pub type EventKind =
+  | started
+  | started_jointly  // An inspection began together with at least one other.
+  | granted
+  | expired
 
 // Why an approval is being sought.
 pub type Round = first | renewal
