@@ -22,8 +22,12 @@
    takes work that can start, including the renewal of whatever has expired.
 
 ## Other rules
-- Within a minute, grants and expiries come first, then departures, then entries to the yard, and
-  then new work. So a permit is no use in the minute that it expires.
+- Within a minute, corrections come first, then grants and expiries, departures, entries to the
+  yard, and new work. So a permit is no use in the minute that it expires, and a correction stops a
+  truck that would have left in that minute.
+- A correction abandons work under way. A reopened approval goes to the back of its queue and takes
+  its full time, even if it was due a shorter renewal. One that hadn't begun keeps its place.
+- A correction doesn't hand a document in, or start any work by itself.
 - An office serves the approval that has been ready longest. Ties go to the truck that arrives
   first, then to the truck listed first, and then to the approval that its cargo lists first.
 - An office passes over an inspection that can't start yet, which keeps its place.

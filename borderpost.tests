@@ -127,3 +127,40 @@ test "an officer joins an inspection ahead of older work" {
   expect story(run(scenario).crossings[0])[..2]
     == ["10 search started_jointly", "10 sample started_jointly"]
 }
+
+// Uncorrected, the licence is granted at 10, the release at 20 and the assay at 100.
+fn corrected(document: Str, at: Int) -> Crossing {
+  approvals = [
+    Approval { ..review("licence", "health", 10), documents: ["invoice"], renewal_minutes: 1 },
+    Approval { ..review("release", "customs", 10), relies_on: ["licence"], documents: ["bond"] },
+    Approval { ..review("assay", "standards", 100), documents: ["certificate"] },
+  ]
+
+  lorry = Truck { ..truck("A", 0), corrections: [filing(document, at)] }
+  run(post_with(approvals, [lorry])).crossings[0]
+}
+
+fn reopened(crossing: Crossing) -> List<Text> {
+  crossing.events.filter(event => event.kind is :reopened).map(event => event.approval)
+}
+
+test "a correction reopens what reads the document and what relies on that, and nothing else" {
+  expect reopened(corrected("invoice", 95)) == ["licence", "release"]
+  expect reopened(corrected("bond", 95)) == ["release"]
+  expect reopened(corrected("bond", 5)).is_empty()
+  expect corrected("invoice", 95).permits.map(permit => permit.granted) == [105, 115, 100]
+}
+
+test "a correction abandons work, up to the minute that the truck would have left" {
+  expect corrected("certificate", 50).departed == 150
+  expect corrected("certificate", 100).departed == 200
+  expect corrected("certificate", 100).missed_corrections.is_empty()
+  expect corrected("certificate", 101).departed == 100
+  expect corrected("certificate", 101).missed_corrections == [filing("certificate", 101)]
+}
+
+test "correcting a document that the driver still has starts no work" {
+  entry = Approval { ..review("entry", "customs", 10), documents: ["invoice"] }
+  lorry = Truck { ..truck("A", 100), corrections: [filing("invoice", 0)] }
+  expect departures(post_with([entry, review("visa", "health", 50)], [lorry])) == [150]
+}

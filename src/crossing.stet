@@ -19,5 +19,8 @@ pub fn crossing_of(visit: Visit, until: Int) -> Crossing {
     stay: end - dossier.trip.arrives,
     permits,
     events: visit.events,
+    missed_corrections: dossier.trip.corrections.filter(correction => {
+      dossier.departed is some(moment) and correction.at > moment
+    }),
   }
 }

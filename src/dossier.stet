@@ -1,6 +1,6 @@
 // How far one truck and its approvals have got, and the rules on what may happen to them next.
 
-import ./plan { Step, Trip }
+import ./plan { Procedure, Step, Trip }
 import ./report { Permit, Round }
 
 pub data Progress { stage: Stage = :blocked, round: Round = :first }
@@ -48,6 +48,8 @@ pub fn Dossier.permit(self, index: Size, now: Int) -> Permit? {
 
 // Whether a step has all that it needs for an officer to start on it.
 pub fn Dossier.is_ready(self, index: Size, now: Int) -> Bool {
+  if not @trip.is_known(now) { return false }
+
   // Otherwise a permit that was sought long ahead would be renewed over and over, for no truck.
   if @progress[index].round is :renewal and now < @trip.arrives { return false }
 
@@ -96,6 +98,65 @@ pub fn Dossier.expire_if_due(edit self, index: Size, now: Int) -> Bool {
   is_due = @progress[index].stage is :granted(_) and @permit(index, now) is none
   if is_due { @progress[index] = Progress { round: :renewal } }
   is_due
+}
+
+// Reopens the steps that depend on a document. Returns a flag for each step that it reopened.
+pub fn Dossier.correct(edit self, document: Str) -> List<Bool> {
+  require @departed is none
+
+  // Correcting a document reopens exactly the approvals that depend on it.
+  claim result.size == @progress.size
+  claim every index, before in old @progress {
+    result[index] == (depends_on(@steps(), index, document) and before.has_earlier_work())
+      and @progress[index] == if result[index] { Progress { round: :rework } } else { before }
+  }
+
+  // Nothing that was based on the wrong document survives, even as a claim to a short renewal.
+  claim every index, after in @progress {
+    if depends_on(@steps(), index, document) {
+      after.stage is :blocked | :queued(_) and after.round is not :renewal
+    }
+  }
+
+  is_dependent = dependents(@trip.procedure, document)
+  is_reopened = List.filled_by(@progress.size, index => {
+    is_dependent[index] and @progress[index].has_earlier_work()
+  })
+
+  @progress = List.filled_by(@progress.size, index => {
+    if is_reopened[index] { Progress { round: :rework } } else { @progress[index] }
+  })
+
+  is_reopened
+}
+
+// A step that's already waiting to be done from scratch has nothing to reopen.
+fn Progress.has_earlier_work(self) -> Bool {
+  @round is :renewal or @stage is :working(_) | :granted(_)
+}
+
+// A step depends on a document if it reads it, or relies on a step that depends on it.
+spec fn depends_on(steps: [Step], index: Int, document: Str) -> Bool {
+  decreases index
+
+  step = steps.get(index) else return false
+  step.documents.has(document)
+    or any earlier in step.relies_on { earlier < index and depends_on(steps, earlier, document) }
+}
+
+fn dependents(procedure: Procedure, document: Str) -> List<Bool> {
+  claim result.size == procedure.steps.size
+  claim every index, flag in result { flag == depends_on(procedure.steps, index, document) }
+
+  var flags = List<Bool>()
+  for at, step in procedure.steps {
+    invariant flags.size == at
+    invariant every index, flag in flags { flag == depends_on(procedure.steps, index, document) }
+
+    flags.push(step.documents.has(document) or step.relies_on.any(earlier => flags[earlier]))
+  }
+
+  flags
 }
 
 // Lets the truck out of the yard if it's cleared, and returns whether it did.

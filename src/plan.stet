@@ -18,7 +18,18 @@ pub data Plan {
 pub data Staffing { name: Text, officers: Size, calendar: Calendar }
 
 // One truck's visit to the post.
-pub data Trip { truck: Text, arrives: Int, procedure: Frozen<Procedure>, lodged: List<Filing> }
+pub data Trip {
+  truck: Text,
+  arrives: Int,
+  procedure: Frozen<Procedure>,
+  lodged: List<Filing>,
+  corrections: List<Filing>,
+}
+
+// Whether the post has heard of the truck, by its arrival or a lodged document.
+pub fn Trip.is_known(self, now: Int) -> Bool {
+  @arrives <= now or @lodged.any(filing => filing.at <= now)
+}
 
 // When a document is lodged, or none if the driver carries it.
 pub fn Trip.lodged_at(self, document: Str) -> Int? {
@@ -71,6 +82,7 @@ pub fn Plan.of(scenario: Scenario) -> Plan fails Problem {
       arrives: truck.arrives,
       procedure: procedures[cargo_names.index_of(truck.cargo, "truck '{truck.name}'")],
       lodged: truck.lodged,
+      corrections: truck.corrections,
     }
   })
 
@@ -158,7 +170,7 @@ fn check_truck(truck: Truck, documents: Set<Text>, until: Int) {
   owner = "truck '{truck.name}'"
   check_range(truck.arrives, 0, until, "the arrival of {owner}")
   _ = Names.of("lodged document of {owner}", truck.lodged.map(filing => filing.document))
-  for filing in truck.lodged {
+  for filing in truck.lodged + truck.corrections {
     check_minutes(filing.at, 0, "the time of '{filing.document}' for {owner}")
 
     // A misspelled document would otherwise be ignored.

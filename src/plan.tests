@@ -36,6 +36,8 @@ test "a name has to be known" {
     == "unknown_name: approval 'release' names an unknown office, 'police'"
   expect refusal((edit s) => s.approvals[0].relies_on.push("visa"))
     == "unknown_name: approval 'release' names an unknown approval, 'visa'"
+  expect refusal((edit s) => s.trucks[0].corrections.push(filing("invoce", 0)))
+    == "unknown_name: truck 'A' files 'invoce', which no approval reads"
   expect refusal((edit s) => s.trucks[0].lodged.push(filing("invoce", 0)))
     == "unknown_name: truck 'A' files 'invoce', which no approval reads"
 }

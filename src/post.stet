@@ -27,7 +27,7 @@ pub fn Post.after(plan: Plan) -> Post {
 
   for truck, trip in plan.trips {
     post.schedule(truck, trip.arrives)
-    for filing in trip.lodged { post.schedule(truck, filing.at) }
+    for filing in trip.lodged + trip.corrections { post.schedule(truck, filing.at) }
   }
 
   while post.next_minute() is some(minute) and minute <= plan.until { post.advance_to(minute) }
@@ -54,6 +54,7 @@ fn Post.advance_to(edit self, minute: Int) {
     _ = @agenda.pop_first()
     if @visits[truck].dossier.departed is not none { continue }
     if @visits[truck].dossier.trip.arrives == minute { @yard.arrive(truck, minute) }
+    @apply_corrections(truck)
     @grant_and_expire(truck)
     @depart_if_cleared(truck)
     changed.push(truck)
@@ -69,6 +70,27 @@ fn Post.advance_to(edit self, minute: Int) {
   while @next_ticket() is some(ticket) {
     team = @assign_officers(ticket)
     for member in team { @start(member, is_joint: team.size > 1) }
+  }
+}
+
+// A reopened approval gives up its officer, or its place in the queue.
+fn Post.apply_corrections(edit self, truck: Size) {
+  edit visit = @visits[truck]
+  due = visit.dossier.trip.corrections.filter(correction => correction.at == @now)
+  for correction in due {
+    before = copy visit.dossier.progress
+    for step, is_reopened in visit.dossier.correct(correction.document) {
+      if not is_reopened { continue }
+      visit.log(@now, step, :reopened)
+      edit desk = @desks[visit.dossier.steps()[step].office]
+      match before[step].stage {
+        :working(_) => desk.free_officer()
+        :queued(since) => {
+          _ = desk.queue.remove(Ticket { since, arrives: visit.dossier.trip.arrives, truck, step })
+        }
+        :blocked | :granted(_) => {}
+      }
+    }
   }
 }
 

@@ -1,5 +1,7 @@
 // What a planner gets back. A period includes the minute `from`, and not the minute `to`.
 
+import ./scenario { Filing }
+
 pub data Report {
   crossings: List<Crossing>,  // In the order of the scenario's trucks.
   blockages: List<Blockage>,
@@ -8,11 +10,12 @@ pub data Report {
 pub data Crossing {
   truck: Text,
   arrived: Int,
-  entered: Int?,          // This is none if the run ended with the truck on the road.
-  departed: Int?,         // This is none if the run ended with the truck at the post.
-  stay: Int,              // From its arrival to its departure, or else to the end of the run.
+  entered: Int?,  // This is none if the run ended with the truck on the road.
+  departed: Int?,  // This is none if the run ended with the truck at the post.
+  stay: Int,  // From its arrival to its departure, or else to the end of the run.
   permits: List<Permit>,  // The approvals that were valid when its stay ended.
-  events: List<Event>,    // All that happened to its approvals, even before it arrived.
+  events: List<Event>,  // All that happened to its approvals, even before it arrived.
+  missed_corrections: List<Filing>,  // These came after it had left, and changed nothing.
 }
 
 // An approval that's valid from `granted` up to `expires`, or for good if that's none.
@@ -25,9 +28,13 @@ pub type EventKind =
   | started_jointly  // An inspection began together with at least one other.
   | granted
   | expired
+  | reopened  // A document that it depends on was corrected.
 
 // Why an approval is being sought.
-pub type Round = first | renewal
+pub type Round =
+  | first
+  | renewal  // It expired.
+  | rework   // A correction reopened it.
 
 // A period when the yard was full and trucks were waiting on the road.
 pub data Blockage { from: Int, to: Int, longest_queue: Int }

@@ -36,6 +36,7 @@ pub data Truck {
   // Documents that travel separately, ahead of the truck or behind it. The driver hands in the rest
   // on entering the yard.
   lodged: List<Filing> = [],
+  corrections: List<Filing> = [],
 }
 
 pub data Filing { document: Text, at: Int }
