@@ -29,7 +29,8 @@
   its full time, even if it was due a shorter renewal. One that hadn't begun keeps its place.
 - A correction doesn't hand a document in, or start any work by itself.
 - An office serves the approval that has been ready longest. Ties go to the truck that arrives
-  first, then to the truck listed first, and then to the approval that its cargo lists first.
+  first, then to the truck listed first, and then to the approval that its cargo lists first. An
+  approval counts as listed ahead of any that relies on it.
 - An office passes over an inspection that can't start yet, which keeps its place.
 - An approval loses its place in a queue if one that it relies on stops being valid.
 - Work on a truck's approvals can begin when it arrives or its first document is lodged.
@@ -41,3 +42,6 @@
   approvals rely on each other in a ring, a truck arrives after the run ends, or a truck files a
   document that no approval in the scenario reads.
 - Times go up to a billion minutes, so that sums of them can't overflow.
+- Where several things were outstanding, a chain follows the one that was settled last. A tie goes
+  to the yard, then to a document, and then to the approval listed first. For a truck that never
+  left, all that was never settled ties.

@@ -11,7 +11,7 @@ export fn run(scenario: Scenario) -> Report fails Problem {
   plan = Plan.of(scenario)
   post = Post.after(plan)
   Report {
-    crossings: post.visits.map(visit => crossing_of(visit, scenario.until)),
+    crossings: post.visits.map(visit => crossing_of(post, visit, scenario.until)),
     blockages: post.yard.blockages(scenario.until),
   }
 }

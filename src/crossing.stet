@@ -1,9 +1,11 @@
 // Turns a finished visit into what the planner is told about it.
 
+import ./chain { chain_of }
+import ./post { Post }
 import ./report { Crossing, Permit }
 import ./visit { Visit }
 
-pub fn crossing_of(visit: Visit, until: Int) -> Crossing {
+pub fn crossing_of(post: Post, visit: Visit, until: Int) -> Crossing {
   dossier = visit.dossier
   end = dossier.departed else until
   var permits = List<Permit>()
@@ -17,6 +19,7 @@ pub fn crossing_of(visit: Visit, until: Int) -> Crossing {
     entered: dossier.entered,
     departed: dossier.departed,
     stay: end - dossier.trip.arrives,
+    chain: chain_of(post, visit, end),
     permits,
     events: visit.events,
     missed_corrections: dossier.trip.corrections.filter(correction => {

@@ -2,6 +2,7 @@
 
 import sorted { SortedSet }
 import ./plan { Staffing }
+import ./timeline { Timeline }
 
 // An approval's place in a queue. Tickets are served in the order of these fields.
 pub data Ticket { since: Int, arrives: Int, truck: Size, step: Size }
@@ -11,6 +12,7 @@ pub Ticket is Ordered
 pub type Desk {
   pub readonly office: Staffing,
   pub queue: SortedSet<Ticket> = SortedSet.new(),
+  pub readonly all_busy: Timeline<Bool> = Timeline.new(false),
   busy: Size = 0,
 }
   // No office works on more approvals than it has officers.
@@ -27,7 +29,11 @@ pub fn Desk.serve(edit self, ticket: Ticket, now: Int) -> Bool {
   if not @has_free_officer(now) { return false }
   _ = @queue.remove(ticket)
   @busy += 1
+  @all_busy.set(now, @busy == @office.officers)
   true
 }
 
-pub fn Desk.free_officer(edit self) { @busy -= 1 }
+pub fn Desk.free_officer(edit self, now: Int) {
+  @busy -= 1
+  @all_busy.set(now, false)
+}

@@ -62,11 +62,16 @@ fn Post.advance_to(edit self, minute: Int) {
 
   while @yard.admit(minute) is some(admission) {
     @visits[admission.truck].dossier.enter_yard(minute)
+    @visits[admission.truck].replaced = admission.replaces
     @depart_if_cleared(admission.truck)
     changed.push(admission.truck)
   }
 
-  for truck in changed { @update_queues(truck) }
+  for truck in changed {
+    @update_queues(truck)
+    @visits[truck].record(minute)
+  }
+
   while @next_ticket() is some(ticket) {
     team = @assign_officers(ticket)
     for member in team { @start(member, is_joint: team.size > 1) }
@@ -84,7 +89,7 @@ fn Post.apply_corrections(edit self, truck: Size) {
       visit.log(@now, step, :reopened)
       edit desk = @desks[visit.dossier.steps()[step].office]
       match before[step].stage {
-        :working(_) => desk.free_officer()
+        :working(_) => desk.free_officer(@now)
         :queued(since) => {
           _ = desk.queue.remove(Ticket { since, arrives: visit.dossier.trip.arrives, truck, step })
         }
@@ -100,7 +105,7 @@ fn Post.grant_and_expire(edit self, truck: Size) {
     if visit.dossier.expire_if_due(index, @now) { visit.log(@now, index, :expired) }
     if visit.dossier.grant_if_done(index, @now) {
       visit.log(@now, index, :granted)
-      @desks[visit.dossier.steps()[index].office].free_officer()
+      @desks[visit.dossier.steps()[index].office].free_officer(@now)
       if visit.dossier.permit(index, @now)?.expires is some(expiry) {
         _ = @agenda.add((expiry, truck))
       }
@@ -185,6 +190,7 @@ fn Post.start(edit self, ticket: Ticket, is_joint: Bool) {
   ends = calendar.finish(@now, visit.dossier.minutes_for(ticket.step))
   visit.dossier.move_to(ticket.step, :working(Work { ends, is_joint }))
   visit.log(@now, ticket.step, if is_joint { :started_jointly } else { :started })
+  visit.record(@now)
   @schedule(ticket.truck, ends)
 }
 

@@ -13,10 +13,34 @@ pub data Crossing {
   entered: Int?,  // This is none if the run ended with the truck on the road.
   departed: Int?,  // This is none if the run ended with the truck at the post.
   stay: Int,  // From its arrival to its departure, or else to the end of the run.
+  chain: List<Link>,  // What determined its departure, in order. These add up to `stay`.
   permits: List<Permit>,  // The approvals that were valid when its stay ended.
   events: List<Event>,  // All that happened to its approvals, even before it arrived.
   missed_corrections: List<Filing>,  // These came after it had left, and changed nothing.
 }
+
+// A stretch of a truck's stay, and the wait or the work that it was spent on.
+pub data Link {
+  kind: LinkKind,
+  from: Int,
+  to: Int,
+  subject: Text,      // The approval, unless the kind says otherwise.
+  office: Text = "",  // The approval's office, if the subject is an approval.
+  round: Round = :first,
+} where from < to
+
+// If several of an office's reasons for a wait apply, the first of them here is given.
+pub type LinkKind =
+  | yard_full      // The subject is the truck whose space it got, or is empty if it never got one.
+  | document_late  // The subject is a document that hadn't been lodged yet.
+  | office_closed
+  | closing_soon  // The inspection couldn't have ended by closing time.
+  | officers_busy
+  | other_inspection  // An officer was free, but the truck was undergoing another inspection.
+  | review
+  | inspection
+  | joint_inspection
+  | abandoned_work  // A correction cut this work short.
 
 // An approval that's valid from `granted` up to `expires`, or for good if that's none.
 pub data Permit { approval: Text, granted: Int, expires: Int? }

@@ -1,13 +1,34 @@
 // A truck's dossier, with the record of what has happened to it.
 
-import ./dossier { Dossier }
+import ./dossier { Dossier, Progress }
 import ./plan { Trip }
 import ./report { Event, EventKind }
+import ./timeline { Timeline }
 
-pub data Visit { dossier: Dossier, events: List<Event> = [] }
+pub data Visit {
+  dossier: Dossier,
+  histories: List<History>,  // For each step.
+  events: List<Event> = [],
+  replaced: Size? = none,  // The truck whose yard space it took.
+}
 
-pub fn Visit.new(trip: Trip) -> Visit { Visit { dossier: Dossier.new(trip) } }
+pub data History {
+  progress: Timeline<Progress> = Timeline.new(Progress {}),
+  validity: Timeline<Bool> = Timeline.new(false),
+}
+
+pub fn Visit.new(trip: Trip) -> Visit {
+  Visit { dossier: Dossier.new(trip), histories: trip.procedure.steps.map(_ => History {}) }
+}
 
 pub fn Visit.log(edit self, now: Int, step: Size, kind: EventKind) {
   @events.push(Event { at: now, approval: @dossier.steps()[step].name, kind })
+}
+
+// Brings the histories up to date. Call this after the minute's last change to the dossier.
+pub fn Visit.record(edit self, now: Int) {
+  for step, progress in @dossier.progress {
+    @histories[step].progress.set(now, progress)
+    @histories[step].validity.set(now, progress.stage is :granted(_))
+  }
 }

@@ -1,0 +1,157 @@
+// Finds the waits and work that determined a truck's departure.
+//
+// It walks back from the end of the stay, following one thing at a time. It begins with whatever
+// was settled last. On reaching a time when that approval couldn't start, it turns to what that was
+// waiting for. On reaching a time when the approval was still valid, before an expiry or a
+// correction, it turns to whatever was keeping the truck there instead.
+
+import ./desk { Desk }
+import ./dossier { Work }
+import ./plan { Step }
+import ./post { Post }
+import ./report { Link, LinkKind, Round }
+import ./visit { Visit }
+
+// Something that a truck can be waiting for.
+type Need = yard | document(Text) | approval(Size)
+
+// A need that wasn't met at some minute. `met` is when it next was, if ever.
+data Unmet { need: Need, met: Int? }
+
+// The links run from `from` to `to`, with no gap and no overlap.
+pub spec fn covers(chain: [Link], from: Int, to: Int) -> Bool {
+  if chain.size == 0 { return from == to }
+  chain[0].from == from
+    and chain[chain.size - 1].to == to
+    and every index in 1..chain.size { chain[index - 1].to == chain[index].from }
+}
+
+pub fn chain_of(post: Post, visit: Visit, end: Int) -> List<Link> {
+  require visit.dossier.trip.arrives <= end
+  claim covers(result, visit.dossier.trip.arrives, end)
+  claim result.sum(link => link.to - link.from) == end - visit.dossier.trip.arrives
+
+  arrival = visit.dossier.trip.arrives
+  var links = List<Link>(), cursor = end, followed: Need? = none
+  while cursor > arrival {
+    invariant cursor >= arrival and covers(links.reversed(), cursor, end)
+    invariant links.sum(link => link.to - link.from) == end - cursor
+
+    need = cause_at(visit, cursor - 1, followed else holdup(visit, cursor - 1))
+    link = link_ending_at(post, visit, need, cursor)
+    cursor = max(link.from, arrival)  // What happened before the truck came is no part of its stay.
+    links.push(Link { ..link, from: cursor })
+    followed = need
+  }
+
+  links.reversed()
+}
+
+// Follows `start` to the thing that was itself being waited for or worked on in that minute.
+fn cause_at(visit: Visit, minute: Int, start: Need) -> Need {
+  var need = start
+  while need is :approval(step) {
+    need = match visit.histories[step].progress.span_at(minute).value.stage {
+      :queued(_) | :working(_) => break
+      :blocked => obstacle(visit, step, minute)
+      :granted(_) => holdup(visit, minute)
+    }
+  }
+
+  need
+}
+
+// What kept the truck from leaving in that minute.
+fn holdup(visit: Visit, minute: Int) -> Need {
+  var unmet: List<Unmet?> = [unmet_yard(visit, minute)]
+  for step in 0..visit.histories.size { unmet.push(unmet_approval(visit, step, minute)) }
+  last_to_be_met(unmet)
+}
+
+// What kept an approval from starting in that minute.
+fn obstacle(visit: Visit, index: Size, minute: Int) -> Need {
+  step = visit.dossier.steps()[index]
+  var unmet = List<Unmet?>()
+  reads_carried = step.documents.any(document => visit.dossier.trip.lodged_at(document) is none)
+  if step.is_inspection or reads_carried { unmet.push(unmet_yard(visit, minute)) }
+  for document in step.documents { unmet.push(unmet_lodging(visit, document, minute)) }
+  for earlier in step.relies_on { unmet.push(unmet_approval(visit, earlier, minute)) }
+  last_to_be_met(unmet)
+}
+
+// A tie goes to the first.
+fn last_to_be_met(needs: [Unmet?]) -> Need {
+  last = needs.filter_map(unmet => unmet).max_by(unmet => unmet.met else Int.max_value())?.need
+  last else panic("nothing waits without a reason")
+}
+
+fn unmet_yard(visit: Visit, minute: Int) -> Unmet? {
+  met = visit.dossier.entered
+  if met is some(at) and at <= minute { none } else { Unmet { need: :yard, met } }
+}
+
+fn unmet_lodging(visit: Visit, document: Str, minute: Int) -> Unmet? {
+  at = try visit.dossier.trip.lodged_at(document)
+  if at <= minute { none } else { Unmet { need: :document(document), met: at } }
+}
+
+fn unmet_approval(visit: Visit, step: Size, minute: Int) -> Unmet? {
+  span = visit.histories[step].validity.span_at(minute)
+  if span.value { none } else { Unmet { need: :approval(step), met: span.to } }
+}
+
+// What was happening to a need just before `to`, as far back as that stayed the same.
+fn link_ending_at(post: Post, visit: Visit, need: Need, to: Int) -> Link {
+  claim result.to == to
+
+  from = visit.dossier.trip.arrives
+  match need {
+    :yard => {
+      subject = visit.replaced.map(truck => post.visits[truck].dossier.trip.truck) else ""
+      Link { kind: :yard_full, from, to, subject }
+    }
+    :document(subject) => Link { kind: :document_late, from, to, subject }
+    :approval(step) => approval_link(post, visit, step, to)
+  }
+}
+
+fn approval_link(post: Post, visit: Visit, index: Size, to: Int) -> Link {
+  claim result.to == to
+
+  step = visit.dossier.steps()[index]
+  desk = post.desks[step.office]
+  history = visit.histories[index]
+  span = history.progress.span_at(to - 1)
+  round = span.value.round
+  (kind, from) = match span.value.stage {
+    :queued(_) => queue_wait(desk, step, round, span.from, to - 1)
+    :working(work) => {
+      is_abandoned = span.to is some(ended) and not history.validity.span_at(ended).value
+      (work_kind(step, work, is_abandoned), span.from)
+    }
+    :blocked | :granted(_) => panic("a cause is queued or being worked on")
+  }
+
+  Link { kind, from, to, subject: step.name, office: desk.office.name, round }
+}
+
+fn work_kind(step: Step, work: Work, is_abandoned: Bool) -> LinkKind {
+  if is_abandoned { return :abandoned_work }
+  if work.is_joint { :joint_inspection } else if step.is_inspection { :inspection } else { :review }
+}
+
+// Why a step that was queued at `queued` didn't start in `minute`, and since when that had been so.
+fn queue_wait(desk: Desk, step: Step, round: Round, queued: Int, minute: Int) -> (LinkKind, Int) {
+  calendar = desk.office.calendar
+  since = max(queued, calendar.last_change(minute) else queued)
+  if not calendar.is_open(minute) { return (:office_closed, since) }
+
+  if step.is_inspection and calendar.next_change(minute) is some(closing) {
+    last_start = closing - step.minutes_in(round)
+    if minute > last_start { return (:closing_soon, max(since, last_start + 1)) }
+  }
+
+  // With an officer free and time enough, only the truck itself can have been unavailable.
+  all_busy = desk.all_busy.span_at(minute)
+  (if all_busy.value { :officers_busy } else { :other_inspection }, max(since, all_busy.from))
+}
