@@ -1,5 +1,5 @@
 import ./src/calendar { Shift, week }
-import ./src/report { Blockage, Crossing, Permit }
+import ./src/report { Blockage, Crossing, Expiry, Permit }
 import ./src/scenario { Approval, Filing, Truck }
 import ./tests/samples { filing, inspection, post_with, review, truck }
 
@@ -58,6 +58,14 @@ test "a permit that expires in the minute that the last approval is granted has 
     Permit { approval: "licence", granted: 105, expires: 195 },
     Permit { approval: "assay", granted: 100, expires: none },
   ]
+}
+
+test "an expiry names the approvals that were being decided, and not those waiting on them" {
+  licence = Approval { ..review("licence", "health", 10), valid_for: 90 }
+  release = Approval { ..review("release", "customs", 10), relies_on: ["assay"] }
+  scenario = post_with([licence, review("assay", "standards", 100), release], [truck("A", 0)])
+  expect run(scenario).crossings[0].expiries
+    == [Expiry { approval: "licence", at: 100, still_deciding: ["assay"] }]
 }
 
 test "an approval leaves its queue when one that it relies on expires" {

@@ -21,6 +21,7 @@ pub fn crossing_of(post: Post, visit: Visit, until: Int) -> Crossing {
     stay: end - dossier.trip.arrives,
     chain: chain_of(post, visit, end),
     permits,
+    expiries: visit.expiries(),
     events: visit.events,
     missed_corrections: dossier.trip.corrections.filter(correction => {
       dossier.departed is some(moment) and correction.at > moment

@@ -10,12 +10,13 @@ pub data Report {
 pub data Crossing {
   truck: Text,
   arrived: Int,
-  entered: Int?,  // This is none if the run ended with the truck on the road.
-  departed: Int?,  // This is none if the run ended with the truck at the post.
-  stay: Int,  // From its arrival to its departure, or else to the end of the run.
-  chain: List<Link>,  // What determined its departure, in order. These add up to `stay`.
+  entered: Int?,          // This is none if the run ended with the truck on the road.
+  departed: Int?,         // This is none if the run ended with the truck at the post.
+  stay: Int,              // From its arrival to its departure, or else to the end of the run.
+  chain: List<Link>,      // What determined its departure, in order. These add up to `stay`.
   permits: List<Permit>,  // The approvals that were valid when its stay ended.
-  events: List<Event>,  // All that happened to its approvals, even before it arrived.
+  expiries: List<Expiry>,
+  events: List<Event>,               // All that happened to its approvals, even before it arrived.
   missed_corrections: List<Filing>,  // These came after it had left, and changed nothing.
 }
 
@@ -44,6 +45,10 @@ pub type LinkKind =
 
 // An approval that's valid from `granted` up to `expires`, or for good if that's none.
 pub data Permit { approval: Text, granted: Int, expires: Int? }
+
+// `still_deciding` has the approvals that were in an office's queue or with an officer, during the
+// last minute that the expired one was valid.
+pub data Expiry { approval: Text, at: Int, still_deciding: List<Text> }
 
 pub data Event { at: Int, approval: Text, kind: EventKind }
 

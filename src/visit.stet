@@ -2,7 +2,7 @@
 
 import ./dossier { Dossier, Progress }
 import ./plan { Trip }
-import ./report { Event, EventKind }
+import ./report { Event, EventKind, Expiry }
 import ./timeline { Timeline }
 
 pub data Visit {
@@ -31,4 +31,20 @@ pub fn Visit.record(edit self, now: Int) {
     @histories[step].progress.set(now, progress)
     @histories[step].validity.set(now, progress.stage is :granted(_))
   }
+}
+
+pub fn Visit.expiries(self) -> List<Expiry> {
+  @events.filter(event => event.kind is :expired).map(event => {
+    Expiry { approval: event.approval, at: event.at, still_deciding: @with_offices(event.at - 1) }
+  })
+}
+
+fn Visit.with_offices(self, minute: Int) -> List<Text> {
+  var names = List<Text>()
+  for index, step in @dossier.steps() {
+    stage = @histories[index].progress.span_at(minute).value.stage
+    if stage is :queued(_) | :working(_) { names.push(step.name) }
+  }
+
+  names
 }
