@@ -24,9 +24,16 @@ pub type Dossier {
     every index, step in @trip.procedure.steps { is_valid(step, @progress[index].stage, moment) }
   }
 
-pub spec fn is_valid(step: Step, stage: Stage, moment: Int) -> Bool {
+spec fn is_valid(step: Step, stage: Stage, moment: Int) -> Bool {
   :granted(at) = stage else return false
   at <= moment and if step.valid_for is some(minutes) { moment - at < minutes } else { true }
+}
+
+// The permit lasts just as long as the step allows, and covers `moment`.
+pub spec fn is_permit_for(permit: Permit, step: Step, moment: Int) -> Bool {
+  if permit.approval != step.name or moment < permit.granted { return false }
+  expiry = permit.expires else return step.valid_for is none
+  moment < expiry and step.valid_for is some(minutes) and expiry - permit.granted == minutes
 }
 
 pub fn Dossier.new(take trip: Trip) -> Dossier {
@@ -38,6 +45,7 @@ pub fn Dossier.steps(self) -> [Step] { @trip.procedure.steps }
 // The step's permit, if it has one that's valid now.
 pub fn Dossier.permit(self, index: Size, now: Int) -> Permit? {
   claim (result is not none) == is_valid(@steps()[index], @progress[index].stage, now)
+  claim if result is some(permit) { is_permit_for(permit, @steps()[index], now) }
 
   step = @steps()[index]
   :granted(granted) = @progress[index].stage else return none
