@@ -1,0 +1,66 @@
+// Small, crowded scenarios, with times so close together that they often tie.
+
+import random { Rng }
+import /src/calendar { Shift, week }
+import /src/scenario { Approval, Cargo, Filing, Office, Scenario, Truck }
+
+const documents: List<Text> = ["invoice", "manifest", "certificate"]
+
+pub fn invented_scenario(seed: Int) -> Scenario {
+  var rng = random.new(seed)
+  offices = List.filled_by(1 + rng.below(3), index => invented_office(edit rng, "office {index}"))
+
+  var approvals = List<Approval>()
+  for _ in 0..1 + rng.below(5) {
+    approvals.push(invented_approval(edit rng, offices, approvals))
+  }
+
+  // An approval only relies on earlier ones, so any first few make a complete cargo.
+  var cargoes = List<Cargo>()
+  for index, count in [approvals.size, rng.below(approvals.size + 1)] {
+    var names = approvals[..count].map(approval => approval.name)
+    rng.shuffle(edit names)
+    cargoes.push(Cargo { name: "cargo {index}", approvals: names })
+  }
+
+  // No cargo requires this one. It lets a truck file a document that its own approvals don't read.
+  approvals.push(Approval { name: "spare", office: "office 0", minutes: 1, documents })
+  rng.shuffle(edit approvals)
+  trucks = List.filled_by(rng.below(7), index => invented_truck(edit rng, "truck {index}"))
+  yard_spaces = 1 + rng.below(3)
+  Scenario { yard_spaces, offices, approvals, cargoes, trucks, until: 60 + rng.below(140) }
+}
+
+fn invented_office(edit rng: Rng, name: Str) -> Office {
+  var hours = List.filled_by(1 + rng.below(8), _ => {
+    opens = (rng.below(200) - 20).floor_mod(week)
+    Shift { opens, closes: opens + 12 + rng.below(30) }
+  })
+
+  if rng.below(3) == 0 { hours = [Shift { opens: 0, closes: week }] }
+  Office { name, officers: 1 + rng.below(2), hours }
+}
+
+fn invented_approval(edit rng: Rng, offices: [Office], earlier: [Approval]) -> Approval {
+  Approval {
+    name: "approval {earlier.size}",
+    office: offices[rng.below(offices.size)].name,
+    minutes: 1 + rng.below(12),
+    is_inspection: rng.below(2) == 0,
+    documents: some_of(edit rng, documents),
+    relies_on: some_of(edit rng, earlier.map(approval => approval.name)),
+    valid_for: if rng.below(2) == 0 { none } else { 1 + rng.below(40) },
+    renewal_minutes: if rng.below(2) == 0 { none } else { 1 + rng.below(12) },
+  }
+}
+
+fn invented_truck(edit rng: Rng, name: Str) -> Truck {
+  lodged = some_of(edit rng, documents).map(document => Filing { document, at: rng.below(70) })
+  corrections = List.filled_by(rng.below(4), _ => {
+    Filing { document: documents[rng.below(documents.size)], at: rng.below(100) }
+  })
+
+  Truck { name, cargo: "cargo {rng.below(2)}", arrives: 3 * rng.below(20), lodged, corrections }
+}
+
+fn some_of(edit rng: Rng, names: [Text]) -> List<Text> { names.filter(_ => rng.below(3) == 0) }

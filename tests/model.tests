@@ -1,0 +1,214 @@
+// A slow, plain border post, written from README.md and NOTES.md. It looks at everything in every
+// minute, keeps no queues or counters, and calls none of the library's code.
+
+import /src/report { EventKind, LinkKind, Round }
+import /src/scenario { Approval, Office, Scenario, Truck }
+
+pub data Model { scenario: Scenario, vehicles: List<Vehicle>, cases: List<Case>, now: Int = 0 }
+
+pub data Vehicle { truck: Truck, entered: Int? = none, departed: Int? = none }
+
+// One approval for one vehicle.
+pub data Case {
+  vehicle: Size,
+  approval: Approval,
+  office: Office,
+  round: Round = :first,
+  ready_since: Int? = none,
+  work_left: Int? = none,
+  is_joint: Bool = false,
+  granted: Int? = none,
+  events: List<(Int, EventKind)> = [],
+  // For each minute, what was happening to it, if it was with its office.
+  diary: List<(LinkKind, Round)?> = [],
+}
+
+pub fn Model.after(scenario: Scenario) -> Model {
+  var cases = List<Case>()
+  for vehicle, truck in scenario.trucks {
+    cargo = scenario.cargoes.first_where(each => each.name == truck.cargo) else panic("no cargo")
+    for name in cargo.approvals { add_case(edit cases, scenario, vehicle, name) }
+  }
+
+  var model = Model { scenario, vehicles: scenario.trucks.map(truck => Vehicle { truck }), cases }
+  for now in 0..=scenario.until {
+    model.now = now
+    model.correct()
+    model.grant_and_expire()
+    model.move_vehicles()
+    model.start_work()
+    model.spend_minute()
+  }
+
+  model
+}
+
+fn add_case(edit cases: List<Case>, scenario: Scenario, vehicle: Size, name: Str) {
+  if cases.any(case => case.vehicle == vehicle and case.approval.name == name) { return }
+  approval = scenario.approvals.first_where(each => each.name == name) else panic("no approval")
+  office =
+    scenario.offices.first_where(each => each.name == approval.office) else panic("no office")
+  for earlier in approval.relies_on { add_case(edit cases, scenario, vehicle, earlier) }
+  cases.push(Case { vehicle, approval, office })
+}
+
+pub fn Model.case_of(self, vehicle: Size, name: Str) -> read Case {
+  @cases.first_where(case => case.vehicle == vehicle and case.approval.name == name)
+    else panic("no case")
+}
+
+fn Model.depends_on(self, case: Case, document: Str) -> Bool {
+  if case.approval.documents.has(document) { return true }
+  for name in case.approval.relies_on {
+    if @depends_on(@case_of(case.vehicle, name), document) { return true }
+  }
+
+  false
+}
+
+fn Model.correct(edit self) {
+  for index in 0..@cases.size {
+    vehicle = @vehicles[@cases[index].vehicle]
+    is_affected = vehicle.departed is none and vehicle.truck.corrections.any(correction => {
+      correction.at == @now and @depends_on(@cases[index], correction.document)
+    })
+
+    edit case = @cases[index]
+    has_begun = case.granted is not none or case.work_left is not none or case.round is :renewal
+    if is_affected and has_begun {
+      case = Case { ..case, round: :rework, ready_since: none, work_left: none, granted: none }
+      case.events.push((@now, :reopened))
+    }
+  }
+}
+
+fn Model.grant_and_expire(edit self) {
+  for edit case in @cases {
+    if @vehicles[case.vehicle].departed is not none { continue }
+    if case.work_left == 0 {
+      case = Case { ..case, work_left: none, granted: @now }
+      case.events.push((@now, :granted))
+    } else if case.granted is some(at) and case.approval.valid_for == @now - at {
+      case = Case { ..case, granted: none, round: :renewal }
+      case.events.push((@now, :expired))
+    }
+  }
+}
+
+fn Model.move_vehicles(edit self) {
+  loop {
+    for index, edit vehicle in @vehicles {
+      is_cleared = @cases.all(case => case.vehicle != index or case.granted is not none)
+      if vehicle.is_parked() and is_cleared { vehicle.departed = @now }
+    }
+
+    if @vehicles.count(each => each.is_parked()) == @scenario.yard_spaces { return }
+    next = @vehicles.find_min_by(each => (each.entered is not none, each.truck.arrives)) else return
+    if not @vehicles[next].is_on_road(@now) { return }
+    @vehicles[next].entered = @now
+  }
+}
+
+fn Vehicle.is_parked(self) -> Bool { @entered is not none and @departed is none }
+
+pub fn Vehicle.is_on_road(self, minute: Int) -> Bool {
+  @truck.arrives <= minute and not (@entered is some(at) and at <= minute)
+}
+
+fn Model.is_ready(self, case: Case) -> Bool {
+  vehicle = @vehicles[case.vehicle]
+  truck = vehicle.truck
+  if case.granted is not none or case.work_left is not none { return false }
+  if case.approval.is_inspection and vehicle.entered is none { return false }
+  if @now < truck.arrives
+      and (case.round is :renewal or truck.lodged.all(paper => paper.at > @now)) {
+    return false
+  }
+
+  for document in case.approval.documents {
+    handed_in =
+      truck.lodged.first_where(paper => paper.document == document)?.at else vehicle.entered
+    if not (handed_in is some(at) and at <= @now) { return false }
+  }
+
+  case.approval.relies_on.all(name => @case_of(case.vehicle, name).granted is not none)
+}
+
+fn Case.minutes(self) -> Int {
+  if @round is :renewal and @approval.renewal_minutes is some(minutes) { return minutes }
+  @approval.minutes
+}
+
+fn is_open(office: Office, minute: Int) -> Bool {
+  office.hours.any(shift => (minute - shift.opens).floor_mod(10_080) < shift.closes - shift.opens)
+}
+
+// Why a case that's ready can't start. An inspection may ignore one that it's joining.
+fn Model.reason_to_wait(self, case: Case, is_joining: Bool = false) -> LinkKind? {
+  is_inspection = case.approval.is_inspection
+  if not is_open(case.office, @now) { return :office_closed }
+  if is_inspection
+      and any minute in @now..@now + case.minutes() { not is_open(case.office, minute) } {
+    return :closing_soon
+  }
+
+  busy =
+    @cases.count(other => other.work_left is not none and other.office.name == case.office.name)
+  if busy == case.office.officers { return :officers_busy }
+
+  is_occupied = @cases.any(other => other.work_left is not none and other.inspects(case.vehicle))
+  if is_inspection and is_occupied and not is_joining { :other_inspection } else { none }
+}
+
+fn Case.inspects(self, vehicle: Size) -> Bool { @vehicle == vehicle and @approval.is_inspection }
+
+fn Model.start_work(edit self) {
+  var waiting = List<(Int, Int, Size)>()
+  for index in 0..@cases.size {
+    since = @cases[index].ready_since else @now
+    is_ready = @is_ready(@cases[index])
+    @cases[index].ready_since = if is_ready { since } else { none }
+    if is_ready {
+      waiting.push((since, @vehicles[@cases[index].vehicle].truck.arrives, index))
+    }
+  }
+
+  waiting.sort()
+  for (_, _, lead) in waiting {
+    if not @try_to_start(lead, is_joining: false) { continue }
+    if not @cases[lead].approval.is_inspection { continue }
+    for (_, _, other) in waiting {
+      if not @cases[other].inspects(@cases[lead].vehicle) { continue }
+      if @try_to_start(other, is_joining: true) { @cases[lead].is_joint = true }
+    }
+  }
+}
+
+fn Model.try_to_start(edit self, index: Size, is_joining: Bool) -> Bool {
+  if @cases[index].ready_since is none { return false }
+  if @reason_to_wait(@cases[index], is_joining) is not none { return false }
+
+  edit case = @cases[index]
+  case = Case { ..case, ready_since: none, work_left: case.minutes(), is_joint: is_joining }
+  true
+}
+
+fn Model.spend_minute(edit self) {
+  for index in 0..@cases.size {
+    var doing: LinkKind? = none
+    if @cases[index].ready_since is not none { doing = @reason_to_wait(@cases[index]) }
+
+    edit case = @cases[index]
+    if case.work_left is some(left) {
+      if left == case.minutes() {
+        case.events.push((@now, if case.is_joint { :started_jointly } else { :started }))
+      }
+
+      doing = if case.approval.is_inspection { :inspection } else { :review }
+      if case.is_joint { doing = :joint_inspection }
+      if is_open(case.office, @now) { case.work_left = left - 1 }
+    }
+
+    case.diary.push(doing.map(kind => (kind, case.round)))
+  }
+}
