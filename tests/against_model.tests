@@ -1,5 +1,6 @@
 import /borderpost { run }
-import /src/report { Blockage, Crossing }
+import /src/report { Blockage, Crossing, Link, LinkKind, Round }
+import /src/scenario { Filing }
 import ./invented { invented_scenario }
 import ./model { Model }
 
@@ -12,12 +13,27 @@ test "so they do in a fixed set of scenarios" {
   for seed in 0..1500 { expect_same_run(seed) }
 }
 
+test "the fixed set has every kind of link, and trucks that do and don't leave" {
+  crossings =
+    List.filled_by(300, seed => run(invented_scenario(seed))).flat_map(each => each.crossings)
+  links = crossings.flat_map(crossing => crossing.chain)
+  for kind in LinkKind.all { expect links.count(link => link.kind == kind) >= 10 }
+  for round in Round.all { expect links.count(link => link.round == round) >= 10 }
+  expect 10 <= crossings.count(crossing => crossing.departed is none) <= crossings.size / 2
+}
+
 fn expect_same_run(seed: Int) {
   scenario = invented_scenario(seed)
   report = run(scenario)
   model = Model.after(scenario)
   expect report.crossings.size == scenario.trucks.size
-  for index, crossing in report.crossings { expect_same_crossing(crossing, model, index) }
+  for index, crossing in report.crossings {
+    expect_same_crossing(crossing, model, index)
+    expect_true_expiries(crossing, model, index)
+    expect_connected_chain(crossing, model, index)
+    for link in crossing.chain { expect_true_link(link, model, index) }
+  }
+
   expect report.blockages == blockages(model)
 }
 
@@ -34,6 +50,72 @@ fn expect_same_crossing(crossing: Crossing, model: Model, index: Size) {
     events = crossing.events.filter(event => event.approval == name)
     expect events.map(event => (event.at, event.kind)) == case.events
     expect crossing.permits.first_where(permit => permit.approval == name)?.granted == case.granted
+  }
+}
+
+fn expect_true_expiries(crossing: Crossing, model: Model, index: Size) {
+  expect crossing.expiries.size == crossing.events.count(event => event.kind is :expired)
+  for expiry in crossing.expiries {
+    expect model.case_of(index, expiry.approval).events.has((expiry.at, :expired))
+    expect expiry.still_deciding == model.cases.filter_map(case => {
+      is_deciding = case.vehicle == index and case.diary[expiry.at - 1] is not none
+      if is_deciding { copy case.approval.name } else { none }
+    })
+  }
+}
+
+// What the link says was happening was happening in the model, in each of its minutes.
+fn expect_true_link(link: Link, model: Model, index: Size) {
+  vehicle = model.vehicles[index]
+  match link.kind {
+    :yard_full => {
+      expect vehicle.is_on_road(link.from) and vehicle.is_on_road(link.to - 1)
+      replaced = model.vehicles.first_where(other => other.truck.name == link.subject)
+      expect replaced?.departed == vehicle.entered and link.subject != vehicle.truck.name
+    }
+    :document_late => {
+      expect vehicle.truck.lodged.any(
+        paper => paper.document == link.subject and paper.at >= link.to
+      )
+    }
+    else => {
+      case = model.case_of(index, link.subject)
+      expect link.office == case.office.name
+      for minute in link.from..link.to {
+        (kind, round) = case.diary[minute] else panic("the approval wasn't with its office")
+        outcome = case.events.first_where(((at, _)) => at > minute).map(((_, event)) => event)
+        is_work = kind is :review | :inspection | :joint_inspection
+        expect link.kind == if is_work and outcome == :reopened { :abandoned_work } else { kind }
+        expect link.round == round
+      }
+    }
+  }
+}
+
+// The chain ends with what let the truck go, and only changes its subject for a reason.
+fn expect_connected_chain(crossing: Crossing, model: Model, index: Size) {
+  for position, link in crossing.chain {
+    next = crossing.chain.get(position + 1) else {
+      expect crossing.departed is none or is_settled_at_end(link, model, index)
+      return
+    }
+
+    if next.subject == link.subject { continue }
+    case = model.case_of(index, next.subject)
+    was_lost = case.events.has((link.to, :expired)) or case.events.has((link.to, :reopened))
+    was_needed = link.kind is :yard_full
+      or case.approval.documents.has(link.subject)
+      or case.approval.relies_on.has(link.subject)
+    expect was_lost or (was_needed and is_settled_at_end(link, model, index))
+  }
+}
+
+fn is_settled_at_end(link: Link, model: Model, index: Size) -> Bool {
+  vehicle = model.vehicles[index]
+  match link.kind {
+    :yard_full => vehicle.entered == link.to
+    :document_late => vehicle.truck.lodged.has(Filing { document: link.subject, at: link.to })
+    else => model.case_of(index, link.subject).events.has((link.to, :granted))
   }
 }
 
