@@ -1,0 +1,3 @@
+module borderpost
+
+go 1.24
