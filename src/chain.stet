@@ -123,11 +123,14 @@ fn approval_link(post: Post, visit: Visit, index: Size, to: Int) -> Link {
   history = visit.histories[index]
   span = history.progress.span_at(to - 1)
   round = span.value.round
+  calendar = desk.office.calendar
+  since = max(span.from, calendar.last_change(to - 1) else span.from)
   (kind, from) = match span.value.stage {
-    :queued(_) => queue_wait(desk, step, round, span.from, to - 1)
+    _ if not calendar.is_open(to - 1) => (LinkKind.office_closed, since)
+    :queued(_) => queue_wait(desk, step, round, since, to - 1)
     :working(work) => {
       is_abandoned = span.to is some(ended) and not history.validity.span_at(ended).value
-      (work_kind(step, work, is_abandoned), span.from)
+      (work_kind(step, work, is_abandoned), since)
     }
     :blocked | :granted(_) => panic("a cause is queued or being worked on")
   }
@@ -140,13 +143,10 @@ fn work_kind(step: Step, work: Work, is_abandoned: Bool) -> LinkKind {
   if work.is_joint { :joint_inspection } else if step.is_inspection { :inspection } else { :review }
 }
 
-// Why a step that was queued at `queued` didn't start in `minute`, and since when that had been so.
-fn queue_wait(desk: Desk, step: Step, round: Round, queued: Int, minute: Int) -> (LinkKind, Int) {
-  calendar = desk.office.calendar
-  since = max(queued, calendar.last_change(minute) else queued)
-  if not calendar.is_open(minute) { return (:office_closed, since) }
-
-  if step.is_inspection and calendar.next_change(minute) is some(closing) {
+// Why a step didn't start in `minute`, and from when that had been so. It has been in the queue of
+// an open office from `since`.
+fn queue_wait(desk: Desk, step: Step, round: Round, since: Int, minute: Int) -> (LinkKind, Int) {
+  if step.is_inspection and desk.office.calendar.next_change(minute) is some(closing) {
     last_start = closing - step.minutes_in(round)
     if minute > last_start { return (:closing_soon, max(since, last_start + 1)) }
   }

@@ -34,8 +34,8 @@ pub data Link {
 pub type LinkKind =
   | yard_full      // The subject is the truck whose space it got, or is empty if it never got one.
   | document_late  // The subject is a document that hadn't been lodged yet.
-  | office_closed
-  | closing_soon  // The inspection couldn't have ended by closing time.
+  | office_closed  // The approval was in the queue, or its review was paused.
+  | closing_soon   // The inspection couldn't have ended by closing time.
   | officers_busy
   | other_inspection  // An officer was free, but the truck was undergoing another inspection.
   | review

@@ -27,6 +27,13 @@ test "work that was done before the truck came is left out" {
   expect chain(post_with([entry], [lorry])) == ["20-30 review entry"]
 }
 
+test "a pause in a review is a wait, and not work" {
+  var scenario = post_with([review("entry", "customs", 30)], [truck("A", 0)])
+  scenario.offices[0].hours = [Shift { opens: 0, closes: 20 }, Shift { opens: 100, closes: 200 }]
+  expect chain(scenario)
+    == ["0-20 review entry", "20-100 office_closed entry", "100-110 review entry"]
+}
+
 test "the yard is to blame only if a paper wasn't later still" {
   search = Approval { ..inspection("search", "customs", 30), documents: ["invoice"] }
   second = Truck { ..truck("B", 10), lodged: [filing("invoice", 29)] }

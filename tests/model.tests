@@ -206,7 +206,7 @@ fn Model.spend_minute(edit self) {
 
       doing = if case.approval.is_inspection { :inspection } else { :review }
       if case.is_joint { doing = :joint_inspection }
-      if is_open(case.office, @now) { case.work_left = left - 1 }
+      if is_open(case.office, @now) { case.work_left = left - 1 } else { doing = :office_closed }
     }
 
     case.diary.push(doing.map(kind => (kind, case.round)))
