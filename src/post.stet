@@ -114,7 +114,11 @@ fn Post.grant_and_expire(edit self, truck: Size) {
 }
 
 fn Post.depart_if_cleared(edit self, truck: Size) {
-  if @visits[truck].dossier.depart_if_cleared(@now) { @yard.depart(truck) }
+  edit visit = @visits[truck]
+  if not visit.dossier.depart_if_cleared(@now) { return }
+
+  // A truck that drives straight through held nobody up, so the blame stays where it was.
+  @yard.vacate(if visit.dossier.entered == @now { visit.replaced } else { truck })
 }
 
 // Queues the truck's approvals that have become ready, and withdraws those that no longer are.

@@ -9,7 +9,7 @@ pub data Visit {
   dossier: Dossier,
   histories: List<History>,  // For each step.
   events: List<Event> = [],
-  replaced: Size? = none,  // The truck whose yard space it took.
+  replaced: Size? = none,  // The last truck to have parked in its yard space before it.
 }
 
 pub data History {

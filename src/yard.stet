@@ -7,13 +7,13 @@ pub type Yard {
   spaces: Size,
   arrivals: List<Size> = [],
   admitted: Size = 0,  // This many of the arrivals have been let in, and the rest are on the road.
-  departures: List<Size> = [],
+  vacated: List<Size?> = [],  // For each departure, the last truck to have parked in that space.
   queue_length: Timeline<Int> = Timeline.new(0),
-} where departures.size <= admitted <= arrivals.size
+} where vacated.size <= admitted <= arrivals.size
   // The yard never holds more trucks than it has spaces.
-  claim @admitted - @departures.size <= @spaces
+  claim @admitted - @vacated.size <= @spaces
 
-// `replaces` is the truck whose departure made room, unless the space has never been used.
+// `replaces` is the last truck to have parked in the space, if any has.
 pub data Admission { truck: Size, replaces: Size? }
 
 pub fn Yard.new(spaces: Size) -> Yard { Yard { spaces } }
@@ -28,21 +28,21 @@ pub fn Yard.arrive(edit self, truck: Size, now: Int) {
 // Lets in the truck that has waited longest, if there's one waiting and a space for it.
 pub fn Yard.admit(edit self, now: Int) -> Admission? {
   claim (result is none)
-    == old (@admitted == @arrivals.size or @admitted - @departures.size == @spaces)
+    == old (@admitted == @arrivals.size or @admitted - @vacated.size == @spaces)
   claim if result is some(admission) {
     admission.truck == @arrivals[old @admitted] and @admitted == old @admitted + 1
   }
 
   truck = try @arrivals.get(@admitted)
-  if @admitted - @departures.size >= @spaces { return none }
+  if @admitted - @vacated.size >= @spaces { return none }
 
-  replaces = @departures.get(@admitted - @spaces)
+  replaces = if @admitted < @spaces { none } else { @vacated[@admitted - @spaces] }
   @admitted += 1
   @queue_length.set(now, @arrivals.size - @admitted)
   Admission { truck, replaces }
 }
 
-pub fn Yard.depart(edit self, truck: Size) { @departures.push(truck) }
+pub fn Yard.vacate(edit self, last_parked: Size?) { @vacated.push(last_parked) }
 
 // A blockage that hasn't cleared is reported up to `until`.
 pub fn Yard.blockages(self, until: Int) -> List<Blockage> {

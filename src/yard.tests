@@ -5,7 +5,7 @@ test "trucks enter in order of arrival, each in place of one that left" {
   expect yard.admit(0) == Admission { truck: 3, replaces: none }
   expect yard.admit(0) is none
 
-  yard.depart(3)
+  yard.vacate(3)
   expect yard.admit(9) == Admission { truck: 5, replaces: 3 }
 }
 
@@ -18,7 +18,7 @@ test "a blockage lasts for as long as anyone is on the road" {
   yard.arrive(1, 10)
   yard.arrive(2, 20)
   for (truck, now) in [(0, 30), (1, 40)] {
-    yard.depart(truck)
+    yard.vacate(truck)
     _ = yard.admit(now)
   }
 

@@ -71,7 +71,8 @@ fn expect_true_link(link: Link, model: Model, index: Size) {
     :yard_full => {
       expect vehicle.is_on_road(link.from) and vehicle.is_on_road(link.to - 1)
       replaced = model.vehicles.first_where(other => other.truck.name == link.subject)
-      expect replaced?.departed == vehicle.entered and link.subject != vehicle.truck.name
+      expect replaced?.departed == vehicle.entered
+      if replaced is some(other) { expect other.entered != other.departed }
     }
     :document_late => {
       expect vehicle.truck.lodged.any(

@@ -43,6 +43,14 @@ test "the yard is to blame only if a paper wasn't later still" {
   expect chain(scenario) == ["10-31 document_late invoice", "31-61 inspection search"]
 }
 
+test "a truck that drives straight through isn't blamed for the full yard" {
+  entry = Approval { ..review("entry", "customs", 10), documents: ["invoice"] }
+  late = Truck { ..truck("late", 0), lodged: [filing("invoice", 90)] }
+  cleared = Truck { ..truck("cleared", 20), lodged: [filing("invoice", 0)] }
+  scenario = Scenario { ..post_with([entry], [late, cleared, truck("C", 30)]), yard_spaces: 1 }
+  expect chain(scenario) == ["30-100 yard_full late", "100-110 review entry"]
+}
+
 test "a renewal follows the office that was deciding when the permit expired" {
   licence = Approval { ..review("licence", "health", 10), valid_for: 80, renewal_minutes: 5 }
   var scenario = post_with([licence, review("assay", "standards", 100)], [truck("A", 0)])
