@@ -1,0 +1,55 @@
+// Planner reads a scenario from a JSON file, and prints how each truck fared and where the time went.
+package main
+
+import (
+	"encoding/json"
+	"errors"
+	"fmt"
+	"io"
+	"os"
+
+	"borderpost"
+)
+
+func main() {
+	if len(os.Args) != 2 {
+		fmt.Fprintln(os.Stderr, "usage: planner SCENARIO.json")
+		os.Exit(2)
+	}
+	if err := plan(os.Args[1], os.Stdout); err != nil {
+		fmt.Fprintln(os.Stderr, "planner:", err)
+		os.Exit(1)
+	}
+}
+
+func plan(path string, out io.Writer) error {
+	file, err := os.Open(path)
+	if err != nil {
+		return err
+	}
+	defer file.Close()
+
+	scenario, err := readScenario(file)
+	if err != nil {
+		return fmt.Errorf("%s: %w", path, err)
+	}
+	report, err := borderpost.Run(scenario)
+	if err != nil {
+		return fmt.Errorf("%s: %w", path, err)
+	}
+	_, err = io.WriteString(out, format(report))
+	return err
+}
+
+func readScenario(in io.Reader) (borderpost.Scenario, error) {
+	var scenario borderpost.Scenario
+	decoder := json.NewDecoder(in)
+	decoder.DisallowUnknownFields() // A misspelled "validFor" would make a permit last forever.
+	if err := decoder.Decode(&scenario); err != nil {
+		return scenario, err
+	}
+	if _, err := decoder.Token(); err != io.EOF {
+		return scenario, errors.New("there's more after the scenario")
+	}
+	return scenario, nil
+}
