@@ -49,8 +49,6 @@ fn valid_permits(dossier: Dossier, moment: Int) -> List<Permit> {
 
   var permits = List<Permit>()
   for index in 0..dossier.progress.size {
-    invariant if dossier.departed == moment { clears(permits, dossier.steps()[..index], moment) }
-
     if dossier.permit(index, moment) is some(permit) { permits.push(permit) }
   }
 

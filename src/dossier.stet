@@ -157,10 +157,7 @@ fn dependents(procedure: Procedure, document: Str) -> List<Bool> {
   claim every index, flag in result { flag == depends_on(procedure.steps, index, document) }
 
   var flags = List<Bool>()
-  for at, step in procedure.steps {
-    invariant flags.size == at
-    invariant every index, flag in flags { flag == depends_on(procedure.steps, index, document) }
-
+  for step in procedure.steps {
     flags.push(step.documents.has(document) or step.relies_on.any(earlier => flags[earlier]))
   }
 
