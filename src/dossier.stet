@@ -115,15 +115,13 @@ pub fn Dossier.correct(edit self, document: Str) -> List<Bool> {
   // Correcting a document reopens exactly the approvals that depend on it.
   claim result.size == @progress.size
   claim every index, before in old @progress {
-    result[index] == (depends_on(@steps(), index, document) and before.has_earlier_work())
+    result[index] == (depends_on(@steps(), index, document) and not is_unstarted(before))
       and @progress[index] == if result[index] { Progress { round: :rework } } else { before }
   }
 
   // Nothing that was based on the wrong document survives, even as a claim to a short renewal.
   claim every index, after in @progress {
-    if depends_on(@steps(), index, document) {
-      after.stage is :blocked | :queued(_) and after.round is not :renewal
-    }
+    if depends_on(@steps(), index, document) { is_unstarted(after) }
   }
 
   is_dependent = dependents(@trip.procedure, document)
@@ -141,6 +139,11 @@ pub fn Dossier.correct(edit self, document: Str) -> List<Bool> {
 // A step that's already waiting to be done from scratch has nothing to reopen.
 fn Progress.has_earlier_work(self) -> Bool {
   @round is :renewal or @stage is :working(_) | :granted(_)
+}
+
+// The step is waiting to be done from scratch.
+spec fn is_unstarted(progress: Progress) -> Bool {
+  progress.stage is :blocked | :queued(_) and progress.round is :first | :rework
 }
 
 // A step depends on a document if it reads it, or relies on a step that depends on it.
