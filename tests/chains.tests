@@ -62,6 +62,14 @@ test "a renewal follows the office that was deciding when the permit expired" {
   ]
 }
 
+test "of two offices that were deciding when a permit expired, the slower is followed" {
+  licence = Approval { ..review("licence", "health", 10), valid_for: 80, renewal_minutes: 50 }
+  (assay, entry, slower) = each((100, 101, "entry"), (101, 100, "assay"), (100, 100, "assay"))
+  approvals = [licence, review("assay", "standards", assay), review("entry", "customs", entry)]
+  expect chain(post_with(approvals, [truck("A", 0)]))
+    == ["0-90 review {slower}", "90-140 review licence renewal"]
+}
+
 test "a renewal that cost no time is left out" {
   licence = Approval { ..review("licence", "health", 10), valid_for: 80, renewal_minutes: 5 }
   expect chain(post_with([licence, review("assay", "standards", 100)], [truck("A", 0)]))
