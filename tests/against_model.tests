@@ -1,8 +1,9 @@
 import /borderpost { run }
-import /src/report { Blockage, Crossing, Link, LinkKind, Round }
+import /src/report { Blockage, Crossing, Link, LinkKind, Permit, Round }
 import /src/scenario { Filing }
 import ./invented { invented_scenario }
 import ./model { Model }
+import ./model_chain { Subject, subjects }
 
 test "trucks, papers and blockages move as they do in the model" (seed: u32) {
   expect_same_run(seed)
@@ -19,6 +20,7 @@ test "the fixed set has every kind of link, and trucks that do and don't leave" 
   links = crossings.flat_map(crossing => crossing.chain)
   for kind in LinkKind.all { expect links.count(link => link.kind == kind) >= 10 }
   for round in Round.all { expect links.count(link => link.round == round) >= 10 }
+  expect crossings.count(crossing => not crossing.missed_corrections.is_empty()) >= 10
   expect 10 <= crossings.count(crossing => crossing.departed is none) <= crossings.size / 2
 }
 
@@ -32,6 +34,7 @@ fn expect_same_run(seed: Int) {
     expect_true_expiries(crossing, model, index)
     expect_connected_chain(crossing, model, index)
     for link in crossing.chain { expect_true_link(link, model, index) }
+    expect_same_subjects(crossing, model, index)
   }
 
   expect report.blockages == blockages(model)
@@ -42,6 +45,7 @@ fn expect_same_crossing(crossing: Crossing, model: Model, index: Size) {
   expect (crossing.truck, crossing.arrived) == (vehicle.truck.name, vehicle.truck.arrives)
   expect (crossing.entered, crossing.departed) == (vehicle.entered, vehicle.departed)
   expect crossing.events.map(event => event.at).is_sorted()
+  expect crossing.missed_corrections == vehicle.missed
 
   cases = model.cases.filter(case => case.vehicle == index)
   expect crossing.events.size == cases.sum(case => case.events.size)
@@ -49,8 +53,13 @@ fn expect_same_crossing(crossing: Crossing, model: Model, index: Size) {
     name = case.approval.name
     events = crossing.events.filter(event => event.approval == name)
     expect events.map(event => (event.at, event.kind)) == case.events
-    expect crossing.permits.first_where(permit => permit.approval == name)?.granted == case.granted
   }
+
+  expect crossing.permits == cases.filter_map(case => {
+    granted = try case.granted
+    expires = case.approval.valid_for.map(minutes => granted + minutes)
+    Permit { approval: case.approval.name, granted, expires }
+  })
 }
 
 fn expect_true_expiries(crossing: Crossing, model: Model, index: Size) {
@@ -90,6 +99,21 @@ fn expect_true_link(link: Link, model: Model, index: Size) {
         expect link.round == round
       }
     }
+  }
+}
+
+// In each minute, the chain follows what the model's does.
+fn expect_same_subjects(crossing: Crossing, model: Model, index: Size) {
+  expected = subjects(model, index)
+  expect crossing.stay == expected.size
+  for link in crossing.chain {
+    subject: Subject = match link.kind {
+      :yard_full => :yard
+      :document_late => :document(link.subject)
+      else => :approval(link.subject)
+    }
+
+    for minute in link.from..link.to { expect subject == expected[minute - crossing.arrived] }
   }
 }
 

@@ -2,11 +2,16 @@
 // minute, keeps no queues or counters, and calls none of the library's code.
 
 import /src/report { EventKind, LinkKind, Round }
-import /src/scenario { Approval, Office, Scenario, Truck }
+import /src/scenario { Approval, Filing, Office, Scenario, Truck }
 
 pub data Model { scenario: Scenario, vehicles: List<Vehicle>, cases: List<Case>, now: Int = 0 }
 
-pub data Vehicle { truck: Truck, entered: Int? = none, departed: Int? = none }
+pub data Vehicle {
+  truck: Truck,
+  entered: Int? = none,
+  departed: Int? = none,
+  missed: List<Filing>,  // The corrections that haven't reached it, so far.
+}
 
 // One approval for one vehicle.
 pub data Case {
@@ -30,7 +35,8 @@ pub fn Model.after(scenario: Scenario) -> Model {
     for name in cargo.approvals { add_case(edit cases, scenario, vehicle, name) }
   }
 
-  var model = Model { scenario, vehicles: scenario.trucks.map(truck => Vehicle { truck }), cases }
+  vehicles = scenario.trucks.map(truck => Vehicle { truck, missed: truck.corrections })
+  var model = Model { scenario, vehicles, cases }
   for now in 0..=scenario.until {
     model.now = now
     model.correct()
@@ -38,6 +44,11 @@ pub fn Model.after(scenario: Scenario) -> Model {
     model.move_vehicles()
     model.start_work()
     model.spend_minute()
+  }
+
+  // A truck that's still there hasn't missed what's yet to come.
+  for edit vehicle in model.vehicles {
+    if vehicle.departed is none { vehicle.missed.clear() }
   }
 
   model
@@ -67,6 +78,10 @@ fn Model.depends_on(self, case: Case, document: Str) -> Bool {
 }
 
 fn Model.correct(edit self) {
+  for edit vehicle in @vehicles {
+    if vehicle.departed is none { vehicle.missed.retain(correction => correction.at != @now) }
+  }
+
   for index in 0..@cases.size {
     vehicle = @vehicles[@cases[index].vehicle]
     is_affected = vehicle.departed is none and vehicle.truck.corrections.any(correction => {
