@@ -43,5 +43,6 @@
   document that no approval in the scenario reads.
 - Times go up to a billion minutes, so that sums of them can't overflow.
 - Where several things were outstanding, a chain follows the one that was settled last. A tie goes
-  to the yard, then to a document, and then to the approval listed first. For a truck that never
-  left, all that was never settled ties.
+  to the yard, then to a document, and then to an approval. Among those it goes to the one that's
+  listed first, by the approval that's waiting for them or else by the cargo. For a truck that never
+  left, all that wasn't settled by the end of the run ties.

@@ -15,7 +15,7 @@ import ./visit { Visit }
 // Something that a truck can be waiting for.
 type Need = yard | document(Text) | approval(Size)
 
-// A need that wasn't met at some minute. `met` is when it next was, if ever.
+// A need that wasn't met at some minute. `met` is when it next was, if that's within the stay.
 data Unmet { need: Need, met: Int? }
 
 // The links run from `from` to `to`, with no gap and no overlap.
@@ -37,7 +37,7 @@ pub fn chain_of(post: Post, visit: Visit, end: Int) -> List<Link> {
     invariant cursor >= arrival and covers(links.reversed(), cursor, end)
     invariant links.sum(link => link.to - link.from) == end - cursor
 
-    need = cause_at(visit, cursor - 1, followed else holdup(visit, cursor - 1))
+    need = cause_at(visit, cursor - 1, followed else holdup(visit, cursor - 1), end)
     link = link_ending_at(post, visit, need, cursor)
     cursor = max(link.from, arrival)  // What happened before the truck came is no part of its stay.
     links.push(Link { ..link, from: cursor })
@@ -48,12 +48,12 @@ pub fn chain_of(post: Post, visit: Visit, end: Int) -> List<Link> {
 }
 
 // Follows `start` to the thing that was itself being waited for or worked on in that minute.
-fn cause_at(visit: Visit, minute: Int, start: Need) -> Need {
+fn cause_at(visit: Visit, minute: Int, start: Need, end: Int) -> Need {
   var need = start
   while need is :approval(step) {
     need = match visit.histories[step].progress.span_at(minute).value.stage {
       :queued(_) | :working(_) => break
-      :blocked => obstacle(visit, step, minute)
+      :blocked => obstacle(visit, step, minute, end)
       :granted(_) => holdup(visit, minute)
     }
   }
@@ -69,12 +69,12 @@ fn holdup(visit: Visit, minute: Int) -> Need {
 }
 
 // What kept an approval from starting in that minute.
-fn obstacle(visit: Visit, index: Size, minute: Int) -> Need {
+fn obstacle(visit: Visit, index: Size, minute: Int, end: Int) -> Need {
   step = visit.dossier.steps()[index]
   var unmet = List<Unmet?>()
   reads_carried = step.documents.any(document => visit.dossier.trip.lodged_at(document) is none)
   if step.is_inspection or reads_carried { unmet.push(unmet_yard(visit, minute)) }
-  for document in step.documents { unmet.push(unmet_lodging(visit, document, minute)) }
+  for document in step.documents { unmet.push(unmet_lodging(visit, document, minute, end)) }
   for earlier in step.relies_on { unmet.push(unmet_approval(visit, earlier, minute)) }
   last_to_be_met(unmet)
 }
@@ -90,9 +90,10 @@ fn unmet_yard(visit: Visit, minute: Int) -> Unmet? {
   if met is some(at) and at <= minute { none } else { Unmet { need: :yard, met } }
 }
 
-fn unmet_lodging(visit: Visit, document: Str, minute: Int) -> Unmet? {
+fn unmet_lodging(visit: Visit, document: Str, minute: Int, end: Int) -> Unmet? {
   at = try visit.dossier.trip.lodged_at(document)
-  if at <= minute { none } else { Unmet { need: :document(document), met: at } }
+  if at <= minute { return none }
+  Unmet { need: :document(document), met: if at <= end { at } else { none } }
 }
 
 fn unmet_approval(visit: Visit, step: Size, minute: Int) -> Unmet? {

@@ -104,3 +104,17 @@ test "a truck that hasn't left has a chain up to the end of the run" {
   scenario.trucks.push(truck("B", 5))
   expect chain(scenario) == ["5-20 yard_full "]
 }
+
+test "a document that's due after the run ends ties with all else that was never settled" {
+  release = Approval {
+    ..review("release", "customs", 5),
+    documents: ["invoice", "bond"],
+    relies_on: ["assay"],
+  }
+
+  bond = each(100, 101, 500)
+  lorry = Truck { ..truck("A", 0), lodged: [filing("invoice", 101), filing("bond", bond)] }
+  var scenario = post_with([review("assay", "standards", 10), release], [lorry])
+  scenario.until = 100
+  expect chain(scenario) == ["0-100 document_late invoice"]
+}

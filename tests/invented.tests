@@ -19,6 +19,7 @@ pub fn invented_scenario(seed: Int) -> Scenario {
   var cargoes = List<Cargo>()
   for index, count in [approvals.size, rng.below(approvals.size + 1)] {
     var names = approvals[..count].map(approval => approval.name)
+    names += some_of(edit rng, names)  // One that's listed twice counts once.
     rng.shuffle(edit names)
     cargoes.push(Cargo { name: "cargo {index}", approvals: names })
   }
@@ -42,20 +43,29 @@ fn invented_office(edit rng: Rng, name: Str) -> Office {
 }
 
 fn invented_approval(edit rng: Rng, offices: [Office], earlier: [Approval]) -> Approval {
+  // A tie in a chain goes by the order of these lists.
+  var reads = some_of(edit rng, documents)
+  var relies_on = some_of(edit rng, earlier.map(approval => approval.name))
+  rng.shuffle(edit reads)
+  rng.shuffle(edit relies_on)
   Approval {
     name: "approval {earlier.size}",
     office: offices[rng.below(offices.size)].name,
     minutes: 1 + rng.below(12),
     is_inspection: rng.below(2) == 0,
-    documents: some_of(edit rng, documents),
-    relies_on: some_of(edit rng, earlier.map(approval => approval.name)),
+    documents: reads,
+    relies_on,
     valid_for: if rng.below(2) == 0 { none } else { 1 + rng.below(40) },
     renewal_minutes: if rng.below(2) == 0 { none } else { 1 + rng.below(12) },
   }
 }
 
 fn invented_truck(edit rng: Rng, name: Str) -> Truck {
-  lodged = some_of(edit rng, documents).map(document => Filing { document, at: rng.below(70) })
+  // Now and then a document is lodged after the run has ended.
+  lodged = some_of(edit rng, documents).map(document => {
+    Filing { document, at: rng.below(if rng.below(8) == 0 { 300 } else { 70 }) }
+  })
+
   corrections = List.filled_by(rng.below(4), _ => {
     Filing { document: documents[rng.below(documents.size)], at: rng.below(100) }
   })
