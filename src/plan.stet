@@ -70,6 +70,7 @@ pub fn Plan.of(scenario: Scenario) -> Plan fails Problem {
 
   steps = scenario.approvals.map(approval => step_of(approval, offices, office_names))
   reliances = reliances_of(scenario.approvals, approval_names)
+  _ = order_of(List.filled_by(steps.size, index => index), steps, reliances)  // Refuses any ring.
   procedures = scenario.cargoes.map(cargo => {
     Frozen.of(procedure_of(cargo, steps, reliances, approval_names))
   })
@@ -140,16 +141,21 @@ fn reliances_of(approvals: [Approval], names: Names) -> List<(Size, Size)> {
   reliances
 }
 
-fn procedure_of(cargo: Cargo, all: [Step], reliances: [(Size, Size)], names: Names) -> Procedure {
-  owner = "cargo '{cargo.name}'"
-  required = cargo.approvals.map(name => names.index_of(name, owner))
-  order = match graph.dependency_order(required, reliances) {
+// The indexes of the wanted approvals and of all that they rely on, each after what it relies on.
+fn order_of(wanted: [Size], all: [Step], reliances: [(Size, Size)]) -> List<Size> {
+  match graph.dependency_order(wanted, reliances) {
     :sorted(indexes) => indexes
     :cycle(ring) => {
       members = ring.map(index => all[index].name).join(", ")
       fail Problem { kind: :never_grantable, message: "approvals rely on each other: {members}" }
     }
   }
+}
+
+fn procedure_of(cargo: Cargo, all: [Step], reliances: [(Size, Size)], names: Names) -> Procedure {
+  owner = "cargo '{cargo.name}'"
+  required = cargo.approvals.map(name => names.index_of(name, owner))
+  order = order_of(required, all, reliances)
 
   // The planner might have meant to require such an approval or to waive it, so neither is assumed.
   if order.first_where(index => not required.has(index)) is some(missing) {

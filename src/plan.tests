@@ -82,3 +82,10 @@ test "a yard needs a space, and a truck has to arrive before the run ends" {
   expect refusal((edit s) => { s.trucks[0].arrives = 20_161 })
     == "out_of_range: the arrival of truck 'A' is 20161, and has to be at most 20160"
 }
+
+test "a ring of approvals is refused even if no cargo requires them" {
+  expect refusal((edit s) => {
+    s.approvals[1].relies_on.push("release")
+    s.cargoes[0].approvals.clear()
+  }) == "never_grantable: approvals rely on each other: release, search"
+}
