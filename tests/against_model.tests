@@ -1,17 +1,39 @@
 import /borderpost { run }
+import /src/calendar { week }
 import /src/report { Blockage, Crossing, Link, LinkKind, Permit, Round }
-import /src/scenario { Filing }
-import ./invented { invented_scenario }
-import ./model { Model }
+import /src/scenario { Filing, Scenario }
+import ./invented { delayed, invented_scenario, lengthy_scenario }
+import ./model { Model, first_minute }
 import ./model_chain { Subject, subjects }
 
 test "trucks, papers and blockages move as they do in the model" (seed: u32) {
-  expect_same_run(seed)
+  expect_same_run(invented_scenario(seed))
 }
 
 test "so they do in a fixed set of scenarios" {
   set_time_limit(120s)
-  for seed in 0..1500 { expect_same_run(seed) }
+  for seed in 0..1500 { expect_same_run(invented_scenario(seed)) }
+}
+
+test "so they do when a week ends in the middle of the run, however late that is" {
+  set_time_limit(120s)
+  weeks = each(1, 2, 99_000)
+  for seed in 0..300 {
+    expect_same_run(delayed(invented_scenario(seed), weeks * week - seed % 100))
+  }
+}
+
+test "so they do when stays, reviews and permits last for weeks" {
+  set_time_limit(120s)
+  var crossings = List<Crossing>()
+  for seed in 0..60 {
+    scenario = lengthy_scenario(seed)
+    expect_same_run(scenario)
+    crossings.extend(run(scenario).crossings)
+  }
+
+  expect crossings.count(crossing => crossing.departed is not none and crossing.stay > week) >= 10
+  expect crossings.count(crossing => crossing.expiries.any(expiry => expiry.at > week)) >= 10
 }
 
 test "the fixed set has every kind of link, and trucks that do and don't leave" {
@@ -24,8 +46,7 @@ test "the fixed set has every kind of link, and trucks that do and don't leave" 
   expect 10 <= crossings.count(crossing => crossing.departed is none) <= crossings.size / 2
 }
 
-fn expect_same_run(seed: Int) {
-  scenario = invented_scenario(seed)
+fn expect_same_run(scenario: Scenario) {
   report = run(scenario)
   model = Model.after(scenario)
   expect report.crossings.size == scenario.trucks.size
@@ -67,7 +88,7 @@ fn expect_true_expiries(crossing: Crossing, model: Model, index: Size) {
   for expiry in crossing.expiries {
     expect model.case_of(index, expiry.approval).events.has((expiry.at, :expired))
     expect expiry.still_deciding == model.cases.filter_map(case => {
-      is_deciding = case.vehicle == index and case.diary[expiry.at - 1] is not none
+      is_deciding = case.vehicle == index and case.diary.has(expiry.at - 1)
       if is_deciding { copy case.approval.name } else { none }
     })
   }
@@ -92,7 +113,7 @@ fn expect_true_link(link: Link, model: Model, index: Size) {
       case = model.case_of(index, link.subject)
       expect link.office == case.office.name
       for minute in link.from..link.to {
-        (kind, round) = case.diary[minute] else panic("the approval wasn't with its office")
+        (kind, round) = case.diary.get(minute) else panic("the approval wasn't with its office")
         outcome = case.events.first_where(((at, _)) => at > minute).map(((_, event)) => event)
         is_work = kind is :review | :inspection | :joint_inspection
         expect link.kind == if is_work and outcome == :reopened { :abandoned_work } else { kind }
@@ -145,11 +166,11 @@ fn is_settled_at_end(link: Link, model: Model, index: Size) -> Bool {
 }
 
 fn blockages(model: Model) -> List<Blockage> {
-  queue = List.filled_by(model.scenario.until, minute => {
-    model.vehicles.count(vehicle => vehicle.is_on_road(minute))
+  var found = List<Blockage>(), from = first_minute(model.scenario)
+  queue = List.filled_by(model.scenario.until - from, passed => {
+    model.vehicles.count(vehicle => vehicle.is_on_road(from + passed))
   })
 
-  var found = List<Blockage>(), from = 0
   for lengths in queue.chunks_by(length => length > 0) {
     to = from + lengths.size
     if lengths.max() is some(longest_queue) and longest_queue > 0 {

@@ -32,6 +32,44 @@ pub fn invented_scenario(seed: Int) -> Scenario {
   Scenario { yard_spaces, offices, approvals, cargoes, trucks, until: 60 + rng.below(140) }
 }
 
+// The same scenario, with everything in it that many minutes later.
+pub fn delayed(take scenario: Scenario, minutes: Int) -> Scenario {
+  var later = scenario
+  later.until += minutes
+  for edit office in later.offices {
+    for edit shift in office.hours {
+      opens = (shift.opens + minutes) % week
+      shift = Shift { opens, closes: opens + shift.closes - shift.opens }
+    }
+  }
+
+  for edit truck in later.trucks {
+    truck.arrives += minutes
+    for edit filing in truck.lodged { filing.at += minutes }
+    for edit filing in truck.corrections { filing.at += minutes }
+  }
+
+  later
+}
+
+// A run of three weeks. Most offices open for only an hour or two a week, so a review may take more
+// than a week's hours, and a permit may expire between openings.
+pub fn lengthy_scenario(seed: Int) -> Scenario {
+  var rng = random.new(seed), scenario = invented_scenario(seed)
+  scenario.until += 3 * week
+  for edit approval in scenario.approvals {
+    if not approval.is_inspection { approval.minutes *= 1 + rng.below(20) }
+    approval.valid_for = approval.valid_for.map(minutes => minutes * 400)
+  }
+
+  for edit truck in scenario.trucks {
+    truck.arrives += rng.below(2) * week
+    for edit filing in truck.corrections { filing.at += rng.below(3) * week }
+  }
+
+  scenario
+}
+
 fn invented_office(edit rng: Rng, name: Str) -> Office {
   var hours = List.filled_by(1 + rng.below(8), _ => {
     opens = (rng.below(200) - 20).floor_mod(week)

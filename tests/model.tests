@@ -24,8 +24,8 @@ pub data Case {
   is_joint: Bool = false,
   granted: Int? = none,
   events: List<(Int, EventKind)> = [],
-  // For each minute, what was happening to it, if it was with its office.
-  diary: List<(LinkKind, Round)?> = [],
+  // What was happening to it, in each minute that it was with its office.
+  diary: Map<Int, (LinkKind, Round)> = Map(),
 }
 
 pub fn Model.after(scenario: Scenario) -> Model {
@@ -37,7 +37,7 @@ pub fn Model.after(scenario: Scenario) -> Model {
 
   vehicles = scenario.trucks.map(truck => Vehicle { truck, missed: truck.corrections })
   var model = Model { scenario, vehicles, cases }
-  for now in 0..=scenario.until {
+  for now in first_minute(scenario)..=scenario.until {
     model.now = now
     model.correct()
     model.grant_and_expire()
@@ -52,6 +52,13 @@ pub fn Model.after(scenario: Scenario) -> Model {
   }
 
   model
+}
+
+// Nothing happens before the first truck arrives or files something.
+pub fn first_minute(scenario: Scenario) -> Int {
+  filings = scenario.trucks.flat_map(truck => truck.lodged + truck.corrections)
+  minutes = scenario.trucks.map(truck => truck.arrives) + filings.map(filing => filing.at)
+  minutes.min() else scenario.until
 }
 
 fn add_case(edit cases: List<Case>, scenario: Scenario, vehicle: Size, name: Str) {
@@ -224,6 +231,6 @@ fn Model.spend_minute(edit self) {
       if is_open(case.office, @now) { case.work_left = left - 1 } else { doing = :office_closed }
     }
 
-    case.diary.push(doing.map(kind => (kind, case.round)))
+    if doing is some(kind) { case.diary[@now] = (kind, case.round) }
   }
 }

@@ -16,7 +16,7 @@ pub fn subjects(model: Model, index: Size) -> List<Subject> {
       settled_last(model, index, needs_of_truck(model, index), minute)
     }
 
-    while subject is :approval(name) and model.case_of(index, name).diary[minute] is none {
+    while subject is :approval(name) and not model.case_of(index, name).diary.has(minute) {
       subject = settled_last(model, index, needs_of(model, model.case_of(index, name)), minute)
     }
 
