@@ -36,16 +36,20 @@ pub fn Trip.lodged_at(self, document: Str) -> Int? {
   @lodged.first_where(filing => filing.document == document)?.at
 }
 
-// The approvals that a cargo requires. Each comes after those that it relies on.
+// The approvals that a cargo requires. Each comes once, and after those that it relies on.
 pub data Procedure { steps: List<Step> }
   where every index, step in steps {
     every earlier in step.relies_on { earlier < index }
-  }
+  },
+    every index, step in steps {
+      every earlier in 0..index { steps[earlier].name != step.name }
+    }
 
 // An approval, as part of a Procedure.
 pub data Step {
   name: Text,
-  office: Size,  // An index into the plan's offices.
+  approval: ProofOnly<Size> = proof_only(0),  // An index into the scenario's approvals.
+  office: Size,                               // An index into the plan's offices.
   is_inspection: Bool,
   minutes: Int,
   renewal_minutes: Int,
@@ -58,7 +62,73 @@ pub fn Step.minutes_in(self, round: Round) -> Int {
   if round is :renewal { @renewal_minutes } else { @minutes }
 }
 
+pub spec fn are_distinct(names: [Text]) -> Bool {
+  every i in 0..names.size {
+    every j in 0..names.size { i == j or names[i] != names[j] }
+  }
+}
+
+// The trip has the truck's own facts, and a step for just the approvals that its cargo lists.
+pub spec fn is_trip_of(trip: Trip, truck: Truck, scenario: Scenario) -> Bool {
+  trip.truck == truck.name
+    and trip.arrives == truck.arrives
+    and trip.lodged == truck.lodged
+    and trip.corrections == truck.corrections
+    and any cargo in scenario.cargoes {
+      cargo.name == truck.cargo and is_procedure_of(trip.procedure.steps, cargo, scenario)
+    }
+}
+
+pub spec fn is_procedure_of(steps: [Step], cargo: Cargo, scenario: Scenario) -> Bool {
+  (every name in cargo.approvals {
+    any step in steps { step.name == name }
+  })
+    and (every step in steps { cargo.approvals.has(step.name) })
+    and are_steps_of(steps, scenario)
+}
+
+// Each step is one of the scenario's approvals, and its indexes stand for that approval's names.
+pub spec fn are_steps_of(steps: [Step], scenario: Scenario) -> Bool {
+  every step in steps {
+    scenario.approvals.get(step.approval) is some(approval)
+      and is_step_of(step, approval, scenario.offices)
+      and relies_alike(step, approval, steps)
+  }
+}
+
+pub spec fn is_step_of(step: Step, approval: Approval, offices: [Office]) -> Bool {
+  has_terms_of(step, approval)
+    and step.office < offices.size
+    and offices[step.office].name == approval.office
+}
+
+pub spec fn has_terms_of(step: Step, approval: Approval) -> Bool {
+  step.name == approval.name
+    and step.is_inspection == approval.is_inspection
+    and step.minutes == approval.minutes
+    and step.renewal_minutes == (approval.renewal_minutes else approval.minutes)
+    and step.valid_for == approval.valid_for
+    and step.documents == approval.documents
+}
+
+pub spec fn relies_alike(step: Step, approval: Approval, steps: [Step]) -> Bool {
+  step.relies_on.size == approval.relies_on.size and every i, earlier in step.relies_on {
+    earlier < steps.size and steps[earlier].name == approval.relies_on[i]
+  }
+}
+
 pub fn Plan.of(scenario: Scenario) -> Plan fails Problem {
+  claim if succeeds {
+    result.until == scenario.until
+      and result.trips.size == scenario.trucks.size
+      and every index, trip in result.trips { is_trip_of(trip, scenario.trucks[index], scenario) }
+  }
+
+  claim if succeeds {
+    are_distinct(scenario.approvals.map(approval => approval.name))
+      and are_distinct(scenario.cargoes.map(cargo => cargo.name))
+  }
+
   check_minutes(scenario.until, 0, "the end of the run")
   yard_spaces = checked_count(scenario.yard_spaces, "the number of yard spaces")
 
@@ -72,7 +142,7 @@ pub fn Plan.of(scenario: Scenario) -> Plan fails Problem {
   reliances = reliances_of(scenario.approvals, approval_names)
   _ = order_of(List.filled_by(steps.size, index => index), steps, reliances)  // Refuses any ring.
   procedures = scenario.cargoes.map(cargo => {
-    Frozen.of(procedure_of(cargo, steps, reliances, approval_names))
+    Frozen.of(procedure_of(cargo, scenario, steps, reliances, approval_names))
   })
 
   documents = Set.of(steps.flat_map(step => step.documents))
@@ -91,6 +161,10 @@ pub fn Plan.of(scenario: Scenario) -> Plan fails Problem {
 }
 
 fn staffing_of(office: Office) -> Staffing {
+  claim if succeeds {
+    result.name == office.name and result.officers == office.officers
+  }
+
   owner = "office '{office.name}'"
   officers = checked_count(office.officers, "the number of officers in {owner}")
   for shift in office.hours {
@@ -105,6 +179,12 @@ fn staffing_of(office: Office) -> Staffing {
 }
 
 fn step_of(approval: Approval, offices: [Staffing], office_names: Names) -> Step {
+  claim if succeeds {
+    result.office < office_names.list.size
+      and office_names.list[result.office] == approval.office
+      and has_terms_of(result, approval)
+  }
+
   owner = "approval '{approval.name}'"
   office = office_names.index_of(approval.office, owner)
   renewal_minutes = approval.renewal_minutes else approval.minutes
@@ -152,7 +232,20 @@ fn order_of(wanted: [Size], all: [Step], reliances: [(Size, Size)]) -> List<Size
   }
 }
 
-fn procedure_of(cargo: Cargo, all: [Step], reliances: [(Size, Size)], names: Names) -> Procedure {
+fn procedure_of(
+  cargo: Cargo,
+  scenario: Scenario,
+  all: [Step],
+  reliances: [(Size, Size)],
+  names: Names,
+) -> Procedure {
+  proved require all.size == scenario.approvals.size and names.list.size == all.size
+  proved require every index, approval in scenario.approvals {
+    is_step_of(all[index], approval, scenario.offices) and names.list[index] == approval.name
+  }
+
+  claim if succeeds { is_procedure_of(result.steps, cargo, scenario) }
+
   owner = "cargo '{cargo.name}'"
   required = cargo.approvals.map(name => names.index_of(name, owner))
   order = order_of(required, all, reliances)
@@ -163,13 +256,31 @@ fn procedure_of(cargo: Cargo, all: [Step], reliances: [(Size, Size)], names: Nam
     fail Problem { kind: :never_grantable, message }
   }
 
-  var steps = order.map(index => all[index])
-  for (later, earlier) in reliances {
-    position = order.find(later) else continue
-    steps[position].relies_on.push(order.find(earlier) else panic("the order is complete"))
+  // The graph library isn't proved, so its answer is checked, here and by Procedure's `where`.
+  if not required.all(index => order.has(index)) { panic("the order is complete") }
+
+  Procedure {
+    steps: order.map(index => linked(all[index], index, scenario.approvals[index], order, names)),
+  }
+}
+
+// The step, with the positions in `order` of the approvals that it relies on.
+fn linked(step: Step, index: Size, approval: Approval, order: [Size], names: Names) -> Step {
+  claim if succeeds {
+    identical(result, Step { ..step, approval: result.approval, relies_on: result.relies_on })
+      and result.approval == index
+      and result.relies_on.size == approval.relies_on.size
+      and every i, earlier in result.relies_on {
+        earlier < order.size and names.list.get(order[earlier]) == approval.relies_on[i]
+      }
   }
 
-  Procedure { steps }
+  relies_on: List<Size> = approval.relies_on.map(name => {
+    order.find(names.index_of(name, "approval '{approval.name}'"))
+      else panic("the order is complete")
+  })
+
+  Step { ..step, approval: proof_only(index), relies_on }
 }
 
 fn check_truck(truck: Truck, documents: Set<Text>, until: Int) {
@@ -188,9 +299,12 @@ fn check_truck(truck: Truck, documents: Set<Text>, until: Int) {
 }
 
 // The position of each name in a list of offices, approvals or the like.
-type Names { noun: Text, indexes: Map<Text, Size> }
+type Names { noun: Text, indexes: Map<Text, Size>, list: ProofOnly<List<Text>> }
+  claim every name, index in @indexes { index < @list.size and @list[index] == name }
 
 fn Names.of(noun: Str, names: [Text]) -> Names {
+  claim if succeeds { result.list == names and are_distinct(names) }
+
   var indexes = Map<Text, Size>()
   for index, name in names {
     if indexes.has(name) {
@@ -200,10 +314,12 @@ fn Names.of(noun: Str, names: [Text]) -> Names {
     indexes[name] = index
   }
 
-  Names { noun, indexes }
+  Names { noun, indexes, list: proof_only(names) }
 }
 
 fn Names.index_of(self, name: Str, owner: Str) -> Size {
+  claim if succeeds { result < @list.size and @list[result] == name }
+
   @indexes.get(name)
     else fail Problem { kind: :unknown_name, message: "{owner} names an unknown {@noun}, '{name}'" }
 }

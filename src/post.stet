@@ -19,6 +19,9 @@ pub type Post {
 
 // Returns the post as it stands after the plan's last minute.
 pub fn Post.after(plan: Plan) -> Post {
+  claim result.visits.size == plan.trips.size
+  claim every truck, visit in result.visits { identical(visit.dossier.trip, plan.trips[truck]) }
+
   var post = Post {
     desks: plan.offices.map(office => Desk.new(office)),
     visits: plan.trips.map(Visit.new),
