@@ -1,20 +1,18 @@
 // Moves the trucks and their papers through the post, skipping minutes in which nothing can change.
 
-import sorted { SortedSet }
+import ./agenda { Agenda }
 import ./desk { Desk, Ticket }
 import ./dossier { Work }
-import ./plan { Plan, Step }
-import ./visit { Visit }
+import ./plan { Plan, Step, Trip }
+import ./visit { Reopened, Visit }
 import ./yard { Yard }
 
 pub type Post {
   pub readonly desks: List<Desk>,    // For each of the plan's offices.
   pub readonly visits: List<Visit>,  // For each of the plan's trips.
   pub readonly yard: Yard,
-  // When to look at which truck. An entry that's no longer needed is harmless, so none is
-  // withdrawn.
-  agenda: SortedSet<(Int, Size)> = SortedSet.new(),
-  now: Int = 0,
+  agenda: Agenda,
+  now: Int = -1,
 }
 
 // Returns the post as it stands after the plan's last minute.
@@ -26,18 +24,22 @@ pub fn Post.after(plan: Plan) -> Post {
     desks: plan.offices.map(office => Desk.new(office)),
     visits: plan.trips.map(Visit.new),
     yard: Yard.new(plan.yard_spaces),
-  }
-
-  for truck, trip in plan.trips {
-    post.schedule(truck, trip.arrives)
-    for filing in trip.lodged + trip.corrections { post.schedule(truck, filing.at) }
+    agenda: agenda_of(plan.trips),
   }
 
   while post.next_minute() is some(minute) and minute <= plan.until { post.advance_to(minute) }
   post
 }
 
-fn Post.schedule(edit self, truck: Size, minute: Int) { _ = @agenda.add((minute, truck)) }
+fn agenda_of(trips: [Trip]) -> Agenda {
+  var agenda = Agenda.new()
+  for truck, trip in trips {
+    agenda.add(trip.arrives, truck)
+    for filing in trip.lodged + trip.corrections { agenda.add(filing.at, truck) }
+  }
+
+  agenda
+}
 
 fn Post.next_minute(self) -> Int? {
   var minutes = @desks.filter_map(desk => {
@@ -54,18 +56,14 @@ fn Post.advance_to(edit self, minute: Int) {
 
   var changed = List<Size>()
   while @agenda.first() is some((due, truck)) and due == minute {
-    _ = @agenda.pop_first()
-    if @visits[truck].dossier.departed is not none { continue }
-    if @visits[truck].dossier.trip.arrives == minute { @yard.arrive(truck, minute) }
-    @apply_corrections(truck)
+    if not @turn_to(truck) { continue }
     @grant_and_expire(truck)
     @depart_if_cleared(truck)
     changed.push(truck)
   }
 
   while @yard.admit(minute) is some(admission) {
-    @visits[admission.truck].dossier.enter_yard(minute)
-    @visits[admission.truck].replaced = admission.replaces
+    @visits[admission.truck].enter_yard(admission.replaces, minute)
     @depart_if_cleared(admission.truck)
     changed.push(admission.truck)
   }
@@ -81,23 +79,33 @@ fn Post.advance_to(edit self, minute: Int) {
   }
 }
 
+// Takes a truck off the agenda, and deals with its arrival and its corrections. Returns false if it
+// has already left.
+fn Post.turn_to(edit self, truck: Size) -> Bool {
+  @agenda.remove(@now, truck)
+  if @visits[truck].dossier.departed is not none { return false }
+  if @visits[truck].dossier.trip.arrives == @now { @yard.arrive(truck, @now) }
+  reopened = @visits[truck].apply_corrections(@now)
+  @release(truck, reopened)
+  true
+}
+
 // A reopened approval gives up its officer, or its place in the queue.
-fn Post.apply_corrections(edit self, truck: Size) {
-  edit visit = @visits[truck]
-  due = visit.dossier.trip.corrections.filter(correction => correction.at == @now)
-  for correction in due {
-    before = copy visit.dossier.progress
-    for step, is_reopened in visit.dossier.correct(correction.document) {
-      if not is_reopened { continue }
-      visit.log(@now, step, :reopened)
-      edit desk = @desks[visit.dossier.steps()[step].office]
-      match before[step].stage {
-        :working(_) => desk.free_officer(@now)
-        :queued(since) => {
-          _ = desk.queue.remove(Ticket { since, arrives: visit.dossier.trip.arrives, truck, step })
-        }
-        :blocked | :granted(_) => {}
+fn Post.release(edit self, truck: Size, reopened: [Reopened]) {
+  dossier = @visits[truck].dossier
+  for each in reopened {
+    edit desk = @desks[dossier.steps()[each.step].office]
+    match each.stage {
+      :working(_) => desk.free_officer(@now)
+      :queued(since) => {
+        _ = desk.queue.remove(Ticket {
+          since,
+          arrives: dossier.trip.arrives,
+          truck,
+          step: each.step,
+        })
       }
+      :blocked | :granted(_) => {}
     }
   }
 }
@@ -105,20 +113,17 @@ fn Post.apply_corrections(edit self, truck: Size) {
 fn Post.grant_and_expire(edit self, truck: Size) {
   edit visit = @visits[truck]
   for index in 0..visit.dossier.progress.size {
-    if visit.dossier.expire_if_due(index, @now) { visit.log(@now, index, :expired) }
-    if visit.dossier.grant_if_done(index, @now) {
-      visit.log(@now, index, :granted)
+    visit.expire_if_due(index, @now)
+    if visit.grant_if_done(index, @now) {
       @desks[visit.dossier.steps()[index].office].free_officer(@now)
-      if visit.dossier.permit(index, @now)?.expires is some(expiry) {
-        _ = @agenda.add((expiry, truck))
-      }
+      if visit.dossier.permit(index, @now)?.expires is some(expiry) { @agenda.add(expiry, truck) }
     }
   }
 }
 
 fn Post.depart_if_cleared(edit self, truck: Size) {
   edit visit = @visits[truck]
-  if not visit.dossier.depart_if_cleared(@now) { return }
+  if not visit.depart_if_cleared(@now) { return }
 
   // A truck that drives straight through held nobody up, so the blame stays where it was.
   @yard.vacate(if visit.dossier.entered == @now { visit.replaced } else { truck })
@@ -126,17 +131,18 @@ fn Post.depart_if_cleared(edit self, truck: Size) {
 
 // Queues the truck's approvals that have become ready, and withdraws those that no longer are.
 fn Post.update_queues(edit self, truck: Size) {
-  edit dossier = @visits[truck].dossier
-  for step in 0..dossier.progress.size {
-    edit queue = @desks[dossier.steps()[step].office].queue
-    match dossier.progress[step].stage {
-      :blocked if dossier.is_ready(step, @now) => {
-        _ = queue.add(Ticket { since: @now, arrives: dossier.trip.arrives, truck, step })
-        dossier.move_to(step, :queued(@now))
+  edit visit = @visits[truck]
+  arrives = visit.dossier.trip.arrives
+  for step in 0..visit.dossier.progress.size {
+    edit queue = @desks[visit.dossier.steps()[step].office].queue
+    match visit.dossier.progress[step].stage {
+      :blocked if visit.dossier.is_ready(step, @now) => {
+        _ = queue.add(Ticket { since: @now, arrives, truck, step })
+        visit.set_waiting(step, :queued(@now))
       }
-      :queued(since) if not dossier.is_ready(step, @now) => {
-        _ = queue.remove(Ticket { since, arrives: dossier.trip.arrives, truck, step })
-        dossier.move_to(step, :blocked)
+      :queued(since) if not visit.dossier.is_ready(step, @now) => {
+        _ = queue.remove(Ticket { since, arrives, truck, step })
+        visit.set_waiting(step, :blocked)
       }
       else => {}
     }
@@ -195,10 +201,9 @@ fn Post.start(edit self, ticket: Ticket, is_joint: Bool) {
   calendar = @desks[@step_of(ticket).office].office.calendar
   edit visit = @visits[ticket.truck]
   ends = calendar.finish(@now, visit.dossier.minutes_for(ticket.step))
-  visit.dossier.move_to(ticket.step, :working(Work { ends, is_joint }))
-  visit.log(@now, ticket.step, if is_joint { :started_jointly } else { :started })
+  visit.start(ticket.step, Work { ends, is_joint }, @now)
   visit.record(@now)
-  @schedule(ticket.truck, ends)
+  @agenda.add(ends, ticket.truck)
 }
 
 fn Post.step_of(self, ticket: Ticket) -> read Step {
