@@ -1,5 +1,10 @@
 // An office's opening hours, which repeat every week.
 
+import ./hours {
+  is_open, is_open_throughout, open_minutes, open_minutes_add, repeats_weekly, steady_minutes,
+  whole_weeks_minutes,
+}
+
 pub const week = 7 * 24 * 60
 
 // A time when an office is open, in minutes from the start of the week. It includes `opens` and not
@@ -7,32 +12,72 @@ pub const week = 7 * 24 * 60
 pub data Shift { opens: Int, closes: Int }
 
 pub type Calendar {
+  pub readonly hours: ProofOnly<List<Shift>>,
   is_open_at: List<Bool>,  // For each minute of the week.
   changes: List<Int>,      // The minutes of the week when the office opens or closes, in order.
   weekly_minutes: Int,
 } where is_open_at.size == week, weekly_minutes > 0
+  claim every minute in 0..week { @is_open_at[minute] == is_open(@hours, minute) }
+  claim lists_changes(@changes, @is_open_at, week)
+  claim @weekly_minutes == open_minutes(@hours, 0, week)
+
+// The list has the minutes before `to` that differ from the one before, in order.
+spec fn lists_changes(changes: [Int], is_open_at: [Bool], to: Int) -> Bool {
+  is_open_at.size == week
+    and to <= week
+    and changes.is_sorted()
+    and (every change in changes { 0 <= change < to })
+    and every minute in 0..to {
+      changes.has(minute) == (is_open_at[minute] != is_open_at[(minute - 1).floor_mod(week)])
+    }
+}
 
 // Shifts that touch or overlap make one opening. Returns none if the office would never open.
 pub fn Calendar.of(shifts: [Shift]) -> Calendar? {
+  claim if result is some(calendar) { calendar.hours == shifts }
+
   var is_open_at = List.filled(week, false)
-  for shift in shifts {
-    for minute in shift.opens..shift.closes { is_open_at[minute.floor_mod(week)] = true }
+  for done, shift in shifts {
+    invariant every at in 0..week { is_open_at[at] == is_open(shifts[..done], at) }
+
+    for minute in shift.opens..shift.closes {
+      invariant every at in 0..week {
+        is_open_at[at]
+          == (is_open(shifts[..done], at)
+            or (at - shift.opens).floor_mod(week) < minute - shift.opens)
+      }
+
+      is_open_at[minute.floor_mod(week)] = true
+    }
   }
 
   var changes = List<Int>()
   for minute in 0..week {
+    invariant lists_changes(changes, is_open_at, minute)
+
     if is_open_at[minute] != is_open_at[(minute - 1).floor_mod(week)] { changes.push(minute) }
   }
 
-  weekly_minutes = is_open_at.count(is_open => is_open)
+  weekly_minutes = is_open_at.count(flag => flag)
+  proof counts_open_minutes(shifts, is_open_at, week)
   if weekly_minutes == 0 { return none }
-  Calendar { is_open_at, changes, weekly_minutes }
+  Calendar { hours: proof_only(shifts), is_open_at, changes, weekly_minutes }
 }
 
-pub fn Calendar.is_open(self, minute: Int) -> Bool { @is_open_at[minute.floor_mod(week)] }
+pub fn Calendar.is_open(self, minute: Int) -> Bool {
+  claim result == is_open(@hours, minute) by { repeats_weekly(@hours, minute) }
+
+  @is_open_at[minute.floor_mod(week)]
+}
 
 // The first time after `minute` that the office opens or closes, or none if it's always open.
 pub fn Calendar.next_change(self, minute: Int) -> Int? {
+  claim if result is some(change) { change > minute and is_steady(@hours, minute, change) } by {
+    if result is some(change) { steady_between_changes(self, minute, change) }
+  }
+
+  claim (result is none) == @changes.is_empty()
+
   first = try @changes.first()
   offset = minute.floor_mod(week)
   passed = @changes.partition_point(change => change <= offset)
@@ -41,6 +86,18 @@ pub fn Calendar.next_change(self, minute: Int) -> Int? {
 
 // The last time up to `minute` that the office opened or closed, or none if it's always open.
 pub fn Calendar.last_change(self, minute: Int) -> Int? {
+  claim if result is some(change) {
+    change <= minute and is_steady(@hours, change, minute + 1)
+  } by {
+    if result is some(change) { steady_between_changes(self, change, minute + 1) }
+  }
+
+  claim if result is none {
+    every other: Int { is_open(@hours, other) }
+  } by {
+    open_without_changes(self)
+  }
+
   last = try @changes.last()
   offset = minute.floor_mod(week)
   passed = @changes.partition_point(change => change <= offset)
@@ -49,12 +106,18 @@ pub fn Calendar.last_change(self, minute: Int) -> Int? {
 
 // The first time after `minute` that the office opens, or none if it never closes.
 pub fn Calendar.next_opening(self, minute: Int) -> Int? {
+  claim if result is some(opening) { opening > minute }
+
   change = try @next_change(minute)
   if @is_open(change) { change } else { @next_change(change) }
 }
 
 // Whether the office is open for `minutes` from `start` without a break.
 pub fn Calendar.stays_open(self, start: Int, minutes: Int) -> Bool {
+  claim if result { is_open_throughout(@hours, start, start + minutes) } by {
+    open_without_changes(self)
+  }
+
   closing = @next_change(start) else return true
   @is_open(start) and start + minutes <= closing
 }
@@ -67,14 +130,59 @@ pub fn Calendar.ever_stays_open(self, minutes: Int) -> Bool {
 // When `minutes` of work that begins at `start` ends, if it pauses while the office is closed.
 pub fn Calendar.finish(self, start: Int, minutes: Int) -> Int {
   require minutes > 0
+  claim result > start and open_minutes(@hours, start, result) == minutes
 
   whole_weeks = (minutes - 1) / @weekly_minutes
   var now = start + whole_weeks * week, left = minutes - whole_weeks * @weekly_minutes
+  proof whole_weeks_minutes(@hours, start, whole_weeks)
   while not @stays_open(now, left) {
+    invariant now >= start and left > 0 and open_minutes(@hours, start, now) + left == minutes
+
     change = @next_change(now) else panic("an office that never closes stays open")
+    proof steady_minutes(@hours, now, change)
+    proof open_minutes_add(@hours, start, now, change)
     if @is_open(now) { left -= change - now }
     now = change
   }
 
+  proof steady_minutes(@hours, now, now + left)
+  proof open_minutes_add(@hours, start, now, now + left)
   now + left
+}
+
+// The office neither opens nor closes between these times.
+pub spec fn is_steady(hours: [Shift], from: Int, to: Int) -> Bool {
+  every minute in from..to { is_open(hours, minute) == is_open(hours, from) }
+}
+
+proof fn steady_between_changes(calendar: Calendar, from: Int, to: Int) {
+  require every minute in from + 1..to { not calendar.changes.has(minute.floor_mod(week)) }
+  claim is_steady(calendar.hours, from, to)
+  decreases to - from
+
+  if to <= from + 1 { return }
+  steady_between_changes(calendar, from, to - 1)
+  repeats_weekly(calendar.hours, to - 1)
+  repeats_weekly(calendar.hours, to - 2)
+}
+
+proof fn open_without_changes(calendar: Calendar) {
+  claim if calendar.changes.is_empty() {
+    every minute: Int { is_open(calendar.hours, minute) }
+  }
+
+  if not calendar.changes.is_empty() { return }
+  steady_between_changes(calendar, 0, week)
+  steady_minutes(calendar.hours, 0, week)
+  prove every minute: Int { is_open(calendar.hours, minute) } by {
+    repeats_weekly(calendar.hours, minute)
+  }
+}
+
+proof fn counts_open_minutes(hours: [Shift], flags: [Bool], to: Int) {
+  require 0 <= to <= flags.size, every minute in 0..to { flags[minute] == is_open(hours, minute) }
+  claim flags[..to].count(flag => flag) == open_minutes(hours, 0, to)
+  decreases to
+
+  if to > 0 { counts_open_minutes(hours, flags, to - 1) }
 }
