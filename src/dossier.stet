@@ -142,12 +142,12 @@ fn Progress.has_earlier_work(self) -> Bool {
 }
 
 // The step is waiting to be done from scratch.
-spec fn is_unstarted(progress: Progress) -> Bool {
+pub spec fn is_unstarted(progress: Progress) -> Bool {
   progress.stage is :blocked | :queued(_) and progress.round is :first | :rework
 }
 
 // A step depends on a document if it reads it, or relies on a step that depends on it.
-spec fn depends_on(steps: [Step], index: Int, document: Str) -> Bool {
+pub spec fn depends_on(steps: [Step], index: Int, document: Str) -> Bool {
   decreases index
 
   step = steps.get(index) else return false

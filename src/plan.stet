@@ -26,6 +26,13 @@ pub data Trip {
   corrections: List<Filing>,
 }
 
+// Nothing in it happens before minute 0.
+pub spec fn Trip.is_in_time(self) -> Bool {
+  @arrives >= 0
+    and (every filing in @lodged { filing.at >= 0 })
+    and every filing in @corrections { filing.at >= 0 }
+}
+
 // Whether the post has heard of the truck, by its arrival or a lodged document.
 pub fn Trip.is_known(self, now: Int) -> Bool {
   @arrives <= now or @lodged.any(filing => filing.at <= now)
@@ -127,6 +134,10 @@ pub fn Plan.of(scenario: Scenario) -> Plan fails Problem {
   claim if succeeds {
     are_distinct(scenario.approvals.map(approval => approval.name))
       and are_distinct(scenario.cargoes.map(cargo => cargo.name))
+  }
+
+  claim if succeeds {
+    result.until >= 0 and every trip in result.trips { trip.is_in_time() }
   }
 
   check_minutes(scenario.until, 0, "the end of the run")
@@ -284,6 +295,10 @@ fn linked(step: Step, index: Size, approval: Approval, order: [Size], names: Nam
 }
 
 fn check_truck(truck: Truck, documents: Set<Text>, until: Int) {
+  claim if succeeds {
+    truck.arrives >= 0 and every filing in truck.lodged + truck.corrections { filing.at >= 0 }
+  }
+
   owner = "truck '{truck.name}'"
   check_range(truck.arrives, 0, until, "the arrival of {owner}")
   _ = Names.of("lodged document of {owner}", truck.lodged.map(filing => filing.document))

@@ -4,6 +4,7 @@ import ./agenda { Agenda }
 import ./desk { Desk, Ticket }
 import ./dossier { Work }
 import ./plan { Plan, Step, Trip }
+import ./scenario { Filing }
 import ./visit { Reopened, Visit }
 import ./yard { Yard }
 
@@ -14,11 +15,58 @@ pub type Post {
   agenda: Agenda,
   now: Int = -1,
 }
+  claim is_on_time(@visits, @agenda, @now)
+
+// No truck is ahead of the time or of its entries in the agenda, which has all that it's due.
+spec fn is_on_time(visits: [Visit], agenda: Agenda, now: Int) -> Bool {
+  (every minute: Int, truck: Size {
+    if agenda.has(minute, truck) {
+      minute >= now and truck < visits.size and visits[truck].clock < minute
+    }
+  })
+    and every truck, visit in visits {
+      visit.clock <= now
+        and (visit.dossier.departed is not none
+          or every correction in visit.dossier.trip.corrections {
+            correction.at <= visit.clock or agenda.has(correction.at, truck)
+          })
+    }
+}
+
+// The agenda has nothing left up to that minute.
+spec fn Post.is_done_with(self, last: Int) -> Bool {
+  every minute: Int, truck: Size {
+    if @agenda.has(minute, truck) { minute > last }
+  }
+}
+
+// The truck is the one that's being dealt with.
+spec fn Post.is_at(self, truck: Size) -> Bool {
+  truck < @visits.size and @visits[truck].clock == @now
+}
+
+pub spec fn Post.follows(self, plan: Plan) -> Bool {
+  @visits.size == plan.trips.size
+    and every truck, visit in @visits { identical(visit.dossier.trip, plan.trips[truck]) }
+}
+
+// It has the same trucks, at the same time, and the agenda has only gained what's yet to come.
+spec fn Post.continues(self, before: Post) -> Bool {
+  @now == before.now
+    and @visits.size == before.visits.size
+    and (every truck, visit in @visits {
+      identical(visit.dossier.trip, before.visits[truck].dossier.trip)
+    })
+    and every minute: Int, truck: Size {
+      if @agenda.has(minute, truck) { minute > @now or before.agenda.has(minute, truck) }
+    }
+}
 
 // Returns the post as it stands after the plan's last minute.
 pub fn Post.after(plan: Plan) -> Post {
-  claim result.visits.size == plan.trips.size
-  claim every truck, visit in result.visits { identical(visit.dossier.trip, plan.trips[truck]) }
+  proved require plan.until >= 0 and every trip in plan.trips { trip.is_in_time() }
+  claim result.follows(plan)
+  claim every visit in result.visits { visit.is_finished(plan.until) }
 
   var post = Post {
     desks: plan.offices.map(office => Desk.new(office)),
@@ -27,21 +75,58 @@ pub fn Post.after(plan: Plan) -> Post {
     agenda: agenda_of(plan.trips),
   }
 
-  while post.next_minute() is some(minute) and minute <= plan.until { post.advance_to(minute) }
+  while post.next_minute() is some(minute) and minute <= plan.until {
+    invariant post.follows(plan) and post.now <= plan.until and post.is_done_with(post.now)
+
+    post.advance_to(minute)
+  }
+
   post
 }
 
 fn agenda_of(trips: [Trip]) -> Agenda {
+  proved require every trip in trips { trip.is_in_time() }
+  claim is_agenda_of(result, trips)
+
   var agenda = Agenda.new()
   for truck, trip in trips {
+    invariant is_agenda_of(agenda, trips[..truck])
+
     agenda.add(trip.arrives, truck)
-    for filing in trip.lodged + trip.corrections { agenda.add(filing.at, truck) }
+    add_filings(edit agenda, truck, trip.lodged)
+    add_filings(edit agenda, truck, trip.corrections)
   }
 
   agenda
 }
 
+spec fn is_agenda_of(agenda: Agenda, trips: [Trip]) -> Bool {
+  (every minute: Int, truck: Size {
+    if agenda.has(minute, truck) { minute >= 0 and truck < trips.size }
+  })
+    and every truck, trip in trips {
+      agenda.has(trip.arrives, truck)
+        and every correction in trip.corrections { agenda.has(correction.at, truck) }
+    }
+}
+
+fn add_filings(edit agenda: Agenda, filer: Size, filings: [Filing]) {
+  claim every minute: Int, truck: Size {
+    agenda.has(minute, truck)
+      == ((old agenda).has(minute, truck)
+        or (truck == filer and any filing in filings { filing.at == minute }))
+  }
+
+  for filing in filings { agenda.add(filing.at, filer) }
+}
+
 fn Post.next_minute(self) -> Int? {
+  proved require @is_done_with(@now)
+  claim if result is some(minute) { minute > @now and @is_done_with(minute - 1) }
+  claim if result is none {
+    every minute: Int, truck: Size { not @agenda.has(minute, truck) }
+  }
+
   var minutes = @desks.filter_map(desk => {
     if desk.queue.is_empty() { none } else { desk.office.calendar.next_opening(@now) }
   })
@@ -52,10 +137,19 @@ fn Post.next_minute(self) -> Int? {
 
 // The order here settles every tie within a minute, as NOTES.md describes.
 fn Post.advance_to(edit self, minute: Int) {
+  proved require minute > @now and @is_done_with(minute - 1)
+  claim @now == minute and @is_done_with(minute) and @visits.size == old @visits.size
+  claim every truck, visit in @visits {
+    identical(visit.dossier.trip, (old @visits)[truck].dossier.trip)
+  }
+
   @now = minute
+  spec before = self
 
   var changed = List<Size>()
   while @agenda.first() is some((due, truck)) and due == minute {
+    invariant @continues(before)
+
     if not @turn_to(truck) { continue }
     @grant_and_expire(truck)
     @depart_if_cleared(truck)
@@ -63,25 +157,38 @@ fn Post.advance_to(edit self, minute: Int) {
   }
 
   while @yard.admit(minute) is some(admission) {
+    invariant @continues(before) and @is_done_with(minute)
+
     @visits[admission.truck].enter_yard(admission.replaces, minute)
     @depart_if_cleared(admission.truck)
     changed.push(admission.truck)
   }
 
   for truck in changed {
+    invariant @continues(before) and @is_done_with(minute)
+
     @update_queues(truck)
     @visits[truck].record(minute)
   }
 
   while @next_ticket() is some(ticket) {
+    invariant @continues(before) and @is_done_with(minute)
+
     team = @assign_officers(ticket)
-    for member in team { @start(member, is_joint: team.size > 1) }
+    for member in team {
+      invariant @continues(before) and @is_done_with(minute)
+
+      @start(member, is_joint: team.size > 1)
+    }
   }
 }
 
 // Takes a truck off the agenda, and deals with its arrival and its corrections. Returns false if it
 // has already left.
 fn Post.turn_to(edit self, truck: Size) -> Bool {
+  proved require @agenda.has(@now, truck)
+  claim @continues(old self) and if result { @is_at(truck) }
+
   @agenda.remove(@now, truck)
   if @visits[truck].dossier.departed is not none { return false }
   if @visits[truck].dossier.trip.arrives == @now { @yard.arrive(truck, @now) }
@@ -92,6 +199,8 @@ fn Post.turn_to(edit self, truck: Size) -> Bool {
 
 // A reopened approval gives up its officer, or its place in the queue.
 fn Post.release(edit self, truck: Size, reopened: [Reopened]) {
+  claim identical(self, Post { ..old self, desks: @desks })
+
   dossier = @visits[truck].dossier
   for each in reopened {
     edit desk = @desks[dossier.steps()[each.step].office]
@@ -111,6 +220,9 @@ fn Post.release(edit self, truck: Size, reopened: [Reopened]) {
 }
 
 fn Post.grant_and_expire(edit self, truck: Size) {
+  proved require @is_at(truck)
+  claim @continues(old self) and @is_at(truck)
+
   edit visit = @visits[truck]
   for index in 0..visit.dossier.progress.size {
     visit.expire_if_due(index, @now)
@@ -122,6 +234,9 @@ fn Post.grant_and_expire(edit self, truck: Size) {
 }
 
 fn Post.depart_if_cleared(edit self, truck: Size) {
+  proved require @is_at(truck)
+  claim @continues(old self) and @is_at(truck)
+
   edit visit = @visits[truck]
   if not visit.depart_if_cleared(@now) { return }
 
@@ -131,6 +246,8 @@ fn Post.depart_if_cleared(edit self, truck: Size) {
 
 // Queues the truck's approvals that have become ready, and withdraws those that no longer are.
 fn Post.update_queues(edit self, truck: Size) {
+  claim @continues(old self)
+
   edit visit = @visits[truck]
   arrives = visit.dossier.trip.arrives
   for step in 0..visit.dossier.progress.size {
@@ -173,6 +290,8 @@ fn Post.can_start(self, ticket: Ticket) -> Bool {
 // Assigns an officer to `lead`. If that's an inspection, the truck's other inspections join it,
 // ahead of their own queues, wherever an officer is free. Returns the tickets that got an officer.
 fn Post.assign_officers(edit self, lead: Ticket) -> List<Ticket> {
+  claim identical(self, Post { ..old self, desks: @desks })
+
   var candidates: List<Ticket> = [lead]
   if @step_of(lead).is_inspection { candidates = @inspections_that_can_start(lead.truck) }
 
@@ -198,6 +317,9 @@ fn Post.inspections_that_can_start(self, truck: Size) -> List<Ticket> {
 }
 
 fn Post.start(edit self, ticket: Ticket, is_joint: Bool) {
+  proved require @is_done_with(@now)
+  claim @continues(old self)
+
   calendar = @desks[@step_of(ticket).office].office.calendar
   edit visit = @visits[ticket.truck]
   ends = calendar.finish(@now, visit.dossier.minutes_for(ticket.step))

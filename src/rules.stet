@@ -1,6 +1,6 @@
 // The rules that `run` is proved to keep, in terms of only the scenario and the report.
 
-import ./report { Crossing, Permit }
+import ./report { Crossing, Event, EventKind, Permit }
 import ./scenario { Approval, Scenario, Truck }
 
 // The truck's cargo lists the approval.
@@ -30,4 +30,30 @@ pub spec fn is_permit_for(permit: Permit, approval: Approval, moment: Int) -> Bo
   if permit.approval != approval.name or moment < permit.granted { return false }
   expiry = permit.expires else return approval.valid_for is none
   moment < expiry and approval.valid_for is some(minutes) and expiry - permit.granted == minutes
+}
+
+// All that the report says happened to one approval, in order.
+pub spec fn story_of(events: [Event], approval: Str) -> [Event] {
+  events.filter(event => event.approval == approval)
+}
+
+// The last thing to have happened by the end of that minute.
+pub spec fn latest(story: [Event], minute: Int) -> EventKind? {
+  last = story.last() else return none
+  if last.at <= minute { last.kind } else { latest(story[..story.size - 1], minute) }
+}
+
+// When that minute began, there was work to undo: the approval was under way, granted or expired.
+pub spec fn had_begun(story: [Event], minute: Int) -> Bool {
+  latest(story, minute - 1) is some(kind) and kind is not :reopened
+}
+
+pub spec fn was_reopened(story: [Event], minute: Int) -> Bool {
+  any event in story { event.kind is :reopened and event.at == minute }
+}
+
+pub spec fn was_started_since(story: [Event], minute: Int) -> Bool {
+  any event in story {
+    event.kind is :started | :started_jointly and event.at >= minute
+  }
 }

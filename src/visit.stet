@@ -1,8 +1,15 @@
 // A truck's dossier, with the record of what has happened to it.
 
-import ./dossier { Dossier, Progress, Stage, Work }
+part proofs/visit
+
+import ./dossier { Dossier, Progress, Stage, Work, depends_on, is_unstarted }
 import ./plan { Trip }
 import ./report { Event, EventKind, Expiry }
+import ./rules { story_of }
+import ./story {
+  has_no_correction, heeds, heeds_at_first, heeds_corrections, heeds_event, heeds_later,
+  is_corrected, leads,
+}
 import ./timeline { Timeline }
 
 // Only its own methods can change the dossier, so nothing happens to it that isn't logged.
@@ -12,6 +19,26 @@ pub type Visit {
   pub readonly events: List<Event> = [],
   // The last truck to have parked in its yard space before it.
   pub readonly replaced: Size? = none,
+  // The last minute that it has been brought up to.
+  pub readonly clock: ProofOnly<Int> = proof_only(-1),
+}
+  claim is_logged(@dossier, @events, @clock)
+  claim if @dossier.departed is some(moment) { moment == @clock }
+
+pub spec fn is_logged(dossier: Dossier, events: [Event], clock: Int) -> Bool {
+  every index, step in dossier.trip.procedure.steps {
+    heeds(story_of(events, step.name), dossier.progress[index], dossier.trip, index, clock)
+  }
+}
+
+// It can be moved on to `now` without missing a correction.
+pub spec fn Visit.is_current(self, now: Int) -> Bool {
+  @clock <= now and has_no_correction(@dossier.trip, @clock, now)
+}
+
+// It has had each correction that's made by the end of its stay, in a run that ends at `until`.
+pub spec fn Visit.is_finished(self, until: Int) -> Bool {
+  @clock <= until and (@dossier.departed is not none or @is_current(until))
 }
 
 pub data History {
@@ -20,6 +47,13 @@ pub data History {
 }
 
 pub fn Visit.new(trip: Trip) -> Visit {
+  claim identical(result.dossier.trip, trip) and result.clock == -1 and result.events.is_empty()
+  claim result.dossier.entered is none and result.dossier.departed is none
+
+  prove every index in 0..trip.procedure.steps.size { heeds([], Progress {}, trip, index, -1) } by {
+    heeds_at_first(trip, index)
+  }
+
   Visit { dossier: Dossier.new(trip), histories: trip.procedure.steps.map(_ => History {}) }
 }
 
@@ -28,54 +62,190 @@ pub data Reopened { step: Size, stage: Stage }
 
 // Applies the corrections that are made in this minute.
 pub fn Visit.apply_corrections(edit self, now: Int) -> List<Reopened> {
+  proved require @dossier.departed is none and @is_current(now - 1)
+  claim @clock == now and has_same_trip(@dossier, old @dossier)
+
+  spec (dossier, events, clock) = (@dossier, @events, @clock)
+  reopened = reopen_all(edit @dossier, edit @events, now)
+  @clock = proof_only(now)
+  prove every index, step in dossier.trip.procedure.steps {
+    heeds(story_of(@events, step.name), @dossier.progress[index], dossier.trip, index, now)
+  } by {
+    heeds_corrections(
+      story_of(events, step.name),
+      dossier.progress[index],
+      dossier.trip,
+      index,
+      clock,
+      Event { at: now, approval: step.name, kind: :reopened },
+    )
+  }
+
+  reopened
+}
+
+// The dossiers differ only in their progress.
+pub spec fn has_same_trip(dossier: Dossier, other: Dossier) -> Bool {
+  identical(dossier.trip, other.trip)
+    and dossier.entered == other.entered
+    and dossier.departed == other.departed
+}
+
+fn reopen_all(edit dossier: Dossier, edit events: List<Event>, now: Int) -> List<Reopened> {
+  proved require dossier.departed is none
+  claim has_same_trip(dossier, old dossier)
+  claim every index in 0..dossier.progress.size {
+    is_reopened_if(
+      is_corrected(dossier.trip, index, now),
+      dossier,
+      events,
+      old dossier,
+      old events,
+      index,
+      now,
+    )
+  }
+
   var reopened = List<Reopened>()
-  due = @dossier.trip.corrections.filter(correction => correction.at == now)
-  for correction in due {
-    before = copy @dossier.progress
-    for step, is_reopened in @dossier.correct(correction.document) {
-      if not is_reopened { continue }
-      @events.push(event_of(@dossier, step, :reopened, now))
-      reopened.push(Reopened { step, stage: before[step].stage })
+  due = dossier.trip.corrections.filter(correction => correction.at == now)
+  for done, correction in due {
+    invariant has_same_trip(dossier, old dossier)
+    invariant every index in 0..dossier.progress.size {
+      is_reopened_if(
+        any each in due[..done] {
+          depends_on(dossier.trip.procedure.steps, index, each.document)
+        },
+        dossier,
+        events,
+        old dossier,
+        old events,
+        index,
+        now,
+      )
     }
+
+    reopened.append(reopen(edit dossier, edit events, correction.document, now))
+  }
+
+  reopened
+}
+
+fn reopen(
+  edit dossier: Dossier,
+  edit events: List<Event>,
+  document: Str,
+  now: Int,
+) -> List<Reopened> {
+  proved require dossier.departed is none
+  claim has_same_trip(dossier, old dossier)
+  claim every index in 0..dossier.progress.size {
+    is_reopened_if(
+      depends_on(dossier.trip.procedure.steps, index, document),
+      dossier,
+      events,
+      old dossier,
+      old events,
+      index,
+      now,
+    )
+  }
+
+  var reopened = List<Reopened>()
+  before = copy dossier.progress
+  flags = dossier.correct(document)
+  for step, is_reopened in flags {
+    invariant every index, each in dossier.trip.procedure.steps {
+      story_of(events, each.name)
+        == if index < step and flags[index] {
+          story_of(old events, each.name)
+            + [Event { at: now, approval: each.name, kind: :reopened }]
+        } else {
+          story_of(old events, each.name)
+        }
+    }
+
+    if not is_reopened { continue }
+    events.push(event_of(dossier, step, :reopened, now))
+    reopened.push(Reopened { step, stage: before[step].stage })
   }
 
   reopened
 }
 
 pub fn Visit.expire_if_due(edit self, step: Size, now: Int) {
-  if @dossier.expire_if_due(step, now) { @events.push(event_of(@dossier, step, :expired, now)) }
+  proved require @clock == now
+  claim @clock == now and has_same_trip(@dossier, old @dossier)
+
+  spec (dossier, events) = (@dossier, @events)
+  if @dossier.expire_if_due(step, now) {
+    @events.push(event_of(@dossier, step, :expired, now))
+    proof logs_event(dossier, @dossier, events, step, @events[events.size])
+  }
 }
 
 // Returns whether the step was granted.
 pub fn Visit.grant_if_done(edit self, step: Size, now: Int) -> Bool {
+  proved require @clock == now
+  claim @clock == now and has_same_trip(@dossier, old @dossier)
+
+  spec (dossier, events) = (@dossier, @events)
   is_done = @dossier.grant_if_done(step, now)
-  if is_done { @events.push(event_of(@dossier, step, :granted, now)) }
+  if is_done {
+    @events.push(event_of(@dossier, step, :granted, now))
+    proof logs_event(dossier, @dossier, events, step, @events[events.size])
+  }
+
   is_done
 }
 
 // Notes that a step has joined its office's queue, or has left it without being started.
 pub fn Visit.set_waiting(edit self, step: Size, stage: Stage) {
   require stage is :blocked | :queued(_) and @dossier.progress[step].stage is :blocked | :queued(_)
+  claim @clock == old @clock and @events == old @events and has_same_trip(@dossier, old @dossier)
 
   @dossier.move_to(step, stage)
 }
 
 pub fn Visit.start(edit self, step: Size, work: Work, now: Int) {
   require @dossier.progress[step].stage is :queued(_)
+  proved require work.ends > now and (@dossier.departed is not none or @is_current(now))
+  claim @clock == now and has_same_trip(@dossier, old @dossier)
 
+  spec (dossier, events, clock) = (@dossier, @events, @clock)
   @dossier.move_to(step, :working(work))
   @events.push(
     event_of(@dossier, step, if work.is_joint { :started_jointly } else { :started }, now)
   )
+  @clock = proof_only(now)
+  proof stays_logged(dossier, events, clock, now)
+  proof logs_event(dossier, @dossier, events, step, @events[events.size])
 }
 
 pub fn Visit.enter_yard(edit self, replaced: Size?, now: Int) {
+  require @dossier.departed is none
+  proved require @dossier.departed is not none or @is_current(now)
+  claim @clock == now and @events == old @events and identical(@dossier.trip, old @dossier.trip)
+  claim @dossier.entered == now and @dossier.departed is none
+
+  proof stays_logged(@dossier, @events, @clock, now)
   @dossier.enter_yard(now)
   @replaced = replaced
+  @clock = proof_only(now)
 }
 
 // Returns whether the truck left.
-pub fn Visit.depart_if_cleared(edit self, now: Int) -> Bool { @dossier.depart_if_cleared(now) }
+pub fn Visit.depart_if_cleared(edit self, now: Int) -> Bool {
+  proved require @clock == now
+  claim @clock == now and @events == old @events and identical(@dossier.trip, old @dossier.trip)
+  claim @dossier.entered == old @dossier.entered and old @dossier.departed is none
+  claim if result {
+    @dossier.departed == now and @dossier.entered is not none
+  } else {
+    @dossier.departed is none
+  }
+
+  @dossier.depart_if_cleared(now)
+}
 
 fn event_of(dossier: Dossier, step: Size, kind: EventKind, now: Int) -> Event {
   Event { at: now, approval: dossier.steps()[step].name, kind }
@@ -83,6 +253,8 @@ fn event_of(dossier: Dossier, step: Size, kind: EventKind, now: Int) -> Event {
 
 // Brings the histories up to date. Call this after the minute's last change to the dossier.
 pub fn Visit.record(edit self, now: Int) {
+  claim identical(@dossier, old @dossier) and @events == old @events and @clock == old @clock
+
   for step, progress in @dossier.progress {
     @histories[step].progress.set(now, progress)
     @histories[step].validity.set(now, progress.stage is :granted(_))

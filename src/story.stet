@@ -1,0 +1,135 @@
+// Ties one step's progress to its story, which is the events that were logged for it. It's all for
+// proofs, and none of it runs.
+
+import ./dossier { Progress, depends_on, is_unstarted }
+import ./plan { Trip }
+import ./report { Event }
+import ./rules { had_begun, latest, was_reopened, was_started_since }
+
+// The story has nothing after `clock`, and ends with what brought the step to where it is.
+pub spec fn tells(story: [Event], progress: Progress, clock: Int) -> Bool {
+  (every event in story { event.at <= clock }) and match progress.stage {
+    :working(_) => story.last()?.kind is some(:started | :started_jointly)
+    :granted(at) => story.last() is some(last) and last.kind is :granted and last.at == at
+    :blocked | :queued(_) => match progress.round {
+      :first => story.size == 0
+      :renewal => story.last()?.kind is some(:expired)
+      :rework => story.last()?.kind is some(:reopened)
+    }
+  }
+}
+
+// A document that the step depends on is corrected in that minute.
+pub spec fn is_corrected(trip: Trip, index: Int, minute: Int) -> Bool {
+  any correction in trip.corrections {
+    correction.at == minute and depends_on(trip.procedure.steps, index, correction.document)
+  }
+}
+
+pub spec fn has_no_correction(trip: Trip, after: Int, through: Int) -> Bool {
+  every correction in trip.corrections { correction.at <= after or correction.at > through }
+}
+
+// The corrections up to `clock` have been applied to the step, each in its minute, and no others.
+pub spec fn heeds(story: [Event], progress: Progress, trip: Trip, index: Int, clock: Int) -> Bool {
+  opaque
+
+  tells(story, progress, clock)
+    and (every minute: Int {
+      was_reopened(story, minute)
+        == (minute <= clock and is_corrected(trip, index, minute) and had_begun(story, minute))
+    })
+    and every minute: Int {
+      if minute <= clock and is_corrected(trip, index, minute) { is_fresh(story, progress, minute) }
+    }
+}
+
+// Any work or permit that the step has is newer than that minute.
+pub spec fn is_fresh(story: [Event], progress: Progress, minute: Int) -> Bool {
+  match progress.stage {
+    :working(work) => work.ends > minute and was_started_since(story, minute)
+    :granted(at) => at > minute and was_started_since(story, minute)
+    :blocked | :queued(_) => true
+  }
+}
+
+// The event is one that takes a step from `before` to `after`, other than by a correction.
+pub spec fn leads(event: Event, before: Progress, after: Progress) -> Bool {
+  match event.kind {
+    :started | :started_jointly => before.stage is :queued(_)
+      and after.stage is :working(work)
+      and work.ends > event.at
+      and after.round == before.round
+    :granted => before.stage is :working(work)
+      and work.ends <= event.at
+      and after.stage is :granted(at)
+      and at == event.at
+      and after.round == before.round
+    :expired => before.stage is :granted(_) and after.stage is :blocked and after.round is :renewal
+    :reopened => false
+  }
+}
+
+pub proof fn latest_after(story: [Event], event: Event) {
+  claim every minute: Int {
+    latest(story + [event], minute)
+      == if event.at <= minute { some(event.kind) } else { latest(story, minute) }
+  }
+
+  claim every minute: Int {
+    had_begun(story + [event], minute)
+      == if event.at < minute { event.kind is not :reopened } else { had_begun(story, minute) }
+  }
+}
+
+pub proof fn heeds_at_first(trip: Trip, index: Int) {
+  claim heeds([], Progress {}, trip, index, -1)
+}
+
+pub proof fn heeds_later(
+  story: [Event],
+  progress: Progress,
+  trip: Trip,
+  index: Int,
+  clock: Int,
+  now: Int,
+) {
+  require heeds(story, progress, trip, index, clock),
+    clock <= now,
+    has_no_correction(trip, clock, now)
+  claim heeds(story, progress, trip, index, now)
+}
+
+pub proof fn heeds_event(
+  story: [Event],
+  before: Progress,
+  after: Progress,
+  trip: Trip,
+  index: Int,
+  event: Event,
+) {
+  require heeds(story, before, trip, index, event.at), leads(event, before, after)
+  claim heeds(story + [event], after, trip, index, event.at)
+
+  latest_after(story, event)
+}
+
+pub proof fn heeds_corrections(
+  story: [Event],
+  before: Progress,
+  trip: Trip,
+  index: Int,
+  clock: Int,
+  event: Event,
+) {
+  require heeds(story, before, trip, index, clock), clock < event.at, event.kind is :reopened
+  require has_no_correction(trip, clock, event.at - 1)
+  claim if is_corrected(trip, index, event.at) and not is_unstarted(before) {
+    heeds(story + [event], Progress { round: :rework }, trip, index, event.at)
+  } else {
+    heeds(story, before, trip, index, event.at)
+  }
+
+  latest_after(story, event)
+  prove had_begun(story, event.at) == not is_unstarted(before)
+}
