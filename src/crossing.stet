@@ -21,10 +21,34 @@ spec fn clears(permits: [Permit], steps: [Step], moment: Int) -> Bool {
     and every index, step in steps { is_permit_for(permits[index], step, moment) }
 }
 
+// Each permit is one that the dossier shows as granted.
+spec fn are_granted(permits: [Permit], dossier: Dossier) -> Bool {
+  every permit in permits {
+    any index, step in dossier.trip.procedure.steps {
+      step.name == permit.approval
+        and dossier.progress[index].stage is :granted(at)
+        and at == permit.granted
+    }
+  }
+}
+
+// The crossing has the visit's own times, events and permits.
+pub spec fn reports(crossing: Crossing, visit: Visit) -> Bool {
+  dossier = visit.dossier
+  crossing.truck == dossier.trip.truck
+    and crossing.arrived == dossier.trip.arrives
+    and crossing.entered == dossier.entered
+    and crossing.departed == dossier.departed
+    and crossing.events == visit.events
+    and are_granted(crossing.permits, dossier)
+    and if crossing.departed is some(moment) {
+      clears(crossing.permits, dossier.trip.procedure.steps, moment)
+    }
+}
+
 pub fn crossing_of(post: Post, visit: Visit, until: Int) -> Crossing {
   claim accounts_for_stay(result, until)
-  claim result.departed == visit.dossier.departed
-  claim if result.departed is some(moment) { clears(result.permits, visit.dossier.steps(), moment) }
+  claim reports(result, visit)
 
   dossier = visit.dossier
   end = dossier.departed else until
@@ -46,6 +70,7 @@ pub fn crossing_of(post: Post, visit: Visit, until: Int) -> Crossing {
 
 fn valid_permits(dossier: Dossier, moment: Int) -> List<Permit> {
   claim if dossier.departed == moment { clears(result, dossier.steps(), moment) }
+  claim are_granted(result, dossier)
 
   var permits = List<Permit>()
   for index in 0..dossier.progress.size {

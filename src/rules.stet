@@ -57,3 +57,89 @@ pub spec fn was_started_since(story: [Event], minute: Int) -> Bool {
     event.kind is :started | :started_jointly and event.at >= minute
   }
 }
+
+// The approval reads the document, or relies on one that does, directly or through others.
+pub spec fn depends_on(approvals: [Approval], name: Str, document: Str) -> Bool {
+  any hops: Size { depends_within(approvals, name, document, hops) }
+}
+
+pub spec fn depends_within(approvals: [Approval], name: Str, document: Str, hops: Int) -> Bool {
+  decreases hops
+
+  any approval in approvals {
+    approval.name == name
+      and (approval.documents.has(document)
+        or (hops > 0 and any other in approval.relies_on {
+          depends_within(approvals, other, document, hops - 1)
+        }))
+  }
+}
+
+// A document that the approval depends on is corrected in that minute, and the stay hasn't ended.
+pub spec fn is_corrected(
+  scenario: Scenario,
+  truck: Truck,
+  crossing: Crossing,
+  name: Str,
+  minute: Int,
+) -> Bool {
+  minute <= (crossing.departed else scenario.until) and any correction in truck.corrections {
+    correction.at == minute and depends_on(scenario.approvals, name, correction.document)
+  }
+}
+
+pub spec fn keeps_corrections(scenario: Scenario, truck: Truck, crossing: Crossing) -> Bool {
+  opaque
+
+  has_only_required_events(scenario, truck, crossing) and every approval in scenario.approvals {
+    if is_required(scenario, truck, approval) {
+      is_reopened_exactly(scenario, truck, crossing, approval.name)
+        and has_no_stale_permit(scenario, truck, crossing, approval.name)
+    }
+  }
+}
+
+// The approval is reopened in just the minutes when a correction finds work on it to undo.
+pub spec fn is_reopened_exactly(
+  scenario: Scenario,
+  truck: Truck,
+  crossing: Crossing,
+  name: Str,
+) -> Bool {
+  story = story_of(crossing.events, name)
+  every minute: Int {
+    was_reopened(story, minute)
+      == (is_corrected(scenario, truck, crossing, name, minute) and had_begun(story, minute))
+  }
+}
+
+// Any permit for the approval was worked on afresh, and granted, after each correction.
+pub spec fn has_no_stale_permit(
+  scenario: Scenario,
+  truck: Truck,
+  crossing: Crossing,
+  name: Str,
+) -> Bool {
+  every permit in crossing.permits {
+    every minute: Int {
+      if permit.approval == name and is_corrected(scenario, truck, crossing, name, minute) {
+        permit.granted > minute and was_started_since(story_of(crossing.events, name), minute)
+      }
+    }
+  }
+}
+
+// Nothing happens to an approval that the truck doesn't need.
+pub spec fn has_only_required_events(scenario: Scenario, truck: Truck, crossing: Crossing) -> Bool {
+  every event in crossing.events {
+    any approval in scenario.approvals {
+      approval.name == event.approval and is_required(scenario, truck, approval)
+    }
+  }
+}
+
+pub spec fn lists_missed_corrections(truck: Truck, crossing: Crossing) -> Bool {
+  crossing.missed_corrections == truck.corrections.filter(
+    correction => crossing.departed is some(moment) and correction.at > moment
+  )
+}

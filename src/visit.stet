@@ -23,7 +23,14 @@ pub type Visit {
   pub readonly clock: ProofOnly<Int> = proof_only(-1),
 }
   claim is_logged(@dossier, @events, @clock)
+  claim names_only_steps(@events, @dossier.trip)
   claim if @dossier.departed is some(moment) { moment == @clock }
+
+pub spec fn names_only_steps(events: [Event], trip: Trip) -> Bool {
+  every event in events {
+    any step in trip.procedure.steps { step.name == event.approval }
+  }
+}
 
 pub spec fn is_logged(dossier: Dossier, events: [Event], clock: Int) -> Bool {
   every index, step in dossier.trip.procedure.steps {
@@ -93,7 +100,8 @@ pub spec fn has_same_trip(dossier: Dossier, other: Dossier) -> Bool {
 
 fn reopen_all(edit dossier: Dossier, edit events: List<Event>, now: Int) -> List<Reopened> {
   proved require dossier.departed is none
-  claim has_same_trip(dossier, old dossier)
+  proved require names_only_steps(events, dossier.trip)
+  claim has_same_trip(dossier, old dossier) and names_only_steps(events, dossier.trip)
   claim every index in 0..dossier.progress.size {
     is_reopened_if(
       is_corrected(dossier.trip, index, now),
@@ -109,7 +117,7 @@ fn reopen_all(edit dossier: Dossier, edit events: List<Event>, now: Int) -> List
   var reopened = List<Reopened>()
   due = dossier.trip.corrections.filter(correction => correction.at == now)
   for done, correction in due {
-    invariant has_same_trip(dossier, old dossier)
+    invariant has_same_trip(dossier, old dossier) and names_only_steps(events, dossier.trip)
     invariant every index in 0..dossier.progress.size {
       is_reopened_if(
         any each in due[..done] {
@@ -137,7 +145,8 @@ fn reopen(
   now: Int,
 ) -> List<Reopened> {
   proved require dossier.departed is none
-  claim has_same_trip(dossier, old dossier)
+  proved require names_only_steps(events, dossier.trip)
+  claim has_same_trip(dossier, old dossier) and names_only_steps(events, dossier.trip)
   claim every index in 0..dossier.progress.size {
     is_reopened_if(
       depends_on(dossier.trip.procedure.steps, index, document),
