@@ -5,9 +5,7 @@ import ./src/crossing { accounts_for_stay, crossing_of }
 import ./src/plan { Plan }
 import ./src/post { Post }
 import ./src/report { Report }
-import ./src/rules {
-  has_known_cargo, is_required, left_with, keeps_corrections, lists_missed_corrections,
-}
+import ./src/rules
 import ./src/scenario { Problem, Scenario }
 
 // Runs a scenario to its end. The same scenario always gives the same report.
@@ -23,8 +21,10 @@ export fn run(scenario: Scenario) -> Report fails Problem {
   // A truck leaves only when every approval required for its cargo is valid at that moment.
   claim if succeeds {
     every index, truck in scenario.trucks {
-      has_known_cargo(scenario, truck) and every approval in scenario.approvals {
-        if is_required(scenario, truck, approval) { left_with(result.crossings[index], approval) }
+      rules.has_known_cargo(scenario, truck) and every approval in scenario.approvals {
+        if rules.is_required(scenario, truck, approval) {
+          rules.left_with(result.crossings[index], approval)
+        }
       }
     }
   }
@@ -33,14 +33,14 @@ export fn run(scenario: Scenario) -> Report fails Problem {
   // ends its stay with a permit that rests on a document as it was before.
   claim if succeeds {
     every index, truck in scenario.trucks {
-      keeps_corrections(scenario, truck, result.crossings[index])
+      rules.keeps_corrections(scenario, truck, result.crossings[index])
     }
   }
 
   // A correction is reported as missed if, and only if, it came after the truck had left.
   claim if succeeds {
     every index, truck in scenario.trucks {
-      lists_missed_corrections(truck, result.crossings[index])
+      rules.lists_missed_corrections(truck, result.crossings[index])
     }
   }
 
@@ -49,14 +49,23 @@ export fn run(scenario: Scenario) -> Report fails Problem {
     every crossing in result.crossings { accounts_for_stay(crossing, scenario.until) }
   }
 
+  // The yard never holds more trucks than it has spaces, none of those is free while a truck waits
+  // on the road, and no truck jumps the queue.
+  claim if succeeds {
+    rules.fills_yard(scenario, result.crossings)
+      and rules.enters_in_turn(result.crossings)
+      and every crossing in result.crossings { rules.passes_through_yard(crossing, scenario.until) }
+  }
+
   plan = Plan.of(scenario)
   post = Post.after(plan)
   crossings = post.visits.map(visit => crossing_of(post, visit, scenario.until))
   prove every index, truck in scenario.trucks {
-    keeps_corrections(scenario, truck, crossings[index])
+    rules.keeps_corrections(scenario, truck, crossings[index])
   } by {
     bridge.corrections_are_kept(crossings[index], post.visits[index], truck, scenario)
   }
 
+  proof bridge.yard_is_kept(crossings, post.visits, scenario)
   Report { crossings, blockages: post.yard.blockages(scenario.until) }
 }

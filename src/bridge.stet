@@ -5,12 +5,10 @@ import ./crossing { reports }
 import ./dossier
 import ./plan { Procedure, Step, are_distinct, are_steps_of, is_trip_of }
 import ./report { Crossing }
-import ./rules {
-  depends_on, depends_within, has_no_stale_permit, is_corrected, is_reopened_exactly,
-  keeps_corrections, story_of,
-}
+import ./rules
 import ./scenario { Approval, Scenario, Truck }
 import ./story
+import ./traffic { is_fair, is_parked, parked, passages, was_filled }
 import ./visit { Visit }
 
 pub spec fn has_distinct_names(scenario: Scenario) -> Bool {
@@ -35,7 +33,7 @@ proof fn depends_by_name(steps: [Step], index: Int, document: Str, scenario: Sce
   require 0 <= index < steps.size, are_steps_of(steps, scenario)
   claim if dossier.depends_on(steps, index, document) {
     every hops in index..steps.size {
-      depends_within(scenario.approvals, steps[index].name, document, hops)
+      rules.depends_within(scenario.approvals, steps[index].name, document, hops)
     }
   }
 
@@ -44,7 +42,7 @@ proof fn depends_by_name(steps: [Step], index: Int, document: Str, scenario: Sce
   prove every earlier in steps[index].relies_on {
     if earlier < index and dossier.depends_on(steps, earlier, document) {
       every hops in earlier..steps.size {
-        depends_within(scenario.approvals, steps[earlier].name, document, hops)
+        rules.depends_within(scenario.approvals, steps[earlier].name, document, hops)
       }
     }
   } by {
@@ -63,7 +61,7 @@ proof fn depends_by_index(
 
   require 0 <= index < steps.size, are_steps_of(steps, scenario), has_distinct_names(scenario)
 
-  claim if depends_within(scenario.approvals, steps[index].name, document, hops) {
+  claim if rules.depends_within(scenario.approvals, steps[index].name, document, hops) {
     dossier.depends_on(steps, index, document)
   }
 
@@ -71,7 +69,7 @@ proof fn depends_by_index(
 
   if hops <= 0 { return }
   prove every earlier in steps[index].relies_on {
-    if depends_within(scenario.approvals, steps[earlier].name, document, hops - 1) {
+    if rules.depends_within(scenario.approvals, steps[earlier].name, document, hops - 1) {
       dossier.depends_on(steps, earlier, document)
     }
   } by {
@@ -84,16 +82,16 @@ proof fn depends_alike(procedure: Procedure, index: Int, document: Str, scenario
 
   require 0 <= index < steps.size, are_steps_of(steps, scenario), has_distinct_names(scenario)
 
-  claim depends_on(scenario.approvals, steps[index].name, document)
+  claim rules.depends_on(scenario.approvals, steps[index].name, document)
     == dossier.depends_on(steps, index, document)
 
   depends_by_name(steps, index, document, scenario)
   prove if dossier.depends_on(steps, index, document) {
-    depends_within(scenario.approvals, steps[index].name, document, index)
+    rules.depends_within(scenario.approvals, steps[index].name, document, index)
   }
 
   prove every hops: Size {
-    if depends_within(scenario.approvals, steps[index].name, document, hops) {
+    if rules.depends_within(scenario.approvals, steps[index].name, document, hops) {
       dossier.depends_on(steps, index, document)
     }
   } by {
@@ -113,23 +111,23 @@ proof fn step_is_corrected(
   require is_crossing_of(crossing, visit, truck, scenario), 0 <= index < trip.procedure.steps.size
 
   spec name = trip.procedure.steps[index].name
-  claim is_reopened_exactly(scenario, truck, crossing, name)
-  claim has_no_stale_permit(scenario, truck, crossing, name)
+  claim rules.is_reopened_exactly(scenario, truck, crossing, name)
+  claim rules.has_no_stale_permit(scenario, truck, crossing, name)
 
   prove every correction in truck.corrections {
-    depends_on(scenario.approvals, name, correction.document)
+    rules.depends_on(scenario.approvals, name, correction.document)
       == dossier.depends_on(trip.procedure.steps, index, correction.document)
   } by {
     depends_alike(trip.procedure, index, correction.document, scenario)
   }
 
   prove every minute: Int {
-    is_corrected(scenario, truck, crossing, name, minute)
+    rules.is_corrected(scenario, truck, crossing, name, minute)
       == (minute <= visit.clock and story.is_corrected(trip, index, minute))
   }
 
   prove story.heeds(
-    story_of(crossing.events, name),
+    rules.story_of(crossing.events, name),
     visit.dossier.progress[index],
     trip,
     index,
@@ -144,12 +142,37 @@ pub proof fn corrections_are_kept(
   scenario: Scenario,
 ) {
   require is_crossing_of(crossing, visit, truck, scenario)
-  claim keeps_corrections(scenario, truck, crossing)
+  claim rules.keeps_corrections(scenario, truck, crossing)
 
   prove every index, step in visit.dossier.trip.procedure.steps {
-    is_reopened_exactly(scenario, truck, crossing, step.name)
-      and has_no_stale_permit(scenario, truck, crossing, step.name)
+    rules.is_reopened_exactly(scenario, truck, crossing, step.name)
+      and rules.has_no_stale_permit(scenario, truck, crossing, step.name)
   } by {
     step_is_corrected(crossing, visit, truck, scenario, index)
+  }
+}
+
+proof fn parked_alike(crossings: [Crossing], visits: [Visit], minute: Int) {
+  require crossings.size == visits.size,
+    every index, visit in visits { reports(crossings[index], visit) }
+  claim crossings.count(crossing => rules.is_in_yard(crossing, minute))
+    == parked(passages(visits), minute)
+}
+
+pub proof fn yard_is_kept(crossings: [Crossing], visits: [Visit], scenario: Scenario) {
+  require crossings.size == visits.size,
+    every index, visit in visits { reports(crossings[index], visit) }
+  require is_fair(passages(visits))
+  require every minute in 0..=scenario.until {
+    was_filled(passages(visits), scenario.yard_spaces, minute)
+  }
+
+  claim rules.fills_yard(scenario, crossings) and rules.enters_in_turn(crossings)
+
+  prove every minute in 0..=scenario.until {
+    crossings.count(crossing => rules.is_in_yard(crossing, minute))
+      == parked(passages(visits), minute)
+  } by {
+    parked_alike(crossings, visits, minute)
   }
 }

@@ -127,6 +127,7 @@ pub spec fn relies_alike(step: Step, approval: Approval, steps: [Step]) -> Bool 
 pub fn Plan.of(scenario: Scenario) -> Plan fails Problem {
   claim if succeeds {
     result.until == scenario.until
+      and result.yard_spaces == scenario.yard_spaces
       and result.trips.size == scenario.trucks.size
       and every index, trip in result.trips { is_trip_of(trip, scenario.trucks[index], scenario) }
   }

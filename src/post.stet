@@ -5,6 +5,9 @@ import ./desk { Desk, Ticket }
 import ./dossier { Work }
 import ./plan { Plan, Step, Trip }
 import ./scenario { Filing }
+import ./traffic {
+  counts_move, is_fair, is_in_order, order_lasts, passage_of, passages, stays_queued, was_filled,
+}
 import ./visit { Reopened, Visit }
 import ./yard { Yard }
 
@@ -16,6 +19,7 @@ pub type Post {
   now: Int = -1,
 }
   claim is_on_time(@visits, @agenda, @now)
+  claim is_in_order(passages(@visits), @yard, @agenda, @now)
 
 // No truck is ahead of the time or of its entries in the agenda, which has all that it's due.
 spec fn is_on_time(visits: [Visit], agenda: Agenda, now: Int) -> Bool {
@@ -47,12 +51,14 @@ spec fn Post.is_at(self, truck: Size) -> Bool {
 
 pub spec fn Post.follows(self, plan: Plan) -> Bool {
   @visits.size == plan.trips.size
+    and @yard.spaces == plan.yard_spaces
     and every truck, visit in @visits { identical(visit.dossier.trip, plan.trips[truck]) }
 }
 
 // It has the same trucks, at the same time, and the agenda has only gained what's yet to come.
 spec fn Post.continues(self, before: Post) -> Bool {
   @now == before.now
+    and @yard.spaces == before.yard.spaces
     and @visits.size == before.visits.size
     and (every truck, visit in @visits {
       identical(visit.dossier.trip, before.visits[truck].dossier.trip)
@@ -67,6 +73,9 @@ pub fn Post.after(plan: Plan) -> Post {
   proved require plan.until >= 0 and every trip in plan.trips { trip.is_in_time() }
   claim result.follows(plan)
   claim every visit in result.visits { visit.is_finished(plan.until) }
+  claim every minute in 0..=plan.until {
+    was_filled(passages(result.visits), plan.yard_spaces, minute)
+  }
 
   var post = Post {
     desks: plan.offices.map(office => Desk.new(office)),
@@ -77,10 +86,12 @@ pub fn Post.after(plan: Plan) -> Post {
 
   while post.next_minute() is some(minute) and minute <= plan.until {
     invariant post.follows(plan) and post.now <= plan.until and post.is_done_with(post.now)
+    invariant post.yard.is_settled()
 
     post.advance_to(minute)
   }
 
+  proof order_lasts(passages(post.visits), post.yard, post.agenda, post.now, plan.until + 1)
   post
 }
 
@@ -137,12 +148,15 @@ fn Post.next_minute(self) -> Int? {
 
 // The order here settles every tie within a minute, as NOTES.md describes.
 fn Post.advance_to(edit self, minute: Int) {
-  proved require minute > @now and @is_done_with(minute - 1)
+  proved require @yard.is_settled() and minute > @now and @is_done_with(minute - 1)
   claim @now == minute and @is_done_with(minute) and @visits.size == old @visits.size
   claim every truck, visit in @visits {
     identical(visit.dossier.trip, (old @visits)[truck].dossier.trip)
   }
 
+  claim @yard.is_settled() and @yard.spaces == old @yard.spaces
+
+  proof order_lasts(passages(@visits), @yard, @agenda, @now, minute)
   @now = minute
   spec before = self
 
@@ -156,27 +170,26 @@ fn Post.advance_to(edit self, minute: Int) {
     changed.push(truck)
   }
 
-  while @yard.admit(minute) is some(admission) {
+  while @admit() is some(truck) {
     invariant @continues(before) and @is_done_with(minute)
 
-    @visits[admission.truck].enter_yard(admission.replaces, minute)
-    @depart_if_cleared(admission.truck)
-    changed.push(admission.truck)
+    @depart_if_cleared(truck)
+    changed.push(truck)
   }
 
   for truck in changed {
-    invariant @continues(before) and @is_done_with(minute)
+    invariant @continues(before) and @is_done_with(minute) and @yard.is_settled()
 
     @update_queues(truck)
     @visits[truck].record(minute)
   }
 
   while @next_ticket() is some(ticket) {
-    invariant @continues(before) and @is_done_with(minute)
+    invariant @continues(before) and @is_done_with(minute) and @yard.is_settled()
 
     team = @assign_officers(ticket)
     for member in team {
-      invariant @continues(before) and @is_done_with(minute)
+      invariant @continues(before) and @is_done_with(minute) and @yard.is_settled()
 
       @start(member, is_joint: team.size > 1)
     }
@@ -187,6 +200,7 @@ fn Post.advance_to(edit self, minute: Int) {
 // has already left.
 fn Post.turn_to(edit self, truck: Size) -> Bool {
   proved require @agenda.has(@now, truck)
+    and every other in 0..truck { not @agenda.has(@now, other) }
   claim @continues(old self) and if result { @is_at(truck) }
 
   @agenda.remove(@now, truck)
@@ -233,20 +247,39 @@ fn Post.grant_and_expire(edit self, truck: Size) {
   }
 }
 
+// Lets the next truck into the yard, if there's one waiting and a space for it.
+fn Post.admit(edit self) -> Size? {
+  proved require @is_done_with(@now)
+  claim @continues(old self)
+    and if result is some(truck) { @is_at(truck) } else { @yard.is_settled() }
+
+  spec (trucks, count) = (passages(@visits), @yard.parked())
+  admission = try @yard.admit(@now)
+  @visits[admission.truck].enter_yard(admission.replaces, @now)
+  spec moved = passage_of(@visits[admission.truck])
+  prove passages(@visits) == trucks.with_item_at(admission.truck, moved)
+  proof counts_move(trucks, @yard.spaces, count, @now, admission.truck, moved)
+  admission.truck
+}
+
 fn Post.depart_if_cleared(edit self, truck: Size) {
   proved require @is_at(truck)
   claim @continues(old self) and @is_at(truck)
 
+  spec (trucks, count) = (passages(@visits), @yard.parked())
   edit visit = @visits[truck]
   if not visit.depart_if_cleared(@now) { return }
 
   // A truck that drives straight through held nobody up, so the blame stays where it was.
   @yard.vacate(if visit.dossier.entered == @now { visit.replaced } else { truck })
+  spec moved = passage_of(@visits[truck])
+  prove passages(@visits) == trucks.with_item_at(truck, moved)
+  proof counts_move(trucks, @yard.spaces, count, @now, truck, moved)
 }
 
 // Queues the truck's approvals that have become ready, and withdraws those that no longer are.
 fn Post.update_queues(edit self, truck: Size) {
-  claim @continues(old self)
+  claim @continues(old self) and identical(@yard, old @yard)
 
   edit visit = @visits[truck]
   arrives = visit.dossier.trip.arrives
@@ -318,7 +351,7 @@ fn Post.inspections_that_can_start(self, truck: Size) -> List<Ticket> {
 
 fn Post.start(edit self, ticket: Ticket, is_joint: Bool) {
   proved require @is_done_with(@now)
-  claim @continues(old self)
+  claim @continues(old self) and identical(@yard, old @yard)
 
   calendar = @desks[@step_of(ticket).office].office.calendar
   edit visit = @visits[ticket.truck]
@@ -326,6 +359,8 @@ fn Post.start(edit self, ticket: Ticket, is_joint: Bool) {
   visit.start(ticket.step, Work { ends, is_joint }, @now)
   visit.record(@now)
   @agenda.add(ends, ticket.truck)
+  prove passages(@visits) == passages(old @visits)
+  proof stays_queued(passages(@visits), @yard.waiting(), old @agenda, @agenda, @now)
 }
 
 fn Post.step_of(self, ticket: Ticket) -> read Step {

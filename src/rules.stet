@@ -143,3 +143,41 @@ pub spec fn lists_missed_corrections(truck: Truck, crossing: Crossing) -> Bool {
     correction => crossing.departed is some(moment) and correction.at > moment
   )
 }
+
+// It arrived, entered the yard and left in that order, as far as it got before the run ended.
+pub spec fn passes_through_yard(crossing: Crossing, until: Int) -> Bool {
+  entered = crossing.entered else return crossing.departed is none
+  crossing.arrived <= entered <= (crossing.departed else until) <= until
+}
+
+// These two are about how things stood at the end of the minute.
+pub spec fn is_on_road(crossing: Crossing, minute: Int) -> Bool {
+  crossing.arrived <= minute and not has_passed(crossing.entered, minute)
+}
+
+pub spec fn is_in_yard(crossing: Crossing, minute: Int) -> Bool {
+  has_passed(crossing.entered, minute) and not has_passed(crossing.departed, minute)
+}
+
+pub spec fn has_passed(time: Int?, minute: Int) -> Bool { time is some(at) and at <= minute }
+
+// The yard is never over its limit, and is full whenever a truck is waiting on the road.
+pub spec fn fills_yard(scenario: Scenario, crossings: [Crossing]) -> Bool {
+  every minute in 0..=scenario.until {
+    parked = crossings.count(crossing => is_in_yard(crossing, minute))
+    parked <= scenario.yard_spaces
+      and if crossings.any(crossing => is_on_road(crossing, minute)) {
+        parked == scenario.yard_spaces
+      }
+  }
+}
+
+// No truck enters before one that arrived earlier, or that arrived with it and is listed earlier.
+pub spec fn enters_in_turn(crossings: [Crossing]) -> Bool {
+  every i, ahead in crossings {
+    every j, behind in crossings {
+      is_ahead = ahead.arrived < behind.arrived or (ahead.arrived == behind.arrived and i < j)
+      if is_ahead and behind.entered is some(minute) { has_passed(ahead.entered, minute) }
+    }
+  }
+}

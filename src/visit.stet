@@ -24,7 +24,8 @@ pub type Visit {
 }
   claim is_logged(@dossier, @events, @clock)
   claim names_only_steps(@events, @dossier.trip)
-  claim if @dossier.departed is some(moment) { moment == @clock }
+  claim if @dossier.departed is some(moment) { moment == @clock and @dossier.entered is not none }
+  claim if @dossier.entered is some(moment) { @dossier.trip.arrives <= moment <= @clock }
 
 pub spec fn names_only_steps(events: [Event], trip: Trip) -> Bool {
   every event in events {
@@ -231,8 +232,7 @@ pub fn Visit.start(edit self, step: Size, work: Work, now: Int) {
 }
 
 pub fn Visit.enter_yard(edit self, replaced: Size?, now: Int) {
-  require @dossier.departed is none
-  proved require @dossier.departed is not none or @is_current(now)
+  proved require @dossier.entered is none and @dossier.trip.arrives <= now and @is_current(now)
   claim @clock == now and @events == old @events and identical(@dossier.trip, old @dossier.trip)
   claim @dossier.entered == now and @dossier.departed is none
 

@@ -4,7 +4,7 @@ import ./report { Blockage }
 import ./timeline { Timeline }
 
 pub type Yard {
-  spaces: Size,
+  pub readonly spaces: Size,
   arrivals: List<Size> = [],
   admitted: Size = 0,  // This many of the arrivals have been let in, and the rest are on the road.
   vacated: List<Size?> = [],  // For each departure, the last truck to have parked in that space.
@@ -15,6 +15,14 @@ pub type Yard {
 
 // `replaces` is the last truck to have parked in the space, if any has.
 pub data Admission { truck: Size, replaces: Size? }
+
+// The trucks on the road, with the first to arrive first.
+pub spec fn Yard.waiting(self) -> [Size] { @arrivals[@admitted..] }
+
+pub spec fn Yard.parked(self) -> Int { @admitted - @vacated.size }
+
+// Nobody is waiting for a space that's free.
+pub spec fn Yard.is_settled(self) -> Bool { @waiting().size == 0 or @parked() == @spaces }
 
 pub fn Yard.new(spaces: Size) -> Yard { Yard { spaces } }
 
