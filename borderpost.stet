@@ -57,6 +57,11 @@ export fn run(scenario: Scenario) -> Report fails Problem {
       and every crossing in result.crossings { rules.passes_through_yard(crossing, scenario.until) }
   }
 
+  // No office has more approvals in hand than it has officers.
+  claim if succeeds {
+    every office in scenario.offices { rules.is_within_staff(scenario, result.crossings, office) }
+  }
+
   plan = Plan.of(scenario)
   post = Post.after(plan)
   crossings = post.visits.map(visit => crossing_of(post, visit, scenario.until))
@@ -67,5 +72,7 @@ export fn run(scenario: Scenario) -> Report fails Problem {
   }
 
   proof bridge.yard_is_kept(crossings, post.visits, scenario)
+  proof post.stays_staffed(scenario.until + 1)
+  proof bridge.staff_is_kept(crossings, post.visits, post.desks, scenario)
   Report { crossings, blockages: post.yard.blockages(scenario.until) }
 }

@@ -2,18 +2,21 @@
 // and none of it runs.
 
 import ./crossing { reports }
+import ./desk { Desk }
 import ./dossier
 import ./plan { Procedure, Step, are_distinct, are_steps_of, is_trip_of }
-import ./report { Crossing }
+import ./report { Crossing, Event }
 import ./rules
 import ./scenario { Approval, Scenario, Truck }
 import ./story
 import ./traffic { is_fair, is_parked, parked, passages, was_filled }
 import ./visit { Visit }
+import ./workload { all_logged, is_staffed, logged, logged_among }
 
 pub spec fn has_distinct_names(scenario: Scenario) -> Bool {
   are_distinct(scenario.approvals.map(approval => approval.name))
     and are_distinct(scenario.cargoes.map(cargo => cargo.name))
+    and are_distinct(scenario.offices.map(office => office.name))
 }
 
 // The crossing reports a finished visit, which was the truck's.
@@ -174,5 +177,124 @@ pub proof fn yard_is_kept(crossings: [Crossing], visits: [Visit], scenario: Scen
       == parked(passages(visits), minute)
   } by {
     parked_alike(crossings, visits, minute)
+  }
+}
+
+// The office has the approval in hand, and it's one of these steps.
+spec fn is_among(
+  approval: Approval,
+  steps: [Step],
+  events: [Event],
+  office: Str,
+  minute: Int,
+) -> Bool {
+  approval.office == office
+    and rules.is_in_hand(rules.story_of(events, approval.name), minute)
+    and any step in steps { step.name == approval.name }
+}
+
+proof fn workload_among(
+  steps: [Step],
+  count: Int,
+  events: [Event],
+  scenario: Scenario,
+  office: Int,
+  minute: Int,
+) {
+  require are_steps_of(steps, scenario), has_distinct_names(scenario)
+  require 0 <= count <= steps.size, 0 <= office < scenario.offices.size
+
+  spec name = scenario.offices[office].name
+  claim scenario.approvals.count(each => is_among(each, steps[..count], events, name, minute))
+    <= logged_among(steps[..count], events, office, minute)
+
+  decreases count
+
+  if count == 0 { return }
+  workload_among(steps, count - 1, events, scenario, office, minute)
+  count_differs_at(
+    scenario.approvals,
+    steps[count - 1].approval,
+    each => is_among(each, steps[..count], events, name, minute),
+    each => is_among(each, steps[..count - 1], events, name, minute),
+  )
+}
+
+proof fn workload_is_logged(
+  crossing: Crossing,
+  visit: Visit,
+  scenario: Scenario,
+  office: Int,
+  minute: Int,
+) {
+  spec steps = visit.dossier.trip.procedure.steps
+
+  require reports(crossing, visit),
+    are_steps_of(steps, scenario),
+    has_distinct_names(scenario),
+    0 <= office < scenario.offices.size
+
+  claim rules.workload(scenario, crossing, scenario.offices[office], minute)
+    <= logged(visit, office, minute)
+
+  name = scenario.offices[office].name
+  workload_among(steps, steps.size, visit.events, scenario, office, minute)
+  count_same(
+    scenario.approvals,
+    each => is_among(each, steps, visit.events, name, minute),
+    each => each.office == name
+      and rules.is_in_hand(rules.story_of(visit.events, each.name), minute),
+  )
+}
+
+proof fn workloads_are_logged(
+  crossings: [Crossing],
+  visits: [Visit],
+  scenario: Scenario,
+  office: Int,
+  minute: Int,
+) {
+  require crossings.size == visits.size,
+    has_distinct_names(scenario),
+    0 <= office < scenario.offices.size
+  require every index, visit in visits {
+    reports(crossings[index], visit) and are_steps_of(visit.dossier.trip.procedure.steps, scenario)
+  }
+
+  claim crossings.sum(
+    crossing => rules.workload(scenario, crossing, scenario.offices[office], minute)
+  ) <= all_logged(visits, office, minute)
+  decreases visits.size
+
+  if visits.size == 0 { return }
+  last = visits.size - 1
+  workloads_are_logged(crossings[..last], visits[..last], scenario, office, minute)
+  workload_is_logged(crossings[last], visits[last], scenario, office, minute)
+}
+
+pub proof fn staff_is_kept(
+  crossings: [Crossing],
+  visits: [Visit],
+  desks: [Desk],
+  scenario: Scenario,
+) {
+  require crossings.size == visits.size,
+    has_distinct_names(scenario),
+    desks.size == scenario.offices.size
+  require every index, visit in visits {
+    reports(crossings[index], visit) and are_steps_of(visit.dossier.trip.procedure.steps, scenario)
+  }
+
+  require every index, desk in desks { desk.office.officers == scenario.offices[index].officers }
+  require is_staffed(visits, desks, scenario.until + 1)
+  claim every office in scenario.offices { rules.is_within_staff(scenario, crossings, office) }
+
+  prove every index, office in scenario.offices {
+    every minute in 0..=scenario.until {
+      crossings.sum(crossing => rules.workload(scenario, crossing, office, minute))
+        <= office.officers
+    }
+  } by {
+    workloads_are_logged(crossings, visits, scenario, index, minute)
   }
 }

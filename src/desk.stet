@@ -13,7 +13,7 @@ pub type Desk {
   pub readonly office: Staffing,
   pub queue: SortedSet<Ticket> = SortedSet.new(),
   pub readonly all_busy: Timeline<Bool> = Timeline.new(false),
-  busy: Size = 0,
+  pub readonly busy: Size = 0,
 }
   // No office works on more approvals than it has officers.
   claim @busy <= @office.officers

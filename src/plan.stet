@@ -75,6 +75,12 @@ pub spec fn are_distinct(names: [Text]) -> Bool {
   }
 }
 
+pub spec fn is_staffing_of(staffing: Staffing, office: Office) -> Bool {
+  staffing.name == office.name
+    and staffing.officers == office.officers
+    and staffing.calendar.hours == office.hours
+}
+
 // The trip has the truck's own facts, and a step for just the approvals that its cargo lists.
 pub spec fn is_trip_of(trip: Trip, truck: Truck, scenario: Scenario) -> Bool {
   trip.truck == truck.name
@@ -135,6 +141,12 @@ pub fn Plan.of(scenario: Scenario) -> Plan fails Problem {
   claim if succeeds {
     are_distinct(scenario.approvals.map(approval => approval.name))
       and are_distinct(scenario.cargoes.map(cargo => cargo.name))
+      and are_distinct(scenario.offices.map(office => office.name))
+  }
+
+  claim if succeeds {
+    result.offices.size == scenario.offices.size
+      and every index, office in scenario.offices { is_staffing_of(result.offices[index], office) }
   }
 
   claim if succeeds {
@@ -173,9 +185,7 @@ pub fn Plan.of(scenario: Scenario) -> Plan fails Problem {
 }
 
 fn staffing_of(office: Office) -> Staffing {
-  claim if succeeds {
-    result.name == office.name and result.officers == office.officers
-  }
+  claim if succeeds { is_staffing_of(result, office) }
 
   owner = "office '{office.name}'"
   officers = checked_count(office.officers, "the number of officers in {owner}")

@@ -9,6 +9,7 @@ import ./traffic {
   counts_move, is_fair, is_in_order, order_lasts, passage_of, passages, stays_queued, was_filled,
 }
 import ./visit { Reopened, Visit }
+import ./workload { all_working, freed, is_staffed, needed, staffing_lasts }
 import ./yard { Yard }
 
 pub type Post {
@@ -20,6 +21,7 @@ pub type Post {
 }
   claim is_on_time(@visits, @agenda, @now)
   claim is_in_order(passages(@visits), @yard, @agenda, @now)
+  claim is_staffed(@visits, @desks, @now)
 
 // No truck is ahead of the time or of its entries in the agenda, which has all that it's due.
 spec fn is_on_time(visits: [Visit], agenda: Agenda, now: Int) -> Bool {
@@ -49,16 +51,29 @@ spec fn Post.is_at(self, truck: Size) -> Bool {
   truck < @visits.size and @visits[truck].clock == @now
 }
 
+spec fn Post.steps_of(self, truck: Size) -> [Step] {
+  if truck < @visits.size { @visits[truck].dossier.trip.procedure.steps } else { [] }
+}
+
 pub spec fn Post.follows(self, plan: Plan) -> Bool {
   @visits.size == plan.trips.size
     and @yard.spaces == plan.yard_spaces
+    and @desks.size == plan.offices.size
+    and (every office, desk in @desks { identical(desk.office, plan.offices[office]) })
     and every truck, visit in @visits { identical(visit.dossier.trip, plan.trips[truck]) }
 }
 
-// It has the same trucks, at the same time, and the agenda has only gained what's yet to come.
+spec fn are_same_offices(desks: [Desk], before: [Desk]) -> Bool {
+  desks.size == before.size
+    and every index, desk in desks { identical(desk.office, before[index].office) }
+}
+
+// It has the same trucks and offices, at the same time, and the agenda has only gained what's yet
+// to come.
 spec fn Post.continues(self, before: Post) -> Bool {
   @now == before.now
     and @yard.spaces == before.yard.spaces
+    and are_same_offices(@desks, before.desks)
     and @visits.size == before.visits.size
     and (every truck, visit in @visits {
       identical(visit.dossier.trip, before.visits[truck].dossier.trip)
@@ -93,6 +108,12 @@ pub fn Post.after(plan: Plan) -> Post {
 
   proof order_lasts(passages(post.visits), post.yard, post.agenda, post.now, plan.until + 1)
   post
+}
+
+pub proof fn Post.stays_staffed(self, later: Int) {
+  claim is_staffed(@visits, @desks, later)
+
+  staffing_lasts(@visits, @desks, @now, later)
 }
 
 fn agenda_of(trips: [Trip]) -> Agenda {
@@ -154,9 +175,12 @@ fn Post.advance_to(edit self, minute: Int) {
     identical(visit.dossier.trip, (old @visits)[truck].dossier.trip)
   }
 
-  claim @yard.is_settled() and @yard.spaces == old @yard.spaces
+  claim @yard.is_settled()
+    and @yard.spaces == old @yard.spaces
+    and are_same_offices(@desks, old @desks)
 
   proof order_lasts(passages(@visits), @yard, @agenda, @now, minute)
+  proof staffing_lasts(@visits, @desks, @now, minute)
   @now = minute
   spec before = self
 
@@ -187,12 +211,7 @@ fn Post.advance_to(edit self, minute: Int) {
   while @next_ticket() is some(ticket) {
     invariant @continues(before) and @is_done_with(minute) and @yard.is_settled()
 
-    team = @assign_officers(ticket)
-    for member in team {
-      invariant @continues(before) and @is_done_with(minute) and @yard.is_settled()
-
-      @start(member, is_joint: team.size > 1)
-    }
+    @start_team(ticket)
   }
 }
 
@@ -213,20 +232,23 @@ fn Post.turn_to(edit self, truck: Size) -> Bool {
 
 // A reopened approval gives up its officer, or its place in the queue.
 fn Post.release(edit self, truck: Size, reopened: [Reopened]) {
-  claim identical(self, Post { ..old self, desks: @desks })
+  proved require every office, desk in @desks {
+    all_working(@visits, office) + freed(reopened, office) <= desk.busy
+  }
 
-  dossier = @visits[truck].dossier
-  for each in reopened {
-    edit desk = @desks[dossier.steps()[each.step].office]
+  claim identical(self, Post { ..old self, desks: @desks }) and are_same_offices(@desks, old @desks)
+
+  arrives = @visits[truck].dossier.trip.arrives
+  for done, each in reopened {
+    invariant every office, desk in @desks {
+      all_working(@visits, office) + freed(reopened[done..], office) <= desk.busy
+    }
+
+    edit desk = @desks[each.office]
     match each.stage {
       :working(_) => desk.free_officer(@now)
       :queued(since) => {
-        _ = desk.queue.remove(Ticket {
-          since,
-          arrives: dossier.trip.arrives,
-          truck,
-          step: each.step,
-        })
+        _ = desk.queue.remove(Ticket { since, arrives, truck, step: each.step })
       }
       :blocked | :granted(_) => {}
     }
@@ -320,16 +342,40 @@ fn Post.can_start(self, ticket: Ticket) -> Bool {
   not dossier.is_under_inspection() and calendar.stays_open(@now, dossier.minutes_for(ticket.step))
 }
 
+fn Post.start_team(edit self, lead: Ticket) {
+  proved require @is_done_with(@now)
+  claim @continues(old self) and identical(@yard, old @yard)
+
+  team = @assign_officers(lead)
+  spec steps = @steps_of(lead.truck)
+  for done, member in team {
+    invariant @continues(old self) and identical(@yard, old @yard)
+    invariant every office, desk in @desks {
+      all_working(@visits, office) + needed(team[done..], steps, office) <= desk.busy
+    }
+
+    @start(member, is_joint: team.size > 1)
+  }
+}
+
 // Assigns an officer to `lead`. If that's an inspection, the truck's other inspections join it,
 // ahead of their own queues, wherever an officer is free. Returns the tickets that got an officer.
 fn Post.assign_officers(edit self, lead: Ticket) -> List<Ticket> {
-  claim identical(self, Post { ..old self, desks: @desks })
+  claim identical(self, Post { ..old self, desks: @desks }) and are_same_offices(@desks, old @desks)
+  claim every member in result { member.truck == lead.truck }
+  claim every office, desk in @desks {
+    desk.busy == (old @desks)[office].busy + needed(result, @steps_of(lead.truck), office)
+  }
 
   var candidates: List<Ticket> = [lead]
   if @step_of(lead).is_inspection { candidates = @inspections_that_can_start(lead.truck) }
 
   var team = List<Ticket>()
   for ticket in candidates {
+    invariant every office, desk in @desks {
+      desk.busy == (old @desks)[office].busy + needed(team, @steps_of(lead.truck), office)
+    }
+
     if @desks[@step_of(ticket).office].serve(ticket, @now) { team.push(ticket) }
   }
 
@@ -338,6 +384,8 @@ fn Post.assign_officers(edit self, lead: Ticket) -> List<Ticket> {
 
 // The oldest comes first.
 fn Post.inspections_that_can_start(self, truck: Size) -> List<Ticket> {
+  claim every ticket in result { ticket.truck == truck }
+
   dossier = @visits[truck].dossier
   var tickets = List<Ticket>()
   for step, progress in dossier.progress {
@@ -351,7 +399,15 @@ fn Post.inspections_that_can_start(self, truck: Size) -> List<Ticket> {
 
 fn Post.start(edit self, ticket: Ticket, is_joint: Bool) {
   proved require @is_done_with(@now)
-  claim @continues(old self) and identical(@yard, old @yard)
+  proved require every office, desk in @desks {
+    all_working(@visits, office) + needed([ticket], @steps_of(ticket.truck), office) <= desk.busy
+  }
+
+  claim @continues(old self) and identical(@yard, old @yard) and identical(@desks, old @desks)
+  claim every office in 0..@desks.size {
+    all_working(@visits, office)
+      == all_working(old @visits, office) + needed([ticket], @steps_of(ticket.truck), office)
+  }
 
   calendar = @desks[@step_of(ticket).office].office.calendar
   edit visit = @visits[ticket.truck]

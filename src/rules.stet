@@ -1,7 +1,7 @@
 // The rules that `run` is proved to keep, in terms of only the scenario and the report.
 
 import ./report { Crossing, Event, EventKind, Permit }
-import ./scenario { Approval, Scenario, Truck }
+import ./scenario { Approval, Office, Scenario, Truck }
 
 // The truck's cargo lists the approval.
 pub spec fn is_required(scenario: Scenario, truck: Truck, approval: Approval) -> Bool {
@@ -179,5 +179,24 @@ pub spec fn enters_in_turn(crossings: [Crossing]) -> Bool {
       is_ahead = ahead.arrived < behind.arrived or (ahead.arrived == behind.arrived and i < j)
       if is_ahead and behind.entered is some(minute) { has_passed(ahead.entered, minute) }
     }
+  }
+}
+
+// An officer has the approval at the end of that minute, even if it's paused overnight.
+pub spec fn is_in_hand(story: [Event], minute: Int) -> Bool {
+  latest(story, minute) is some(:started | :started_jointly)
+}
+
+// How many of one truck's approvals the office has in hand.
+pub spec fn workload(scenario: Scenario, crossing: Crossing, office: Office, minute: Int) -> Int {
+  scenario.approvals.count(
+    approval => approval.office == office.name
+      and is_in_hand(story_of(crossing.events, approval.name), minute)
+  )
+}
+
+pub spec fn is_within_staff(scenario: Scenario, crossings: [Crossing], office: Office) -> Bool {
+  every minute in 0..=scenario.until {
+    crossings.sum(crossing => workload(scenario, crossing, office, minute)) <= office.officers
   }
 }

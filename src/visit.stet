@@ -11,6 +11,9 @@ import ./story {
   is_corrected, leads,
 }
 import ./timeline { Timeline }
+import ./workload {
+  freed, has_same_past, has_work_changed, past_is_kept, work_changes, working, working_among,
+}
 
 // Only its own methods can change the dossier, so nothing happens to it that isn't logged.
 pub type Visit {
@@ -57,6 +60,7 @@ pub data History {
 pub fn Visit.new(trip: Trip) -> Visit {
   claim identical(result.dossier.trip, trip) and result.clock == -1 and result.events.is_empty()
   claim result.dossier.entered is none and result.dossier.departed is none
+  claim every office: Size { working(result.dossier, office) == 0 }
 
   prove every index in 0..trip.procedure.steps.size { heeds([], Progress {}, trip, index, -1) } by {
     heeds_at_first(trip, index)
@@ -66,12 +70,16 @@ pub fn Visit.new(trip: Trip) -> Visit {
 }
 
 // A step that a correction reopened, and how far it had got.
-pub data Reopened { step: Size, stage: Stage }
+pub data Reopened { step: Size, office: Size, stage: Stage }
 
 // Applies the corrections that are made in this minute.
 pub fn Visit.apply_corrections(edit self, now: Int) -> List<Reopened> {
   proved require @dossier.departed is none and @is_current(now - 1)
   claim @clock == now and has_same_trip(@dossier, old @dossier)
+  claim has_same_past(self, old self, now)
+  claim every office: Size {
+    working(@dossier, office) + freed(result, office) == working(old @dossier, office)
+  }
 
   spec (dossier, events, clock) = (@dossier, @events, @clock)
   reopened = reopen_all(edit @dossier, edit @events, now)
@@ -89,6 +97,7 @@ pub fn Visit.apply_corrections(edit self, now: Int) -> List<Reopened> {
     )
   }
 
+  proof past_is_kept(self, old self, now)
   reopened
 }
 
@@ -103,6 +112,10 @@ fn reopen_all(edit dossier: Dossier, edit events: List<Event>, now: Int) -> List
   proved require dossier.departed is none
   proved require names_only_steps(events, dossier.trip)
   claim has_same_trip(dossier, old dossier) and names_only_steps(events, dossier.trip)
+  claim every office: Size {
+    working(dossier, office) + freed(result, office) == working(old dossier, office)
+  }
+
   claim every index in 0..dossier.progress.size {
     is_reopened_if(
       is_corrected(dossier.trip, index, now),
@@ -119,6 +132,10 @@ fn reopen_all(edit dossier: Dossier, edit events: List<Event>, now: Int) -> List
   due = dossier.trip.corrections.filter(correction => correction.at == now)
   for done, correction in due {
     invariant has_same_trip(dossier, old dossier) and names_only_steps(events, dossier.trip)
+    invariant every office: Size {
+      working(dossier, office) + freed(reopened, office) == working(old dossier, office)
+    }
+
     invariant every index in 0..dossier.progress.size {
       is_reopened_if(
         any each in due[..done] {
@@ -148,6 +165,10 @@ fn reopen(
   proved require dossier.departed is none
   proved require names_only_steps(events, dossier.trip)
   claim has_same_trip(dossier, old dossier) and names_only_steps(events, dossier.trip)
+  claim every office: Size {
+    working(dossier, office) + freed(result, office) == working(old dossier, office)
+  }
+
   claim every index in 0..dossier.progress.size {
     is_reopened_if(
       depends_on(dossier.trip.procedure.steps, index, document),
@@ -164,6 +185,12 @@ fn reopen(
   before = copy dossier.progress
   flags = dossier.correct(document)
   for step, is_reopened in flags {
+    invariant every office: Size {
+      working_among(dossier.trip.procedure.steps, dossier.progress, office, step)
+          + freed(reopened, office)
+        == working_among(dossier.trip.procedure.steps, before, office, step)
+    }
+
     invariant every index, each in dossier.trip.procedure.steps {
       story_of(events, each.name)
         == if index < step and flags[index] {
@@ -176,7 +203,11 @@ fn reopen(
 
     if not is_reopened { continue }
     events.push(event_of(dossier, step, :reopened, now))
-    reopened.push(Reopened { step, stage: before[step].stage })
+    reopened.push(Reopened {
+      step,
+      office: dossier.steps()[step].office,
+      stage: before[step].stage,
+    })
   }
 
   reopened
@@ -185,18 +216,24 @@ fn reopen(
 pub fn Visit.expire_if_due(edit self, step: Size, now: Int) {
   proved require @clock == now
   claim @clock == now and has_same_trip(@dossier, old @dossier)
+  claim has_same_past(self, old self, now) and has_work_changed(@dossier, old @dossier, step, 0)
 
   spec (dossier, events) = (@dossier, @events)
   if @dossier.expire_if_due(step, now) {
     @events.push(event_of(@dossier, step, :expired, now))
     proof logs_event(dossier, @dossier, events, step, @events[events.size])
   }
+
+  proof past_is_kept(self, old self, now)
+  proof work_changes(@dossier, dossier, step)
 }
 
 // Returns whether the step was granted.
 pub fn Visit.grant_if_done(edit self, step: Size, now: Int) -> Bool {
   proved require @clock == now
   claim @clock == now and has_same_trip(@dossier, old @dossier)
+  claim has_same_past(self, old self, now)
+    and has_work_changed(@dossier, old @dossier, step, -Int(result))
 
   spec (dossier, events) = (@dossier, @events)
   is_done = @dossier.grant_if_done(step, now)
@@ -205,6 +242,8 @@ pub fn Visit.grant_if_done(edit self, step: Size, now: Int) -> Bool {
     proof logs_event(dossier, @dossier, events, step, @events[events.size])
   }
 
+  proof past_is_kept(self, old self, now)
+  proof work_changes(@dossier, dossier, step)
   is_done
 }
 
@@ -212,14 +251,17 @@ pub fn Visit.grant_if_done(edit self, step: Size, now: Int) -> Bool {
 pub fn Visit.set_waiting(edit self, step: Size, stage: Stage) {
   require stage is :blocked | :queued(_) and @dossier.progress[step].stage is :blocked | :queued(_)
   claim @clock == old @clock and @events == old @events and has_same_trip(@dossier, old @dossier)
+  claim has_work_changed(@dossier, old @dossier, step, 0)
 
   @dossier.move_to(step, stage)
+  proof work_changes(@dossier, old @dossier, step)
 }
 
 pub fn Visit.start(edit self, step: Size, work: Work, now: Int) {
   require @dossier.progress[step].stage is :queued(_)
   proved require work.ends > now and (@dossier.departed is not none or @is_current(now))
   claim @clock == now and has_same_trip(@dossier, old @dossier)
+  claim has_same_past(self, old self, now) and has_work_changed(@dossier, old @dossier, step, 1)
 
   spec (dossier, events, clock) = (@dossier, @events, @clock)
   @dossier.move_to(step, :working(work))
@@ -229,12 +271,16 @@ pub fn Visit.start(edit self, step: Size, work: Work, now: Int) {
   @clock = proof_only(now)
   proof stays_logged(dossier, events, clock, now)
   proof logs_event(dossier, @dossier, events, step, @events[events.size])
+  proof past_is_kept(self, old self, now)
+  proof work_changes(@dossier, dossier, step)
 }
 
 pub fn Visit.enter_yard(edit self, replaced: Size?, now: Int) {
   proved require @dossier.entered is none and @dossier.trip.arrives <= now and @is_current(now)
   claim @clock == now and @events == old @events and identical(@dossier.trip, old @dossier.trip)
-  claim @dossier.entered == now and @dossier.departed is none
+  claim @dossier.entered == now
+    and @dossier.departed is none
+    and @dossier.progress == old @dossier.progress
 
   proof stays_logged(@dossier, @events, @clock, now)
   @dossier.enter_yard(now)
@@ -247,6 +293,7 @@ pub fn Visit.depart_if_cleared(edit self, now: Int) -> Bool {
   proved require @clock == now
   claim @clock == now and @events == old @events and identical(@dossier.trip, old @dossier.trip)
   claim @dossier.entered == old @dossier.entered and old @dossier.departed is none
+  claim @dossier.progress == old @dossier.progress
   claim if result {
     @dossier.departed == now and @dossier.entered is not none
   } else {
