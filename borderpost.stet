@@ -62,12 +62,19 @@ export fn run(scenario: Scenario) -> Report fails Problem {
     every office in scenario.offices { rules.is_within_staff(scenario, result.crossings, office) }
   }
 
+  // No office works while it's closed.
+  claim if succeeds {
+    every crossing in result.crossings { rules.works_in_hours(scenario, crossing) }
+  }
+
   plan = Plan.of(scenario)
   post = Post.after(plan)
   crossings = post.visits.map(visit => crossing_of(post, visit, scenario.until))
   prove every index, truck in scenario.trucks {
     rules.keeps_corrections(scenario, truck, crossings[index])
+      and rules.works_in_hours(scenario, crossings[index])
   } by {
+    bridge.hours_are_kept(crossings[index], post.visits[index], truck, scenario)
     bridge.corrections_are_kept(crossings[index], post.visits[index], truck, scenario)
   }
 

@@ -298,3 +298,18 @@ pub proof fn staff_is_kept(
     workloads_are_logged(crossings, visits, scenario, index, minute)
   }
 }
+
+pub proof fn hours_are_kept(crossing: Crossing, visit: Visit, truck: Truck, scenario: Scenario) {
+  require is_crossing_of(crossing, visit, truck, scenario)
+  claim rules.works_in_hours(scenario, crossing)
+
+  prove every index, step in visit.dossier.trip.procedure.steps {
+    rules.keeps_hours(rules.story_of(crossing.events, step.name), step.source, step.hours)
+  } by {
+    prove story.is_in_hours(
+      rules.story_of(crossing.events, step.name),
+      visit.dossier.progress[index],
+      step,
+    )
+  }
+}

@@ -1,7 +1,7 @@
 // A scenario that has been checked, and whose names have been looked up.
 
 import graph
-import ./calendar { Calendar, week }
+import ./calendar { Calendar, Shift, week }
 import ./report { Round }
 import ./scenario { Approval, Cargo, Filing, Office, Problem, Scenario, Truck }
 
@@ -55,14 +55,17 @@ pub data Procedure { steps: List<Step> }
 // An approval, as part of a Procedure.
 pub data Step {
   name: Text,
-  approval: ProofOnly<Size> = proof_only(0),  // An index into the scenario's approvals.
-  office: Size,                               // An index into the plan's offices.
+  office: Size,  // An index into the plan's offices.
   is_inspection: Bool,
   minutes: Int,
   renewal_minutes: Int,
   valid_for: Int?,
   documents: List<Text>,
   relies_on: List<Size> = [],  // Indexes into the procedure's steps.
+  // Where it came from: the approval, its index in the scenario, and its office's hours.
+  source: ProofOnly<Approval>,
+  approval: ProofOnly<Size> = proof_only(0),
+  hours: ProofOnly<List<Shift>>,
 }
 
 pub fn Step.minutes_in(self, round: Round) -> Int {
@@ -79,6 +82,15 @@ pub spec fn is_staffing_of(staffing: Staffing, office: Office) -> Bool {
   staffing.name == office.name
     and staffing.officers == office.officers
     and staffing.calendar.hours == office.hours
+}
+
+// Each step has its approval's terms, and the hours of the office that it points to.
+pub spec fn Trip.is_served_by(self, offices: [Staffing]) -> Bool {
+  every step in @procedure.steps {
+    has_terms_of(step, step.source)
+      and step.office < offices.size
+      and step.hours == offices[step.office].calendar.hours
+  }
 }
 
 // The trip has the truck's own facts, and a step for just the approvals that its cargo lists.
@@ -113,10 +125,12 @@ pub spec fn is_step_of(step: Step, approval: Approval, offices: [Office]) -> Boo
   has_terms_of(step, approval)
     and step.office < offices.size
     and offices[step.office].name == approval.office
+    and offices[step.office].hours == step.hours
 }
 
 pub spec fn has_terms_of(step: Step, approval: Approval) -> Bool {
-  step.name == approval.name
+  step.source == approval
+    and step.name == approval.name
     and step.is_inspection == approval.is_inspection
     and step.minutes == approval.minutes
     and step.renewal_minutes == (approval.renewal_minutes else approval.minutes)
@@ -150,7 +164,8 @@ pub fn Plan.of(scenario: Scenario) -> Plan fails Problem {
   }
 
   claim if succeeds {
-    result.until >= 0 and every trip in result.trips { trip.is_in_time() }
+    result.until >= 0
+      and every trip in result.trips { trip.is_in_time() and trip.is_served_by(result.offices) }
   }
 
   check_minutes(scenario.until, 0, "the end of the run")
@@ -204,6 +219,8 @@ fn step_of(approval: Approval, offices: [Staffing], office_names: Names) -> Step
   claim if succeeds {
     result.office < office_names.list.size
       and office_names.list[result.office] == approval.office
+      and result.office < offices.size
+      and result.hours == offices[result.office].calendar.hours
       and has_terms_of(result, approval)
   }
 
@@ -214,8 +231,9 @@ fn step_of(approval: Approval, offices: [Staffing], office_names: Names) -> Step
   check_minutes(renewal_minutes, 1, "the renewal of {owner}")
   if approval.valid_for is some(minutes) { check_minutes(minutes, 1, "the validity of {owner}") }
 
+  calendar = offices[office].calendar
   longest = max(approval.minutes, renewal_minutes)
-  if approval.is_inspection and not offices[office].calendar.ever_stays_open(longest) {
+  if approval.is_inspection and not calendar.ever_stays_open(longest) {
     message = "{owner} is an inspection, and takes longer than its office ever stays open"
     fail Problem { kind: :never_grantable, message }
   }
@@ -228,6 +246,8 @@ fn step_of(approval: Approval, offices: [Staffing], office_names: Names) -> Step
     renewal_minutes,
     valid_for: approval.valid_for,
     documents: approval.documents,
+    source: proof_only(approval),
+    hours: calendar.hours,
   }
 }
 

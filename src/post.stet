@@ -5,6 +5,7 @@ import ./desk { Desk, Ticket }
 import ./dossier { Work }
 import ./plan { Plan, Step, Trip }
 import ./scenario { Filing }
+import ./story { fits_hours }
 import ./traffic {
   counts_move, is_fair, is_in_order, order_lasts, passage_of, passages, stays_queued, was_filled,
 }
@@ -22,6 +23,9 @@ pub type Post {
   claim is_on_time(@visits, @agenda, @now)
   claim is_in_order(passages(@visits), @yard, @agenda, @now)
   claim is_staffed(@visits, @desks, @now)
+  claim every visit in @visits {
+    visit.dossier.trip.is_served_by(@desks.map(desk => desk.office))
+  }
 
 // No truck is ahead of the time or of its entries in the agenda, which has all that it's due.
 spec fn is_on_time(visits: [Visit], agenda: Agenda, now: Int) -> Bool {
@@ -55,6 +59,13 @@ spec fn Post.steps_of(self, truck: Size) -> [Step] {
   if truck < @visits.size { @visits[truck].dossier.trip.procedure.steps } else { [] }
 }
 
+// The ticket's work could start now without running into closed hours.
+spec fn Post.has_time_for(self, ticket: Ticket) -> Bool {
+  dossier = @visits.get(ticket.truck)?.dossier else return false
+  step = dossier.trip.procedure.steps.get(ticket.step) else return false
+  fits_hours(step, dossier.progress[ticket.step].round, @now)
+}
+
 pub spec fn Post.follows(self, plan: Plan) -> Bool {
   @visits.size == plan.trips.size
     and @yard.spaces == plan.yard_spaces
@@ -85,7 +96,8 @@ spec fn Post.continues(self, before: Post) -> Bool {
 
 // Returns the post as it stands after the plan's last minute.
 pub fn Post.after(plan: Plan) -> Post {
-  proved require plan.until >= 0 and every trip in plan.trips { trip.is_in_time() }
+  proved require plan.until >= 0
+    and every trip in plan.trips { trip.is_in_time() and trip.is_served_by(plan.offices) }
   claim result.follows(plan)
   claim every visit in result.visits { visit.is_finished(plan.until) }
   claim every minute in 0..=plan.until {
@@ -334,6 +346,8 @@ fn Post.next_ticket(self) -> Ticket? {
 // Whether a free officer could start on a ticket. An inspection can't be left half done at closing
 // time, or begin while the truck is undergoing another.
 fn Post.can_start(self, ticket: Ticket) -> Bool {
+  claim if result and @step_of(ticket).is_inspection { @has_time_for(ticket) }
+
   step = @step_of(ticket)
   if not step.is_inspection { return true }
 
@@ -354,6 +368,8 @@ fn Post.start_team(edit self, lead: Ticket) {
       all_working(@visits, office) + needed(team[done..], steps, office) <= desk.busy
     }
 
+    invariant every each in team { @has_time_for(each) }
+
     @start(member, is_joint: team.size > 1)
   }
 }
@@ -362,7 +378,7 @@ fn Post.start_team(edit self, lead: Ticket) {
 // ahead of their own queues, wherever an officer is free. Returns the tickets that got an officer.
 fn Post.assign_officers(edit self, lead: Ticket) -> List<Ticket> {
   claim identical(self, Post { ..old self, desks: @desks }) and are_same_offices(@desks, old @desks)
-  claim every member in result { member.truck == lead.truck }
+  claim every member in result { member.truck == lead.truck and @has_time_for(member) }
   claim every office, desk in @desks {
     desk.busy == (old @desks)[office].busy + needed(result, @steps_of(lead.truck), office)
   }
@@ -372,6 +388,7 @@ fn Post.assign_officers(edit self, lead: Ticket) -> List<Ticket> {
 
   var team = List<Ticket>()
   for ticket in candidates {
+    invariant every member in team { @has_time_for(member) }
     invariant every office, desk in @desks {
       desk.busy == (old @desks)[office].busy + needed(team, @steps_of(lead.truck), office)
     }
@@ -384,7 +401,7 @@ fn Post.assign_officers(edit self, lead: Ticket) -> List<Ticket> {
 
 // The oldest comes first.
 fn Post.inspections_that_can_start(self, truck: Size) -> List<Ticket> {
-  claim every ticket in result { ticket.truck == truck }
+  claim every ticket in result { ticket.truck == truck and @has_time_for(ticket) }
 
   dossier = @visits[truck].dossier
   var tickets = List<Ticket>()
@@ -398,12 +415,16 @@ fn Post.inspections_that_can_start(self, truck: Size) -> List<Ticket> {
 }
 
 fn Post.start(edit self, ticket: Ticket, is_joint: Bool) {
-  proved require @is_done_with(@now)
+  proved require @is_done_with(@now) and @has_time_for(ticket)
   proved require every office, desk in @desks {
     all_working(@visits, office) + needed([ticket], @steps_of(ticket.truck), office) <= desk.busy
   }
 
   claim @continues(old self) and identical(@yard, old @yard) and identical(@desks, old @desks)
+  claim every other: Ticket {
+    if (old self).has_time_for(other) { @has_time_for(other) }
+  }
+
   claim every office in 0..@desks.size {
     all_working(@visits, office)
       == all_working(old @visits, office) + needed([ticket], @steps_of(ticket.truck), office)

@@ -1,5 +1,7 @@
 // The rules that `run` is proved to keep, in terms of only the scenario and the report.
 
+import ./calendar { Shift }
+import ./hours { is_open_throughout, open_minutes }
 import ./report { Crossing, Event, EventKind, Permit }
 import ./scenario { Approval, Office, Scenario, Truck }
 
@@ -198,5 +200,40 @@ pub spec fn workload(scenario: Scenario, crossing: Crossing, office: Office, min
 pub spec fn is_within_staff(scenario: Scenario, crossings: [Crossing], office: Office) -> Bool {
   every minute in 0..=scenario.until {
     crossings.sum(crossing => workload(scenario, crossing, office, minute)) <= office.officers
+  }
+}
+
+// The work that an approval takes, after the story so far.
+pub spec fn minutes_due(story: [Event], approval: Approval) -> Int {
+  is_renewal = story.last()?.kind is some(:expired)
+  if is_renewal and approval.renewal_minutes is some(minutes) { minutes } else { approval.minutes }
+}
+
+// Work starts while the office is open, and an inspection only if it stays open for long enough.
+// Nothing is granted until the office has been open for all the time that it takes.
+pub spec fn keeps_hours(story: [Event], approval: Approval, hours: [Shift]) -> Bool {
+  every i, event in story {
+    match event.kind {
+      :started | :started_jointly => {
+        minutes = if approval.is_inspection { minutes_due(story[..i], approval) } else { 1 }
+        is_open_throughout(hours, event.at, event.at + minutes)
+      }
+      :granted => i > 0
+        and story[i - 1].kind is :started | :started_jointly
+        and open_minutes(hours, story[i - 1].at, event.at) >= minutes_due(story[..i - 1], approval)
+      :expired | :reopened => true
+    }
+  }
+}
+
+pub spec fn works_in_hours(scenario: Scenario, crossing: Crossing) -> Bool {
+  opaque
+
+  every approval in scenario.approvals {
+    every office in scenario.offices {
+      if office.name == approval.office {
+        keeps_hours(story_of(crossing.events, approval.name), approval, office.hours)
+      }
+    }
   }
 }

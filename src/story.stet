@@ -2,9 +2,10 @@
 // proofs, and none of it runs.
 
 import ./dossier { Progress, depends_on, is_unstarted }
-import ./plan { Trip }
-import ./report { Event }
-import ./rules { had_begun, latest, was_reopened, was_started_since }
+import ./hours { is_open_throughout, open_minutes, open_minutes_add }
+import ./plan { Step, Trip }
+import ./report { Event, Round }
+import ./rules { had_begun, keeps_hours, latest, minutes_due, was_reopened, was_started_since }
 
 // The story has nothing after `clock`, and ends with what brought the step to where it is.
 pub spec fn tells(story: [Event], progress: Progress, clock: Int) -> Bool {
@@ -132,4 +133,58 @@ pub proof fn heeds_corrections(
 
   latest_after(story, event)
   prove had_begun(story, event.at) == not is_unstarted(before)
+}
+
+// The step's work so far has kept to its office's hours, and so will any that's under way.
+pub spec fn is_in_hours(story: [Event], progress: Progress, step: Step) -> Bool {
+  opaque
+
+  keeps_hours(story, step.source, step.hours)
+    and if progress.stage is :working(work) {
+      story.last() is some(start)
+        and open_minutes(step.hours, start.at, work.ends)
+          == minutes_due(story[..story.size - 1], step.source)
+    }
+}
+
+// The work could start now without running into closed hours.
+pub spec fn fits_hours(step: Step, round: Round, now: Int) -> Bool {
+  is_open_throughout(
+    step.hours,
+    now,
+    now + if step.source.is_inspection { minutes_in(step, round) } else { 1 },
+  )
+}
+
+pub spec fn minutes_in(step: Step, round: Round) -> Int {
+  if round is :renewal {
+    step.source.renewal_minutes else step.source.minutes
+  } else {
+    step.source.minutes
+  }
+}
+
+pub spec fn is_planned(step: Step, progress: Progress, now: Int) -> Bool {
+  :working(work) = progress.stage else return true
+  fits_hours(step, progress.round, now)
+    and open_minutes(step.hours, now, work.ends) == minutes_in(step, progress.round)
+}
+
+pub proof fn in_hours_event(
+  story: [Event],
+  before: Progress,
+  after: Progress,
+  step: Step,
+  event: Event,
+  clock: Int,
+) {
+  require is_in_hours(story, before, step),
+    tells(story, before, clock),
+    is_planned(step, after, event.at)
+  require leads(event, before, after) or (event.kind is :reopened and after.stage is :blocked)
+  claim is_in_hours(story + [event], after, step)
+
+  if event.kind is :granted and before.stage is :working(work) and story.last() is some(start) {
+    if start.at <= work.ends { open_minutes_add(step.hours, start.at, work.ends, event.at) }
+  }
 }

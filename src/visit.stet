@@ -8,7 +8,7 @@ import ./report { Event, EventKind, Expiry }
 import ./rules { story_of }
 import ./story {
   has_no_correction, heeds, heeds_at_first, heeds_corrections, heeds_event, heeds_later,
-  is_corrected, leads,
+  in_hours_event, is_in_hours, is_planned, is_corrected, leads,
 }
 import ./timeline { Timeline }
 import ./workload {
@@ -39,6 +39,7 @@ pub spec fn names_only_steps(events: [Event], trip: Trip) -> Bool {
 pub spec fn is_logged(dossier: Dossier, events: [Event], clock: Int) -> Bool {
   every index, step in dossier.trip.procedure.steps {
     heeds(story_of(events, step.name), dossier.progress[index], dossier.trip, index, clock)
+      and is_in_hours(story_of(events, step.name), dossier.progress[index], step)
   }
 }
 
@@ -84,19 +85,7 @@ pub fn Visit.apply_corrections(edit self, now: Int) -> List<Reopened> {
   spec (dossier, events, clock) = (@dossier, @events, @clock)
   reopened = reopen_all(edit @dossier, edit @events, now)
   @clock = proof_only(now)
-  prove every index, step in dossier.trip.procedure.steps {
-    heeds(story_of(@events, step.name), @dossier.progress[index], dossier.trip, index, now)
-  } by {
-    heeds_corrections(
-      story_of(events, step.name),
-      dossier.progress[index],
-      dossier.trip,
-      index,
-      clock,
-      Event { at: now, approval: step.name, kind: :reopened },
-    )
-  }
-
+  proof logs_corrections(dossier, @dossier, events, @events, clock, now)
   proof past_is_kept(self, old self, now)
   reopened
 }
@@ -260,6 +249,12 @@ pub fn Visit.set_waiting(edit self, step: Size, stage: Stage) {
 pub fn Visit.start(edit self, step: Size, work: Work, now: Int) {
   require @dossier.progress[step].stage is :queued(_)
   proved require work.ends > now and (@dossier.departed is not none or @is_current(now))
+  proved require step < @dossier.progress.size
+    and is_planned(
+      @dossier.trip.procedure.steps[step],
+      Progress { ..@dossier.progress[step], stage: :working(work) },
+      now,
+    )
   claim @clock == now and has_same_trip(@dossier, old @dossier)
   claim has_same_past(self, old self, now) and has_work_changed(@dossier, old @dossier, step, 1)
 

@@ -55,6 +55,7 @@ proof fn logs_event(before: Dossier, after: Dossier, events: [Event], index: Int
 
   require event.approval == before.trip.procedure.steps[index].name
   require leads(event, before.progress[index], after.progress[index])
+  require is_planned(before.trip.procedure.steps[index], after.progress[index], event.at)
   claim is_logged(after, events + [event], event.at)
 
   heeds_event(
@@ -65,4 +66,43 @@ proof fn logs_event(before: Dossier, after: Dossier, events: [Event], index: Int
     index,
     event,
   )
+  in_hours_event(
+    story_of(events, event.approval),
+    before.progress[index],
+    after.progress[index],
+    before.trip.procedure.steps[index],
+    event,
+    event.at,
+  )
+}
+
+proof fn logs_corrections(
+  before: Dossier,
+  after: Dossier,
+  earlier: [Event],
+  events: [Event],
+  clock: Int,
+  now: Int,
+) {
+  spec trip = before.trip
+
+  require is_logged(before, earlier, clock),
+    clock < now,
+    has_no_correction(trip, clock, now - 1),
+    identical(trip, after.trip)
+  require every index in 0..after.progress.size {
+    is_reopened_if(is_corrected(trip, index, now), after, events, before, earlier, index, now)
+  }
+
+  claim is_logged(after, events, now)
+
+  prove every index, step in trip.procedure.steps {
+    heeds(story_of(events, step.name), after.progress[index], trip, index, now)
+      and is_in_hours(story_of(events, step.name), after.progress[index], step)
+  } by {
+    story = story_of(earlier, step.name)
+    event = Event { at: now, approval: step.name, kind: :reopened }
+    heeds_corrections(story, before.progress[index], trip, index, clock, event)
+    in_hours_event(story, before.progress[index], Progress { round: :rework }, step, event, clock)
+  }
 }
