@@ -130,7 +130,9 @@ pub fn Calendar.ever_stays_open(self, minutes: Int) -> Bool {
 // When `minutes` of work that begins at `start` ends, if it pauses while the office is closed.
 pub fn Calendar.finish(self, start: Int, minutes: Int) -> Int {
   require minutes > 0
-  claim result > start and open_minutes(@hours, start, result) == minutes
+  claim result > start
+    and open_minutes(@hours, start, result) == minutes
+    and is_open(@hours, result - 1)
 
   whole_weeks = (minutes - 1) / @weekly_minutes
   var now = start + whole_weeks * week, left = minutes - whole_weeks * @weekly_minutes

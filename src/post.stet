@@ -50,6 +50,17 @@ spec fn Post.is_done_with(self, last: Int) -> Bool {
   }
 }
 
+// The agenda has the end of all the work that's under way, but for what `truck` has just finished.
+spec fn Post.is_scheduled(self, truck: Size?) -> Bool {
+  every index, visit in @visits {
+    every progress in visit.dossier.progress {
+      if progress.stage is :working(work) {
+        @agenda.has(work.ends, index) or (truck == index and work.ends == @now)
+      }
+    }
+  }
+}
+
 // The truck is the one that's being dealt with.
 spec fn Post.is_at(self, truck: Size) -> Bool {
   truck < @visits.size and @visits[truck].clock == @now
@@ -84,6 +95,7 @@ spec fn are_same_offices(desks: [Desk], before: [Desk]) -> Bool {
 spec fn Post.continues(self, before: Post) -> Bool {
   @now == before.now
     and @yard.spaces == before.yard.spaces
+    and (not before.is_scheduled(none) or @is_scheduled(none))
     and are_same_offices(@desks, before.desks)
     and @visits.size == before.visits.size
     and (every truck, visit in @visits {
@@ -113,7 +125,7 @@ pub fn Post.after(plan: Plan) -> Post {
 
   while post.next_minute() is some(minute) and minute <= plan.until {
     invariant post.follows(plan) and post.now <= plan.until and post.is_done_with(post.now)
-    invariant post.yard.is_settled()
+    invariant post.yard.is_settled() and post.is_scheduled(none)
 
     post.advance_to(minute)
   }
@@ -182,6 +194,8 @@ fn Post.next_minute(self) -> Int? {
 // The order here settles every tie within a minute, as NOTES.md describes.
 fn Post.advance_to(edit self, minute: Int) {
   proved require @yard.is_settled() and minute > @now and @is_done_with(minute - 1)
+  proved require @is_scheduled(none)
+  claim @is_scheduled(none)
   claim @now == minute and @is_done_with(minute) and @visits.size == old @visits.size
   claim every truck, visit in @visits {
     identical(visit.dossier.trip, (old @visits)[truck].dossier.trip)
@@ -201,7 +215,6 @@ fn Post.advance_to(edit self, minute: Int) {
     invariant @continues(before)
 
     if not @turn_to(truck) { continue }
-    @grant_and_expire(truck)
     @depart_if_cleared(truck)
     changed.push(truck)
   }
@@ -227,11 +240,12 @@ fn Post.advance_to(edit self, minute: Int) {
   }
 }
 
-// Takes a truck off the agenda, and deals with its arrival and its corrections. Returns false if it
-// has already left.
+// Takes a truck off the agenda, and deals with its arrival, corrections, grants and expiries.
+// Returns false if it has already left.
 fn Post.turn_to(edit self, truck: Size) -> Bool {
   proved require @agenda.has(@now, truck)
     and every other in 0..truck { not @agenda.has(@now, other) }
+  proved require @is_scheduled(none)
   claim @continues(old self) and if result { @is_at(truck) }
 
   @agenda.remove(@now, truck)
@@ -239,6 +253,7 @@ fn Post.turn_to(edit self, truck: Size) -> Bool {
   if @visits[truck].dossier.trip.arrives == @now { @yard.arrive(truck, @now) }
   reopened = @visits[truck].apply_corrections(@now)
   @release(truck, reopened)
+  @grant_and_expire(truck)
   true
 }
 
@@ -268,17 +283,34 @@ fn Post.release(edit self, truck: Size, reopened: [Reopened]) {
 }
 
 fn Post.grant_and_expire(edit self, truck: Size) {
-  proved require @is_at(truck)
-  claim @continues(old self) and @is_at(truck)
+  proved require @is_at(truck) and @is_scheduled(truck)
+  claim @continues(old self) and @is_at(truck) and @is_scheduled(none)
 
   edit visit = @visits[truck]
   for index in 0..visit.dossier.progress.size {
+    invariant every minute: Int, other: Size {
+      if (old @agenda).has(minute, other) {
+        @agenda.has(minute, other)
+      } else {
+        minute > @now or not @agenda.has(minute, other)
+      }
+    }
+
+    invariant every step, progress in visit.dossier.progress {
+      if progress.stage is :working(work) {
+        @agenda.has(work.ends, truck) or (step >= index and work.ends == @now)
+      }
+    }
+
     visit.expire_if_due(index, @now)
     if visit.grant_if_done(index, @now) {
       @desks[visit.dossier.steps()[index].office].free_officer(@now)
       if visit.dossier.permit(index, @now)?.expires is some(expiry) { @agenda.add(expiry, truck) }
     }
   }
+
+  prove passages(@visits) == passages(old @visits)
+  proof stays_queued(passages(@visits), @yard.waiting(), old @agenda, @agenda, @now)
 }
 
 // Lets the next truck into the yard, if there's one waiting and a space for it.

@@ -1,7 +1,7 @@
 // The rules that `run` is proved to keep, in terms of only the scenario and the report.
 
 import ./calendar { Shift }
-import ./hours { is_open_throughout, open_minutes }
+import ./hours { is_open, is_open_throughout, open_minutes }
 import ./report { Crossing, Event, EventKind, Permit }
 import ./scenario { Approval, Office, Scenario, Truck }
 
@@ -210,7 +210,7 @@ pub spec fn minutes_due(story: [Event], approval: Approval) -> Int {
 }
 
 // Work starts while the office is open, and an inspection only if it stays open for long enough.
-// Nothing is granted until the office has been open for all the time that it takes.
+// It's granted just as the office has been open for all the time that it takes.
 pub spec fn keeps_hours(story: [Event], approval: Approval, hours: [Shift]) -> Bool {
   every i, event in story {
     match event.kind {
@@ -220,7 +220,8 @@ pub spec fn keeps_hours(story: [Event], approval: Approval, hours: [Shift]) -> B
       }
       :granted => i > 0
         and story[i - 1].kind is :started | :started_jointly
-        and open_minutes(hours, story[i - 1].at, event.at) >= minutes_due(story[..i - 1], approval)
+        and open_minutes(hours, story[i - 1].at, event.at) == minutes_due(story[..i - 1], approval)
+        and is_open(hours, event.at - 1)
       :expired | :reopened => true
     }
   }

@@ -2,7 +2,7 @@
 // proofs, and none of it runs.
 
 import ./dossier { Progress, depends_on, is_unstarted }
-import ./hours { is_open_throughout, open_minutes, open_minutes_add }
+import ./hours { is_open, is_open_throughout, open_minutes }
 import ./plan { Step, Trip }
 import ./report { Event, Round }
 import ./rules { had_begun, keeps_hours, latest, minutes_due, was_reopened, was_started_since }
@@ -62,7 +62,7 @@ pub spec fn leads(event: Event, before: Progress, after: Progress) -> Bool {
       and work.ends > event.at
       and after.round == before.round
     :granted => before.stage is :working(work)
-      and work.ends <= event.at
+      and work.ends == event.at
       and after.stage is :granted(at)
       and at == event.at
       and after.round == before.round
@@ -141,7 +141,8 @@ pub spec fn is_in_hours(story: [Event], progress: Progress, step: Step) -> Bool 
 
   keeps_hours(story, step.source, step.hours)
     and if progress.stage is :working(work) {
-      story.last() is some(start)
+      is_open(step.hours, work.ends - 1)
+        and story.last() is some(start)
         and open_minutes(step.hours, start.at, work.ends)
           == minutes_due(story[..story.size - 1], step.source)
     }
@@ -166,7 +167,8 @@ pub spec fn minutes_in(step: Step, round: Round) -> Int {
 
 pub spec fn is_planned(step: Step, progress: Progress, now: Int) -> Bool {
   :working(work) = progress.stage else return true
-  fits_hours(step, progress.round, now)
+  is_open(step.hours, work.ends - 1)
+    and fits_hours(step, progress.round, now)
     and open_minutes(step.hours, now, work.ends) == minutes_in(step, progress.round)
 }
 
@@ -183,8 +185,4 @@ pub proof fn in_hours_event(
     is_planned(step, after, event.at)
   require leads(event, before, after) or (event.kind is :reopened and after.stage is :blocked)
   claim is_in_hours(story + [event], after, step)
-
-  if event.kind is :granted and before.stage is :working(work) and story.last() is some(start) {
-    if start.at <= work.ends { open_minutes_add(step.hours, start.at, work.ends, event.at) }
-  }
 }

@@ -77,6 +77,7 @@ pub data Reopened { step: Size, office: Size, stage: Stage }
 pub fn Visit.apply_corrections(edit self, now: Int) -> List<Reopened> {
   proved require @dossier.departed is none and @is_current(now - 1)
   claim @clock == now and has_same_trip(@dossier, old @dossier)
+  claim has_no_new_work(@dossier, old @dossier)
   claim has_same_past(self, old self, now)
   claim every office: Size {
     working(@dossier, office) + freed(result, office) == working(old @dossier, office)
@@ -88,6 +89,13 @@ pub fn Visit.apply_corrections(edit self, now: Int) -> List<Reopened> {
   proof logs_corrections(dossier, @dossier, events, @events, clock, now)
   proof past_is_kept(self, old self, now)
   reopened
+}
+
+// Any work that's under way already was.
+pub spec fn has_no_new_work(dossier: Dossier, before: Dossier) -> Bool {
+  every index, progress in dossier.progress {
+    if progress.stage is :working(_) { before.progress.get(index) == progress }
+  }
 }
 
 // The dossiers differ only in their progress.
@@ -220,6 +228,7 @@ pub fn Visit.expire_if_due(edit self, step: Size, now: Int) {
 // Returns whether the step was granted.
 pub fn Visit.grant_if_done(edit self, step: Size, now: Int) -> Bool {
   proved require @clock == now
+    and if @dossier.progress.get(step)?.stage is some(:working(work)) { work.ends >= now }
   claim @clock == now and has_same_trip(@dossier, old @dossier)
   claim has_same_past(self, old self, now)
     and has_work_changed(@dossier, old @dossier, step, -Int(result))
