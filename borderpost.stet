@@ -67,6 +67,14 @@ export fn run(scenario: Scenario) -> Report fails Problem {
     every crossing in result.crossings { rules.works_in_hours(scenario, crossing) }
   }
 
+  // A chain says that an office was closed in just the minutes that it was, and so shows no work
+  // then.
+  claim if succeeds {
+    every crossing in result.crossings {
+      every link in crossing.chain { rules.shows_hours(link, scenario.offices) }
+    }
+  }
+
   plan = Plan.of(scenario)
   post = Post.after(plan)
   crossings = post.visits.map(visit => crossing_of(post, visit, scenario.until))

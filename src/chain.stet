@@ -10,6 +10,7 @@ import ./dossier { Work }
 import ./plan { Step }
 import ./post { Post }
 import ./report { Link, LinkKind, Round }
+import ./rules { agrees_with }
 import ./visit { Visit }
 
 // Something that a truck can be waiting for.
@@ -26,10 +27,18 @@ pub spec fn covers(chain: [Link], from: Int, to: Int) -> Bool {
     and every index in 1..chain.size { chain[index - 1].to == chain[index].from }
 }
 
+// A link about an approval agrees with the hours of the desk that it names.
+pub spec fn follows_hours(link: Link, desks: [Desk]) -> Bool {
+  link.kind is :yard_full | :document_late or any desk in desks {
+    desk.office.name == link.office and agrees_with(link, desk.office.calendar.hours)
+  }
+}
+
 pub fn chain_of(post: Post, visit: Visit, end: Int) -> List<Link> {
   require visit.dossier.trip.arrives <= end
   claim covers(result, visit.dossier.trip.arrives, end)
   claim result.sum(link => link.to - link.from) == end - visit.dossier.trip.arrives
+  claim every link in result { follows_hours(link, post.desks) }
 
   arrival = visit.dossier.trip.arrives
   var links = List<Link>(), cursor = end, followed: Need? = none
@@ -103,7 +112,7 @@ fn unmet_approval(visit: Visit, step: Size, minute: Int) -> Unmet? {
 
 // What was happening to a need just before `to`, as far back as that stayed the same.
 fn link_ending_at(post: Post, visit: Visit, need: Need, to: Int) -> Link {
-  claim result.to == to
+  claim result.to == to and follows_hours(result, post.desks)
 
   from = visit.dossier.trip.arrives
   match need {
@@ -117,7 +126,7 @@ fn link_ending_at(post: Post, visit: Visit, need: Need, to: Int) -> Link {
 }
 
 fn approval_link(post: Post, visit: Visit, index: Size, to: Int) -> Link {
-  claim result.to == to
+  claim result.to == to and follows_hours(result, post.desks)
 
   step = visit.dossier.steps()[index]
   desk = post.desks[step.office]

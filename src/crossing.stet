@@ -1,6 +1,6 @@
 // Turns a finished visit into what the planner is told about it.
 
-import ./chain { chain_of, covers }
+import ./chain { chain_of, covers, follows_hours }
 import ./dossier { Dossier, is_permit_for }
 import ./plan { Step }
 import ./post { Post }
@@ -49,6 +49,7 @@ pub spec fn reports(crossing: Crossing, visit: Visit) -> Bool {
 pub fn crossing_of(post: Post, visit: Visit, until: Int) -> Crossing {
   claim accounts_for_stay(result, until)
   claim reports(result, visit)
+  claim every link in result.chain { follows_hours(link, post.desks) }
 
   dossier = visit.dossier
   end = dossier.departed else until

@@ -2,7 +2,7 @@
 
 import ./calendar { Shift }
 import ./hours { is_open, is_open_throughout, open_minutes }
-import ./report { Crossing, Event, EventKind, Permit }
+import ./report { Crossing, Event, EventKind, Link, Permit }
 import ./scenario { Approval, Office, Scenario, Truck }
 
 // The truck's cargo lists the approval.
@@ -237,4 +237,16 @@ pub spec fn works_in_hours(scenario: Scenario, crossing: Crossing) -> Bool {
       }
     }
   }
+}
+
+// Unless it's about the yard or a document, the link names an office, and says that it was closed
+// in just the minutes that it was.
+pub spec fn shows_hours(link: Link, offices: [Office]) -> Bool {
+  link.kind is :yard_full | :document_late or any office in offices {
+    office.name == link.office and agrees_with(link, office.hours)
+  }
+}
+
+pub spec fn agrees_with(link: Link, hours: [Shift]) -> Bool {
+  every minute in link.from..link.to { is_open(hours, minute) == (link.kind is not :office_closed) }
 }
