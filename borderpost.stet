@@ -29,6 +29,12 @@ export fn run(scenario: Scenario) -> Report fails Problem {
     }
   }
 
+  // Each permit comes from work that's in the events, and none is lost unless it's reopened or runs
+  // out.
+  claim if succeeds {
+    every crossing in result.crossings { rules.earns_permits(scenario, crossing) }
+  }
+
   // Correcting a document reopens exactly the approvals that depend on it, in that minute. No truck
   // ends its stay with a permit that rests on a document as it was before.
   claim if succeeds {
@@ -81,7 +87,9 @@ export fn run(scenario: Scenario) -> Report fails Problem {
   prove every index, truck in scenario.trucks {
     rules.keeps_corrections(scenario, truck, crossings[index])
       and rules.works_in_hours(scenario, crossings[index])
+      and rules.earns_permits(scenario, crossings[index])
   } by {
+    bridge.permits_are_earned(crossings[index], post.visits[index], truck, scenario)
     bridge.hours_are_kept(crossings[index], post.visits[index], truck, scenario)
     bridge.corrections_are_kept(crossings[index], post.visits[index], truck, scenario)
   }

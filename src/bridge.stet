@@ -313,3 +313,29 @@ pub proof fn hours_are_kept(crossing: Crossing, visit: Visit, truck: Truck, scen
     )
   }
 }
+
+pub proof fn permits_are_earned(
+  crossing: Crossing,
+  visit: Visit,
+  truck: Truck,
+  scenario: Scenario,
+) {
+  require is_crossing_of(crossing, visit, truck, scenario)
+  claim rules.earns_permits(scenario, crossing)
+
+  prove every index, step in visit.dossier.trip.procedure.steps {
+    story.tells(
+      rules.story_of(crossing.events, step.name),
+      visit.dossier.progress[index],
+      visit.clock,
+    )
+  } by {
+    prove story.heeds(
+      rules.story_of(crossing.events, step.name),
+      visit.dossier.progress[index],
+      visit.dossier.trip,
+      index,
+      visit.clock,
+    )
+  }
+}

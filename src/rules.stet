@@ -250,3 +250,41 @@ pub spec fn shows_hours(link: Link, offices: [Office]) -> Bool {
 pub spec fn agrees_with(link: Link, hours: [Shift]) -> Bool {
   every minute in link.from..link.to { is_open(hours, minute) == (link.kind is not :office_closed) }
 }
+
+// Work is started, and then granted. It's only done again once it has been reopened, or has been
+// granted for as long as it's valid.
+pub spec fn is_orderly(story: [Event], valid_for: Int?) -> Bool {
+  opaque
+
+  every i, event in story {
+    if i == 0 {
+      event.kind is :started | :started_jointly
+    } else {
+      may_follow(story[i - 1], event, valid_for)
+    }
+  }
+}
+
+pub spec fn may_follow(before: Event, event: Event, valid_for: Int?) -> Bool {
+  before.at <= event.at and match event.kind {
+    :started | :started_jointly => before.kind is :expired | :reopened
+    :granted => before.kind is :started | :started_jointly
+    :expired =>
+      before.kind is :granted and valid_for is some(minutes) and event.at - before.at >= minutes
+    :reopened => before.kind is not :reopened
+  }
+}
+
+// Each approval's story is orderly, and ends with the grant of any permit that's shown for it.
+pub spec fn earns_permits(scenario: Scenario, crossing: Crossing) -> Bool {
+  opaque
+
+  every approval in scenario.approvals {
+    story = story_of(crossing.events, approval.name)
+    is_orderly(story, approval.valid_for) and every permit in crossing.permits {
+      if permit.approval == approval.name {
+        story.last() is some(last) and last.kind is :granted and last.at == permit.granted
+      }
+    }
+  }
+}

@@ -5,7 +5,9 @@ import ./dossier { Progress, depends_on, is_unstarted }
 import ./hours { is_open, is_open_throughout, open_minutes }
 import ./plan { Step, Trip }
 import ./report { Event, Round }
-import ./rules { had_begun, keeps_hours, latest, minutes_due, was_reopened, was_started_since }
+import ./rules {
+  had_begun, is_orderly, keeps_hours, latest, minutes_due, was_reopened, was_started_since,
+}
 
 // The story has nothing after `clock`, and ends with what brought the step to where it is.
 pub spec fn tells(story: [Event], progress: Progress, clock: Int) -> Bool {
@@ -185,4 +187,26 @@ pub proof fn in_hours_event(
     is_planned(step, after, event.at)
   require leads(event, before, after) or (event.kind is :reopened and after.stage is :blocked)
   claim is_in_hours(story + [event], after, step)
+}
+
+pub proof fn stays_orderly(
+  story: [Event],
+  before: Progress,
+  after: Progress,
+  step: Step,
+  event: Event,
+) {
+  require is_orderly(story, step.valid_for), tells(story, before, event.at)
+  require if event.kind is :reopened {
+    not is_unstarted(before)
+  } else {
+    leads(event, before, after)
+  }
+
+  require if event.kind is :expired { has_run_out(step, before, event.at) }
+  claim is_orderly(story + [event], step.valid_for)
+}
+
+pub spec fn has_run_out(step: Step, progress: Progress, now: Int) -> Bool {
+  progress.stage is :granted(at) and step.valid_for is some(minutes) and now - at >= minutes
 }

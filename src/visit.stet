@@ -5,10 +5,10 @@ part proofs/visit
 import ./dossier { Dossier, Progress, Stage, Work, depends_on, is_unstarted }
 import ./plan { Trip }
 import ./report { Event, EventKind, Expiry }
-import ./rules { story_of }
+import ./rules { is_orderly, story_of }
 import ./story {
   has_no_correction, heeds, heeds_at_first, heeds_corrections, heeds_event, heeds_later,
-  in_hours_event, is_in_hours, is_planned, is_corrected, leads,
+  in_hours_event, is_in_hours, is_planned, has_run_out, stays_orderly, is_corrected, leads,
 }
 import ./timeline { Timeline }
 import ./workload {
@@ -40,6 +40,7 @@ pub spec fn is_logged(dossier: Dossier, events: [Event], clock: Int) -> Bool {
   every index, step in dossier.trip.procedure.steps {
     heeds(story_of(events, step.name), dossier.progress[index], dossier.trip, index, clock)
       and is_in_hours(story_of(events, step.name), dossier.progress[index], step)
+      and is_orderly(story_of(events, step.name), step.valid_for)
   }
 }
 

@@ -56,6 +56,10 @@ proof fn logs_event(before: Dossier, after: Dossier, events: [Event], index: Int
   require event.approval == before.trip.procedure.steps[index].name
   require leads(event, before.progress[index], after.progress[index])
   require is_planned(before.trip.procedure.steps[index], after.progress[index], event.at)
+  require if event.kind is :expired {
+    has_run_out(before.trip.procedure.steps[index], before.progress[index], event.at)
+  }
+
   claim is_logged(after, events + [event], event.at)
 
   heeds_event(
@@ -64,6 +68,13 @@ proof fn logs_event(before: Dossier, after: Dossier, events: [Event], index: Int
     after.progress[index],
     before.trip,
     index,
+    event,
+  )
+  stays_orderly(
+    story_of(events, event.approval),
+    before.progress[index],
+    after.progress[index],
+    before.trip.procedure.steps[index],
     event,
   )
   in_hours_event(
@@ -99,10 +110,15 @@ proof fn logs_corrections(
   prove every index, step in trip.procedure.steps {
     heeds(story_of(events, step.name), after.progress[index], trip, index, now)
       and is_in_hours(story_of(events, step.name), after.progress[index], step)
+      and is_orderly(story_of(events, step.name), step.valid_for)
   } by {
     story = story_of(earlier, step.name)
     event = Event { at: now, approval: step.name, kind: :reopened }
     heeds_corrections(story, before.progress[index], trip, index, clock, event)
+    if not is_unstarted(before.progress[index]) {
+      stays_orderly(story, before.progress[index], Progress { round: :rework }, step, event)
+    }
+
     in_hours_event(story, before.progress[index], Progress { round: :rework }, step, event, clock)
   }
 }
