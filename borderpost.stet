@@ -1,7 +1,7 @@
 // Simulates trucks and their papers at a border post that two countries share.
 
-import ./src/bridge
-import ./src/crossing { accounts_for_stay, crossing_of }
+import ./src/proofs/bridge
+import ./src/crossing { crossing_of }
 import ./src/plan { Plan }
 import ./src/post { Post }
 import ./src/report { Report }
@@ -52,7 +52,7 @@ export fn run(scenario: Scenario) -> Report fails Problem {
 
   // The waits and work in each truck's chain add up to its whole stay.
   claim if succeeds {
-    every crossing in result.crossings { accounts_for_stay(crossing, scenario.until) }
+    every crossing in result.crossings { rules.accounts_for_stay(crossing, scenario.until) }
   }
 
   // The yard never holds more trucks than it has spaces, none of those is free while a truck waits

@@ -1,5 +1,7 @@
 // An office's opening hours, which repeat every week.
 
+part proofs/calendar
+
 import ./hours {
   is_open, is_open_throughout, open_minutes, open_minutes_add, repeats_weekly, steady_minutes,
   whole_weeks_minutes,
@@ -155,36 +157,4 @@ pub fn Calendar.finish(self, start: Int, minutes: Int) -> Int {
 // The office neither opens nor closes between these times.
 pub spec fn is_steady(hours: [Shift], from: Int, to: Int) -> Bool {
   every minute in from..to { is_open(hours, minute) == is_open(hours, from) }
-}
-
-proof fn steady_between_changes(calendar: Calendar, from: Int, to: Int) {
-  require every minute in from + 1..to { not calendar.changes.has(minute.floor_mod(week)) }
-  claim is_steady(calendar.hours, from, to)
-  decreases to - from
-
-  if to <= from + 1 { return }
-  steady_between_changes(calendar, from, to - 1)
-  repeats_weekly(calendar.hours, to - 1)
-  repeats_weekly(calendar.hours, to - 2)
-}
-
-proof fn open_without_changes(calendar: Calendar) {
-  claim if calendar.changes.is_empty() {
-    every minute: Int { is_open(calendar.hours, minute) }
-  }
-
-  if not calendar.changes.is_empty() { return }
-  steady_between_changes(calendar, 0, week)
-  steady_minutes(calendar.hours, 0, week)
-  prove every minute: Int { is_open(calendar.hours, minute) } by {
-    repeats_weekly(calendar.hours, minute)
-  }
-}
-
-proof fn counts_open_minutes(hours: [Shift], flags: [Bool], to: Int) {
-  require 0 <= to <= flags.size, every minute in 0..to { flags[minute] == is_open(hours, minute) }
-  claim flags[..to].count(flag => flag) == open_minutes(hours, 0, to)
-  decreases to
-
-  if to > 0 { counts_open_minutes(hours, flags, to - 1) }
 }

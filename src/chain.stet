@@ -10,7 +10,7 @@ import ./dossier { Work }
 import ./plan { Step }
 import ./post { Post }
 import ./report { Link, LinkKind, Round }
-import ./rules { agrees_with }
+import ./rules { agrees_with, covers }
 import ./visit { Visit }
 
 // Something that a truck can be waiting for.
@@ -18,14 +18,6 @@ type Need = yard | document(Text) | approval(Size)
 
 // A need that wasn't met at some minute. `met` is when it next was, if that's within the stay.
 data Unmet { need: Need, met: Int? }
-
-// The links run from `from` to `to`, with no gap and no overlap.
-pub spec fn covers(chain: [Link], from: Int, to: Int) -> Bool {
-  if chain.size == 0 { return from == to }
-  chain[0].from == from
-    and chain[chain.size - 1].to == to
-    and every index in 1..chain.size { chain[index - 1].to == chain[index].from }
-}
 
 // A link about an approval agrees with the hours of the desk that it names.
 pub spec fn follows_hours(link: Link, desks: [Desk]) -> Bool {

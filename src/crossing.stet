@@ -1,19 +1,12 @@
 // Turns a finished visit into what the planner is told about it.
 
-import ./chain { chain_of, covers, follows_hours }
+import ./chain { chain_of, follows_hours }
 import ./dossier { Dossier, is_permit_for }
 import ./plan { Step }
 import ./post { Post }
 import ./report { Crossing, Permit }
+import ./rules { accounts_for_stay }
 import ./visit { Visit }
-
-// The chain runs from the truck's arrival to the end of its stay, and adds up to that stay.
-pub spec fn accounts_for_stay(crossing: Crossing, until: Int) -> Bool {
-  end = crossing.departed else until
-  covers(crossing.chain, crossing.arrived, end)
-    and crossing.stay == end - crossing.arrived
-    and crossing.chain.sum(link => link.to - link.from) == crossing.stay
-}
 
 // There's a permit for each step, and all are valid at `moment`.
 spec fn clears(permits: [Permit], steps: [Step], moment: Int) -> Bool {

@@ -288,3 +288,19 @@ pub spec fn earns_permits(scenario: Scenario, crossing: Crossing) -> Bool {
     }
   }
 }
+
+// The chain runs from the truck's arrival to the end of its stay, and adds up to that stay.
+pub spec fn accounts_for_stay(crossing: Crossing, until: Int) -> Bool {
+  end = crossing.departed else until
+  covers(crossing.chain, crossing.arrived, end)
+    and crossing.stay == end - crossing.arrived
+    and crossing.chain.sum(link => link.to - link.from) == crossing.stay
+}
+
+// The links run from `from` to `to`, with no gap and no overlap.
+pub spec fn covers(chain: [Link], from: Int, to: Int) -> Bool {
+  if chain.size == 0 { return from == to }
+  chain[0].from == from
+    and chain[chain.size - 1].to == to
+    and every index in 1..chain.size { chain[index - 1].to == chain[index].from }
+}

@@ -6,12 +6,12 @@ import ./dossier { Dossier, Progress, Stage, Work, depends_on, is_unstarted }
 import ./plan { Trip }
 import ./report { Event, EventKind, Expiry }
 import ./rules { is_orderly, story_of }
-import ./story {
+import ./proofs/story {
   has_no_correction, heeds, heeds_at_first, heeds_corrections, heeds_event, heeds_later,
   in_hours_event, is_in_hours, is_planned, has_run_out, stays_orderly, is_corrected, leads,
 }
 import ./timeline { Timeline }
-import ./workload {
+import ./proofs/workload {
   freed, has_same_past, has_work_changed, past_is_kept, work_changes, working, working_among,
 }
 

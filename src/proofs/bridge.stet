@@ -1,16 +1,16 @@
 // Carries what's proved of the plan's indexes over to the scenario's names. It's all for proofs,
 // and none of it runs.
 
-import ./crossing { reports }
-import ./desk { Desk }
-import ./dossier
-import ./plan { Procedure, Step, are_distinct, are_steps_of, is_trip_of }
-import ./report { Crossing, Event }
-import ./rules
-import ./scenario { Approval, Scenario, Truck }
+import /src/crossing { reports }
+import /src/desk { Desk }
+import /src/dossier
+import /src/plan { Procedure, Step, are_distinct, are_steps_of, is_trip_of }
+import /src/report { Crossing, Event }
+import /src/rules
+import /src/scenario { Approval, Scenario, Truck }
 import ./story
 import ./traffic { is_fair, is_parked, parked, passages, was_filled }
-import ./visit { Visit }
+import /src/visit { Visit }
 import ./workload { all_logged, is_staffed, logged, logged_among }
 
 pub spec fn has_distinct_names(scenario: Scenario) -> Bool {

@@ -1,13 +1,13 @@
 // Ties each office's count of busy officers to the work itself. It's all for proofs, and none of it
 // runs.
 
-import ./desk { Desk, Ticket }
-import ./dossier { Dossier, Progress }
-import ./plan { Step }
-import ./report { Event }
-import ./rules { is_in_hand, story_of }
+import /src/desk { Desk, Ticket }
+import /src/dossier { Dossier, Progress }
+import /src/plan { Step }
+import /src/report { Event }
+import /src/rules { is_in_hand, story_of }
 import ./story { heeds, latest_after }
-import ./visit { Reopened, Visit }
+import /src/visit { Reopened, Visit }
 
 // How many of the first `count` steps the office is working on now.
 pub spec fn working_among(steps: [Step], progress: [Progress], office: Int, count: Int) -> Int {

@@ -1,10 +1,10 @@
 // Ties the yard's queue and its count to the trucks themselves. It's all for proofs, and none of it
 // runs.
 
-import ./agenda { Agenda }
-import ./rules { has_passed }
-import ./visit { Visit }
-import ./yard { Yard }
+import /src/agenda { Agenda }
+import /src/rules { has_passed }
+import /src/visit { Visit }
+import /src/yard { Yard }
 
 // All that the yard has to do with one truck.
 pub spec data Passage { arrives: Int, entered: Int?, departed: Int? }

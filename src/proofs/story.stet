@@ -1,11 +1,11 @@
 // Ties one step's progress to its story, which is the events that were logged for it. It's all for
 // proofs, and none of it runs.
 
-import ./dossier { Progress, depends_on, is_unstarted }
-import ./hours { is_open, is_open_throughout, open_minutes }
-import ./plan { Step, Trip }
-import ./report { Event, Round }
-import ./rules {
+import /src/dossier { Progress, depends_on, is_unstarted }
+import /src/hours { is_open, is_open_throughout, open_minutes }
+import /src/plan { Step, Trip }
+import /src/report { Event, Round }
+import /src/rules {
   had_begun, is_orderly, keeps_hours, latest, minutes_due, was_reopened, was_started_since,
 }
 
