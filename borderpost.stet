@@ -1,9 +1,9 @@
 // Simulates trucks and their papers at a border post that two countries share.
 
-import ./src/proofs/bridge
 import ./src/crossing { crossing_of }
 import ./src/plan { Plan }
 import ./src/post { Post }
+import ./src/proofs/bridge
 import ./src/report { Report }
 import ./src/rules
 import ./src/scenario { Problem, Scenario }

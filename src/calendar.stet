@@ -3,8 +3,7 @@
 part proofs/calendar
 
 import ./hours {
-  is_open, is_open_throughout, open_minutes, open_minutes_add, repeats_weekly, steady_minutes,
-  whole_weeks_minutes,
+  is_open, is_open_throughout, open_minutes, repeats_weekly, steady_minutes, whole_weeks_minutes,
 }
 
 pub const week = 7 * 24 * 60
@@ -40,8 +39,6 @@ pub fn Calendar.of(shifts: [Shift]) -> Calendar? {
 
   var is_open_at = List.filled(week, false)
   for done, shift in shifts {
-    invariant every at in 0..week { is_open_at[at] == is_open(shifts[..done], at) }
-
     for minute in shift.opens..shift.closes {
       invariant every at in 0..week {
         is_open_at[at]
@@ -67,7 +64,7 @@ pub fn Calendar.of(shifts: [Shift]) -> Calendar? {
 }
 
 pub fn Calendar.is_open(self, minute: Int) -> Bool {
-  claim result == is_open(@hours, minute) by { repeats_weekly(@hours, minute) }
+  claim result == is_open(@hours, minute)
 
   @is_open_at[minute.floor_mod(week)]
 }
@@ -144,13 +141,11 @@ pub fn Calendar.finish(self, start: Int, minutes: Int) -> Int {
 
     change = @next_change(now) else panic("an office that never closes stays open")
     proof steady_minutes(@hours, now, change)
-    proof open_minutes_add(@hours, start, now, change)
     if @is_open(now) { left -= change - now }
     now = change
   }
 
   proof steady_minutes(@hours, now, now + left)
-  proof open_minutes_add(@hours, start, now, now + left)
   now + left
 }
 

@@ -35,7 +35,10 @@ pub fn chain_of(post: Post, visit: Visit, end: Int) -> List<Link> {
   arrival = visit.dossier.trip.arrives
   var links = List<Link>(), cursor = end, followed: Need? = none
   while cursor > arrival {
+    // The links so far account for the stay from the cursor on.
     invariant cursor >= arrival and covers(links.reversed(), cursor, end)
+
+    // So they add up to that part of it.
     invariant links.sum(link => link.to - link.from) == end - cursor
 
     need = cause_at(visit, cursor - 1, followed else holdup(visit, cursor - 1), end)

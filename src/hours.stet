@@ -50,8 +50,6 @@ proof fn any_week(hours: [Shift], from: Int) {
   if from == 0 { return }
   earlier = if from > 0 { from - 1 } else { from }
   any_week(hours, if from > 0 { from - 1 } else { from + 1 })
-  repeats_weekly(hours, earlier)
-  repeats_weekly(hours, earlier + 10_080)
   open_minutes_add(hours, earlier, earlier + 1, earlier + 10_081)
 }
 

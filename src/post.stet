@@ -6,13 +6,13 @@ import ./agenda { Agenda }
 import ./desk { Desk, Ticket }
 import ./dossier { Work }
 import ./plan { Plan, Step, Trip }
-import ./scenario { Filing }
 import ./proofs/story { fits_hours }
 import ./proofs/traffic {
-  counts_move, is_fair, is_in_order, order_lasts, passage_of, passages, stays_queued, was_filled,
+  counts_move, is_in_order, order_lasts, passage_of, passages, stays_queued, was_filled,
 }
-import ./visit { Reopened, Visit }
 import ./proofs/workload { all_working, freed, is_staffed, needed, staffing_lasts }
+import ./scenario { Filing }
+import ./visit { Reopened, Visit }
 import ./yard { Yard }
 
 pub type Post {
@@ -63,8 +63,6 @@ fn agenda_of(trips: [Trip]) -> Agenda {
 
   var agenda = Agenda.new()
   for truck, trip in trips {
-    invariant is_agenda_of(agenda, trips[..truck])
-
     agenda.add(trip.arrives, truck)
     add_filings(edit agenda, truck, trip.lodged)
     add_filings(edit agenda, truck, trip.corrections)
@@ -112,23 +110,18 @@ fn Post.advance_to(edit self, minute: Int) {
     and @yard.spaces == old @yard.spaces
     and are_same_offices(@desks, old @desks)
 
-  proof order_lasts(passages(@visits), @yard, @agenda, @now, minute)
   proof staffing_lasts(@visits, @desks, @now, minute)
   @now = minute
   spec before = self
 
   var changed = List<Size>()
   while @agenda.first() is some((due, truck)) and due == minute {
-    invariant @continues(before)
-
     if not @turn_to(truck) { continue }
     @depart_if_cleared(truck)
     changed.push(truck)
   }
 
   while @admit() is some(truck) {
-    invariant @continues(before) and @is_done_with(minute)
-
     @depart_if_cleared(truck)
     changed.push(truck)
   }
@@ -140,11 +133,7 @@ fn Post.advance_to(edit self, minute: Int) {
     @visits[truck].record(minute)
   }
 
-  while @next_ticket() is some(ticket) {
-    invariant @continues(before) and @is_done_with(minute) and @yard.is_settled()
-
-    @start_team(ticket)
-  }
+  while @next_ticket() is some(ticket) { @start_team(ticket) }
 }
 
 // Takes a truck off the agenda, and deals with its arrival, corrections, grants and expiries.
@@ -328,9 +317,6 @@ fn Post.assign_officers(edit self, lead: Ticket) -> List<Ticket> {
   var team = List<Ticket>()
   for ticket in candidates {
     invariant every member in team { @has_time_for(member) }
-    invariant every office, desk in @desks {
-      desk.busy == (old @desks)[office].busy + needed(team, @steps_of(lead.truck), office)
-    }
 
     if @desks[@step_of(ticket).office].serve(ticket, @now) { team.push(ticket) }
   }

@@ -4,16 +4,16 @@ part proofs/visit
 
 import ./dossier { Dossier, Progress, Stage, Work, depends_on, is_unstarted }
 import ./plan { Trip }
-import ./report { Event, EventKind, Expiry }
-import ./rules { is_orderly, story_of }
 import ./proofs/story {
-  has_no_correction, heeds, heeds_at_first, heeds_corrections, heeds_event, heeds_later,
-  in_hours_event, is_in_hours, is_planned, has_run_out, stays_orderly, is_corrected, leads,
+  has_no_correction, has_run_out, heeds, heeds_corrections, heeds_event, in_hours_event,
+  is_corrected, is_in_hours, is_planned, leads,
 }
-import ./timeline { Timeline }
 import ./proofs/workload {
   freed, has_same_past, has_work_changed, past_is_kept, work_changes, working, working_among,
 }
+import ./report { Event, EventKind, Expiry }
+import ./rules { is_orderly, story_of }
+import ./timeline { Timeline }
 
 // Only its own methods can change the dossier, so nothing happens to it that isn't logged.
 pub type Visit {
@@ -64,10 +64,6 @@ pub fn Visit.new(trip: Trip) -> Visit {
   claim result.dossier.entered is none and result.dossier.departed is none
   claim every office: Size { working(result.dossier, office) == 0 }
 
-  prove every index in 0..trip.procedure.steps.size { heeds([], Progress {}, trip, index, -1) } by {
-    heeds_at_first(trip, index)
-  }
-
   Visit { dossier: Dossier.new(trip), histories: trip.procedure.steps.map(_ => History {}) }
 }
 
@@ -106,6 +102,8 @@ pub spec fn has_same_trip(dossier: Dossier, other: Dossier) -> Bool {
     and dossier.departed == other.departed
 }
 
+// This and `reopen` take just the fields, since Visit's claims only hold again once all of a
+// minute's corrections have been applied.
 fn reopen_all(edit dossier: Dossier, edit events: List<Event>, now: Int) -> List<Reopened> {
   proved require dossier.departed is none
   proved require names_only_steps(events, dossier.trip)
@@ -129,11 +127,6 @@ fn reopen_all(edit dossier: Dossier, edit events: List<Event>, now: Int) -> List
   var reopened = List<Reopened>()
   due = dossier.trip.corrections.filter(correction => correction.at == now)
   for done, correction in due {
-    invariant has_same_trip(dossier, old dossier) and names_only_steps(events, dossier.trip)
-    invariant every office: Size {
-      working(dossier, office) + freed(reopened, office) == working(old dossier, office)
-    }
-
     invariant every index in 0..dossier.progress.size {
       is_reopened_if(
         any each in due[..done] {
@@ -223,7 +216,6 @@ pub fn Visit.expire_if_due(edit self, step: Size, now: Int) {
   }
 
   proof past_is_kept(self, old self, now)
-  proof work_changes(@dossier, dossier, step)
 }
 
 // Returns whether the step was granted.
@@ -253,7 +245,6 @@ pub fn Visit.set_waiting(edit self, step: Size, stage: Stage) {
   claim has_work_changed(@dossier, old @dossier, step, 0)
 
   @dossier.move_to(step, stage)
-  proof work_changes(@dossier, old @dossier, step)
 }
 
 pub fn Visit.start(edit self, step: Size, work: Work, now: Int) {
@@ -268,13 +259,12 @@ pub fn Visit.start(edit self, step: Size, work: Work, now: Int) {
   claim @clock == now and has_same_trip(@dossier, old @dossier)
   claim has_same_past(self, old self, now) and has_work_changed(@dossier, old @dossier, step, 1)
 
-  spec (dossier, events, clock) = (@dossier, @events, @clock)
+  spec (dossier, events) = (@dossier, @events)
   @dossier.move_to(step, :working(work))
   @events.push(
     event_of(@dossier, step, if work.is_joint { :started_jointly } else { :started }, now)
   )
   @clock = proof_only(now)
-  proof stays_logged(dossier, events, clock, now)
   proof logs_event(dossier, @dossier, events, step, @events[events.size])
   proof past_is_kept(self, old self, now)
   proof work_changes(@dossier, dossier, step)
@@ -287,7 +277,6 @@ pub fn Visit.enter_yard(edit self, replaced: Size?, now: Int) {
     and @dossier.departed is none
     and @dossier.progress == old @dossier.progress
 
-  proof stays_logged(@dossier, @events, @clock, now)
   @dossier.enter_yard(now)
   @replaced = replaced
   @clock = proof_only(now)

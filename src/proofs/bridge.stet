@@ -8,9 +8,9 @@ import /src/plan { Procedure, Step, are_distinct, are_steps_of, is_trip_of }
 import /src/report { Crossing, Event }
 import /src/rules
 import /src/scenario { Approval, Scenario, Truck }
-import ./story
-import ./traffic { is_fair, is_parked, parked, passages, was_filled }
 import /src/visit { Visit }
+import ./story
+import ./traffic { is_fair, parked, passages, was_filled }
 import ./workload { all_logged, is_staffed, logged, logged_among }
 
 pub spec fn has_distinct_names(scenario: Scenario) -> Bool {
@@ -124,11 +124,6 @@ proof fn step_is_corrected(
     depends_alike(trip.procedure, index, correction.document, scenario)
   }
 
-  prove every minute: Int {
-    rules.is_corrected(scenario, truck, crossing, name, minute)
-      == (minute <= visit.clock and story.is_corrected(trip, index, minute))
-  }
-
   prove story.heeds(
     rules.story_of(crossing.events, name),
     visit.dossier.progress[index],
@@ -155,13 +150,6 @@ pub proof fn corrections_are_kept(
   }
 }
 
-proof fn parked_alike(crossings: [Crossing], visits: [Visit], minute: Int) {
-  require crossings.size == visits.size,
-    every index, visit in visits { reports(crossings[index], visit) }
-  claim crossings.count(crossing => rules.is_in_yard(crossing, minute))
-    == parked(passages(visits), minute)
-}
-
 pub proof fn yard_is_kept(crossings: [Crossing], visits: [Visit], scenario: Scenario) {
   require crossings.size == visits.size,
     every index, visit in visits { reports(crossings[index], visit) }
@@ -175,8 +163,6 @@ pub proof fn yard_is_kept(crossings: [Crossing], visits: [Visit], scenario: Scen
   prove every minute in 0..=scenario.until {
     crossings.count(crossing => rules.is_in_yard(crossing, minute))
       == parked(passages(visits), minute)
-  } by {
-    parked_alike(crossings, visits, minute)
   }
 }
 
@@ -237,14 +223,7 @@ proof fn workload_is_logged(
   claim rules.workload(scenario, crossing, scenario.offices[office], minute)
     <= logged(visit, office, minute)
 
-  name = scenario.offices[office].name
   workload_among(steps, steps.size, visit.events, scenario, office, minute)
-  count_same(
-    scenario.approvals,
-    each => is_among(each, steps, visit.events, name, minute),
-    each => each.office == name
-      and rules.is_in_hand(rules.story_of(visit.events, each.name), minute),
-  )
 }
 
 proof fn workloads_are_logged(

@@ -9,7 +9,6 @@ proof fn steady_between_changes(calendar: Calendar, from: Int, to: Int) {
 
   if to <= from + 1 { return }
   steady_between_changes(calendar, from, to - 1)
-  repeats_weekly(calendar.hours, to - 1)
   repeats_weekly(calendar.hours, to - 2)
 }
 
@@ -20,7 +19,6 @@ proof fn open_without_changes(calendar: Calendar) {
 
   if not calendar.changes.is_empty() { return }
   steady_between_changes(calendar, 0, week)
-  steady_minutes(calendar.hours, 0, week)
   prove every minute: Int { is_open(calendar.hours, minute) } by {
     repeats_weekly(calendar.hours, minute)
   }

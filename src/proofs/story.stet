@@ -5,9 +5,7 @@ import /src/dossier { Progress, depends_on, is_unstarted }
 import /src/hours { is_open, is_open_throughout, open_minutes }
 import /src/plan { Step, Trip }
 import /src/report { Event, Round }
-import /src/rules {
-  had_begun, is_orderly, keeps_hours, latest, minutes_due, was_reopened, was_started_since,
-}
+import /src/rules { had_begun, keeps_hours, minutes_due, was_reopened, was_started_since }
 
 // The story has nothing after `clock`, and ends with what brought the step to where it is.
 pub spec fn tells(story: [Event], progress: Progress, clock: Int) -> Bool {
@@ -73,36 +71,6 @@ pub spec fn leads(event: Event, before: Progress, after: Progress) -> Bool {
   }
 }
 
-pub proof fn latest_after(story: [Event], event: Event) {
-  claim every minute: Int {
-    latest(story + [event], minute)
-      == if event.at <= minute { some(event.kind) } else { latest(story, minute) }
-  }
-
-  claim every minute: Int {
-    had_begun(story + [event], minute)
-      == if event.at < minute { event.kind is not :reopened } else { had_begun(story, minute) }
-  }
-}
-
-pub proof fn heeds_at_first(trip: Trip, index: Int) {
-  claim heeds([], Progress {}, trip, index, -1)
-}
-
-pub proof fn heeds_later(
-  story: [Event],
-  progress: Progress,
-  trip: Trip,
-  index: Int,
-  clock: Int,
-  now: Int,
-) {
-  require heeds(story, progress, trip, index, clock),
-    clock <= now,
-    has_no_correction(trip, clock, now)
-  claim heeds(story, progress, trip, index, now)
-}
-
 pub proof fn heeds_event(
   story: [Event],
   before: Progress,
@@ -113,8 +81,6 @@ pub proof fn heeds_event(
 ) {
   require heeds(story, before, trip, index, event.at), leads(event, before, after)
   claim heeds(story + [event], after, trip, index, event.at)
-
-  latest_after(story, event)
 }
 
 pub proof fn heeds_corrections(
@@ -132,9 +98,6 @@ pub proof fn heeds_corrections(
   } else {
     heeds(story, before, trip, index, event.at)
   }
-
-  latest_after(story, event)
-  prove had_begun(story, event.at) == not is_unstarted(before)
 }
 
 // The step's work so far has kept to its office's hours, and so will any that's under way.
@@ -187,24 +150,6 @@ pub proof fn in_hours_event(
     is_planned(step, after, event.at)
   require leads(event, before, after) or (event.kind is :reopened and after.stage is :blocked)
   claim is_in_hours(story + [event], after, step)
-}
-
-pub proof fn stays_orderly(
-  story: [Event],
-  before: Progress,
-  after: Progress,
-  step: Step,
-  event: Event,
-) {
-  require is_orderly(story, step.valid_for), tells(story, before, event.at)
-  require if event.kind is :reopened {
-    not is_unstarted(before)
-  } else {
-    leads(event, before, after)
-  }
-
-  require if event.kind is :expired { has_run_out(step, before, event.at) }
-  claim is_orderly(story + [event], step.valid_for)
 }
 
 pub spec fn has_run_out(step: Step, progress: Progress, now: Int) -> Bool {

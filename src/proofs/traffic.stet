@@ -99,10 +99,6 @@ pub proof fn order_lasts(trucks: [Passage], yard: Yard, agenda: Agenda, now: Int
   }
 
   claim is_in_order(trucks, yard, agenda, later)
-
-  prove every minute in now..=later { parked(trucks, minute) == parked(trucks, now) } by {
-    count_same(trucks, truck => is_parked(truck, minute), truck => is_parked(truck, now))
-  }
 }
 
 // One truck enters or leaves in this minute, which changes no earlier one.
@@ -131,10 +127,6 @@ pub proof fn counts_move(
     count + if truck.entered is none { 1 } else { -1 },
     now,
   )
-
-  prove every minute in 0..now {
-    parked(trucks.with_item_at(index, moved), minute) == parked(trucks, minute)
-  }
 }
 
 // The agenda gains entries for later minutes.

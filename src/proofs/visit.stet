@@ -25,26 +25,6 @@ spec fn is_reopened_if(
   }
 }
 
-proof fn stays_logged(dossier: Dossier, events: [Event], clock: Int, now: Int) {
-  require is_logged(dossier, events, clock),
-    clock <= now,
-    has_no_correction(dossier.trip, clock, now)
-  claim is_logged(dossier, events, now)
-
-  prove every index, step in dossier.trip.procedure.steps {
-    heeds(story_of(events, step.name), dossier.progress[index], dossier.trip, index, now)
-  } by {
-    heeds_later(
-      story_of(events, step.name),
-      dossier.progress[index],
-      dossier.trip,
-      index,
-      clock,
-      now,
-    )
-  }
-}
-
 proof fn logs_event(before: Dossier, after: Dossier, events: [Event], index: Int, event: Event) {
   require is_logged(before, events, event.at),
     identical(before.trip, after.trip),
@@ -68,13 +48,6 @@ proof fn logs_event(before: Dossier, after: Dossier, events: [Event], index: Int
     after.progress[index],
     before.trip,
     index,
-    event,
-  )
-  stays_orderly(
-    story_of(events, event.approval),
-    before.progress[index],
-    after.progress[index],
-    before.trip.procedure.steps[index],
     event,
   )
   in_hours_event(
@@ -115,9 +88,6 @@ proof fn logs_corrections(
     story = story_of(earlier, step.name)
     event = Event { at: now, approval: step.name, kind: :reopened }
     heeds_corrections(story, before.progress[index], trip, index, clock, event)
-    if not is_unstarted(before.progress[index]) {
-      stays_orderly(story, before.progress[index], Progress { round: :rework }, step, event)
-    }
 
     in_hours_event(story, before.progress[index], Progress { round: :rework }, step, event, clock)
   }

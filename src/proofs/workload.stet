@@ -6,7 +6,6 @@ import /src/dossier { Dossier, Progress }
 import /src/plan { Step }
 import /src/report { Event }
 import /src/rules { is_in_hand, story_of }
-import ./story { heeds, latest_after }
 import /src/visit { Reopened, Visit }
 
 // How many of the first `count` steps the office is working on now.
@@ -79,34 +78,6 @@ pub spec fn is_staffed(visits: [Visit], desks: [Desk], now: Int) -> Bool {
   }
 }
 
-proof fn changes_among(
-  steps: [Step],
-  before: [Progress],
-  after: [Progress],
-  office: Int,
-  index: Int,
-  count: Int,
-) {
-  require 0 <= index < steps.size,
-    count <= steps.size,
-    before.size == steps.size,
-    after.size == steps.size
-  require every other in 0..steps.size { other == index or after[other] == before[other] }
-  claim working_among(steps, after, office, count)
-    == working_among(steps, before, office, count)
-      + if index < count and steps[index].office == office {
-        Int(after[index].stage is :working(_)) - Int(before[index].stage is :working(_))
-      } else {
-        0
-      }
-
-  decreases count
-
-  if count > 0 {
-    changes_among(steps, before, after, office, index, count - 1)
-  }
-}
-
 pub proof fn work_changes(dossier: Dossier, before: Dossier, index: Int) {
   require identical(dossier.trip, before.trip), 0 <= index < before.progress.size
   require every other in 0..before.progress.size {
@@ -116,17 +87,6 @@ pub proof fn work_changes(dossier: Dossier, before: Dossier, index: Int) {
   spec change = Int(dossier.progress[index].stage is :working(_))
     - Int(before.progress[index].stage is :working(_))
   claim has_work_changed(dossier, before, index, change)
-
-  prove every office: Size {
-    working(dossier, office)
-      == working(before, office)
-        + if before.trip.procedure.steps[index].office == office { change } else { 0 }
-  } by {
-    changes_among(
-      before.trip.procedure.steps, before.progress, dossier.progress, office, index,
-      before.progress.size,
-    )
-  }
 }
 
 // Each step's story is as it was, or has gained an event in this minute.
@@ -143,18 +103,6 @@ pub proof fn past_is_kept(visit: Visit, before: Visit, now: Int) {
   }
 
   claim has_same_past(visit, before, now)
-
-  prove every office: Size, minute: Int {
-    if minute < now {
-      logged(visit, office, minute) == logged(before, office, minute)
-    }
-  } by {
-    count_same(
-      steps,
-      step => step.office == office and is_in_hand(story_of(visit.events, step.name), minute),
-      step => step.office == office and is_in_hand(story_of(before.events, step.name), minute),
-    )
-  }
 }
 
 proof fn logged_is_working(visit: Visit, office: Int, minute: Int, count: Int) {
@@ -169,13 +117,6 @@ proof fn logged_is_working(visit: Visit, office: Int, minute: Int, count: Int) {
 
   if count == 0 { return }
   logged_is_working(visit, office, minute, count - 1)
-  prove heeds(
-    story_of(visit.events, steps[count - 1].name),
-    visit.dossier.progress[count - 1],
-    visit.dossier.trip,
-    count - 1,
-    visit.clock,
-  )
 }
 
 // Time passes, and the work that's in hand stays so.
