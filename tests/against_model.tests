@@ -146,6 +146,11 @@ fn expect_connected_chain(crossing: Crossing, model: Model, index: Size) {
       return
     }
 
+    // One wait or one piece of work isn't split in two.
+    if (next.kind, next.subject, next.round) == (link.kind, link.subject, link.round) {
+      expect model.case_of(index, next.subject).events.has((link.to, :reopened))
+    }
+
     if next.subject == link.subject { continue }
     case = model.case_of(index, next.subject)
     was_lost = case.events.has((link.to, :expired)) or case.events.has((link.to, :reopened))

@@ -118,3 +118,10 @@ test "a document that's due after the run ends ties with all else that was never
   scenario.until = 100
   expect chain(scenario) == ["0-100 document_late invoice"]
 }
+
+test "a document that's lodged in the run's last minute was settled, and doesn't tie" {
+  release = Approval { ..review("release", "customs", 5), documents: ["invoice", "bond"] }
+  lorry = Truck { ..truck("A", 0), lodged: [filing("invoice", 100), filing("bond", 101)] }
+  expect chain(Scenario { ..post_with([release], [lorry]), until: 100 })
+    == ["0-100 document_late bond"]
+}
