@@ -38,11 +38,12 @@ pub fn Agenda.add(edit self, due: Int, added: Size) {
   _ = @entries.put((due, added), ())
 }
 
-pub fn Agenda.remove(edit self, due: Int, removed: Size) {
+pub fn Agenda.remove_first(edit self) {
+  spec first = (old self).first()
+
   claim every minute: Int, truck: Size {
-    @has(minute, truck)
-      == ((old self).has(minute, truck) and not (minute == due and truck == removed))
+    @has(minute, truck) == ((old self).has(minute, truck) and not (first == (minute, truck)))
   }
 
-  _ = @entries.remove((due, removed))
+  _ = @entries.pop_first()
 }

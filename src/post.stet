@@ -144,7 +144,7 @@ fn Post.turn_to(edit self, truck: Size) -> Bool {
   proved require @is_scheduled(none)
   claim @continues(old self) and if result { @is_at(truck) }
 
-  @agenda.remove(@now, truck)
+  @agenda.remove_first()
   if @visits[truck].dossier.departed is not none { return false }
   if @visits[truck].dossier.trip.arrives == @now { @yard.arrive(truck, @now) }
   reopened = @visits[truck].apply_corrections(@now)
