@@ -86,23 +86,42 @@ of 1,000 trucks a day takes about 7 seconds and 1.7 GB. `RunWithin` caps the lib
 
 ## What's proved, and what's tested
 
-These are proved for every run that returns a report:
+These are proved of every report that the Stet library returns. The claims are on
+[`run`](borderpost.stet), and [their terms](src/rules.stet) mention only the scenario and the report.
 
-- A truck that left has a permit for each approval on its list. Each lasts just as long as that
-  approval allows, and was valid in the minute that the truck left. Making the list from the
-  scenario's cargo is only tested.
-- A correction reopens every approval that depends on the document, directly or through others,
-  unless it's already waiting to be done from scratch. It changes no other approval. Applying each
-  correction at the right minute, and reporting it, is only tested.
-- Each chain runs from the truck's arrival to its departure, or to the end of the run. Each link
-  begins where the last one ended, and they add up to the whole stay. That each link lasts at least a
-  minute is checked on every call.
-- The yard's count of trucks never exceeds its spaces, and the truck that it lets in is the first in
-  its queue. An office's count of busy officers never exceeds its staff. That these counts and the
-  queue follow the trucks and the work is only tested.
+- **Crossings.** Each truck has its crossing, in the scenario's order.
+- **Departures.** A truck that left has a permit for each approval that its cargo lists. Each lasts
+  just as long as the scenario allows, was valid in the minute that the truck left, and comes from
+  work that's in its events. That a truck leaves as soon as it's cleared is only tested.
+- **Corrections.** One that's made by the last minute of a stay reopens, in that minute, each of the
+  truck's approvals that depends on the document, directly or through others, unless it's already
+  waiting to be done from scratch. Nothing else is ever reopened, and a granted approval is only
+  done again if it's reopened or has run out. A permit that depends on the document comes from work
+  that began no earlier than the correction. The missed corrections are just those that came after
+  the truck left.
+- **Chains.** Each runs from the truck's arrival to its departure, or to the end of the run. Each
+  link begins where the last one ended, and they add up to the whole stay. A link about an approval
+  says "office closed" in just the minutes that the office it names was closed. That it names the
+  right approval and office, and any other cause that a chain gives, is only tested.
+- **The yard.** At the end of each minute, it has no more trucks than spaces, and it's full if any
+  truck is on the road. No truck enters in an earlier minute than one that was ahead of it, or
+  leaves without entering. That a truck needs a free space even to drive straight through is only
+  tested, and so is the list of blockages.
+- **Offices.** Going by the events, no office has more approvals in hand at the end of a minute than
+  it has officers. Work starts only while its office is open, and an inspection only if the office
+  stays open for long enough. A grant comes just as the office has been open for the minutes that
+  the work takes. That work waits for its documents, the truck and other approvals, and starts as
+  soon as it can, is only tested.
 
-The rest is only tested, including office hours, the order of service, joint inspections, renewals,
-the causes that a chain gives, the refusal of bad scenarios and all the Go code. Besides worked
-examples, over 1,500 invented scenarios are compared with a separate
-[minute-by-minute model](tests/model.tests), down to each minute of each chain. Indexes and sums are
-checked at run time, so a slip in one would come back as `ErrStopped`.
+The proofs don't say that a run returns a report. That a good scenario is accepted, and a bad one
+refused, is only tested. Some things that the proofs rely on are checked on every call, so a slip in
+one would come back as `ErrStopped`: that each link lasts at least a minute, that sorting a cargo's
+approvals loses or repeats none and puts each after those it relies on, that work taken from a queue
+was waiting there, and every index and sum.
+
+The rest is only tested, including the order of service, joint inspections, the reporting and
+renewal of expired permits, and all the Go code. Besides worked examples, over 2,400 invented
+scenarios are compared with a separate [minute-by-minute model](tests/model.tests). That covers each
+event and missed correction, and in each minute of each chain, both what was happening and
+[which thing it should follow](tests/model_chain.tests). Of those scenarios, 900 are set around the
+end of a week, and 60 last for three weeks.
