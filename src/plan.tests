@@ -89,3 +89,14 @@ test "a ring of approvals is refused even if no cargo requires them" {
     s.cargoes[0].approvals.clear()
   }) == "never_grantable: approvals rely on each other: release, search"
 }
+
+test "an inspection's renewal has to fit an opening only if the permit can expire" {
+  (valid_for, expected) = each((some(60), "never_grantable: approval 'search'"), (none, "accepted"))
+  answer = refusal((edit s) => {
+    s.offices[1].hours = [Shift { opens: 0, closes: 30 }]
+    s.approvals[1].renewal_minutes = 31
+    s.approvals[1].valid_for = valid_for
+  })
+
+  expect answer.starts_with(expected)
+}
