@@ -41,6 +41,7 @@
 - A scenario is refused if an office never opens, an inspection fits none of its office's openings,
   approvals rely on each other in a ring, a truck arrives after the run ends, or a truck files a
   document that no approval in the scenario reads.
+- An inspection's renewal has to fit an opening too, unless its permit never expires.
 - Times go up to a billion minutes, so that sums of them can't overflow.
 - Where several things were outstanding, a chain follows the one that was settled last. A tie goes
   to the yard, then to a document, and then to an approval. Among those it goes to the one that's

@@ -232,7 +232,8 @@ fn step_of(approval: Approval, offices: [Staffing], office_names: Names) -> Step
   if approval.valid_for is some(minutes) { check_minutes(minutes, 1, "the validity of {owner}") }
 
   calendar = offices[office].calendar
-  longest = max(approval.minutes, renewal_minutes)
+  is_ever_renewed = approval.valid_for is not none
+  longest = if is_ever_renewed { max(approval.minutes, renewal_minutes) } else { approval.minutes }
   if approval.is_inspection and not calendar.ever_stays_open(longest) {
     message = "{owner} is an inspection, and takes longer than its office ever stays open"
     fail Problem { kind: :never_grantable, message }
