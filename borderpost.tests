@@ -23,6 +23,13 @@ test "an office serves whoever has waited longest, and then goes by the list" {
   expect departures(scenario) == [20, 10, 10]
 }
 
+test "a tie between one truck's approvals goes by its cargo's list, and by no other" {
+  relies_on: List<Text> = each(["entry", "bond"], ["bond", "entry"])
+  release = Approval { ..review("release", "health", 10), relies_on }
+  approvals = [release, review("entry", "customs", 10), review("bond", "customs", 10)]
+  expect story(run(post_with(approvals, [truck("A", 0)])).crossings[0])[0] == "0 entry started"
+}
+
 test "papers move ahead of their truck, or behind it" {
   entry = Approval { ..review("entry", "customs", 10), documents: ["invoice"] }
   early = Truck { ..truck("early", 100), lodged: [filing("invoice", 0)] }
