@@ -2,7 +2,7 @@
 // minute, keeps no queues or counters, and calls none of the library's code.
 
 import /src/report { EventKind, LinkKind, Round }
-import /src/scenario { Approval, Filing, Office, Scenario, Truck }
+import /src/scenario { Approval, Cargo, Filing, Office, Scenario, Truck }
 
 pub data Model { scenario: Scenario, vehicles: List<Vehicle>, cases: List<Case>, now: Int = 0 }
 
@@ -32,7 +32,7 @@ pub fn Model.after(scenario: Scenario) -> Model {
   var cases = List<Case>()
   for vehicle, truck in scenario.trucks {
     cargo = scenario.cargoes.first_where(each => each.name == truck.cargo) else panic("no cargo")
-    for name in cargo.approvals { add_case(edit cases, scenario, vehicle, name) }
+    for name in cargo.approvals { add_case(edit cases, scenario, vehicle, cargo, name) }
   }
 
   vehicles = scenario.trucks.map(truck => Vehicle { truck, missed: truck.corrections })
@@ -61,13 +61,30 @@ pub fn first_minute(scenario: Scenario) -> Int {
   minutes.min() else scenario.until
 }
 
-fn add_case(edit cases: List<Case>, scenario: Scenario, vehicle: Size, name: Str) {
+// What the approval relies on goes ahead of it, in the cargo's order.
+fn add_case(edit cases: List<Case>, scenario: Scenario, vehicle: Size, cargo: Cargo, name: Str) {
   if cases.any(case => case.vehicle == vehicle and case.approval.name == name) { return }
-  approval = scenario.approvals.first_where(each => each.name == name) else panic("no approval")
+  for other in cargo.approvals {
+    if relies_on(scenario, name, other) { add_case(edit cases, scenario, vehicle, cargo, other) }
+  }
+
+  approval = approval_of(scenario, name)
   office =
     scenario.offices.first_where(each => each.name == approval.office) else panic("no office")
-  for earlier in approval.relies_on { add_case(edit cases, scenario, vehicle, earlier) }
   cases.push(Case { vehicle, approval, office })
+}
+
+fn approval_of(scenario: Scenario, name: Str) -> read Approval {
+  scenario.approvals.first_where(each => each.name == name) else panic("no approval")
+}
+
+// Directly, or through others.
+fn relies_on(scenario: Scenario, name: Str, other: Str) -> Bool {
+  for earlier in approval_of(scenario, name).relies_on {
+    if earlier == other or relies_on(scenario, earlier, other) { return true }
+  }
+
+  false
 }
 
 pub fn Model.case_of(self, vehicle: Size, name: Str) -> read Case {
