@@ -30,7 +30,8 @@
 - A correction doesn't hand a document in, or start any work by itself.
 - An office serves the approval that has been ready longest. Ties go to the truck that arrives
   first, then to the truck listed first, and then to the approval that its cargo lists first. An
-  approval counts as listed ahead of any that relies on it.
+  approval counts as listed ahead of any that relies on it, and those that are moved up for that
+  reason keep the cargo's order.
 - An office passes over an inspection that can't start yet, which keeps its place.
 - An approval loses its place in a queue if one that it relies on stops being valid.
 - Work on a truck's approvals can begin when it arrives or its first document is lodged.

@@ -116,7 +116,7 @@ These are proved of every report that the Stet library returns. The claims are o
 The proofs don't say that a run returns a report. That a good scenario is accepted, and a bad one
 refused, is only tested. Some things that the proofs rely on are checked on every call, so a slip in
 one would come back as `ErrStopped`: that each link lasts at least a minute, that sorting a cargo's
-approvals loses or repeats none and puts each after those it relies on, that work taken from a queue
+approvals loses, adds or repeats none and puts each after those it relies on, that work taken from a queue
 was waiting there, and every index and sum.
 
 The rest is only tested, including the order of service, joint inspections, the reporting and

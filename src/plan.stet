@@ -179,7 +179,7 @@ pub fn Plan.of(scenario: Scenario) -> Plan fails Problem {
 
   steps = scenario.approvals.map(approval => step_of(approval, offices, office_names))
   reliances = reliances_of(scenario.approvals, approval_names)
-  _ = order_of(List.filled_by(steps.size, index => index), steps, reliances)  // Refuses any ring.
+  check_no_ring(steps, reliances)
   procedures = scenario.cargoes.map(cargo => {
     Frozen.of(procedure_of(cargo, scenario, steps, reliances, approval_names))
   })
@@ -252,34 +252,45 @@ fn step_of(approval: Approval, offices: [Staffing], office_names: Names) -> Step
   }
 }
 
-// Pairs each approval's index with the index of each approval that it relies on.
-fn reliances_of(approvals: [Approval], names: Names) -> List<(Size, Size)> {
-  var reliances = List<(Size, Size)>()
-  for index, approval in approvals {
-    for name in approval.relies_on {
-      reliances.push((index, names.index_of(name, "approval '{approval.name}'")))
-    }
-  }
-
-  reliances
+// For each approval, the indexes of those that it relies on.
+fn reliances_of(approvals: [Approval], names: Names) -> List<List<Size>> {
+  approvals.map(approval => {
+    approval.relies_on.map(name => names.index_of(name, "approval '{approval.name}'"))
+  })
 }
 
-// The indexes of the wanted approvals and of all that they rely on, each after what it relies on.
-fn order_of(wanted: [Size], all: [Step], reliances: [(Size, Size)]) -> List<Size> {
-  match graph.dependency_order(wanted, reliances) {
-    :sorted(indexes) => indexes
-    :cycle(ring) => {
-      members = ring.map(index => all[index].name).join(", ")
-      fail Problem { kind: :never_grantable, message: "approvals rely on each other: {members}" }
-    }
+fn check_no_ring(all: [Step], reliances: [List<Size>]) {
+  indexes: List<Size> = List.filled_by(all.size, index => index)
+  edges = indexes.flat_map(index => reliances[index].map(earlier => (index, earlier)))
+  if graph.dependency_order(indexes, edges) is :cycle(ring) {
+    members = ring.map(index => all[index].name).join(", ")
+    fail Problem { kind: :never_grantable, message: "approvals rely on each other: {members}" }
   }
+}
+
+// A cargo's approvals in the order that it first lists them, except that each is moved ahead of any
+// that relies on it. So the last place goes to the last one that none of the rest relies on.
+fn order_of(listed: [Size], reliances: [List<Size>]) -> List<Size> {
+  var rest = Set.of(listed).keys(), backward = List<Size>()
+  var dependents = Map.of(rest, index => (index, 0))  // How many of the rest rely on each.
+  for index in rest {
+    for earlier in reliances[index] { dependents[earlier] += 1 }
+  }
+
+  while rest.find_last_where(index => dependents[index] == 0) is some(position) {
+    last = rest.remove(position)
+    for earlier in reliances[last] { dependents[earlier] -= 1 }
+    backward.push(last)
+  }
+
+  backward.reversed()
 }
 
 fn procedure_of(
   cargo: Cargo,
   scenario: Scenario,
   all: [Step],
-  reliances: [(Size, Size)],
+  reliances: [List<Size>],
   names: Names,
 ) -> Procedure {
   proved require all.size == scenario.approvals.size and names.list.size == all.size
@@ -291,16 +302,19 @@ fn procedure_of(
 
   owner = "cargo '{cargo.name}'"
   required = cargo.approvals.map(name => names.index_of(name, owner))
-  order = order_of(required, all, reliances)
 
   // The planner might have meant to require such an approval or to waive it, so neither is assumed.
-  if order.first_where(index => not required.has(index)) is some(missing) {
+  relied_on = required.flat_map(index => reliances[index])
+  if relied_on.first_where(index => not required.has(index)) is some(missing) {
     message = "{owner} doesn't require '{all[missing].name}', which one of its approvals relies on"
     fail Problem { kind: :never_grantable, message }
   }
 
-  // The graph library isn't proved, so its answer is checked, here and by Procedure's `where`.
-  if not required.all(index => order.has(index)) { panic("the order is complete") }
+  // The order isn't proved, so it's checked, here and by Procedure's `where`.
+  order = order_of(required, reliances)
+  if not order.all(index => required.has(index)) or not required.all(index => order.has(index)) {
+    panic("the order has just the cargo's approvals")
+  }
 
   Procedure {
     steps: order.map(index => linked(all[index], index, scenario.approvals[index], order, names)),
