@@ -4,6 +4,7 @@ import (
 	"fmt"
 	"math/rand/v2"
 	"testing"
+	"time"
 )
 
 // A post that gets a thousand trucks a day, and has another two weeks to clear them.
@@ -75,6 +76,47 @@ func countStuck(t *testing.T, scenario Scenario) (stuck int) {
 	}
 	return stuck
 }
+
+// The trucks all arrive too late in the day for their search, while a review starts for each.
+func crowd(trucks int) Scenario {
+	scenario := Scenario{
+		YardSpaces: trucks,
+		Offices:    []Office{{"entry", trucks, Daily(7, 0, Day)}, {"customs", 1, Daily(7, 0, 8*Hour)}},
+		Approvals: []Approval{
+			{Name: "search", Office: "customs", Minutes: 4 * Hour, IsInspection: true},
+			{Name: "visa", Office: "entry", Minutes: 10},
+		},
+		Cargoes: []Cargo{{"tea", []string{"search", "visa"}}},
+		Until:   8 * Hour,
+	}
+	for i := range trucks {
+		arrives := 5*Hour + Minutes(i)%(2*Hour)
+		scenario.Trucks = append(scenario.Trucks, Truck{Name: fmt.Sprint(i), Cargo: "tea", Arrives: arrives})
+	}
+	return scenario
+}
+
+// expectLinearTime compares one large run with sixteen small ones, which have as many trucks in all.
+// The large one takes about as long, or over ten times as long if the time grows with the square.
+func expectLinearTime(t *testing.T, scenarioOf func(trucks int) Scenario) {
+	timeOf := func(runs, trucks int) time.Duration {
+		scenario, start := scenarioOf(trucks), time.Now()
+		for range runs {
+			mustRun(t, scenario)
+		}
+		return time.Since(start)
+	}
+
+	var small, large time.Duration
+	for range 3 { // A busy machine can slow any one try.
+		if small, large = timeOf(16, 1000), timeOf(1, 16_000); large < 5*small {
+			return
+		}
+	}
+	t.Errorf("the large run took %v, and the small ones %v", large, small)
+}
+
+func TestACrowdAtClosingTime(t *testing.T) { expectLinearTime(t, crowd) }
 
 func TestTheLongestTimes(t *testing.T) {
 	const longest = 1_000_000_000
