@@ -77,13 +77,13 @@ func countStuck(t *testing.T, scenario Scenario) (stuck int) {
 	return stuck
 }
 
-// The trucks all arrive too late in the day for their search, while a review starts for each.
+// A review starts for each truck, while they all wait for a search until the run ends.
 func crowd(trucks int) Scenario {
 	scenario := Scenario{
 		YardSpaces: trucks,
-		Offices:    []Office{{"entry", trucks, Daily(7, 0, Day)}, {"customs", 1, Daily(7, 0, 8*Hour)}},
+		Offices:    []Office{{"entry", trucks, Daily(7, 0, Day)}, {"customs", 1, Daily(7, 0, Day)}},
 		Approvals: []Approval{
-			{Name: "search", Office: "customs", Minutes: 4 * Hour, IsInspection: true},
+			{Name: "search", Office: "customs", Minutes: 4 * Hour, IsInspection: true, Documents: []string{"bond"}},
 			{Name: "visa", Office: "entry", Minutes: 10},
 		},
 		Cargoes: []Cargo{{"tea", []string{"search", "visa"}}},
@@ -116,7 +116,32 @@ func expectLinearTime(t *testing.T, scenarioOf func(trucks int) Scenario) {
 	t.Errorf("the large run took %v, and the small ones %v", large, small)
 }
 
-func TestACrowdAtClosingTime(t *testing.T) { expectLinearTime(t, crowd) }
+// OtherInspection isn't here, since no more trucks can wait for that than there are officers.
+func TestNoKindOfWaitSlowsARunDown(t *testing.T) {
+	for kind, change := range map[LinkKind]func(*Scenario){
+		OfficersBusy: func(*Scenario) {},
+		YardFull:     func(s *Scenario) { s.YardSpaces = 1 },
+		OfficeClosed: func(s *Scenario) { s.Offices[1].Hours = Daily(7, 0, 4*Hour) },
+		ClosingSoon:  func(s *Scenario) { s.Offices[1].Hours = Daily(7, 0, 8*Hour) },
+		DocumentLate: func(s *Scenario) {
+			for i := range s.Trucks {
+				s.Trucks[i].Lodged = []Filing{{"bond", Day}}
+			}
+		},
+	} {
+		t.Run(string(kind), func(t *testing.T) {
+			scenarioOf := func(trucks int) Scenario {
+				scenario := crowd(trucks)
+				change(&scenario)
+				return scenario
+			}
+			if chain := mustRun(t, scenarioOf(10)).Crossings[9].Chain; len(chain) != 1 || chain[0].Kind != kind {
+				t.Fatalf("the trucks wait for something else: %+v", chain)
+			}
+			expectLinearTime(t, scenarioOf)
+		})
+	}
+}
 
 func TestTheLongestTimes(t *testing.T) {
 	const longest = 1_000_000_000
