@@ -1,17 +1,12 @@
 // An office during a run: its queue, and how many of its officers are busy.
 
-import sorted { SortedSet }
 import ./plan { Staffing }
+import ./queue { Queue, Ticket }
 import ./timeline { Timeline }
-
-// An approval's place in a queue. Tickets are served in the order of these fields.
-pub data Ticket { since: Int, arrives: Int, truck: Size, step: Size }
-
-pub Ticket is Ordered
 
 pub type Desk {
   pub readonly office: Staffing,
-  pub queue: SortedSet<Ticket> = SortedSet.new(),
+  pub queue: Queue = Queue.new(),
   pub readonly all_busy: Timeline<Bool> = Timeline.new(false),
   pub readonly busy: Size = 0,
 }
@@ -27,7 +22,7 @@ pub fn Desk.has_free_officer(self, now: Int) -> Bool {
 // Gives a queued ticket to an officer, and returns false if none is free.
 pub fn Desk.serve(edit self, ticket: Ticket, now: Int) -> Bool {
   if not @has_free_officer(now) { return false }
-  _ = @queue.remove(ticket)
+  @queue.remove(ticket)
   @busy += 1
   @all_busy.set(now, @busy == @office.officers)
   true

@@ -76,6 +76,11 @@ pub fn Dossier.minutes_for(self, index: Size) -> Int {
   @steps()[index].minutes_in(@progress[index].round)
 }
 
+// How long its office has to stay open for a step to start. A review can pause at any time.
+pub fn Dossier.unbroken_minutes(self, index: Size) -> Int {
+  if @steps()[index].is_inspection { @minutes_for(index) } else { 1 }
+}
+
 pub fn Dossier.is_under_inspection(self) -> Bool {
   any index, step in @steps() { step.is_inspection and @progress[index].stage is :working(_) }
 }

@@ -3,7 +3,7 @@
 part proofs/post
 
 import ./agenda { Agenda }
-import ./desk { Desk, Ticket }
+import ./desk { Desk }
 import ./dossier { Work }
 import ./plan { Plan, Step, Trip }
 import ./proofs/story { fits_hours }
@@ -11,6 +11,7 @@ import ./proofs/traffic {
   counts_move, is_in_order, order_lasts, passage_of, passages, stays_queued, was_filled,
 }
 import ./proofs/workload { all_working, freed, is_staffed, needed, staffing_lasts }
+import ./queue { Ticket }
 import ./scenario { Filing }
 import ./visit { Reopened, Visit }
 import ./yard { Yard }
@@ -170,9 +171,7 @@ fn Post.release(edit self, truck: Size, reopened: [Reopened]) {
     edit desk = @desks[each.office]
     match each.stage {
       :working(_) => desk.free_officer(@now)
-      :queued(since) => {
-        _ = desk.queue.remove(Ticket { since, arrives, truck, step: each.step })
-      }
+      :queued(since) => desk.queue.remove(Ticket { since, arrives, truck, step: each.step })
       :blocked | :granted(_) => {}
     }
   }
@@ -249,11 +248,14 @@ fn Post.update_queues(edit self, truck: Size) {
     edit queue = @desks[visit.dossier.steps()[step].office].queue
     match visit.dossier.progress[step].stage {
       :blocked if visit.dossier.is_ready(step, @now) => {
-        _ = queue.add(Ticket { since: @now, arrives, truck, step })
+        queue.add(
+          Ticket { since: @now, arrives, truck, step },
+          visit.dossier.unbroken_minutes(step),
+        )
         visit.set_waiting(step, :queued(@now))
       }
       :queued(since) if not visit.dossier.is_ready(step, @now) => {
-        _ = queue.remove(Ticket { since, arrives, truck, step })
+        queue.remove(Ticket { since, arrives, truck, step })
         visit.set_waiting(step, :blocked)
       }
       else => {}
@@ -266,7 +268,8 @@ fn Post.next_ticket(self) -> Ticket? {
   @desks
     .filter_map(desk => {
       if not desk.has_free_officer(@now) { return none }
-      desk.queue.iter().first_where(ticket => @can_start(ticket))
+      calendar = desk.office.calendar
+      desk.queue.oldest(minutes => calendar.stays_open(@now, minutes), ticket => @can_start(ticket))
     })
     .min()
 }

@@ -1,9 +1,10 @@
 // Ties each office's count of busy officers to the work itself. It's all for proofs, and none of it
 // runs.
 
-import /src/desk { Desk, Ticket }
+import /src/desk { Desk }
 import /src/dossier { Dossier, Progress }
 import /src/plan { Step }
+import /src/queue { Ticket }
 import /src/report { Event }
 import /src/rules { is_in_hand, story_of }
 import /src/visit { Reopened, Visit }
