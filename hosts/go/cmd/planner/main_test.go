@@ -1,7 +1,10 @@
 package main
 
 import (
+	"fmt"
+	"math/rand/v2"
 	"os"
+	"regexp"
 	"strings"
 	"testing"
 
@@ -69,5 +72,66 @@ B: arrived Mon 00:00, left Tue 00:10 after 24h10
 `
 	if got := format(report); !strings.HasPrefix(got, want) {
 		t.Errorf("got:\n%s", got)
+	}
+}
+
+// The sample post, with a crowded yard, permits that soon expire, and late or corrected papers.
+func crowdedSample(t *testing.T, random *rand.Rand) borderpost.Scenario {
+	text, err := os.ReadFile("sample.json")
+	if err != nil {
+		t.Fatal(err)
+	}
+	scenario, err := readScenario(strings.NewReader(string(text)))
+	if err != nil {
+		t.Fatal(err)
+	}
+
+	below := func(limit int64) borderpost.Minutes { return borderpost.Minutes(random.Int64N(limit)) }
+	for i := range scenario.Approvals {
+		scenario.Approvals[i].ValidFor = below(2) * below(600)
+	}
+	for i := range 6 {
+		scenario.Trucks = append(scenario.Trucks, borderpost.Truck{
+			Name: fmt.Sprint("Extra ", i), Cargo: scenario.Cargoes[i%3].Name, Arrives: below(1000),
+			Lodged:      []borderpost.Filing{{Document: "invoice", At: below(1000)}, {Document: "manifest"}},
+			Corrections: []borderpost.Filing{{Document: "invoice", At: below(2000)}},
+		})
+	}
+	return scenario
+}
+
+func TestALineEndsWithADepartureJustIfItSaysSo(t *testing.T) {
+	untilLeft := regexp.MustCompile(`until (.*) left$`)
+	random, counts := rand.New(rand.NewPCG(1, 2)), map[bool]int{}
+	for range 300 {
+		report, err := borderpost.Run(crowdedSample(t, random))
+		if err != nil {
+			t.Fatal(err)
+		}
+		departures := map[string]*borderpost.Minutes{}
+		for _, crossing := range report.Crossings {
+			departures[crossing.Truck] = crossing.Departed
+		}
+
+		for _, crossing := range report.Crossings {
+			var out strings.Builder
+			writeCrossing(&out, crossing)
+			lines := strings.Split(out.String(), "\n")[1:]
+			for i, link := range crossing.Chain {
+				left := departures[link.Subject]
+				if left == nil {
+					continue
+				}
+				match := untilLeft.FindStringSubmatch(lines[i])
+				saysSo := match != nil && match[1] == link.Subject
+				if saysSo != (*left == link.To) {
+					t.Fatalf("%s left %s, but the line is %q", link.Subject, clock(*left), lines[i])
+				}
+				counts[saysSo]++
+			}
+		}
+	}
+	if counts[true] < 10 || counts[false] < 10 {
+		t.Errorf("too few lines of one kind: %v", counts)
 	}
 }
