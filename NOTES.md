@@ -48,3 +48,5 @@
   to the yard, then to a document, and then to an approval. Among those it goes to the one that's
   listed first, by the approval that's waiting for them or else by the cargo. For a truck that never
   left, all that wasn't settled by the end of the run ties.
+- A chain's wait for the yard can end while the truck is still on the road, if an approval that was
+  settled later expires or is reopened then.

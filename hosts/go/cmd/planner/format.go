@@ -33,7 +33,8 @@ func writeCrossing(out io.Writer, crossing borderpost.Crossing) {
 		crossing.Truck, clock(crossing.Arrived), ending, length(crossing.Stay))
 
 	for _, link := range crossing.Chain {
-		fmt.Fprintf(out, "  %s %7s  %s\n", clock(link.From), length(link.To-link.From), describe(link))
+		fmt.Fprintf(out, "  %s %7s  %s\n",
+			clock(link.From), length(link.To-link.From), describe(link, crossing.Entered))
 	}
 	for _, expiry := range crossing.Expiries {
 		fmt.Fprintf(out, "  ! %s expired %s", expiry.Approval, clock(expiry.At))
@@ -48,12 +49,14 @@ func writeCrossing(out io.Writer, crossing borderpost.Crossing) {
 	fmt.Fprintln(out)
 }
 
-func describe(link borderpost.Link) string {
+func describe(link borderpost.Link, entered *borderpost.Minutes) string {
 	switch {
 	case link.Subject == "":
 		return string(link.Kind)
-	case link.Kind == borderpost.YardFull:
+	case link.Kind == borderpost.YardFull && entered != nil && *entered == link.To:
 		return fmt.Sprintf("%s until %s left", link.Kind, link.Subject)
+	case link.Kind == borderpost.YardFull: // The chain turns to an approval before the space is free.
+		return fmt.Sprintf("%s: waiting for %s's space", link.Kind, link.Subject)
 	case link.Round != borderpost.First:
 		return fmt.Sprintf("%s: %s (%s)", link.Kind, link.Subject, link.Round)
 	default:
