@@ -76,6 +76,34 @@ test "every number has a range" {
   expect answer.starts_with("out_of_range: ") and answer.contains(" is {number}, ")
 }
 
+// Expects a number to be accepted at both ends of its range, and refused just beyond them.
+fn expect_range(least: Int, most: Int, set: fn(edit Scenario, Int)) {
+  for number in [least, most] {
+    expect refusal((edit s) => set(edit s, number)) == "accepted"
+  }
+
+  for number in [least - 1, most + 1] {
+    answer = refusal((edit s) => set(edit s, number))
+    expect answer.starts_with("out_of_range: ") and answer.contains(" is {number}, ")
+  }
+}
+
+test "each time is accepted up to the very ends of its range" {
+  billion = 1_000_000_000
+  expect_range(0, billion, (edit s, n) => { s.until = n })
+  expect_range(0, 20_160, (edit s, n) => { s.trucks[0].arrives = n })
+  expect_range(0, billion, (edit s, n) => { s.trucks[0].lodged = [filing("invoice", n)] })
+  expect_range(0, billion, (edit s, n) => { s.trucks[0].corrections = [filing("invoice", n)] })
+  expect_range(1, billion, (edit s, n) => { s.approvals[0].minutes = n })
+  expect_range(1, billion, (edit s, n) => { s.approvals[0].renewal_minutes = n })
+  expect_range(1, billion, (edit s, n) => { s.approvals[0].valid_for = n })
+  expect_range(0, 10_079, (edit s, n) => {
+    s.offices[0].hours = [Shift { opens: n, closes: n + 1 }]
+  })
+
+  expect_range(6, 10_085, (edit s, n) => { s.offices[0].hours = [Shift { opens: 5, closes: n }] })
+}
+
 test "a yard needs a space, and a truck has to arrive before the run ends" {
   expect refusal((edit s) => { s.yard_spaces = 0 })
     == "out_of_range: the number of yard spaces is 0, and has to be at least 1"
