@@ -120,7 +120,7 @@ approvals loses, adds or repeats none and puts each after those it relies on, th
 was waiting there, and every index and sum.
 
 The rest is only tested, including the order of service, joint inspections, the reporting and
-renewal of expired permits, and all the Go code. Besides worked examples, over 2,400 invented
+renewal of expired permits, and all the Go code. Besides worked examples, over 3,400 invented
 scenarios are compared with a separate [minute-by-minute model](tests/model.tests). That covers each
 event and missed correction, and in each minute of each chain, both what was happening and
 [which thing it should follow](tests/model_chain.tests). Of those scenarios, 900 are set around the

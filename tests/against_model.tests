@@ -2,7 +2,7 @@ import /borderpost { run }
 import /src/calendar { week }
 import /src/report { Blockage, Crossing, Link, LinkKind, Permit, Round }
 import /src/scenario { Filing, Scenario }
-import ./invented { delayed, invented_scenario, lengthy_scenario }
+import ./invented { delayed, hurried_scenario, invented_scenario, lengthy_scenario }
 import ./model { Model, first_minute }
 import ./model_chain { Subject, subjects }
 
@@ -21,6 +21,11 @@ test "so they do when a week ends in the middle of the run, however late that is
   for seed in 0..300 {
     expect_same_run(delayed(invented_scenario(seed), weeks * week - seed % 100))
   }
+}
+
+test "so they do in a rush, in a run that's cut short, and with names that are listed twice" {
+  set_time_limit(120s)
+  for seed in 0..1000 { expect_same_run(hurried_scenario(seed)) }
 }
 
 test "so they do when stays, reviews and permits last for weeks" {

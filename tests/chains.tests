@@ -51,6 +51,14 @@ test "a truck that drives straight through isn't blamed for the full yard" {
   expect chain(scenario) == ["30-100 yard_full late", "100-110 review entry"]
 }
 
+test "trucks that leave together are each blamed for one space" {
+  trucks = [truck("A", 0), truck("B", 0), truck("C", 5), truck("D", 5)]
+  var scenario = Scenario { ..post_with([review("entry", "customs", 10)], trucks), yard_spaces: 2 }
+  scenario.approvals[0].documents = ["invoice"]
+  scenario.offices[0].officers = 2
+  expect run(scenario).crossings[2..].map(crossing => crossing.chain[0].subject) == ["A", "B"]
+}
+
 test "a renewal follows the office that was deciding when the permit expired" {
   licence = Approval { ..review("licence", "health", 10), valid_for: 80, renewal_minutes: 5 }
   var scenario = post_with([licence, review("assay", "standards", 100)], [truck("A", 0)])

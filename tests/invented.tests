@@ -70,6 +70,34 @@ pub fn lengthy_scenario(seed: Int) -> Scenario {
   scenario
 }
 
+// Up to twice the trucks and officers, in a fraction of the time. The run may end at once, or just
+// as a truck arrives, and an approval may list a document or another approval twice.
+pub fn hurried_scenario(seed: Int) -> Scenario {
+  var rng = random.new(seed), scenario = invented_scenario(seed)
+  for index in 0..rng.below(7) {
+    scenario.trucks.push(invented_truck(edit rng, "extra {index}"))
+  }
+
+  pace = 1 + rng.below(6)
+  scenario.until = rng.below(300) / pace
+  scenario.yard_spaces = 1 + rng.below(8)
+  for edit office in scenario.offices { office.officers = 1 + rng.below(4) }
+  for edit approval in scenario.approvals {
+    approval.documents += some_of(edit rng, approval.documents)
+    approval.relies_on += some_of(edit rng, approval.relies_on)
+    approval.minutes = approval.minutes.ceil_div(pace)
+    approval.valid_for = approval.valid_for.map(minutes => minutes.ceil_div(pace))
+  }
+
+  for edit truck in scenario.trucks {
+    truck.arrives = min(truck.arrives / pace, scenario.until)
+    for edit filing in truck.lodged { filing.at /= pace }
+    for edit filing in truck.corrections { filing.at /= pace }
+  }
+
+  scenario
+}
+
 fn invented_office(edit rng: Rng, name: Str) -> Office {
   var hours = List.filled_by(1 + rng.below(8), _ => {
     opens = (rng.below(200) - 20).floor_mod(week)
