@@ -94,7 +94,11 @@ test "each time is accepted up to the very ends of its range" {
   expect_range(0, 20_160, (edit s, n) => { s.trucks[0].arrives = n })
   expect_range(0, billion, (edit s, n) => { s.trucks[0].lodged = [filing("invoice", n)] })
   expect_range(0, billion, (edit s, n) => { s.trucks[0].corrections = [filing("invoice", n)] })
-  expect_range(1, billion, (edit s, n) => { s.approvals[0].minutes = n })
+  expect_range(1, billion, (edit s, n) => {
+    s.approvals[0].minutes = n
+    s.approvals[0].renewal_minutes = 1  // Otherwise the renewal would be refused too.
+  })
+
   expect_range(1, billion, (edit s, n) => { s.approvals[0].renewal_minutes = n })
   expect_range(1, billion, (edit s, n) => { s.approvals[0].valid_for = n })
   expect_range(0, 10_079, (edit s, n) => {
