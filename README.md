@@ -92,7 +92,8 @@ These are proved of every report that the Stet library returns. The claims are o
 - **Crossings.** Each truck has its crossing, in the scenario's order.
 - **Departures.** A truck that left has a permit for each approval that its cargo lists. Each lasts
   just as long as the scenario allows, was valid in the minute that the truck left, and comes from
-  work that's in its events. That a truck leaves as soon as it's cleared is only tested.
+  work that's in its events. That a truck leaves as soon as it's cleared is only tested, and so is
+  that one that never left is shown with just its valid permits.
 - **Corrections.** One that's made by the last minute of a stay reopens, in that minute, each of the
   truck's approvals that depends on the document, directly or through others, unless it's already
   waiting to be done from scratch. Nothing else is ever reopened, and a granted approval is only
@@ -109,9 +110,9 @@ These are proved of every report that the Stet library returns. The claims are o
   tested, and so is the list of blockages.
 - **Offices.** Going by the events, no office has more approvals in hand at the end of a minute than
   it has officers. Work starts only while its office is open, and an inspection only if the office
-  stays open for long enough. A grant comes just as the office has been open for the minutes that
-  the work takes. That work waits for its documents, the truck and other approvals, and starts as
-  soon as it can, is only tested.
+  stays open for long enough. If work is granted, that's just as the office has been open for the
+  minutes that it takes. That work waits for its documents, the truck and other approvals, starts as
+  soon as it can, and is always granted once it's done, is only tested.
 
 The proofs don't say that a run returns a report. That a good scenario is accepted, and a bad one
 refused, is only tested. Some things that the proofs rely on are checked on every call, so a slip in

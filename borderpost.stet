@@ -29,8 +29,8 @@ export fn run(scenario: Scenario) -> Report fails Problem {
     }
   }
 
-  // Each permit comes from work that's in the events, and none is lost unless it's reopened or runs
-  // out.
+  // Each permit comes from work that's in the events, and an approval that's granted is only done
+  // again if it's reopened or runs out.
   claim if succeeds {
     every crossing in result.crossings { rules.earns_permits(scenario, crossing) }
   }
