@@ -10,6 +10,15 @@
   combined only if their officers are free in the same minute, so a busy post combines few.
 - **Do the two countries follow different rules?** Taken as no. A country is only part of an
   office's name, and an order such as "exit before entry" is one approval relying on another.
+- **Should a truck whose permits take turns to expire be given up on?** Taken as no. It keeps its
+  space and renews until `Until`, and its report grows all the while. With a very late `Until`, one
+  such truck can use up the memory, which only `RunWithin` caps, and the planner doesn't use that.
+  The alternatives are to renew permits early, or to end the stay after some number of renewals.
+- **May an inspection go ahead of older work, to join another?** Taken as yes. Otherwise fewer would
+  be combined, but each office would serve strictly in order.
+- **Should the planner be stricter about its JSON?** Taken as no. It refuses an unknown key, but a
+  time that's left out is minute 0, `"validFor": 0` never expires, and a repeated key's value is read
+  over the first, so a second `"trucks"` list replaces the first and inherits the fields it omits.
 
 ## Rules that must always hold
 1. A truck leaves only when every approval required for its cargo is valid at that moment.
@@ -27,12 +36,14 @@
   truck that would have left in that minute.
 - A correction abandons work under way. A reopened approval goes to the back of its queue and takes
   its full time, even if it was due a shorter renewal. One that hadn't begun keeps its place.
-- A correction doesn't hand a document in, or start any work by itself.
+- A correction doesn't hand a document in, or start work that hadn't begun. What it reopens is redone
+  without waiting for the truck to arrive, even if it had expired.
 - An office serves the approval that has been ready longest. Ties go to the truck that arrives
   first, then to the truck listed first, and then to the approval that its cargo lists first. An
   approval counts as listed ahead of any that relies on it, and those that are moved up for that
   reason keep the cargo's order.
 - An office passes over an inspection that can't start yet, which keeps its place.
+- An inspection that joins another takes a free officer ahead of older work in its office's queue.
 - An approval loses its place in a queue if one that it relies on stops being valid.
 - Work on a truck's approvals can begin when it arrives or its first document is lodged.
 - An approval that expires before its truck arrives isn't renewed until the truck does.
@@ -40,10 +51,11 @@
 - A truck that's already cleared still needs a yard space, and passes through in no time.
 - A cargo has to list every approval that its approvals rely on. One that's listed twice counts once.
 - A scenario is refused if an office never opens, an inspection fits none of its office's openings,
-  approvals rely on each other in a ring, a truck arrives after the run ends, or a truck files a
-  document that no approval in the scenario reads.
+  approvals rely on each other in a ring, a truck arrives after the run ends, or a truck lodges a
+  document twice or files one that no approval in the scenario reads.
 - An inspection's renewal has to fit an opening too, unless its permit never expires.
-- Times go up to a billion minutes, so that sums of them can't overflow.
+- Times go up to a billion minutes, so that sums of them can't overflow. Work and permits last at
+  least a minute. A yard has at least one space, and an office at least one officer.
 - Where several things were outstanding, a chain follows the one that was settled last. A tie goes
   to the yard, then to a document, and then to an approval. Among those it goes to the one that's
   listed first, by the approval that's waiting for them or else by the cargo. For a truck that never
