@@ -1,0 +1,82 @@
+package main
+
+import (
+	"os"
+	"os/exec"
+	"path/filepath"
+	"strings"
+	"testing"
+)
+
+// The tests run their own program as the planner, to see its exit code and both of its outputs.
+func TestMain(m *testing.M) {
+	if os.Getenv("RUN_AS_PLANNER") != "" {
+		main()
+		return
+	}
+	os.Exit(m.Run())
+}
+
+type outcome struct {
+	code           int
+	stdout, stderr string
+}
+
+// runPlanner gives the planner a file called post.json.
+func runPlanner(t *testing.T, text string) outcome {
+	t.Helper()
+	program, err := os.Executable()
+	if err != nil {
+		t.Fatal(err)
+	}
+	var stdout, stderr strings.Builder
+	planner := exec.Command(program, "post.json")
+	planner.Dir, planner.Env = t.TempDir(), append(os.Environ(), "RUN_AS_PLANNER=1")
+	planner.Stdout, planner.Stderr = &stdout, &stderr
+	if err := os.WriteFile(filepath.Join(planner.Dir, "post.json"), []byte(text), 0o600); err != nil {
+		t.Fatal(err)
+	}
+	if err := planner.Run(); planner.ProcessState == nil {
+		t.Fatal(err)
+	}
+	return outcome{planner.ProcessState.ExitCode(), stdout.String(), stderr.String()}
+}
+
+func expectRefusal(t *testing.T, text, why string) {
+	t.Helper()
+	want := outcome{code: 1, stderr: "planner: post.json: " + why + "\n"}
+	if got := runPlanner(t, text); got != want {
+		t.Errorf("got  %#v\nwant %#v", got, want)
+	}
+}
+
+func expectFirstLine(t *testing.T, text, line string) {
+	t.Helper()
+	got := runPlanner(t, text)
+	if got.code != 0 || got.stderr != "" || !strings.HasPrefix(got.stdout, line+"\n") {
+		t.Errorf("got  %#v\nwant %q", got, line)
+	}
+}
+
+const teaPost = `{"yardSpaces": 1, "until": 1440,
+ "offices": [{"name": "customs", "officers": 1, "hours": [{"opens": 0, "closes": 10080}]}],
+ "approvals": [{"name": "entry", "office": "customs", "minutes": 30, "documents": ["invoice"]}],
+ "cargoes": [{"name": "tea", "approvals": ["entry"]}],
+ "trucks": [{"name": "A", "cargo": "tea", "arrives": 600}]}`
+
+// teaPostWith takes pairs of a text and what to put in its place.
+func teaPostWith(changes ...string) string { return strings.NewReplacer(changes...).Replace(teaPost) }
+
+func TestTheTeaPost(t *testing.T) {
+	expectFirstLine(t, teaPost, "A: arrived Mon 10:00, left Mon 10:30 after 0h30")
+}
+
+func TestASecondListOfTrucksIsRefused(t *testing.T) {
+	text := teaPostWith(`600}]`, `600, "lodged": [{"document": "invoice", "at": 900}]}],
+		"trucks": [{"name": "B", "cargo": "tea", "arrives": 610}]`)
+	expectRefusal(t, text, `the scenario has "trucks" twice`)
+}
+
+func TestASecondArrivalIsRefused(t *testing.T) {
+	expectRefusal(t, teaPostWith(`600`, `600, "Arrives": 700`), `truck 1 has "arrives" twice`)
+}
