@@ -1,0 +1,178 @@
+package main
+
+import (
+	"encoding/json"
+	"fmt"
+	"math/rand/v2"
+	"reflect"
+	"slices"
+	"strings"
+	"testing"
+
+	"borderpost"
+)
+
+// These tests draw files that keep README.md's rules, and then make every slip of a kind in each.
+// They have their own account of the keys, and share nothing with the reader.
+
+// An object's values are lists, or else JSON text. So are a list's items, unless they're objects.
+type (
+	object struct {
+		entry   string // Such as "correction 1 of truck 2".
+		members []member
+	}
+	member struct {
+		key, spelling string
+		value         any
+	}
+	list struct{ items []any }
+)
+
+func write(value any) string {
+	var parts []string
+	switch value := value.(type) {
+	case *object:
+		for _, member := range value.members {
+			parts = append(parts, `"`+member.spelling+`": `+write(member.value))
+		}
+		return "{" + strings.Join(parts, ",\n") + "}"
+	case *list:
+		for _, item := range value.items {
+			parts = append(parts, write(item))
+		}
+		return "[" + strings.Join(parts, ", ") + "]"
+	}
+	return value.(string)
+}
+
+type drawing struct {
+	*rand.Rand
+	objects []*object
+}
+
+func (d *drawing) oneOf(texts ...string) string { return texts[d.IntN(len(texts))] }
+
+func (d *drawing) number() any {
+	return d.oneOf("0", "-0", "-7", "9007199254740993", fmt.Sprint(d.IntN(10_000)))
+}
+
+func (d *drawing) text() any {
+	return d.oneOf(`""`, `"null"`, `"name"`, `"\"}], \\"`, `"caf\u00e9"`, fmt.Sprintf(`"n%d"`, d.IntN(100)))
+}
+
+func (d *drawing) spell(key string) string {
+	escaped := fmt.Sprintf(`\u%04x%s`, key[0], key[1:])
+	longS := strings.ReplaceAll(key, "s", "ſ") // Its capital is S.
+	return d.oneOf(key, key, strings.ToUpper(key), strings.ToLower(key), escaped, longS)
+}
+
+// Each key that ends with "?" is optional, and may be left out or null.
+func (d *drawing) object(entry string, keysAndValues ...any) *object {
+	drawn := &object{entry: entry}
+	for pair := range slices.Chunk(keysAndValues, 2) {
+		key, isOptional := strings.CutSuffix(pair[0].(string), "?")
+		value := pair[1]
+		items, isList := value.(*list)
+		if isOptional && (!isList || len(items.items) == 0) && d.IntN(3) == 0 {
+			continue
+		}
+		if (isList && len(items.items) == 0 || !isList && isOptional) && d.IntN(2) == 0 {
+			value = "null"
+		}
+		drawn.members = slices.Insert(drawn.members, d.IntN(len(drawn.members)+1), member{key, d.spell(key), value})
+	}
+	d.objects = append(d.objects, drawn)
+	return drawn
+}
+
+// The pattern names an item, as in "shift %d of office 2".
+func (d *drawing) list(pattern string, item func(entry string) any) *list {
+	drawn := &list{}
+	for i := range d.IntN(4) {
+		drawn.items = append(drawn.items, item(fmt.Sprintf(pattern, i+1)))
+	}
+	return drawn
+}
+
+func (d *drawing) scenario() *object {
+	name := func(string) any { return d.text() }
+	shift := func(entry string) any { return d.object(entry, "opens", d.number(), "closes", d.number()) }
+	filing := func(entry string) any { return d.object(entry, "document", d.text(), "at", d.number()) }
+	office := func(entry string) any {
+		return d.object(entry, "name", d.text(), "officers", d.number(),
+			"hours", d.list("shift %d of "+entry, shift))
+	}
+	approval := func(entry string) any {
+		return d.object(entry, "name", d.text(), "office", d.text(), "minutes", d.number(),
+			"isInspection?", d.oneOf("true", "false"), "validFor?", d.number(), "renewalMinutes?", d.number(),
+			"documents?", d.list("document %d of "+entry, name),
+			"reliesOn?", d.list("prerequisite %d of "+entry, name))
+	}
+	cargo := func(entry string) any {
+		return d.object(entry, "name", d.text(), "approvals", d.list("approval %d of "+entry, name))
+	}
+	truck := func(entry string) any {
+		return d.object(entry, "name", d.text(), "cargo", d.text(), "arrives", d.number(),
+			"lodged?", d.list("lodged document %d of "+entry, filing),
+			"corrections?", d.list("correction %d of "+entry, filing))
+	}
+	return d.object("the scenario", "yardSpaces", d.number(), "until", d.number(),
+		"offices", d.list("office %d", office), "approvals", d.list("approval %d", approval),
+		"cargoes", d.list("cargo %d", cargo), "trucks", d.list("truck %d", truck))
+}
+
+func forDrawnFiles(check func(d *drawing, file *object)) {
+	for seed := range uint64(100) {
+		d := &drawing{Rand: rand.New(rand.NewPCG(seed, 1))}
+		check(d, d.scenario())
+	}
+}
+
+// forEachKey lets its check change the object, and then undoes that.
+func forEachKey(check func(d *drawing, file, owner *object, index int)) {
+	forDrawnFiles(func(d *drawing, file *object) {
+		for _, owner := range d.objects {
+			members := owner.members
+			for index := range members {
+				owner.members = slices.Clone(members)
+				check(d, file, owner, index)
+			}
+			owner.members = members
+		}
+	})
+}
+
+func expectReadAsGoReadsIt(t *testing.T, text string) {
+	t.Helper()
+	var want borderpost.Scenario
+	if err := json.Unmarshal([]byte(text), &want); err != nil {
+		t.Fatalf("%v in:\n%s", err, text)
+	}
+	if got, err := readScenario(strings.NewReader(text)); err != nil || !reflect.DeepEqual(got, want) {
+		t.Fatalf("got %v and %+v from:\n%s", err, got, text)
+	}
+}
+
+func expectSlip(t *testing.T, file *object, want string) {
+	t.Helper()
+	text := write(file)
+	if _, err := readScenario(strings.NewReader(text)); err == nil || err.Error() != want {
+		t.Fatalf("got %v, want: %s\n%s", err, want, text)
+	}
+}
+
+func TestAFileThatKeepsTheRulesIsReadInFull(t *testing.T) {
+	forDrawnFiles(func(_ *drawing, file *object) { expectReadAsGoReadsIt(t, write(file)) })
+}
+
+func TestNoKeyCanBeGivenTwice(t *testing.T) {
+	forEachKey(func(d *drawing, file, owner *object, index int) {
+		again := owner.members[index]
+		again.spelling = d.spell(again.key)
+		if d.IntN(3) == 0 {
+			again.value = "null"
+		}
+		owner.members = slices.Insert(owner.members, d.IntN(len(owner.members)+1), again)
+		expectSlip(t, file, fmt.Sprintf("%s has %q twice", owner.entry, again.key))
+	})
+}
