@@ -57,7 +57,8 @@ func (d *drawing) number() any {
 }
 
 func (d *drawing) text() any {
-	return d.oneOf(`""`, `"null"`, `"name"`, `"\"}], \\"`, `"caf\u00e9"`, fmt.Sprintf(`"n%d"`, d.IntN(100)))
+	return d.oneOf(`""`, `"null"`, `"name"`, `"\"}], \\"`, `"caf\u00e9"`, "\"caf\xe9\"",
+		fmt.Sprintf(`"n%d"`, d.IntN(100)))
 }
 
 func (d *drawing) spell(key string) string {
@@ -174,5 +175,13 @@ func TestNoKeyCanBeGivenTwice(t *testing.T) {
 		}
 		owner.members = slices.Insert(owner.members, d.IntN(len(owner.members)+1), again)
 		expectSlip(t, file, fmt.Sprintf("%s has %q twice", owner.entry, again.key))
+	})
+}
+
+func TestNoObjectTakesAnUnknownKey(t *testing.T) {
+	forEachKey(func(d *drawing, file, owner *object, index int) {
+		key := owner.members[index].key + "x"
+		owner.members = slices.Insert(owner.members, index, member{key, key, d.oneOf("null", "0", "[]")})
+		expectSlip(t, file, fmt.Sprintf("%s has an unknown key, %q", owner.entry, key))
 	})
 }

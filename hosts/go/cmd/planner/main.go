@@ -2,8 +2,6 @@
 package main
 
 import (
-	"encoding/json"
-	"errors"
 	"fmt"
 	"io"
 	"os"
@@ -39,17 +37,4 @@ func plan(path string, out io.Writer) error {
 	}
 	_, err = io.WriteString(out, format(report))
 	return err
-}
-
-func readScenario(in io.Reader) (borderpost.Scenario, error) {
-	var scenario borderpost.Scenario
-	decoder := json.NewDecoder(in)
-	decoder.DisallowUnknownFields() // A misspelled "validFor" would make a permit last forever.
-	if err := decoder.Decode(&scenario); err != nil {
-		return scenario, err
-	}
-	if _, err := decoder.Token(); err != io.EOF {
-		return scenario, errors.New("there's more after the scenario")
-	}
-	return scenario, nil
 }

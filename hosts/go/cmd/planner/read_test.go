@@ -80,3 +80,20 @@ func TestASecondListOfTrucksIsRefused(t *testing.T) {
 func TestASecondArrivalIsRefused(t *testing.T) {
 	expectRefusal(t, teaPostWith(`600`, `600, "Arrives": 700`), `truck 1 has "arrives" twice`)
 }
+
+func TestARefusalSaysWhereAFileIsMalformed(t *testing.T) {
+	for _, slip := range []struct{ old, new, why string }{
+		{`600`, `"600"`, `"arrives" in truck 1 has to be a whole number`},
+		{`600`, `600.0`, `"arrives" in truck 1 has to be a whole number`},
+		{`600`, `9223372036854775808`, `"arrives" in truck 1 is out of range`},
+		{`"A"`, `1`, `"name" in truck 1 has to be a string`},
+		{`30`, `30, "isInspection": 1`, `"isInspection" in approval 1 has to be true or false`},
+		{`["entry"]`, `"entry"`, `"approvals" in cargo 1 has to be a list`},
+		{`["entry"]`, `["entry", 2]`, `approval 2 of cargo 1, in "approvals", has to be a string`},
+		{`600`, `600, "lodged": [[]]`, `lodged document 1 of truck 1, in "lodged", has to be an object`},
+		{`600}]}`, `600}`, `unexpected EOF`},
+		{`600}]}`, `600}]} {}`, `there's more after the scenario`},
+	} {
+		expectRefusal(t, teaPostWith(slip.old, slip.new), slip.why)
+	}
+}

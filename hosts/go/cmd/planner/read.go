@@ -1,0 +1,186 @@
+package main
+
+import (
+	"encoding/json"
+	"errors"
+	"fmt"
+	"io"
+	"reflect"
+	"strconv"
+	"strings"
+	"unicode/utf8"
+
+	"borderpost"
+)
+
+// What a refusal calls an item of each list.
+var itemNouns = map[string]string{
+	"Offices": "office", "Hours": "shift", "Approvals": "approval", "Documents": "document",
+	"ReliesOn": "prerequisite", "Cargoes": "cargo", "Trucks": "truck", "Lodged": "lodged document",
+	"Corrections": "correction",
+}
+
+// readScenario reads a file by README.md's rules. Its keys are the names of the Scenario's fields.
+// Go's decoder only checks the syntax, since it would read a repeated key over the first.
+func readScenario(in io.Reader) (borderpost.Scenario, error) {
+	var scenario borderpost.Scenario
+	var text json.RawMessage
+	decoder := json.NewDecoder(in)
+	if err := decoder.Decode(&text); err != nil {
+		return scenario, err
+	}
+	if _, err := decoder.Token(); err != io.EOF {
+		return scenario, errors.New("there's more after the scenario")
+	}
+	file := reader{rest: string(text)}
+	err := file.value(file.next(), reflect.ValueOf(&scenario).Elem(), &place{})
+	return scenario, err
+}
+
+// A reader goes once through a text that's known to be valid JSON.
+type reader struct{ rest string }
+
+// value reads the value that begins with the token.
+func (r *reader) value(token string, into reflect.Value, at *place) error {
+	if token == "null" {
+		return nil
+	}
+
+	switch into.Kind() {
+	case reflect.Struct:
+		if token != "{" {
+			return fmt.Errorf("%s has to be an object", at)
+		}
+		return r.object(into, at)
+	case reflect.Slice:
+		if token != "[" {
+			return fmt.Errorf("%s has to be a list", at)
+		}
+		return r.list(into, at)
+	case reflect.String:
+		if token[0] != '"' {
+			return fmt.Errorf("%s has to be a string", at)
+		}
+		into.SetString(unquote(token))
+	case reflect.Bool:
+		if token != "true" && token != "false" {
+			return fmt.Errorf("%s has to be true or false", at)
+		}
+		into.SetBool(token == "true")
+	default:
+		number, err := strconv.ParseInt(token, 10, into.Type().Bits())
+		if errors.Is(err, strconv.ErrRange) {
+			return fmt.Errorf("%s is out of range", at)
+		} else if err != nil {
+			return fmt.Errorf("%s has to be a whole number", at)
+		}
+		into.SetInt(number)
+	}
+	return nil
+}
+
+func (r *reader) object(into reflect.Value, at *place) error {
+	seen := make([]bool, into.NumField())
+	for token := r.next(); token != "}"; token = r.next() {
+		key := unquote(token)
+		index, field := fieldFor(into.Type(), key)
+		if index < 0 { // A misspelled "validFor" would make a permit last forever.
+			return fmt.Errorf("%s has an unknown key, %q", at.entry(), key)
+		}
+		if seen[index] {
+			return fmt.Errorf("%s has %q twice", at.entry(), keyFor(field))
+		}
+		seen[index] = true
+		if err := r.value(r.next(), into.Field(index), &place{owner: at, field: field}); err != nil {
+			return err
+		}
+	}
+	return nil
+}
+
+func (r *reader) list(into reflect.Value, at *place) error {
+	into.Set(reflect.MakeSlice(into.Type(), 0, 0))
+	for token := r.next(); token != "]"; token = r.next() {
+		index := into.Len()
+		into.Grow(1)
+		into.SetLen(index + 1)
+		if err := r.value(token, into.Index(index), &place{at.owner, at.field, index + 1}); err != nil {
+			return err
+		}
+	}
+	return nil
+}
+
+// next returns the next bracket, quoted string, number or word. A json.Decoder's Token would do, but
+// it makes reading three times slower.
+func (r *reader) next() string {
+	text, size := strings.TrimLeft(r.rest, " \t\r\n,:"), 1
+	switch text[0] {
+	case '{', '}', '[', ']':
+	case '"':
+		for ; text[size] != '"'; size++ {
+			if text[size] == '\\' {
+				size++
+			}
+		}
+		size++
+	default:
+		for size < len(text) && strings.IndexByte(" \t\r\n,]}", text[size]) < 0 {
+			size++
+		}
+	}
+	r.rest = text[size:]
+	return text[:size]
+}
+
+func unquote(token string) string {
+	if !strings.Contains(token, `\`) && utf8.ValidString(token) {
+		return token[1 : len(token)-1]
+	}
+	var text string
+	_ = json.Unmarshal([]byte(token), &text) // The token is a valid string, so this can't fail.
+	return text
+}
+
+// fieldFor returns an index of -1 if the key is unknown.
+func fieldFor(owner reflect.Type, key string) (index int, field string) {
+	for index := range owner.NumField() {
+		if field := owner.Field(index).Name; strings.EqualFold(field, key) {
+			return index, field
+		}
+	}
+	return -1, ""
+}
+
+func keyFor(field string) string { return strings.ToLower(field[:1]) + field[1:] }
+
+// A place is where a value is in the file. The zero place is the whole scenario.
+type place struct {
+	owner *place // The object that has the field.
+	field string
+	item  int // This counts from 1 for an item of the field's list, and is 0 for the field itself.
+}
+
+// entry names the scenario or an item, as in "correction 1 of truck 2".
+func (p *place) entry() string {
+	switch {
+	case p.owner == nil:
+		return "the scenario"
+	case p.owner.owner == nil:
+		return fmt.Sprintf("%s %d", itemNouns[p.field], p.item)
+	default:
+		return fmt.Sprintf("%s %d of %s", itemNouns[p.field], p.item, p.owner.entry())
+	}
+}
+
+// String names both the key and the entry.
+func (p *place) String() string {
+	switch {
+	case p.owner == nil:
+		return p.entry()
+	case p.item == 0:
+		return fmt.Sprintf("%q in %s", keyFor(p.field), p.owner.entry())
+	default:
+		return fmt.Sprintf("%s, in %q,", p.entry(), keyFor(p.field))
+	}
+}
