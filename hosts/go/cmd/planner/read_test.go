@@ -1,11 +1,15 @@
 package main
 
 import (
+	"encoding/json"
+	"errors"
 	"os"
 	"os/exec"
 	"path/filepath"
 	"strings"
 	"testing"
+
+	"borderpost"
 )
 
 // The tests run their own program as the planner, to see its exit code and both of its outputs.
@@ -95,5 +99,55 @@ func TestARefusalSaysWhereAFileIsMalformed(t *testing.T) {
 		{`600}]}`, `600}]} {}`, `there's more after the scenario`},
 	} {
 		expectRefusal(t, teaPostWith(slip.old, slip.new), slip.why)
+	}
+}
+
+func TestATruckNeedsAnArrival(t *testing.T) {
+	for _, truck := range []string{`{"name": "B", "cargo": "tea"}`, `{"name": "B", "cargo": "tea", "arrives": null}`} {
+		expectRefusal(t, teaPostWith(`600}`, `600}, `+truck), `truck 2 has no "arrives"`)
+	}
+}
+
+func TestAFilingNeedsATime(t *testing.T) {
+	expectRefusal(t, teaPostWith(`600`, `600, "lodged": [{"document": "invoice"}]`),
+		`lodged document 1 of truck 1 has no "at"`)
+	expectRefusal(t, teaPostWith(`600`, `600, "corrections": [{"document": "invoice"}]`),
+		`correction 1 of truck 1 has no "at"`)
+}
+
+func TestACargoNeedsAListOfApprovalsEvenIfItIsEmpty(t *testing.T) {
+	expectRefusal(t, teaPostWith(`, "approvals": ["entry"]`, ``), `cargo 1 has no "approvals"`)
+	for _, empty := range []string{`[]`, `null`} {
+		expectFirstLine(t, teaPostWith(`["entry"]`, empty), "A: arrived Mon 10:00, left Mon 10:00 after 0h00")
+	}
+}
+
+func TestAShiftNeedsAnOpening(t *testing.T) {
+	expectRefusal(t, teaPostWith(`"opens": 0, "closes": 10080`, `"closes": 1020`), `shift 1 of office 1 has no "opens"`)
+}
+
+func TestANullItemIsRefused(t *testing.T) {
+	expectRefusal(t, teaPostWith(`["invoice"]`, `["invoice", null]`),
+		`document 2 of approval 1, in "documents", has to be a string`)
+}
+
+func TestAZeroThatIsWrittenOutIsKept(t *testing.T) {
+	text := teaPostWith(`30`, `30, "validFor": 0`, `"arrives": 600`, `"lodged": null, "Arrives": 0`)
+	expectFirstLine(t, text, "A: arrived Mon 00:00, left Mon 00:30 after 0h30")
+}
+
+func TestTheSampleReadsAsItStandsAndAsGoWritesIt(t *testing.T) {
+	sample, sampleErr := os.ReadFile("sample.json")
+	report, reportErr := os.ReadFile("sample.txt")
+	var scenario borderpost.Scenario
+	readErr := json.Unmarshal(sample, &scenario)
+	rewritten, writeErr := json.Marshal(scenario)
+	if err := errors.Join(sampleErr, reportErr, readErr, writeErr); err != nil {
+		t.Fatal(err)
+	}
+	for _, text := range [][]byte{sample, rewritten} {
+		if got := runPlanner(t, string(text)); got != (outcome{stdout: string(report)}) {
+			t.Errorf("got %#v from %s", got, text)
+		}
 	}
 }
