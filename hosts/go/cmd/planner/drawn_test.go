@@ -22,10 +22,14 @@ type (
 		members []member
 	}
 	member struct {
-		key, spelling string
-		value         any
+		key, spelling      string
+		value              any
+		isList, isOptional bool
 	}
-	list struct{ items []any }
+	list struct {
+		items   []any
+		entries []string
+	}
 )
 
 func write(value any) string {
@@ -80,7 +84,8 @@ func (d *drawing) object(entry string, keysAndValues ...any) *object {
 		if (isList && len(items.items) == 0 || !isList && isOptional) && d.IntN(2) == 0 {
 			value = "null"
 		}
-		drawn.members = slices.Insert(drawn.members, d.IntN(len(drawn.members)+1), member{key, d.spell(key), value})
+		added := member{key, d.spell(key), value, isList, isOptional}
+		drawn.members = slices.Insert(drawn.members, d.IntN(len(drawn.members)+1), added)
 	}
 	d.objects = append(d.objects, drawn)
 	return drawn
@@ -90,7 +95,8 @@ func (d *drawing) object(entry string, keysAndValues ...any) *object {
 func (d *drawing) list(pattern string, item func(entry string) any) *list {
 	drawn := &list{}
 	for i := range d.IntN(4) {
-		drawn.items = append(drawn.items, item(fmt.Sprintf(pattern, i+1)))
+		drawn.entries = append(drawn.entries, fmt.Sprintf(pattern, i+1))
+		drawn.items = append(drawn.items, item(drawn.entries[i]))
 	}
 	return drawn
 }
@@ -181,7 +187,50 @@ func TestNoKeyCanBeGivenTwice(t *testing.T) {
 func TestNoObjectTakesAnUnknownKey(t *testing.T) {
 	forEachKey(func(d *drawing, file, owner *object, index int) {
 		key := owner.members[index].key + "x"
-		owner.members = slices.Insert(owner.members, index, member{key, key, d.oneOf("null", "0", "[]")})
+		unknown := member{spelling: key, value: d.oneOf("null", "0", "[]")}
+		owner.members = slices.Insert(owner.members, index, unknown)
 		expectSlip(t, file, fmt.Sprintf("%s has an unknown key, %q", owner.entry, key))
+	})
+}
+
+func TestOnlyAnOptionalKeyCanBeLeftOut(t *testing.T) {
+	forEachKey(func(_ *drawing, file, owner *object, index int) {
+		left := owner.members[index]
+		owner.members = slices.Delete(owner.members, index, index+1)
+		if left.isOptional {
+			expectReadAsGoReadsIt(t, write(file))
+		} else {
+			expectSlip(t, file, fmt.Sprintf("%s has no %q", owner.entry, left.key))
+		}
+	})
+}
+
+func TestOnlyAListOrAnOptionalKeyCanBeNull(t *testing.T) {
+	forEachKey(func(_ *drawing, file, owner *object, index int) {
+		nulled := &owner.members[index]
+		nulled.value = "null"
+		if nulled.isList || nulled.isOptional {
+			expectReadAsGoReadsIt(t, write(file))
+		} else {
+			expectSlip(t, file, fmt.Sprintf("%s has no %q", owner.entry, nulled.key))
+		}
+	})
+}
+
+func TestNoItemCanBeNull(t *testing.T) {
+	forEachKey(func(_ *drawing, file, owner *object, index int) {
+		member := &owner.members[index]
+		whole, ok := member.value.(*list)
+		if !ok {
+			return
+		}
+		for i, item := range whole.items {
+			kind := "a string"
+			if _, ok := item.(*object); ok {
+				kind = "an object"
+			}
+			member.value = &list{items: slices.Replace(slices.Clone(whole.items), i, i+1, "null")}
+			expectSlip(t, file, fmt.Sprintf("%s, in %q, has to be %s", whole.entries[i], member.key, kind))
+		}
 	})
 }
