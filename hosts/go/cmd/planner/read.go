@@ -13,6 +13,12 @@ import (
 	"borderpost"
 )
 
+// A file may leave these fields out, and has to give all the others.
+var optional = map[string]bool{
+	"IsInspection": true, "Documents": true, "ReliesOn": true, "ValidFor": true, "RenewalMinutes": true,
+	"Lodged": true, "Corrections": true,
+}
+
 // What a refusal calls an item of each list.
 var itemNouns = map[string]string{
 	"Offices": "office", "Hours": "shift", "Approvals": "approval", "Documents": "document",
@@ -21,7 +27,8 @@ var itemNouns = map[string]string{
 }
 
 // readScenario reads a file by README.md's rules. Its keys are the names of the Scenario's fields.
-// Go's decoder only checks the syntax, since it would read a repeated key over the first.
+// Go's decoder only checks the syntax, since it would take a missing value to be zero, and read a
+// repeated key over the first.
 func readScenario(in io.Reader) (borderpost.Scenario, error) {
 	var scenario borderpost.Scenario
 	var text json.RawMessage
@@ -42,10 +49,6 @@ type reader struct{ rest string }
 
 // value reads the value that begins with the token.
 func (r *reader) value(token string, into reflect.Value, at *place) error {
-	if token == "null" {
-		return nil
-	}
-
 	switch into.Kind() {
 	case reflect.Struct:
 		if token != "{" {
@@ -80,7 +83,7 @@ func (r *reader) value(token string, into reflect.Value, at *place) error {
 }
 
 func (r *reader) object(into reflect.Value, at *place) error {
-	seen := make([]bool, into.NumField())
+	seen, given := make([]bool, into.NumField()), make([]bool, into.NumField())
 	for token := r.next(); token != "}"; token = r.next() {
 		key := unquote(token)
 		index, field := fieldFor(into.Type(), key)
@@ -91,8 +94,21 @@ func (r *reader) object(into reflect.Value, at *place) error {
 			return fmt.Errorf("%s has %q twice", at.entry(), keyFor(field))
 		}
 		seen[index] = true
-		if err := r.value(r.next(), into.Field(index), &place{owner: at, field: field}); err != nil {
+
+		start := r.next()
+		if start == "null" { // That's an empty list, or else the same as leaving the key out.
+			given[index] = into.Field(index).Kind() == reflect.Slice
+			continue
+		}
+		if err := r.value(start, into.Field(index), &place{owner: at, field: field}); err != nil {
 			return err
+		}
+		given[index] = true
+	}
+
+	for index, isGiven := range given {
+		if field := into.Type().Field(index).Name; !isGiven && !optional[field] {
+			return fmt.Errorf("%s has no %q", at.entry(), keyFor(field))
 		}
 	}
 	return nil
