@@ -5,6 +5,7 @@ import (
 	"fmt"
 	"io"
 	"os"
+	"strings"
 
 	"borderpost"
 )
@@ -15,7 +16,8 @@ func main() {
 		os.Exit(2)
 	}
 	if err := plan(os.Args[1], os.Stdout); err != nil {
-		fmt.Fprintln(os.Stderr, "planner:", err)
+		// A refusal is one line, even if it quotes a name that has a line break.
+		fmt.Fprintln(os.Stderr, "planner:", strings.NewReplacer("\n", `\n`, "\r", `\r`).Replace(err.Error()))
 		os.Exit(1)
 	}
 }

@@ -151,3 +151,9 @@ func TestTheSampleReadsAsItStandsAndAsGoWritesIt(t *testing.T) {
 		}
 	}
 }
+
+func TestARefusalIsOneLineWhateverItQuotes(t *testing.T) {
+	expectRefusal(t, teaPostWith(`"arrives"`, `"arr\nives"`), `truck 1 has an unknown key, "arr\nives"`)
+	expectRefusal(t, teaPostWith(`"cargo": "tea"`, `"cargo": "te\r\na"`),
+		`unknown name: truck 'A' names an unknown cargo, 'te\r\na'`)
+}
