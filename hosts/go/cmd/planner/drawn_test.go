@@ -1,7 +1,9 @@
 package main
 
 import (
+	"bytes"
 	"encoding/json"
+	"errors"
 	"fmt"
 	"math/rand/v2"
 	"reflect"
@@ -232,5 +234,37 @@ func TestNoItemCanBeNull(t *testing.T) {
 			member.value = &list{items: slices.Replace(slices.Clone(whole.items), i, i+1, "null")}
 			expectSlip(t, file, fmt.Sprintf("%s, in %q, has to be %s", whole.entries[i], member.key, kind))
 		}
+	})
+}
+
+// Whatever the damage, the planner accepts only a file that Go's decoder does, with the same values.
+func TestADamagedFileIsRefusedOrReadInFull(t *testing.T) {
+	accepted := 0
+	forDrawnFiles(func(d *drawing, file *object) {
+		whole := write(file)
+		for range 300 {
+			from := d.IntN(len(whole))
+			patch := d.oneOf("", " ", "\t", "\r\n", ",", ":", `"`, `\`, `\"`, "{", "}", "[", "]", "0", "e1", "null", "\xff")
+			text := whole[:from] + patch + whole[min(from+d.IntN(4), len(whole)):]
+			if _, err := readScenario(strings.NewReader(text)); err == nil {
+				expectReadAsGoReadsIt(t, text)
+				accepted++
+			}
+		}
+	})
+	if accepted < 1000 {
+		t.Errorf("only %d damaged files were still good", accepted)
+	}
+}
+
+func TestBlanksBetweenTokensChangeNothing(t *testing.T) {
+	forDrawnFiles(func(d *drawing, file *object) {
+		var packed, spread bytes.Buffer
+		text, blank := []byte(write(file)), d.oneOf(" ", "\t", "\r")
+		if err := errors.Join(json.Compact(&packed, text), json.Indent(&spread, text, blank, blank)); err != nil {
+			t.Fatal(err)
+		}
+		expectReadAsGoReadsIt(t, packed.String())
+		expectReadAsGoReadsIt(t, blank+strings.NewReplacer(",\n", blank+",\n", ": ", blank+":").Replace(spread.String()))
 	})
 }

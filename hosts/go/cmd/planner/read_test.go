@@ -8,6 +8,7 @@ import (
 	"path/filepath"
 	"strings"
 	"testing"
+	"time"
 
 	"borderpost"
 )
@@ -95,6 +96,7 @@ func TestARefusalSaysWhereAFileIsMalformed(t *testing.T) {
 		{`["entry"]`, `"entry"`, `"approvals" in cargo 1 has to be a list`},
 		{`["entry"]`, `["entry", 2]`, `approval 2 of cargo 1, in "approvals", has to be a string`},
 		{`600`, `600, "lodged": [[]]`, `lodged document 1 of truck 1, in "lodged", has to be an object`},
+		{teaPost, `null`, `the scenario has to be an object`},
 		{`600}]}`, `600}`, `unexpected EOF`},
 		{`600}]}`, `600}]} {}`, `there's more after the scenario`},
 	} {
@@ -156,4 +158,38 @@ func TestARefusalIsOneLineWhateverItQuotes(t *testing.T) {
 	expectRefusal(t, teaPostWith(`"arrives"`, `"arr\nives"`), `truck 1 has an unknown key, "arr\nives"`)
 	expectRefusal(t, teaPostWith(`"cargo": "tea"`, `"cargo": "te\r\na"`),
 		`unknown name: truck 'A' names an unknown cargo, 'te\r\na'`)
+}
+
+// One large file takes about as long as sixteen small ones, or over ten times as long if the time
+// grows with the square.
+func TestReadingTakesTimeInProportionToSize(t *testing.T) {
+	for name, growth := range map[string]struct{ before, repeated string }{
+		"trucks":      {`"trucks": [`, `{"name": "B", "cargo": "tea", "arrives": 0}, `},
+		"corrections": {`"corrections": [`, `{"document": "invoice", "at": 0}, `},
+		"documents":   {`"documents": [`, strings.Repeat(`"bond", `, 5)},
+		"a name":      {`"name": "A`, strings.Repeat(`\"a`, 20)},
+		"blanks":      {`"until":`, strings.Repeat(" ", 100)},
+	} {
+		t.Run(name, func(t *testing.T) {
+			timeOf := func(reads, repeats int) time.Duration {
+				text := teaPostWith(`600`, `600, "corrections": [{"document": "invoice", "at": 0}]`)
+				text = strings.Replace(text, growth.before, growth.before+strings.Repeat(growth.repeated, repeats), 1)
+				start := time.Now()
+				for range reads {
+					if _, err := readScenario(strings.NewReader(text)); err != nil {
+						t.Fatal(err)
+					}
+				}
+				return time.Since(start)
+			}
+
+			var small, large time.Duration
+			for range 3 { // A busy machine can slow any one try.
+				if small, large = timeOf(16, 3000), timeOf(1, 48_000); large < 5*small {
+					return
+				}
+			}
+			t.Errorf("the large file took %v, and the small ones %v", large, small)
+		})
+	}
 }
