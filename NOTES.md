@@ -16,9 +16,10 @@
   The alternatives are to renew permits early, or to end the stay after some number of renewals.
 - **May an inspection go ahead of older work, to join another?** Taken as yes. Otherwise fewer would
   be combined, but each office would serve strictly in order.
-- **Should the planner be stricter about its JSON?** Taken as no. It refuses an unknown key, but a
-  time that's left out is minute 0, `"validFor": 0` never expires, and a repeated key's value is read
-  over the first, so a second `"trucks"` list replaces the first and inherits the fields it omits.
+- **Should the library's refusals give a key and a place too?** Taken as no, since the library isn't
+  to change. When a file keeps README.md's rules, but has an unknown name or a number that's out of
+  range, the planner's line gives the file and the library's words, as in "truck 'A' names an unknown
+  cargo, 'te'". Text that isn't JSON at all gets the file and the words of Go's decoder.
 
 ## Rules that must always hold
 1. A truck leaves only when every approval required for its cargo is valid at that moment.
@@ -29,6 +30,8 @@
 6. No office works while it's closed, or on more approvals than it has officers.
 7. Nobody waits for nothing: a cleared truck leaves, a free space is filled, and a free officer
    takes work that can start, including the renewal of whatever has expired.
+8. The planner never makes up a required value, and never drops one that the file gives.
+9. A file that keeps README.md's rules gives the report that a Go caller gets for the same values.
 
 ## Other rules
 - Within a minute, corrections come first, then grants and expiries, departures, entries to the
@@ -62,3 +65,7 @@
   left, all that wasn't settled by the end of the run ties.
 - A chain's wait for the yard can end while the truck is still on the road, if an approval that was
   settled later expires or is reopened then.
+- In a planner's file, a key whose value is `null` still counts toward giving that key twice, and an
+  unknown key is refused even if it's `null`.
+- A refusal spells a known key as README.md does, whatever its capitals in the file. It shows a line
+  break in a name as `\n` or `\r`.

@@ -29,6 +29,36 @@ Maize 1: arrived Mon 08:30, left Wed 08:20 after 47h50
   ! plant permit expired Tue 13:10, while waiting for aflatoxin test
 ```
 
+## The planner's files
+
+A file is one JSON object, like [the sample](hosts/go/cmd/planner/sample.json).
+
+| Entry | Required keys | Optional keys |
+|-|-|-|
+| The scenario | `yardSpaces`, `until`, `offices`, `approvals`, `cargoes`, `trucks` | |
+| An office | `name`, `officers`, `hours` | |
+| A shift, in `hours` | `opens`, `closes` | |
+| An approval | `name`, `office`, `minutes` | `isInspection`, `documents`, `reliesOn`, `validFor`, `renewalMinutes` |
+| A cargo | `name`, `approvals` | |
+| A truck | `name`, `cargo`, `arrives` | `lodged`, `corrections` |
+| A lodged document or a correction | `document`, `at` | |
+
+- A file is refused if it leaves out a required key, or has a key that isn't listed here.
+- No object may have a key twice, even with the same value. Capitals don't matter, so `arrives` and
+  `Arrives` are the same key.
+- `null` in place of a list is an empty list. For any other key, it counts as leaving the key out. As
+  an item in a list, it's refused.
+- A 0 that's written out means what it does to a Go caller, so `"validFor": 0` never expires. A
+  scenario that Go's standard JSON encoding wrote can be read.
+
+A refusal exits with 1, prints no report, and puts one line on standard error. For a slip against
+these rules, the line names the file, the key and the entry, counting from 1. If there are several
+slips, it names one.
+
+```text
+planner: post.json: correction 1 of truck 2 has no "at"
+```
+
 ## Call it
 
 Build the library as above, and add it to your own Go module with
@@ -126,3 +156,7 @@ scenarios are compared with a separate [minute-by-minute model](tests/model.test
 event and missed correction, and in each minute of each chain, both what was happening and
 [which thing it should follow](tests/model_chain.tests). Of those scenarios, 900 are set around the
 end of a week, and 60 last for three weeks.
+
+The rules for the planner's files are only tested too. In [100 drawn files](hosts/go/cmd/planner/drawn_test.go),
+each key in turn is left out, made `null` and repeated. Whatever is accepted is compared with what Go's
+own decoder reads.
