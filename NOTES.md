@@ -1,21 +1,6 @@
 # Notes
 
 ## Open questions
-- **Does an approval depend on a document through another approval?** Taken as yes. If a release
-  relies on a permit, and the permit reads the invoice, correcting the invoice reopens both.
-  Otherwise a truck could leave on a release that was based on a wrong invoice.
-- **Does an expiry undo the approvals that relied on the expired one?** Taken as no. They stand, and
-  work on them that has begun goes on. The truck still waits for the renewal.
-- **Should an officer wait for a colleague, to inspect together?** Taken as no. Inspections are
-  combined only if their officers are free in the same minute, so a busy post combines few.
-- **Do the two countries follow different rules?** Taken as no. A country is only part of an
-  office's name, and an order such as "exit before entry" is one approval relying on another.
-- **Should a truck whose permits take turns to expire be given up on?** Taken as no. It keeps its
-  space and renews until `Until`, and its report grows all the while. With a very late `Until`, one
-  such truck can use up the memory, which only `RunWithin` caps, and the planner doesn't use that.
-  The alternatives are to renew permits early, or to end the stay after some number of renewals.
-- **May an inspection go ahead of older work, to join another?** Taken as yes. Otherwise fewer would
-  be combined, but each office would serve strictly in order.
 - **Should the library's refusals give a key and a place too?** Taken as no, since the library isn't
   to change. When a file keeps README.md's rules, but has an unknown name or a number that's out of
   range, the planner's line gives the file and the library's words, as in "truck 'A' names an unknown
@@ -41,16 +26,26 @@
   its full time, even if it was due a shorter renewal. One that hadn't begun keeps its place.
 - A correction doesn't hand a document in, or start work that hadn't begun. What it reopens is redone
   without waiting for the truck to arrive, even if it had expired.
+- A correction reaches an approval through those that it relies on. If a release relies on a permit,
+  and the permit reads the invoice, correcting the invoice reopens both.
+- An expiry doesn't undo the approvals that relied on the expired one. They stand, and work on them
+  that has begun goes on. The truck still waits for the renewal.
 - An office serves the approval that has been ready longest. Ties go to the truck that arrives
   first, then to the truck listed first, and then to the approval that its cargo lists first. An
   approval counts as listed ahead of any that relies on it, and those that are moved up for that
   reason keep the cargo's order.
 - An office passes over an inspection that can't start yet, which keeps its place.
+- An officer doesn't wait for a colleague. Inspections are combined only if their officers are free
+  in the same minute, so a busy post combines few.
 - An inspection that joins another takes a free officer ahead of older work in its office's queue.
 - An approval loses its place in a queue if one that it relies on stops being valid.
 - Work on a truck's approvals can begin when it arrives or its first document is lodged.
 - An approval that expires before its truck arrives isn't renewed until the truck does.
 - Nothing is renewed before it expires, and no approval is ever refused.
+- A truck whose permits take turns to expire is never given up on, since that's just what a planner
+  needs to see. It keeps its space, and renews until the run ends.
+- The two countries have no rules of their own. A country is only part of an office's name, and an
+  order such as "exit before entry" is one approval relying on another.
 - A truck that's already cleared still needs a yard space, and passes through in no time.
 - A cargo has to list every approval that its approvals rely on. One that's listed twice counts once.
 - A scenario is refused if an office never opens, an inspection fits none of its office's openings,

@@ -98,7 +98,11 @@ func main() {
 ```
 
 [scenario.go](hosts/go/scenario.go) and [report.go](hosts/go/report.go) describe every field. A year
-of 1,000 trucks a day takes about 7 seconds and 1.7 GB. `RunWithin` caps the library's memory.
+of 1,000 trucks a day takes about 7 seconds and 1.7 GB.
+
+**A stuck truck can use up the memory.** A truck whose permits take turns to expire is never given up
+on, and its report grows until the run ends. So choose a realistic `Until`, or cap the library's memory
+by calling `RunWithin`. The planner sets no cap, so give its files a realistic `until`.
 
 ## How the post works
 
