@@ -83,7 +83,7 @@ export fn run(scenario: Scenario) -> Report fails Problem {
 
   plan = Plan.of(scenario)
   post = Post.after(plan)
-  crossings = post.visits.map(visit => crossing_of(post, visit, scenario.until))
+  crossings = post.visits.map(visit => crossing_of(post, visit, plan.areas, scenario.until))
   prove every index, truck in scenario.trucks {
     rules.keeps_corrections(scenario, truck, crossings[index])
       and rules.works_in_hours(scenario, crossings[index])

@@ -2,7 +2,7 @@
 
 import ./chain { chain_of, follows_hours }
 import ./dossier { Dossier, is_permit_for }
-import ./plan { Step }
+import ./plan { Area, Step }
 import ./post { Post }
 import ./report { Crossing, Permit }
 import ./rules { accounts_for_stay }
@@ -39,7 +39,7 @@ pub spec fn reports(crossing: Crossing, visit: Visit) -> Bool {
     }
 }
 
-pub fn crossing_of(post: Post, visit: Visit, until: Int) -> Crossing {
+pub fn crossing_of(post: Post, visit: Visit, areas: [Area], until: Int) -> Crossing {
   claim accounts_for_stay(result, until)
   claim reports(result, visit)
   claim every link in result.chain { follows_hours(link, post.desks) }
@@ -48,6 +48,7 @@ pub fn crossing_of(post: Post, visit: Visit, until: Int) -> Crossing {
   end = dossier.departed else until
   Crossing {
     truck: dossier.trip.truck,
+    lane: areas[dossier.trip.lane].lane,
     arrived: dossier.trip.arrives,
     entered: dossier.entered,
     departed: dossier.departed,

@@ -3,17 +3,24 @@
 import graph
 import ./calendar { Calendar, Shift, week }
 import ./report { Round }
-import ./scenario { Approval, Cargo, Filing, Office, Problem, Scenario, Truck }
+import ./scenario { Approval, Cargo, Filing, Lane, Office, Problem, Scenario, Truck }
 
 // About 1,900 years, which keeps every sum of times far from overflowing.
 const max_minutes = 1_000_000_000
 
+// The area that any truck may use. It also stands for the lane of a truck that's in none.
+pub const shared_area = 0
+
 pub data Plan {
   yard_spaces: Size,
+  areas: List<Area>,  // The shared one, and then one for each of the scenario's lanes.
   offices: List<Staffing>,
   trips: List<Trip>,  // In the order of the scenario's trucks.
   until: Int,
 }
+
+// The yard's spaces that are reserved for one lane, or else those that are shared.
+pub data Area { lane: Text?, spaces: Size }
 
 pub data Staffing { name: Text, officers: Size, calendar: Calendar }
 
@@ -21,6 +28,7 @@ pub data Staffing { name: Text, officers: Size, calendar: Calendar }
 pub data Trip {
   truck: Text,
   arrives: Int,
+  lane: Size = shared_area,  // An index into the plan's areas.
   procedure: Frozen<Procedure>,
   lodged: List<Filing>,
   corrections: List<Filing>,
@@ -184,19 +192,24 @@ pub fn Plan.of(scenario: Scenario) -> Plan fails Problem {
     Frozen.of(procedure_of(cargo, scenario, steps, reliances, approval_names))
   })
 
+  areas = areas_of(scenario.lanes, yard_spaces)
+  cargo_lanes = lanes_by_cargo(scenario.lanes, cargo_names)
+
   documents = Set.of(steps.flat_map(step => step.documents))
   trips = scenario.trucks.map(truck => {
     check_truck(truck, documents, scenario.until)
+    cargo = cargo_names.index_of(truck.cargo, "truck '{truck.name}'")
     Trip {
       truck: truck.name,
       arrives: truck.arrives,
-      procedure: procedures[cargo_names.index_of(truck.cargo, "truck '{truck.name}'")],
+      lane: lane_of(truck, cargo_lanes, areas),
+      procedure: procedures[cargo],
       lodged: truck.lodged,
       corrections: truck.corrections,
     }
   })
 
-  Plan { yard_spaces, offices, trips, until: scenario.until }
+  Plan { yard_spaces, areas, offices, trips, until: scenario.until }
 }
 
 fn staffing_of(office: Office) -> Staffing {
@@ -338,6 +351,55 @@ fn linked(step: Step, index: Size, approval: Approval, order: [Size], names: Nam
   })
 
   Step { ..step, approval: proof_only(index), relies_on }
+}
+
+fn areas_of(lanes: [Lane], yard_spaces: Size) -> List<Area> {
+  var unreserved = yard_spaces
+  for index, lane in lanes {
+    if lane.name.is_empty() {
+      fail Problem { kind: :out_of_range, message: "the name of lane {index + 1} is empty" }
+    }
+
+    check_range(lane.spaces, 0, Int.max_value(), "the number of spaces of lane '{lane.name}'")
+    if lane.spaces > unreserved {
+      message = "with lane '{lane.name}', more spaces are reserved than the yard's {yard_spaces}"
+      fail Problem { kind: :out_of_range, message }
+    }
+
+    unreserved -= lane.spaces
+  }
+
+  _ = Names.of("lane", lanes.map(lane => lane.name))
+  var areas: List<Area> = [Area { lane: none, spaces: unreserved }]
+  areas + lanes.map(lane => Area { lane: lane.name, spaces: lane.spaces })
+}
+
+// For each cargo that's in a lane, the index of that lane's area.
+fn lanes_by_cargo(lanes: [Lane], cargo_names: Names) -> Map<Text, Size> {
+  var found = Map<Text, Size>()
+  for index, lane in lanes {
+    for cargo in lane.cargoes {
+      _ = cargo_names.index_of(cargo, "lane '{lane.name}'")
+      if found.get(cargo) is some(other) and other != index + 1 {
+        message = "cargo '{cargo}' is in two lanes, '{lanes[other - 1].name}' and '{lane.name}'"
+        fail Problem { kind: :duplicate_name, message }
+      }
+
+      found[cargo] = index + 1
+    }
+  }
+
+  found
+}
+
+fn lane_of(truck: Truck, cargo_lanes: Map<Text, Size>, areas: [Area]) -> Size {
+  lane = cargo_lanes.get(truck.cargo) else shared_area
+  if areas[lane].spaces == 0 and areas[shared_area].spaces == 0 {
+    message = "truck '{truck.name}' could use no space, since all are reserved for other cargoes"
+    fail Problem { kind: :out_of_range, message }
+  }
+
+  lane
 }
 
 fn check_truck(truck: Truck, documents: Set<Text>, until: Int) {

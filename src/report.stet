@@ -9,6 +9,7 @@ pub data Report {
 
 pub data Crossing {
   truck: Text,
+  lane: Text?,
   arrived: Int,
   entered: Int?,          // This is none if the run ended with the truck on the road.
   departed: Int?,         // This is none if the run ended with the truck at the post.

@@ -11,6 +11,7 @@ pub data Scenario {
   trucks: List<Truck>,
   // The last minute to simulate. A run needs one, since permits can take turns to expire forever.
   until: Int,
+  lanes: List<Lane> = [],
 }
 
 // One agency of one country. Each officer works on one approval at a time.
@@ -28,6 +29,14 @@ pub data Approval {
 }
 
 pub data Cargo { name: Text, approvals: List<Text> }
+
+// A truck belongs to the lane that lists its cargo, if any does.
+pub data Lane {
+  name: Text,
+  cargoes: List<Text>,
+  spaces: Int,                // These come out of the yard's total, and only its trucks use them.
+  is_priority: Bool = false,  // All work on its trucks goes ahead of ordinary work.
+}
 
 pub data Truck {
   name: Text,

@@ -1,0 +1,76 @@
+import /borderpost { run }
+import /src/scenario { Approval, Cargo, Lane, Scenario, Truck }
+import ./samples { post_with, review }
+
+// Customs has one officer, and the lab has two. A truck's initial gives its cargo.
+fn post(arrivals: [(Str, Int)]) -> Scenario {
+  entry = Approval { ..review("entry", "customs", 30), documents: ["invoice"] }
+  assay = Approval { ..review("test", "standards", 300), documents: ["sample form"] }
+  var scenario = Scenario {
+    ..post_with([entry, assay], []),
+    yard_spaces: 2,
+    until: 1440,
+    cargoes: [
+      Cargo { name: "fuel", approvals: ["entry"] },
+      Cargo { name: "tea", approvals: ["entry"] },
+      Cargo { name: "maize", approvals: ["test"] },
+      Cargo { name: "empty", approvals: [] },
+    ],
+    lanes: [lane("green", "fuel", 1)],
+  }
+
+  scenario.offices[2].officers = 2
+  for (name, arrives) in arrivals {
+    cargo = scenario.cargoes.first_where(each => each.name[0] == name[0].lower_ascii())?.name
+    scenario.trucks.push(Truck { name, cargo: cargo else panic("no cargo"), arrives })
+  }
+
+  scenario
+}
+
+fn lane(name: Str, cargo: Str, spaces: Int) -> Lane { Lane { name, cargoes: [cargo], spaces } }
+
+fn maize_and_fuel() -> Scenario { post([("M1", 0), ("M2", 10), ("F1", 20)]) }
+
+fn refusal(scenario: Scenario) -> Text {
+  _ = run(scenario) catch problem { return "{problem.kind.name}: {problem}" }
+  "accepted"
+}
+
+fn refusal_of(lanes: [Lane]) -> Text { refusal(Scenario { ..maize_and_fuel(), lanes }) }
+
+test "a truck belongs to its cargo's lane, which may list that twice" {
+  var scenario = post([("T1", 0), ("M1", 0), ("F1", 0)])
+  scenario.lanes.push(Lane { name: "blue", cargoes: ["tea", "empty", "tea"], spaces: 0 })
+  expect run(scenario).crossings.map(crossing => crossing.lane) == ["blue", none, "green"]
+}
+
+test "a lane needs a name of its own, and known cargoes that no other lane has" {
+  green = lane("green", "fuel", 1)
+  expect refusal_of([green, lane("", "tea", 0)]) == "out_of_range: the name of lane 2 is empty"
+  expect refusal_of([green, lane("green", "tea", 0)])
+    == "duplicate_name: more than one lane is called 'green'"
+  expect refusal_of([lane("green", "feul", 1)])
+    == "unknown_name: lane 'green' names an unknown cargo, 'feul'"
+  expect refusal_of([green, lane("blue", "fuel", 0)])
+    == "duplicate_name: cargo 'fuel' is in two lanes, 'green' and 'blue'"
+  expect refusal_of([Lane { ..green, cargoes: [] }]) == "accepted"
+}
+
+test "reserved spaces can't be negative, or more than the yard has" {
+  expect refusal_of([lane("green", "fuel", -1)])
+    == "out_of_range: the number of spaces of lane 'green' is -1, and has to be at least 0"
+  expect refusal_of([lane("green", "fuel", 3)])
+    == "out_of_range: with lane 'green', more spaces are reserved than the yard's 2"
+  expect refusal_of([lane("green", "fuel", 1), lane("blue", "maize", each(2, Int.max_value()))])
+    == "out_of_range: with lane 'blue', more spaces are reserved than the yard's 2"
+  expect refusal_of([lane("green", "fuel", 1), lane("blue", "maize", 1)]) == "accepted"
+}
+
+test "all the spaces can be reserved, so long as each truck may use one" {
+  green = lane("green", "fuel", 2)
+  stranded = "out_of_range: truck 'M1' could use no space, since all are reserved for other cargoes"
+  expect refusal_of([green]) == stranded
+  expect refusal_of([green, lane("blue", "maize", 0)]) == stranded
+  expect refusal(Scenario { ..post([("F1", 20)]), lanes: [green] }) == "accepted"
+}
