@@ -1,4 +1,4 @@
-// When to look at which truck. An entry that's no longer needed is harmless, so none is withdrawn.
+// Trucks in order of a minute, such as when each arrived or when it has to be looked at.
 
 import sorted { SortedMap }
 
@@ -18,6 +18,8 @@ pub spec fn Agenda.has(self, minute: Int, truck: Size) -> Bool {
   Int.min_value() <= minute <= Int.max_value() and @entries.has((minute, truck))
 }
 
+pub fn Agenda.size(self) -> Size { @entries.size }
+
 // The earliest entry. A tie goes to the truck that's listed first.
 pub fn Agenda.first(self) -> (Int, Size)? {
   claim if result is some((minute, truck)) { @has(minute, truck) }
@@ -36,6 +38,14 @@ pub fn Agenda.add(edit self, due: Int, added: Size) {
   }
 
   _ = @entries.put((due, added), ())
+}
+
+pub fn Agenda.remove(edit self, due: Int, removed: Size) {
+  claim every minute: Int, truck: Size {
+    @has(minute, truck) == ((old self).has(minute, truck) and (minute != due or truck != removed))
+  }
+
+  _ = @entries.remove((due, removed))
 }
 
 pub fn Agenda.remove_first(edit self) {

@@ -49,6 +49,7 @@ pub fn crossing_of(post: Post, visit: Visit, areas: [Area], until: Int) -> Cross
   Crossing {
     truck: dossier.trip.truck,
     lane: areas[dossier.trip.lane].lane,
+    space_lane: areas[visit.area].lane,
     arrived: dossier.trip.arrives,
     entered: dossier.entered,
     departed: dossier.departed,

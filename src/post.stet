@@ -20,6 +20,8 @@ pub type Post {
   pub readonly desks: List<Desk>,    // For each of the plan's offices.
   pub readonly visits: List<Visit>,  // For each of the plan's trips.
   pub readonly yard: Yard,
+  // When to look at which truck. An entry that's no longer needed is harmless, so none is
+  // withdrawn.
   agenda: Agenda,
   now: Int = -1,
 }
@@ -37,13 +39,15 @@ pub fn Post.after(plan: Plan) -> Post {
   claim result.follows(plan)
   claim every visit in result.visits { visit.is_finished(plan.until) }
   claim every minute in 0..=plan.until {
-    was_filled(passages(result.visits), plan.yard_spaces, minute)
+    every index, area in plan.areas {
+      was_filled(passages(result.visits), index, area.spaces, minute)
+    }
   }
 
   var post = Post {
     desks: plan.offices.map(office => Desk.new(office)),
     visits: plan.trips.map(Visit.new),
-    yard: Yard.new(plan.yard_spaces),
+    yard: Yard.new(plan.areas.map(area => area.spaces), plan.trips.map(trip => trip.lane)),
     agenda: agenda_of(plan.trips),
   }
 
@@ -108,7 +112,7 @@ fn Post.advance_to(edit self, minute: Int) {
   }
 
   claim @yard.is_settled()
-    and @yard.spaces == old @yard.spaces
+    and @yard.has_layout_of(old @yard)
     and are_same_offices(@desks, old @desks)
 
   proof staffing_lasts(@visits, @desks, @now, minute)
@@ -205,7 +209,7 @@ fn Post.grant_and_expire(edit self, truck: Size) {
   }
 
   prove passages(@visits) == passages(old @visits)
-  proof stays_queued(passages(@visits), @yard.waiting(), old @agenda, @agenda, @now)
+  proof stays_queued(passages(@visits), @yard, old @agenda, @agenda, @now)
 }
 
 // Lets the next truck into the yard, if there's one waiting and a space for it.
@@ -214,12 +218,12 @@ fn Post.admit(edit self) -> Size? {
   claim @continues(old self)
     and if result is some(truck) { @is_at(truck) } else { @yard.is_settled() }
 
-  spec (trucks, count) = (passages(@visits), @yard.parked())
+  spec (trucks, yard) = (passages(@visits), @yard)
   admission = try @yard.admit(@now)
-  @visits[admission.truck].enter_yard(admission.replaces, @now)
+  @visits[admission.truck].enter_yard(admission.area, admission.replaces, @now)
   spec moved = passage_of(@visits[admission.truck])
   prove passages(@visits) == trucks.with_item_at(admission.truck, moved)
-  proof counts_move(trucks, @yard.spaces, count, @now, admission.truck, moved)
+  proof counts_move(trucks, yard, @yard, @now, admission.truck, moved)
   admission.truck
 }
 
@@ -227,15 +231,15 @@ fn Post.depart_if_cleared(edit self, truck: Size) {
   proved require @is_at(truck)
   claim @continues(old self) and @is_at(truck)
 
-  spec (trucks, count) = (passages(@visits), @yard.parked())
+  spec (trucks, yard) = (passages(@visits), @yard)
   edit visit = @visits[truck]
   if not visit.depart_if_cleared(@now) { return }
 
   // A truck that drives straight through held nobody up, so the blame stays where it was.
-  @yard.vacate(if visit.dossier.entered == @now { visit.replaced } else { truck })
+  @yard.vacate(visit.area, if visit.dossier.entered == @now { visit.replaced } else { truck })
   spec moved = passage_of(@visits[truck])
   prove passages(@visits) == trucks.with_item_at(truck, moved)
-  proof counts_move(trucks, @yard.spaces, count, @now, truck, moved)
+  proof counts_move(trucks, yard, @yard, @now, truck, moved)
 }
 
 // Queues the truck's approvals that have become ready, and withdraws those that no longer are.
@@ -365,7 +369,7 @@ fn Post.start(edit self, ticket: Ticket, is_joint: Bool) {
   visit.record(@now)
   @agenda.add(ends, ticket.truck)
   prove passages(@visits) == passages(old @visits)
-  proof stays_queued(passages(@visits), @yard.waiting(), old @agenda, @agenda, @now)
+  proof stays_queued(passages(@visits), @yard, old @agenda, @agenda, @now)
 }
 
 fn Post.step_of(self, ticket: Ticket) -> read Step {

@@ -10,6 +10,7 @@ pub data Report {
 pub data Crossing {
   truck: Text,
   lane: Text?,
+  space_lane: Text?,  // The lane whose space it took. It's none for a shared space, or no space.
   arrived: Int,
   entered: Int?,          // This is none if the run ended with the truck on the road.
   departed: Int?,         // This is none if the run ended with the truck at the post.
@@ -33,7 +34,9 @@ pub data Link {
 
 // If several of an office's reasons for a wait apply, the first of them here is given.
 pub type LinkKind =
-  | yard_full      // The subject is the truck whose space it got, or is empty if it never got one.
+  // Every space that it may use was taken. The subject is the truck whose space it got, or is empty
+  // if it never got one.
+  | yard_full
   | document_late  // The subject is a document that hadn't been lodged yet.
   | office_closed  // The approval was in the queue, or its review was paused.
   | closing_soon   // The inspection couldn't have ended by closing time.
@@ -66,5 +69,5 @@ pub type Round =
   | renewal  // It expired.
   | rework   // A correction reopened it.
 
-// A period when the yard was full and trucks were waiting on the road.
+// A period when trucks were waiting on the road, even if other lanes' spaces stood empty.
 pub data Blockage { from: Int, to: Int, longest_queue: Int }

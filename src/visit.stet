@@ -3,7 +3,7 @@
 part proofs/visit
 
 import ./dossier { Dossier, Progress, Stage, Work, depends_on, is_unstarted }
-import ./plan { Trip }
+import ./plan { Trip, shared_area }
 import ./proofs/story {
   has_no_correction, has_run_out, heeds, heeds_corrections, heeds_event, in_hours_event,
   is_corrected, is_in_hours, is_planned, leads,
@@ -20,6 +20,8 @@ pub type Visit {
   pub readonly dossier: Dossier,
   pub readonly histories: List<History>,  // For each step.
   pub readonly events: List<Event> = [],
+  // The area that its yard space is in, once it has entered.
+  pub readonly area: Size = shared_area,
   // The last truck to have parked in its yard space before it.
   pub readonly replaced: Size? = none,
   // The last minute that it has been brought up to.
@@ -270,7 +272,7 @@ pub fn Visit.start(edit self, step: Size, work: Work, now: Int) {
   proof work_changes(@dossier, dossier, step)
 }
 
-pub fn Visit.enter_yard(edit self, replaced: Size?, now: Int) {
+pub fn Visit.enter_yard(edit self, area: Size, replaced: Size?, now: Int) {
   proved require @dossier.entered is none and @dossier.trip.arrives <= now and @is_current(now)
   claim @clock == now and @events == old @events and identical(@dossier.trip, old @dossier.trip)
   claim @dossier.entered == now
@@ -278,6 +280,7 @@ pub fn Visit.enter_yard(edit self, replaced: Size?, now: Int) {
     and @dossier.progress == old @dossier.progress
 
   @dossier.enter_yard(now)
+  @area = area
   @replaced = replaced
   @clock = proof_only(now)
 }

@@ -1,56 +1,84 @@
-// The yard, and the queue on the road outside it. A truck is an index into the plan's trips.
+// The yard, and the queue on the road outside it. A truck is an index into the plan's trips, and a
+// lane or an area is an index into its areas.
 
+import ./parking { Parking }
+import ./plan { shared_area }
 import ./report { Blockage }
 import ./timeline { Timeline }
 
 pub type Yard {
-  pub readonly spaces: Size,
-  arrivals: List<Size> = [],
-  admitted: Size = 0,  // This many of the arrivals have been let in, and the rest are on the road.
-  vacated: List<Size?> = [],  // For each departure, the last truck to have parked in that space.
+  pub readonly areas: List<Parking>,
+  pub readonly lanes: List<Size>,  // For each truck.
+  // The lanes that may have both a free space and a truck waiting, so the rest needn't be searched.
+  unsettled: List<Size> = [],
   queue_length: Timeline<Int> = Timeline.new(0),
-} where vacated.size <= admitted <= arrivals.size
-  // The yard never holds more trucks than it has spaces.
-  claim @admitted - @vacated.size <= @spaces
+} where areas.size > shared_area
 
 // `replaces` is the last truck to have parked in the space, if any has.
-pub data Admission { truck: Size, replaces: Size? }
+pub data Admission { truck: Size, area: Size, replaces: Size? }
 
-// The trucks on the road, with the first to arrive first.
-pub spec fn Yard.waiting(self) -> [Size] { @arrivals[@admitted..] }
+pub spec fn may_use(lane: Int, area: Int) -> Bool { area == shared_area or area == lane }
 
-pub spec fn Yard.parked(self) -> Int { @admitted - @vacated.size }
+// The truck is on the road, and arrived in that minute.
+pub spec fn Yard.is_waiting(self, arrived: Int, truck: Size) -> Bool {
+  @areas[shared_area].queue.has(arrived, truck)
+}
 
 // Nobody is waiting for a space that's free.
-pub spec fn Yard.is_settled(self) -> Bool { @waiting().size == 0 or @parked() == @spaces }
+pub spec fn Yard.is_settled(self) -> Bool {
+  every parking in @areas { parking.next() is none }
+}
 
-pub fn Yard.new(spaces: Size) -> Yard { Yard { spaces } }
+pub spec fn Yard.has_layout_of(self, other: Yard) -> Bool {
+  @lanes == other.lanes
+    and @areas.size == other.areas.size
+    and every area, parking in @areas { parking.spaces == other.areas[area].spaces }
+}
+
+pub fn Yard.new(spaces: [Size], take lanes: List<Size>) -> Yard {
+  Yard { areas: spaces.map(Parking.new), lanes }
+}
 
 pub fn Yard.arrive(edit self, truck: Size, now: Int) {
-  claim @arrivals == old @arrivals + [truck] and @admitted == old @admitted
-
-  @arrivals.push(truck)
-  @queue_length.set(now, @arrivals.size - @admitted)
-}
-
-// Lets in the truck that has waited longest, if there's one waiting and a space for it.
-pub fn Yard.admit(edit self, now: Int) -> Admission? {
-  claim (result is none)
-    == old (@admitted == @arrivals.size or @admitted - @vacated.size == @spaces)
-  claim if result is some(admission) {
-    admission.truck == @arrivals[old @admitted] and @admitted == old @admitted + 1
+  @areas[shared_area].queue.add(now, truck)
+  lane = @lanes[truck]
+  if lane != shared_area {
+    @areas[lane].queue.add(now, truck)
+    @unsettled.push(lane)
   }
 
-  truck = try @arrivals.get(@admitted)
-  if @admitted - @vacated.size >= @spaces { return none }
-
-  replaces = if @admitted < @spaces { none } else { @vacated[@admitted - @spaces] }
-  @admitted += 1
-  @queue_length.set(now, @arrivals.size - @admitted)
-  Admission { truck, replaces }
+  @queue_length.set(now, @areas[shared_area].queue.size())
 }
 
-pub fn Yard.vacate(edit self, last_parked: Size?) { @vacated.push(last_parked) }
+// Lets in a truck, if there's one waiting that may use a free space.
+//
+// Reserved spaces are filled before shared ones. Each truck still gets the space that it would if
+// they went in strictly by turn, since only a lane's own trucks compete for its spaces.
+pub fn Yard.admit(edit self, now: Int) -> Admission? {
+  area = @area_to_fill()
+  (arrived, truck) = try @areas[area].next()
+  replaces = @areas[area].occupy()
+  @areas[shared_area].queue.remove(arrived, truck)
+  lane = @lanes[truck]
+  if lane != shared_area { @areas[lane].queue.remove(arrived, truck) }
+  @queue_length.set(now, @areas[shared_area].queue.size())
+  Admission { truck, area, replaces }
+}
+
+// A lane that has both a free space and a truck waiting, or else the shared area.
+fn Yard.area_to_fill(edit self) -> Size {
+  while @unsettled.last() is some(lane) {
+    if @areas[lane].next() is not none { return lane }
+    _ = @unsettled.pop()
+  }
+
+  shared_area
+}
+
+pub fn Yard.vacate(edit self, area: Size, last_parked: Size?) {
+  @areas[area].vacate(last_parked)
+  if area != shared_area { @unsettled.push(area) }
+}
 
 // A blockage that hasn't cleared is reported up to `until`.
 pub fn Yard.blockages(self, until: Int) -> List<Blockage> {

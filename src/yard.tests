@@ -1,16 +1,16 @@
 test "trucks enter in order of arrival, each in place of one that left" {
-  var yard = Yard.new(2)
-  for truck in [7, 3, 5] { yard.arrive(truck, 0) }
-  expect yard.admit(0) == Admission { truck: 7, replaces: none }
-  expect yard.admit(0) == Admission { truck: 3, replaces: none }
-  expect yard.admit(0) is none
+  var yard = Yard.new([2], List.filled(8, shared_area))
+  for now, truck in [7, 3, 5] { yard.arrive(truck, now) }
+  expect yard.admit(2) == Admission { truck: 7, area: shared_area, replaces: none }
+  expect yard.admit(2) == Admission { truck: 3, area: shared_area, replaces: none }
+  expect yard.admit(2) is none
 
-  yard.vacate(3)
-  expect yard.admit(9) == Admission { truck: 5, replaces: 3 }
+  yard.vacate(shared_area, 3)
+  expect yard.admit(9) == Admission { truck: 5, area: shared_area, replaces: 3 }
 }
 
 test "a blockage lasts for as long as anyone is on the road" {
-  var yard = Yard.new(1)
+  var yard = Yard.new([1], List.filled(4, shared_area))
   yard.arrive(0, 5)
   _ = yard.admit(5)
   expect yard.blockages(100).is_empty()
@@ -18,7 +18,7 @@ test "a blockage lasts for as long as anyone is on the road" {
   yard.arrive(1, 10)
   yard.arrive(2, 20)
   for (truck, now) in [(0, 30), (1, 40)] {
-    yard.vacate(truck)
+    yard.vacate(shared_area, truck)
     _ = yard.admit(now)
   }
 

@@ -1,4 +1,5 @@
 import /borderpost { run }
+import /src/report { Blockage, Crossing }
 import /src/scenario { Approval, Cargo, Lane, Scenario, Truck }
 import ./samples { post_with, review }
 
@@ -31,6 +32,17 @@ fn post(arrivals: [(Str, Int)]) -> Scenario {
 fn lane(name: Str, cargo: Str, spaces: Int) -> Lane { Lane { name, cargoes: [cargo], spaces } }
 
 fn maize_and_fuel() -> Scenario { post([("M1", 0), ("M2", 10), ("F1", 20)]) }
+
+// When each truck entered and left, and whose space it took.
+fn passages(scenario: Scenario) -> List<Text> {
+  run(scenario).crossings.map(each => {
+    "{each.truck} {each.entered else -1}-{each.departed else -1} {each.space_lane else "shared"}"
+  })
+}
+
+fn chain(crossing: Crossing) -> List<Text> {
+  crossing.chain.map(link => "{link.from}-{link.to} {link.kind.name} {link.subject}")
+}
 
 fn refusal(scenario: Scenario) -> Text {
   _ = run(scenario) catch problem { return "{problem.kind.name}: {problem}" }
@@ -73,4 +85,41 @@ test "all the spaces can be reserved, so long as each truck may use one" {
   expect refusal_of([green]) == stranded
   expect refusal_of([green, lane("blue", "maize", 0)]) == stranded
   expect refusal(Scenario { ..post([("F1", 20)]), lanes: [green] }) == "accepted"
+}
+
+test "fuel passes the maize that's waiting, into its lane's space" {
+  scenario = maize_and_fuel()
+  report = run(scenario)
+  expect passages(scenario) == ["M1 0-300 shared", "M2 300-600 shared", "F1 20-50 green"]
+  expect chain(report.crossings[1]) == ["10-300 yard_full M1", "300-600 review test"]
+  expect report.blockages == [Blockage { from: 10, to: 300, longest_queue: 1 }]
+  expect run(Scenario { ..scenario, lanes: [] }).crossings[2].departed == 330
+}
+
+test "a truck takes a shared space if its lane's are taken, and keeps it" {
+  scenario = post([("F1", 0), ("F2", 5), ("T1", 10), ("F3", 15)])
+  crossings = run(scenario).crossings
+  expect passages(scenario)
+    == ["F1 0-30 green", "F2 5-60 shared", "T1 60-120 shared", "F3 30-90 green"]
+  expect crossings[1].lane == "green"
+  expect chain(crossings[2])[0] == "10-60 yard_full F2"
+  expect chain(crossings[3])[0] == "15-30 yard_full F1"
+}
+
+test "when both kinds of space come free, a lane's first truck takes the lane's" {
+  var scenario = post([("T1", 0), ("F1", 0), ("F2", 5), ("F3", 6), ("T2", 7)])
+  scenario.offices[0].officers = 2
+  expect passages(scenario)[2..] == ["F2 30-60 green", "F3 30-60 shared", "T2 60-90 shared"]
+}
+
+test "driving straight through takes a space that the truck may use" {
+  var scenario = post([("M1", 0), ("M2", 10), ("E1", 20)])
+  expect passages(scenario)[2] == "E1 600-600 shared"
+  scenario.lanes[0].cargoes.push("empty")
+  expect passages(scenario)[2] == "E1 20-20 green"
+}
+
+test "a truck that never entered took no lane's space" {
+  crossing = run(Scenario { ..post([("F1", 0), ("F2", 0), ("F3", 0)]), until: 29 }).crossings[2]
+  expect crossing.entered is none and crossing.lane == "green" and crossing.space_lane is none
 }

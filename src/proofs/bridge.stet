@@ -155,14 +155,14 @@ pub proof fn yard_is_kept(crossings: [Crossing], visits: [Visit], scenario: Scen
     every index, visit in visits { reports(crossings[index], visit) }
   require is_fair(passages(visits))
   require every minute in 0..=scenario.until {
-    was_filled(passages(visits), scenario.yard_spaces, minute)
+    was_filled(passages(visits), 0, scenario.yard_spaces, minute)
   }
 
   claim rules.fills_yard(scenario, crossings) and rules.enters_in_turn(crossings)
 
   prove every minute in 0..=scenario.until {
     crossings.count(crossing => rules.is_in_yard(crossing, minute))
-      == parked(passages(visits), minute)
+      == parked(passages(visits), 0, minute)
   }
 }
 

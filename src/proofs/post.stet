@@ -54,7 +54,8 @@ spec fn Post.has_time_for(self, ticket: Ticket) -> Bool {
 
 pub spec fn Post.follows(self, plan: Plan) -> Bool {
   @visits.size == plan.trips.size
-    and @yard.spaces == plan.yard_spaces
+    and @yard.areas.size == plan.areas.size
+    and (every area, parking in @yard.areas { parking.spaces == plan.areas[area].spaces })
     and @desks.size == plan.offices.size
     and (every office, desk in @desks { identical(desk.office, plan.offices[office]) })
     and every truck, visit in @visits { identical(visit.dossier.trip, plan.trips[truck]) }
@@ -69,7 +70,7 @@ spec fn are_same_offices(desks: [Desk], before: [Desk]) -> Bool {
 // to come.
 spec fn Post.continues(self, before: Post) -> Bool {
   @now == before.now
-    and @yard.spaces == before.yard.spaces
+    and @yard.has_layout_of(before.yard)
     and (not before.is_scheduled(none) or @is_scheduled(none))
     and are_same_offices(@desks, before.desks)
     and @visits.size == before.visits.size

@@ -4,16 +4,18 @@
 import /src/agenda { Agenda }
 import /src/rules { has_passed }
 import /src/visit { Visit }
-import /src/yard { Yard }
+import /src/yard { Yard, may_use }
 
 // All that the yard has to do with one truck.
-pub spec data Passage { arrives: Int, entered: Int?, departed: Int? }
+pub spec data Passage { arrives: Int, lane: Int, area: Int, entered: Int?, departed: Int? }
 
 pub spec fn passages(visits: [Visit]) -> [Passage] { visits.map(visit => passage_of(visit)) }
 
 pub spec fn passage_of(visit: Visit) -> Passage {
   Passage {
     arrives: visit.dossier.trip.arrives,
+    lane: visit.dossier.trip.lane,
+    area: visit.area,
     entered: visit.dossier.entered,
     departed: visit.dossier.departed,
   }
@@ -23,53 +25,54 @@ pub spec fn is_parked(passage: Passage, minute: Int) -> Bool {
   has_passed(passage.entered, minute) and not has_passed(passage.departed, minute)
 }
 
-pub spec fn parked(trucks: [Passage], minute: Int) -> Int {
-  trucks.count(truck => is_parked(truck, minute))
+pub spec fn parked(trucks: [Passage], area: Int, minute: Int) -> Int {
+  trucks.count(truck => truck.area == area and is_parked(truck, minute))
 }
 
-// The yard was within its limit, and was full if any truck was on the road.
-pub spec fn was_filled(trucks: [Passage], spaces: Int, minute: Int) -> Bool {
-  parked(trucks, minute) <= spaces and every truck in trucks {
-    if truck.arrives <= minute and not has_passed(truck.entered, minute) {
-      parked(trucks, minute) == spaces
+// The area was within its limit, and was full if any truck that may use it was on the road.
+pub spec fn was_filled(trucks: [Passage], area: Int, spaces: Int, minute: Int) -> Bool {
+  parked(trucks, area, minute) <= spaces and every truck in trucks {
+    if may_use(truck.lane, area)
+        and truck.arrives <= minute
+        and not has_passed(truck.entered, minute) {
+      parked(trucks, area, minute) == spaces
     }
   }
 }
 
-// The yard's count is of the trucks that are in it, and every earlier minute kept the rule.
-pub spec fn is_counted(trucks: [Passage], spaces: Int, count: Int, now: Int) -> Bool {
+// Each area's count is of the trucks that are in it, and every earlier minute kept the rule.
+pub spec fn is_counted(trucks: [Passage], yard: Yard, now: Int) -> Bool {
   opaque
 
   (every truck in trucks {
     (truck.entered else now) <= now and (truck.departed else now) <= now
   })
-    and count == parked(trucks, now)
-    and every minute in 0..now { was_filled(trucks, spaces, minute) }
+    and every area, parking in yard.areas {
+      parking.parked() == parked(trucks, area, now)
+        and every minute in 0..now { was_filled(trucks, area, parking.spaces, minute) }
+    }
 }
 
 pub spec fn is_before(minute: Int, truck: Int, other_minute: Int, other: Int) -> Bool {
   minute < other_minute or (minute == other_minute and truck < other)
 }
 
-// Each truck that hasn't entered is in the queue or is yet to arrive, and the queue is in order.
-pub spec fn is_queued(trucks: [Passage], waiting: [Size], agenda: Agenda, now: Int) -> Bool {
+// Each truck that hasn't entered is on the road or is yet to arrive, and no other is on the road.
+pub spec fn is_queued(trucks: [Passage], yard: Yard, agenda: Agenda, now: Int) -> Bool {
   opaque
 
-  (every truck in waiting {
-    truck < trucks.size and trucks[truck].entered is none and trucks[truck].arrives <= now
+  (every arrived: Int, truck: Size {
+    if yard.is_waiting(arrived, truck) {
+      truck < trucks.size
+        and trucks[truck].entered is none
+        and trucks[truck].arrives == arrived
+        and arrived <= now
+    }
   })
-    and (every j in 0..waiting.size {
-      every i in 0..j {
-        is_before(trucks[waiting[i]].arrives, waiting[i], trucks[waiting[j]].arrives, waiting[j])
-      }
-    })
-    and (every truck in waiting {
-      every minute: Int, other: Size {
-        if agenda.has(minute, other) { is_before(trucks[truck].arrives, truck, minute, other) }
-      }
-    })
     and every index, truck in trucks {
-      if truck.entered is none { waiting.has(index) or agenda.has(truck.arrives, index) }
+      if truck.entered is none {
+        yard.is_waiting(truck.arrives, index) or agenda.has(truck.arrives, index)
+      }
     }
 }
 
@@ -79,16 +82,14 @@ pub spec fn is_fair(trucks: [Passage]) -> Bool {
   every i, ahead in trucks {
     every j, behind in trucks {
       if is_before(ahead.arrives, i, behind.arrives, j) and behind.entered is some(minute) {
-        has_passed(ahead.entered, minute)
+        has_passed(ahead.entered, minute) or not may_use(ahead.lane, behind.area)
       }
     }
   }
 }
 
 pub spec fn is_in_order(trucks: [Passage], yard: Yard, agenda: Agenda, now: Int) -> Bool {
-  is_counted(trucks, yard.spaces, yard.parked(), now)
-    and is_queued(trucks, yard.waiting(), agenda, now)
-    and is_fair(trucks)
+  is_counted(trucks, yard, now) and is_queued(trucks, yard, agenda, now) and is_fair(trucks)
 }
 
 // Time passes, with nothing on the agenda before `later`.
@@ -104,40 +105,35 @@ pub proof fn order_lasts(trucks: [Passage], yard: Yard, agenda: Agenda, now: Int
 // One truck enters or leaves in this minute, which changes no earlier one.
 pub proof fn counts_move(
   trucks: [Passage],
-  spaces: Int,
-  count: Int,
+  before: Yard,
+  after: Yard,
   now: Int,
   index: Int,
   moved: Passage,
 ) {
-  require is_counted(trucks, spaces, count, now), 0 <= index < trucks.size
+  require is_counted(trucks, before, now), 0 <= index < trucks.size, after.has_layout_of(before)
 
   spec truck = trucks[index]
 
-  require truck.departed is none, moved.arrives == truck.arrives
+  require truck.departed is none, moved.arrives == truck.arrives, moved.lane == truck.lane
   require if truck.entered is none {
     moved.entered == now and moved.departed is none
   } else {
-    moved.entered == truck.entered and moved.departed == now
+    moved.entered == truck.entered and moved.departed == now and moved.area == truck.area
   }
 
-  claim is_counted(
-    trucks.with_item_at(index, moved),
-    spaces,
-    count + if truck.entered is none { 1 } else { -1 },
-    now,
-  )
+  spec change = if truck.entered is none { 1 } else { -1 }
+
+  require every area, parking in after.areas {
+    parking.parked() == before.areas[area].parked() + if area == moved.area { change } else { 0 }
+  }
+
+  claim is_counted(trucks.with_item_at(index, moved), after, now)
 }
 
 // The agenda gains entries for later minutes.
-pub proof fn stays_queued(
-  trucks: [Passage],
-  waiting: [Size],
-  before: Agenda,
-  after: Agenda,
-  now: Int,
-) {
-  require is_queued(trucks, waiting, before, now)
+pub proof fn stays_queued(trucks: [Passage], yard: Yard, before: Agenda, after: Agenda, now: Int) {
+  require is_queued(trucks, yard, before, now)
   require every minute: Int, truck: Size {
     if before.has(minute, truck) {
       after.has(minute, truck)
@@ -146,5 +142,5 @@ pub proof fn stays_queued(
     }
   }
 
-  claim is_queued(trucks, waiting, after, now)
+  claim is_queued(trucks, yard, after, now)
 }
