@@ -2,7 +2,7 @@ import /borderpost { run }
 import /src/calendar { week }
 import /src/report { Blockage, Crossing, Link, LinkKind, Permit, Round }
 import /src/scenario { Filing, Scenario }
-import ./invented { delayed, hurried_scenario, invented_scenario, lengthy_scenario }
+import ./invented { delayed, hurried_scenario, invented_scenario, lengthy_scenario, with_lanes }
 import ./model { Model, first_minute }
 import ./model_chain { Subject, subjects }
 
@@ -41,6 +41,38 @@ test "so they do when stays, reviews and permits last for weeks" {
   expect crossings.count(crossing => crossing.expiries.any(expiry => expiry.at > week)) >= 10
 }
 
+test "so they do with lanes" (seed: u32) {
+  expect_same_run(with_lanes(invented_scenario(seed), seed))
+}
+
+test "so they do in a fixed set of scenarios with lanes, at either pace" {
+  set_time_limit(120s)
+  is_hurried = each(false, true)
+  for seed in 0..750 {
+    scenario = if is_hurried { hurried_scenario(seed) } else { invented_scenario(seed) }
+    expect_same_run(with_lanes(scenario, seed))
+  }
+}
+
+test "the set with lanes has trucks that pass others, spill over, and wait for a lane's space" {
+  scenarios = List.filled_by(300, seed => with_lanes(invented_scenario(seed), seed))
+  expect scenarios.count(each => each.yard_spaces == each.lanes.sum(lane => lane.spaces)) >= 10
+
+  runs = scenarios.map(scenario => run(scenario).crossings)
+  expect runs.count(all => all.any(ahead => all.any(behind => passes(behind, ahead)))) >= 10
+
+  waited = runs.flat_map(all => all.filter(each => each.entered is some(at) and at > each.arrived))
+  expect waited.count(each => each.lane is not none and each.space_lane is none) >= 10
+  expect waited.count(each => each.space_lane is not none and each.entered != each.departed) >= 10
+  expect waited.count(each => each.space_lane is not none and each.entered == each.departed) >= 10
+}
+
+fn passes(behind: Crossing, ahead: Crossing) -> Bool {
+  ahead.arrived < behind.arrived
+    and behind.entered is some(minute)
+    and minute < (ahead.entered else Int.max_value())
+}
+
 test "the fixed set has every kind of link, and trucks that do and don't leave" {
   crossings =
     List.filled_by(300, seed => run(invented_scenario(seed))).flat_map(each => each.crossings)
@@ -63,6 +95,7 @@ fn expect_same_run(scenario: Scenario) {
     expect_same_subjects(crossing, model, index)
   }
 
+  expect_one_heir_each(report.crossings)
   expect report.blockages == blockages(model)
 }
 
@@ -70,6 +103,7 @@ fn expect_same_crossing(crossing: Crossing, model: Model, index: Size) {
   vehicle = model.vehicles[index]
   expect (crossing.truck, crossing.arrived) == (vehicle.truck.name, vehicle.truck.arrives)
   expect (crossing.entered, crossing.departed) == (vehicle.entered, vehicle.departed)
+  expect crossing.lane == vehicle.lane?.name and crossing.space_lane == vehicle.space
   expect crossing.events.map(event => event.at).is_sorted()
   expect crossing.missed_corrections == vehicle.missed
 
@@ -86,6 +120,15 @@ fn expect_same_crossing(crossing: Crossing, model: Model, index: Size) {
     expires = case.approval.valid_for.map(minutes => granted + minutes)
     Permit { approval: case.approval.name, granted, expires }
   })
+}
+
+// No space holds two trucks at once, so no two that parked got the same truck's space.
+fn expect_one_heir_each(crossings: [Crossing]) {
+  blamed = crossings.filter(each => each.entered != each.departed).filter_map(each => {
+    copy each.chain.first_where(link => link.kind is :yard_full)?.subject
+  })
+
+  expect Set.of(blamed).size == blamed.size
 }
 
 fn expect_true_expiries(crossing: Crossing, model: Model, index: Size) {
@@ -107,7 +150,11 @@ fn expect_true_link(link: Link, model: Model, index: Size) {
       expect vehicle.is_on_road(link.from) and vehicle.is_on_road(link.to - 1)
       replaced = model.vehicles.first_where(other => other.truck.name == link.subject)
       expect replaced?.departed == vehicle.entered
-      if replaced is some(other) { expect other.entered != other.departed }
+      if replaced is some(other) {
+        expect other.entered != other.departed and other.space == vehicle.space
+      }
+
+      for minute in link.from..link.to { expect not model.has_space_for(vehicle, minute) }
     }
     :document_late => {
       expect vehicle.truck.lodged.any(

@@ -2,7 +2,7 @@
 
 import random { Rng }
 import /src/calendar { Shift, week }
-import /src/scenario { Approval, Cargo, Filing, Office, Scenario, Truck }
+import /src/scenario { Approval, Cargo, Filing, Lane, Office, Scenario, Truck }
 
 const documents: List<Text> = ["invoice", "manifest", "certificate"]
 
@@ -96,6 +96,40 @@ pub fn hurried_scenario(seed: Int) -> Scenario {
   }
 
   scenario
+}
+
+// The scenario with two more cargoes, some lanes, and up to eight more trucks. The lanes reserve
+// anything from none of the yard to all of it, so long as each truck may use some space.
+pub fn with_lanes(take scenario: Scenario, seed: Int) -> Scenario {
+  var rng = random.new(seed + 1), laned = scenario
+  laned.cargoes.push(Cargo { ..laned.cargoes[rng.below(2)], name: "cargo 2" })
+  laned.cargoes.push(Cargo { name: "cargo 3", approvals: [] })
+  for index in 0..rng.below(9) {
+    truck = invented_truck(edit rng, "later {index}")
+    laned.trucks.push(Truck { ..truck, arrives: min(truck.arrives, laned.until) })
+  }
+
+  for edit truck in laned.trucks { truck.cargo = "cargo {rng.below(4)}" }
+  laned.lanes = List.filled_by(1 + rng.below(3), index => {
+    Lane { name: "lane {index}", cargoes: [], spaces: rng.below(3) }
+  })
+
+  var needs_shared = false
+  for cargo in laned.cargoes {
+    index = rng.below(laned.lanes.size + 1)
+    if edit laned.lanes.get(index) is some(lane) {
+      lane.cargoes.grow_by(1 + rng.below(2), cargo.name)
+    }
+
+    has_spaces = laned.lanes.get(index) is some(own) and own.spaces > 0
+    if not has_spaces and laned.trucks.any(truck => truck.cargo == cargo.name) {
+      needs_shared = true
+    }
+  }
+
+  reserved = laned.lanes.sum(lane => lane.spaces)
+  laned.yard_spaces = max(reserved + Int(needs_shared) + rng.below(2), 1)
+  laned
 }
 
 fn invented_office(edit rng: Rng, name: Str) -> Office {

@@ -2,12 +2,14 @@
 // minute, keeps no queues or counters, and calls none of the library's code.
 
 import /src/report { EventKind, LinkKind, Round }
-import /src/scenario { Approval, Cargo, Filing, Office, Scenario, Truck }
+import /src/scenario { Approval, Cargo, Filing, Lane, Office, Scenario, Truck }
 
 pub data Model { scenario: Scenario, vehicles: List<Vehicle>, cases: List<Case>, now: Int = 0 }
 
 pub data Vehicle {
   truck: Truck,
+  lane: Lane?,
+  space: Text? = none,  // The lane whose space it took.
   entered: Int? = none,
   departed: Int? = none,
   missed: List<Filing>,  // The corrections that haven't reached it, so far.
@@ -35,7 +37,11 @@ pub fn Model.after(scenario: Scenario) -> Model {
     for name in cargo.approvals { add_case(edit cases, scenario, vehicle, cargo, name) }
   }
 
-  vehicles = scenario.trucks.map(truck => Vehicle { truck, missed: truck.corrections })
+  vehicles = scenario.trucks.map(truck => {
+    lane = scenario.lanes.first_where(each => each.cargoes.has(truck.cargo))
+    Vehicle { truck, lane, missed: truck.corrections }
+  })
+
   var model = Model { scenario, vehicles, cases }
   for now in first_minute(scenario)..=scenario.until {
     model.now = now
@@ -141,11 +147,31 @@ fn Model.move_vehicles(edit self) {
       if vehicle.is_parked() and is_cleared { vehicle.departed = @now }
     }
 
-    if @vehicles.count(each => each.is_parked()) == @scenario.yard_spaces { return }
-    next = @vehicles.find_min_by(each => (each.entered is not none, each.truck.arrives)) else return
-    if not @vehicles[next].is_on_road(@now) { return }
+    next = @vehicles.find_min_by(each => (not @can_enter(each), each.truck.arrives)) else return
+    if not @can_enter(@vehicles[next]) { return }
+    if @has_own_space(@vehicles[next], @now) { @vehicles[next].space = @vehicles[next].lane?.name }
     @vehicles[next].entered = @now
   }
+}
+
+fn Model.can_enter(self, vehicle: Vehicle) -> Bool {
+  vehicle.is_on_road(@now) and @has_space_for(vehicle, @now)
+}
+
+pub fn Model.has_space_for(self, vehicle: Vehicle, minute: Int) -> Bool {
+  unreserved = @scenario.yard_spaces - @scenario.lanes.sum(lane => lane.spaces)
+  @has_own_space(vehicle, minute) or @parked_in(none, minute) < unreserved
+}
+
+fn Model.has_own_space(self, vehicle: Vehicle, minute: Int) -> Bool {
+  vehicle.lane is some(lane) and @parked_in(lane.name, minute) < lane.spaces
+}
+
+pub fn Model.parked_in(self, space: Text?, minute: Int) -> Int {
+  @vehicles.count(each => {
+    has_left = each.departed is some(left) and left <= minute
+    each.space == space and each.entered is some(at) and at <= minute and not has_left
+  })
 }
 
 fn Vehicle.is_parked(self) -> Bool { @entered is not none and @departed is none }
