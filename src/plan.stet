@@ -29,6 +29,7 @@ pub data Trip {
   truck: Text,
   arrives: Int,
   lane: Size = shared_area,  // An index into the plan's areas.
+  is_priority: Bool = false,
   procedure: Frozen<Procedure>,
   lodged: List<Filing>,
   corrections: List<Filing>,
@@ -199,10 +200,12 @@ pub fn Plan.of(scenario: Scenario) -> Plan fails Problem {
   trips = scenario.trucks.map(truck => {
     check_truck(truck, documents, scenario.until)
     cargo = cargo_names.index_of(truck.cargo, "truck '{truck.name}'")
+    lane = lane_of(truck, cargo_lanes, areas)
     Trip {
       truck: truck.name,
       arrives: truck.arrives,
-      lane: lane_of(truck, cargo_lanes, areas),
+      lane,
+      is_priority: lane != shared_area and scenario.lanes[lane - 1].is_priority,
       procedure: procedures[cargo],
       lodged: truck.lodged,
       corrections: truck.corrections,

@@ -166,7 +166,7 @@ fn Post.release(edit self, truck: Size, reopened: [Reopened]) {
 
   claim identical(self, Post { ..old self, desks: @desks }) and are_same_offices(@desks, old @desks)
 
-  arrives = @visits[truck].dossier.trip.arrives
+  trip = @visits[truck].dossier.trip
   for done, each in reopened {
     invariant every office, desk in @desks {
       all_working(@visits, office) + freed(reopened[done..], office) <= desk.busy
@@ -175,7 +175,7 @@ fn Post.release(edit self, truck: Size, reopened: [Reopened]) {
     edit desk = @desks[each.office]
     match each.stage {
       :working(_) => desk.free_officer(@now)
-      :queued(since) => desk.queue.remove(Ticket { since, arrives, truck, step: each.step })
+      :queued(since) => desk.queue.remove(ticket_of(trip, truck, each.step, since))
       :blocked | :granted(_) => {}
     }
   }
@@ -247,19 +247,18 @@ fn Post.update_queues(edit self, truck: Size) {
   claim @continues(old self) and identical(@yard, old @yard)
 
   edit visit = @visits[truck]
-  arrives = visit.dossier.trip.arrives
   for step in 0..visit.dossier.progress.size {
     edit queue = @desks[visit.dossier.steps()[step].office].queue
     match visit.dossier.progress[step].stage {
       :blocked if visit.dossier.is_ready(step, @now) => {
         queue.add(
-          Ticket { since: @now, arrives, truck, step },
+          ticket_of(visit.dossier.trip, truck, step, @now),
           visit.dossier.unbroken_minutes(step),
         )
         visit.set_waiting(step, :queued(@now))
       }
       :queued(since) if not visit.dossier.is_ready(step, @now) => {
-        queue.remove(Ticket { since, arrives, truck, step })
+        queue.remove(ticket_of(visit.dossier.trip, truck, step, since))
         visit.set_waiting(step, :blocked)
       }
       else => {}
@@ -267,13 +266,18 @@ fn Post.update_queues(edit self, truck: Size) {
   }
 }
 
-// The oldest ticket in any office that could be started now.
+fn ticket_of(trip: Trip, truck: Size, step: Size, since: Int) -> Ticket {
+  Ticket { is_ordinary: not trip.is_priority, since, arrives: trip.arrives, truck, step }
+}
+
+// The first ticket in any office that could be started now. Looking across all the offices keeps an
+// ordinary inspection from joining another with an officer that priority work could have had.
 fn Post.next_ticket(self) -> Ticket? {
   @desks
     .filter_map(desk => {
       if not desk.has_free_officer(@now) { return none }
       calendar = desk.office.calendar
-      desk.queue.oldest(minutes => calendar.stays_open(@now, minutes), ticket => @can_start(ticket))
+      desk.queue.first(minutes => calendar.stays_open(@now, minutes), ticket => @can_start(ticket))
     })
     .min()
 }
@@ -339,7 +343,7 @@ fn Post.inspections_that_can_start(self, truck: Size) -> List<Ticket> {
   var tickets = List<Ticket>()
   for step, progress in dossier.progress {
     :queued(since) = progress.stage else continue
-    ticket = Ticket { since, arrives: dossier.trip.arrives, truck, step }
+    ticket = ticket_of(dossier.trip, truck, step, since)
     if @step_of(ticket).is_inspection and @can_start(ticket) { tickets.push(ticket) }
   }
 

@@ -2,8 +2,9 @@
 
 import sorted { SortedSet }
 
-// An approval's place in a queue. Tickets are served in the order of these fields.
-pub data Ticket { since: Int, arrives: Int, truck: Size, step: Size }
+// An approval's place in a queue. Tickets are served in the order of these fields, so priority work
+// comes first.
+pub data Ticket { is_ordinary: Bool, since: Int, arrives: Int, truck: Size, step: Size }
 
 pub Ticket is Ordered
 
@@ -24,14 +25,14 @@ pub fn Queue.remove(edit self, ticket: Ticket) {
   @groups.retain((_, tickets) => not tickets.is_empty())
 }
 
-// The oldest ticket that `can_start` accepts, among those whose unbroken minutes `fits` accepts.
-pub fn Queue.oldest(self, fits: fn(Int) -> Bool, can_start: fn(Ticket) -> Bool) -> Ticket? {
-  var oldest: Ticket? = none
+// The first in turn that `can_start` accepts, among those whose unbroken minutes `fits` accepts.
+pub fn Queue.first(self, fits: fn(Int) -> Bool, can_start: fn(Ticket) -> Bool) -> Ticket? {
+  var first: Ticket? = none
   for minutes, tickets in @groups {
     if fits(minutes) and tickets.iter().first_where(can_start) is some(ticket) {
-      oldest = min(ticket, oldest else ticket)
+      first = min(ticket, first else ticket)
     }
   }
 
-  oldest
+  first
 }

@@ -96,6 +96,7 @@ fn expect_same_run(scenario: Scenario) {
   }
 
   expect_one_heir_each(report.crossings)
+  expect_no_priority_passed_over(model)
   expect report.blockages == blockages(model)
 }
 
@@ -129,6 +130,25 @@ fn expect_one_heir_each(crossings: [Crossing]) {
   })
 
   expect Set.of(blamed).size == blamed.size
+}
+
+// When an office starts ordinary work, any priority work that's left waiting for its officers is an
+// inspection of a truck that was already undergoing another.
+fn expect_no_priority_passed_over(model: Model) {
+  for ordinary in model.cases.filter(case => not model.is_priority(case)) {
+    for (minute, event) in ordinary.events {
+      if event is not (:started | :started_jointly) { continue }
+      for case in model.cases {
+        if not model.is_priority(case) or case.office.name != ordinary.office.name { continue }
+        if case.diary.get(minute) is not some((:officers_busy, _)) { continue }
+        expect case.approval.is_inspection and model.cases.any(other => {
+          other.vehicle == case.vehicle
+            and other.diary.get(minute) is some((:inspection | :joint_inspection, _))
+            and other.events.all(((at, _)) => at != minute)
+        })
+      }
+    }
+  }
 }
 
 fn expect_true_expiries(crossing: Crossing, model: Model, index: Size) {

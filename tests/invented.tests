@@ -111,7 +111,7 @@ pub fn with_lanes(take scenario: Scenario, seed: Int) -> Scenario {
 
   for edit truck in laned.trucks { truck.cargo = "cargo {rng.below(4)}" }
   laned.lanes = List.filled_by(1 + rng.below(3), index => {
-    Lane { name: "lane {index}", cargoes: [], spaces: rng.below(3) }
+    Lane { name: "lane {index}", cargoes: [], spaces: rng.below(3), is_priority: rng.below(2) == 0 }
   })
 
   var needs_shared = false

@@ -1,7 +1,9 @@
 import /borderpost { run }
+import /src/calendar { Shift }
 import /src/report { Blockage, Crossing }
 import /src/scenario { Approval, Cargo, Lane, Scenario, Truck }
-import ./samples { post_with, review }
+import ./invented { invented_scenario }
+import ./samples { filing, inspection, post_with, review }
 
 // Customs has one officer, and the lab has two. A truck's initial gives its cargo.
 fn post(arrivals: [(Str, Int)]) -> Scenario {
@@ -122,4 +124,71 @@ test "driving straight through takes a space that the truck may use" {
 test "a truck that never entered took no lane's space" {
   crossing = run(Scenario { ..post([("F1", 0), ("F2", 0), ("F3", 0)]), until: 29 }).crossings[2]
   expect crossing.entered is none and crossing.lane == "green" and crossing.space_lane is none
+}
+
+fn with_priority(take scenario: Scenario, yard_spaces: Int) -> Scenario {
+  var changed = Scenario { ..scenario, yard_spaces }
+  changed.lanes[0].is_priority = true
+  changed
+}
+
+fn departures(scenario: Scenario) -> List<Int> {
+  run(scenario).crossings.map(crossing => crossing.departed else panic("a truck is stuck"))
+}
+
+test "priority counts for nothing on the road" {
+  var scenario = with_priority(post([("T1", 0), ("T2", 5), ("F1", 10)]), yard_spaces: 1)
+  scenario.lanes[0].spaces = 0
+  expect run(scenario).crossings.map(crossing => crossing.entered) == [0, 30, 60]
+}
+
+test "priority work goes ahead of older work, without interrupting any, and so does its rework" {
+  var scenario = with_priority(post([("T1", 0), ("T2", 5), ("F1", 10), ("F2", 40)]), yard_spaces: 4)
+  expect departures(scenario) == [30, 120, 60, 90]
+  expect chain(run(scenario).crossings[1]) == ["5-90 officers_busy entry", "90-120 review entry"]
+  scenario.trucks[2].corrections = [filing("invoice", 45)]
+  expect departures(scenario) == [30, 135, 105, 75]
+}
+
+test "papers that are lodged ahead have priority, but no officer is kept for those that are late" {
+  var scenario = with_priority(post([("T1", 0), ("T2", 5), ("F1", 200)]), yard_spaces: 4)
+  scenario.trucks[2].lodged = [filing("invoice", 30)]
+  expect departures(scenario) == [30, 90, 200]
+  scenario.trucks[2].arrives = 10
+  scenario.trucks[2].lodged = [filing("invoice", 31)]
+  expect departures(scenario) == [30, 60, 90]
+}
+
+test "all priority lanes are equal" {
+  var scenario = with_priority(post([("F1", 0), ("T1", 5), ("F2", 6), ("T2", 7)]), yard_spaces: 4)
+  scenario.lanes.push(Lane { ..lane("blue", "tea", 0), is_priority: true })
+  expect departures(scenario) == [30, 60, 90, 120]
+}
+
+test "an ordinary inspection joins another only with an officer that's left over" {
+  var scenario = post([("M1", 0), ("F1", 10)])
+  for edit office in scenario.offices { office.hours = [Shift { opens: 480, closes: 1440 }] }
+  scenario.approvals += [
+    inspection("search", "customs", 30),
+    inspection("sampling", "standards", 20),
+  ]
+  scenario.cargoes[0].approvals = ["search"]
+  scenario.cargoes[2].approvals = ["sampling", "search"]
+  expect departures(scenario) == [510, 540]
+  expect chain(run(scenario).crossings[0])[1] == "480-510 joint_inspection search"
+
+  scenario = with_priority(scenario, yard_spaces: 2)
+  expect departures(scenario) == [540, 510]
+  expect run(scenario).crossings[0].events.map(each => "{each.at} {each.approval} {each.kind.name}")
+    == ["480 sampling started", "500 sampling granted", "510 search started", "540 search granted"]
+}
+
+test "lanes that reserve nothing, and all have the same rank, change no truck's crossing" (
+  seed: u32,
+) {
+  scenario = invented_scenario(seed)
+  is_priority = each(false, true)
+  lanes = scenario.cargoes.map(cargo => Lane { ..lane(cargo.name, cargo.name, 0), is_priority })
+  expect run(Scenario { ..scenario, lanes }).crossings.map(each => Crossing { ..each, lane: none })
+    == run(scenario).crossings
 }

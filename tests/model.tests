@@ -239,6 +239,15 @@ fn Model.start_work(edit self) {
   }
 
   waiting.sort()
+  @start_in_turn(waiting.filter(((_, _, index)) => @is_priority(@cases[index])))
+  @start_in_turn(waiting.filter(((_, _, index)) => not @is_priority(@cases[index])))
+}
+
+pub fn Model.is_priority(self, case: Case) -> Bool {
+  @vehicles[case.vehicle].lane is some(lane) and lane.is_priority
+}
+
+fn Model.start_in_turn(edit self, waiting: [(Int, Int, Size)]) {
   for (_, _, lead) in waiting {
     if not @try_to_start(lead, is_joining: false) { continue }
     if not @cases[lead].approval.is_inspection { continue }
