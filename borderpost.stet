@@ -1,6 +1,7 @@
 // Simulates trucks and their papers at a border post that two countries share.
 
 import ./src/crossing { crossing_of }
+import ./src/idle { lane_uses }
 import ./src/plan { Plan }
 import ./src/post { Post }
 import ./src/proofs/bridge
@@ -97,5 +98,7 @@ export fn run(scenario: Scenario) -> Report fails Problem {
   proof bridge.yard_is_kept(crossings, post.visits, scenario)
   proof post.stays_staffed(scenario.until + 1)
   proof bridge.staff_is_kept(crossings, post.visits, post.desks, scenario)
-  Report { crossings, blockages: post.yard.blockages(scenario.until) }
+  blockages = post.yard.blockages(scenario.until)
+  lanes = lane_uses(plan, post.visits, blockages)
+  Report { crossings, blockages, lanes }
 }

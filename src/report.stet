@@ -5,6 +5,7 @@ import ./scenario { Filing }
 pub data Report {
   crossings: List<Crossing>,  // In the order of the scenario's trucks.
   blockages: List<Blockage>,
+  lanes: List<LaneUse> = [],  // In the order of the scenario's lanes.
 }
 
 pub data Crossing {
@@ -71,3 +72,6 @@ pub type Round =
 
 // A period when trucks were waiting on the road, even if other lanes' spaces stood empty.
 pub data Blockage { from: Int, to: Int, longest_queue: Int }
+
+// `idle` adds up the minutes that each of the lane's spaces stood empty during a blockage.
+pub data LaneUse { lane: Text, idle: Int }

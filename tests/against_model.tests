@@ -1,6 +1,6 @@
 import /borderpost { run }
 import /src/calendar { week }
-import /src/report { Blockage, Crossing, Link, LinkKind, Permit, Round }
+import /src/report { Blockage, Crossing, LaneUse, Link, LinkKind, Permit, Round }
 import /src/scenario { Filing, Scenario }
 import ./invented { delayed, hurried_scenario, invented_scenario, lengthy_scenario, with_lanes }
 import ./model { Model, first_minute }
@@ -98,6 +98,7 @@ fn expect_same_run(scenario: Scenario) {
   expect_one_heir_each(report.crossings)
   expect_no_priority_passed_over(model)
   expect report.blockages == blockages(model)
+  expect report.lanes == lane_uses(model)
 }
 
 fn expect_same_crossing(crossing: Crossing, model: Model, index: Size) {
@@ -258,4 +259,17 @@ fn blockages(model: Model) -> List<Blockage> {
   }
 
   found
+}
+
+fn lane_uses(model: Model) -> List<LaneUse> {
+  model.scenario.lanes.map(lane => {
+    var idle = 0
+    for minute in first_minute(model.scenario)..model.scenario.until {
+      if model.vehicles.any(vehicle => vehicle.is_on_road(minute)) {
+        idle += lane.spaces - model.parked_in(lane.name, minute)
+      }
+    }
+
+    LaneUse { lane: lane.name, idle }
+  })
 }

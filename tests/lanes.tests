@@ -1,6 +1,6 @@
 import /borderpost { run }
 import /src/calendar { Shift }
-import /src/report { Blockage, Crossing }
+import /src/report { Blockage, Crossing, LaneUse }
 import /src/scenario { Approval, Cargo, Lane, Scenario, Truck }
 import ./invented { invented_scenario }
 import ./samples { filing, inspection, post_with, review }
@@ -45,6 +45,8 @@ fn passages(scenario: Scenario) -> List<Text> {
 fn chain(crossing: Crossing) -> List<Text> {
   crossing.chain.map(link => "{link.from}-{link.to} {link.kind.name} {link.subject}")
 }
+
+fn idle_times(scenario: Scenario) -> List<Int> { run(scenario).lanes.map(each => each.idle) }
 
 fn refusal(scenario: Scenario) -> Text {
   _ = run(scenario) catch problem { return "{problem.kind.name}: {problem}" }
@@ -95,6 +97,7 @@ test "fuel passes the maize that's waiting, into its lane's space" {
   expect passages(scenario) == ["M1 0-300 shared", "M2 300-600 shared", "F1 20-50 green"]
   expect chain(report.crossings[1]) == ["10-300 yard_full M1", "300-600 review test"]
   expect report.blockages == [Blockage { from: 10, to: 300, longest_queue: 1 }]
+  expect report.lanes == [LaneUse { lane: "green", idle: 260 }]
   expect run(Scenario { ..scenario, lanes: [] }).crossings[2].departed == 330
 }
 
@@ -106,6 +109,7 @@ test "a truck takes a shared space if its lane's are taken, and keeps it" {
   expect crossings[1].lane == "green"
   expect chain(crossings[2])[0] == "10-60 yard_full F2"
   expect chain(crossings[3])[0] == "15-30 yard_full F1"
+  expect idle_times(scenario) == [0]
 }
 
 test "when both kinds of space come free, a lane's first truck takes the lane's" {
@@ -116,14 +120,36 @@ test "when both kinds of space come free, a lane's first truck takes the lane's"
 
 test "driving straight through takes a space that the truck may use" {
   var scenario = post([("M1", 0), ("M2", 10), ("E1", 20)])
-  expect passages(scenario)[2] == "E1 600-600 shared"
+  expect passages(scenario)[2] == "E1 600-600 shared" and idle_times(scenario) == [590]
   scenario.lanes[0].cargoes.push("empty")
-  expect passages(scenario)[2] == "E1 20-20 green"
+  expect passages(scenario)[2] == "E1 20-20 green" and idle_times(scenario) == [290]
 }
 
 test "a truck that never entered took no lane's space" {
   crossing = run(Scenario { ..post([("F1", 0), ("F2", 0), ("F3", 0)]), until: 29 }).crossings[2]
   expect crossing.entered is none and crossing.lane == "green" and crossing.space_lane is none
+}
+
+test "each of a lane's spaces counts toward its idle time, up to the end of the run" {
+  var scenario = Scenario { ..maize_and_fuel(), until: 200 }
+  scenario.lanes.push(lane("blue", "tea", 0))
+  expect passages(scenario)[1] == "M2 -1--1 shared"
+  expect idle_times(scenario) == [160, 0]
+  scenario.yard_spaces = 5
+  scenario.lanes[1].spaces = 3
+  expect idle_times(scenario) == [160, 570]
+}
+
+test "an idle time is exact for as long as it fits, and is refused after that" {
+  spaces = 1 << 40
+  var scenario = Scenario { ..post([("M1", 0), ("M2", 0)]), yard_spaces: spaces + 1 }
+  scenario.lanes[0].spaces = spaces
+  scenario.approvals[1].minutes = 1_000_000_000
+  scenario.until = (1 << 23) - 1
+  expect idle_times(scenario) == [Int.max_value() - spaces + 1]
+  scenario.until += 1
+  expect refusal(scenario)
+    == "out_of_range: the idle time of lane 'green' is 9223372036854775808, which is too large to report"
 }
 
 fn with_priority(take scenario: Scenario, yard_spaces: Int) -> Scenario {
