@@ -2,13 +2,15 @@ package borderpost
 
 import (
 	"errors"
+	"fmt"
 	"reflect"
+	"slices"
 	"strings"
 	"sync"
 	"testing"
 )
 
-// This uses every field of a scenario, and its report uses every field of a report.
+// Apart from lanes, this uses every field of a scenario, and its report every field of a report.
 func sample() Scenario {
 	return Scenario{
 		YardSpaces: 1,
@@ -76,6 +78,34 @@ func TestEveryFieldCrosses(t *testing.T) {
 	}
 }
 
+func TestEveryFieldOfALaneCrosses(t *testing.T) {
+	report := mustRun(t, Scenario{
+		YardSpaces: 4,
+		Offices:    []Office{{"customs", 1, Daily(7, 0, Day)}},
+		Approvals:  []Approval{{Name: "entry", Office: "customs", Minutes: 30}},
+		Cargoes:    []Cargo{{"tea", []string{"entry"}}, {"fuel", []string{"entry"}}, {Name: "milk"}, {Name: "fish"}},
+		Lanes:      []Lane{{"café", []string{"fish"}, 2, false}, {"green", []string{"milk", "fuel"}, 1, true}},
+		Trucks:     []Truck{{Name: "T", Cargo: "tea"}, {Name: "F1", Cargo: "fuel"}, {Name: "F2", Cargo: "fuel"}, {Name: "F3", Cargo: "fuel"}},
+		Until:      Day,
+	})
+	var got []string
+	for _, each := range report.Crossings {
+		got = append(got, fmt.Sprintf("%q %q %d", each.Lane, each.SpaceLane, each.Stay))
+	}
+	want := []string{`"" "" 120`, `"green" "green" 30`, `"green" "green" 60`, `"green" "green" 90`}
+	if !slices.Equal(got, want) || !slices.Equal(report.Lanes, []LaneUse{{"café", 120}, {"green", 0}}) {
+		t.Errorf("got %v and %v", got, report.Lanes)
+	}
+}
+
+func TestATruckInALaneMayTakeASharedSpace(t *testing.T) {
+	scenario := sample()
+	scenario.Lanes = []Lane{{Name: "green", Cargoes: []string{"tea"}}}
+	if got := mustRun(t, scenario).Crossings[0]; got.Lane != "green" || got.SpaceLane != "" {
+		t.Errorf("got %+v", got)
+	}
+}
+
 func TestATruckMayStillBeOnTheRoad(t *testing.T) {
 	scenario := sample()
 	scenario.Until = 89
@@ -96,6 +126,8 @@ func TestRefusals(t *testing.T) {
 		{func(s *Scenario) { s.Trucks[0].Cargo = "tee" }, ErrUnknownName, "'tee'"},
 		{func(s *Scenario) { s.Approvals[0].ReliesOn = []string{"release"} }, ErrNeverGrantable, "search, release"},
 		{func(s *Scenario) { s.Trucks[0].Name = "\xff" }, ErrNotUTF8, `"\xff"`},
+		{func(s *Scenario) { s.Lanes = []Lane{{Name: "\xfe"}} }, ErrNotUTF8, `"\xfe"`},
+		{func(s *Scenario) { s.Lanes = []Lane{{Name: "green", Spaces: -1}} }, ErrOutOfRange, "'green' is -1"},
 	} {
 		scenario := sample()
 		test.change(&scenario)

@@ -9,11 +9,14 @@ import "unsafe"
 type Report struct {
 	Crossings []Crossing // In the order of the scenario's trucks.
 	Blockages []Blockage
+	Lanes     []LaneUse // In the order of the scenario's lanes.
 }
 
 // A Crossing is what happened to one truck.
 type Crossing struct {
 	Truck             string
+	Lane              string // Empty if the truck is in none.
+	SpaceLane         string // The lane whose space it took. It's empty for a shared space, or no space.
 	Arrived           Minutes
 	Entered           *Minutes // Nil if the run ended with the truck on the road.
 	Departed          *Minutes // Nil if the run ended with the truck at the post.
@@ -39,7 +42,8 @@ type Link struct {
 type LinkKind string
 
 const (
-	YardFull        LinkKind = "yard full"     // The subject is the truck whose space it got, if any.
+	// Every space that the truck may use was taken. The subject is the truck whose space it got, if any.
+	YardFull        LinkKind = "yard full"
 	DocumentLate    LinkKind = "document late" // The subject is the document.
 	OfficeClosed    LinkKind = "office closed"
 	ClosingSoon     LinkKind = "closing soon" // The inspection couldn't have ended by closing time.
@@ -120,10 +124,16 @@ var eventKinds = []EventKind{
 	C.borderpost_EventKind_reopened:        Reopened,
 }
 
-// A Blockage is a period when the yard was full and trucks were waiting on the road.
+// A Blockage is a period when trucks were waiting on the road, even if other lanes' spaces stood empty.
 type Blockage struct {
 	From, To     Minutes
 	LongestQueue int
+}
+
+// A LaneUse says what a lane's reserved spaces cost.
+type LaneUse struct {
+	Lane string
+	Idle Minutes // The minutes that each of its spaces stood empty during a blockage, added up.
 }
 
 // The functions below copy a result out of the library's heap, so that the heap can be freed.
@@ -132,12 +142,15 @@ func readReport(c C.borderpost_Report) Report {
 	return Report{
 		Crossings: readAll(c.crossings.data, c.crossings.size, readCrossing),
 		Blockages: readAll(c.blockages.data, c.blockages.size, readBlockage),
+		Lanes:     readAll(c.lanes.data, c.lanes.size, readLaneUse),
 	}
 }
 
 func readCrossing(c C.borderpost_Crossing) Crossing {
 	return Crossing{
 		Truck:             readText(c.truck),
+		Lane:              readLaneName(c.lane),
+		SpaceLane:         readLaneName(c.space_lane),
 		Arrived:           Minutes(c.arrived),
 		Entered:           readOptional(c.entered),
 		Departed:          readOptional(c.departed),
@@ -180,6 +193,18 @@ func readFiling(c C.borderpost_Filing) Filing {
 
 func readBlockage(c C.borderpost_Blockage) Blockage {
 	return Blockage{Minutes(c.from), Minutes(c.to), int(c.longest_queue)}
+}
+
+func readLaneUse(c C.borderpost_LaneUse) LaneUse {
+	return LaneUse{readText(c.lane), Minutes(c.idle)}
+}
+
+// No lane's name is empty, so that can stand for none.
+func readLaneName(c C.borderpost_TextOrNone) string {
+	if !c.is_some {
+		return ""
+	}
+	return readText(c.value)
 }
 
 func readOptional(c C.borderpost_IntOrNone) *Minutes {

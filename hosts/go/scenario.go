@@ -24,6 +24,7 @@ type Scenario struct {
 	Offices    []Office
 	Approvals  []Approval
 	Cargoes    []Cargo
+	Lanes      []Lane
 	Trucks     []Truck
 	Until      Minutes // The last minute to simulate.
 }
@@ -65,6 +66,14 @@ type Cargo struct {
 	Approvals []string
 }
 
+// A Lane has the trucks that carry its cargoes. They use its spaces first, and then the shared ones.
+type Lane struct {
+	Name       string
+	Cargoes    []string
+	Spaces     int  // These come out of the yard's total, and only its trucks use them.
+	IsPriority bool // All work on its trucks goes ahead of ordinary work.
+}
+
 // A Truck is one vehicle's visit to the post.
 type Truck struct {
 	Name    string
@@ -93,6 +102,7 @@ func (l *lender) scenario(s Scenario) C.borderpost_Scenario {
 	c.offices.data, c.offices.size = lend(l, s.Offices, l.office)
 	c.approvals.data, c.approvals.size = lend(l, s.Approvals, l.approval)
 	c.cargoes.data, c.cargoes.size = lend(l, s.Cargoes, l.cargo)
+	c.lanes.data, c.lanes.size = lend(l, s.Lanes, l.lane)
 	c.trucks.data, c.trucks.size = lend(l, s.Trucks, l.truck)
 	return c
 }
@@ -120,6 +130,15 @@ func (l *lender) approval(a Approval) C.borderpost_Approval {
 
 func (l *lender) cargo(c Cargo) C.borderpost_Cargo {
 	return C.borderpost_Cargo{name: l.text(c.Name), approvals: l.texts(c.Approvals)}
+}
+
+func (l *lender) lane(lane Lane) C.borderpost_Lane {
+	return C.borderpost_Lane{
+		name:        l.text(lane.Name),
+		cargoes:     l.texts(lane.Cargoes),
+		spaces:      C.int64_t(lane.Spaces),
+		is_priority: C.bool(lane.IsPriority),
+	}
 }
 
 func (l *lender) truck(t Truck) C.borderpost_Truck {

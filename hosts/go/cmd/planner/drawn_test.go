@@ -120,6 +120,10 @@ func (d *drawing) scenario() *object {
 	cargo := func(entry string) any {
 		return d.object(entry, "name", d.text(), "approvals", d.list("approval %d of "+entry, name))
 	}
+	lane := func(entry string) any {
+		return d.object(entry, "name", d.text(), "cargoes", d.list("cargo %d of "+entry, name),
+			"spaces", d.number(), "isPriority?", d.oneOf("true", "false"))
+	}
 	truck := func(entry string) any {
 		return d.object(entry, "name", d.text(), "cargo", d.text(), "arrives", d.number(),
 			"lodged?", d.list("lodged document %d of "+entry, filing),
@@ -127,7 +131,8 @@ func (d *drawing) scenario() *object {
 	}
 	return d.object("the scenario", "yardSpaces", d.number(), "until", d.number(),
 		"offices", d.list("office %d", office), "approvals", d.list("approval %d", approval),
-		"cargoes", d.list("cargo %d", cargo), "trucks", d.list("truck %d", truck))
+		"cargoes", d.list("cargo %d", cargo), "trucks", d.list("truck %d", truck),
+		"lanes?", d.list("lane %d", lane))
 }
 
 func forDrawnFiles(check func(d *drawing, file *object)) {
