@@ -20,6 +20,7 @@ func format(report borderpost.Report) string {
 		fmt.Fprintf(&out, "Yard blocked from %s to %s, with up to %d on the road\n",
 			clock(blockage.From), clock(blockage.To), blockage.LongestQueue)
 	}
+	writeLanes(&out, report)
 	writeTotals(&out, report.Crossings)
 	return out.String()
 }
@@ -29,8 +30,12 @@ func writeCrossing(out io.Writer, crossing borderpost.Crossing) {
 	if crossing.Departed != nil {
 		ending = "left " + clock(*crossing.Departed)
 	}
-	fmt.Fprintf(out, "%s: arrived %s, %s after %s\n",
+	fmt.Fprintf(out, "%s: arrived %s, %s after %s",
 		crossing.Truck, clock(crossing.Arrived), ending, length(crossing.Stay))
+	if crossing.SpaceLane != "" {
+		fmt.Fprintf(out, ", in %s's space", crossing.SpaceLane)
+	}
+	fmt.Fprintln(out)
 
 	for _, link := range crossing.Chain {
 		fmt.Fprintf(out, "  %s %7s  %s\n",
@@ -62,6 +67,32 @@ func describe(link borderpost.Link, entered *borderpost.Minutes) string {
 	default:
 		return fmt.Sprintf("%s: %s", link.Kind, link.Subject)
 	}
+}
+
+// writeLanes counts each truck under its own lane, whichever space it took.
+func writeLanes(out io.Writer, report borderpost.Report) {
+	if len(report.Lanes) == 0 {
+		return
+	}
+	stays := map[string][]borderpost.Minutes{}
+	for _, crossing := range report.Crossings {
+		stays[crossing.Lane] = append(stays[crossing.Lane], crossing.Stay)
+	}
+	for _, use := range report.Lanes {
+		fmt.Fprintf(out, "Lane %s: %s, idle %s\n", use.Lane, summarize(stays[use.Lane]), length(use.Idle))
+	}
+	fmt.Fprintf(out, "No lane: %s\n", summarize(stays[""]))
+}
+
+func summarize(stays []borderpost.Minutes) string {
+	var total, longest, mean borderpost.Minutes
+	for _, stay := range stays {
+		total, longest = total+stay, max(longest, stay)
+	}
+	if len(stays) > 0 {
+		mean = total / borderpost.Minutes(len(stays))
+	}
+	return fmt.Sprintf("trucks %d, mean stay %s, longest %s", len(stays), length(mean), length(longest))
 }
 
 // writeTotals adds up all the chains by cause and office, and lists the largest first.
