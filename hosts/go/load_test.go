@@ -143,6 +143,54 @@ func TestNoKindOfWaitSlowsARunDown(t *testing.T) {
 	}
 }
 
+// Maize fills the one shared space for good, and the rest of it waits on the road. The other trucks
+// pass all of those, into their lanes' spaces, and each lane has a space that stays empty.
+func longQueue(trucks, lanes int) Scenario {
+	scenario := Scenario{
+		YardSpaces: 1 + 2*lanes,
+		Offices:    []Office{{"customs", 2, Daily(7, 0, Day)}},
+		Approvals: []Approval{
+			{Name: "assay", Office: "customs", Minutes: 1000 * Week, Documents: []string{"sample form"}},
+			{Name: "entry", Office: "customs", Minutes: 1},
+		},
+		Cargoes: []Cargo{{"maize", []string{"assay"}}},
+		Until:   Minutes(2 * trucks),
+	}
+	for i := range lanes {
+		name := fmt.Sprint(i)
+		scenario.Cargoes = append(scenario.Cargoes, Cargo{name, []string{"entry"}})
+		scenario.Lanes = append(scenario.Lanes, Lane{name, []string{name}, 2, i%2 == 0})
+	}
+	for i := range trucks {
+		truck := Truck{Name: fmt.Sprint(i), Cargo: "maize", Arrives: Minutes(i)}
+		if i >= trucks/2 {
+			truck.Cargo = fmt.Sprint(i % lanes)
+		}
+		scenario.Trucks = append(scenario.Trucks, truck)
+	}
+	return scenario
+}
+
+func TestPassingALongQueueDoesNotSlowARunDown(t *testing.T) {
+	if last := mustRun(t, longQueue(10, 1)).Crossings[9]; last.Stay != 1 || last.SpaceLane == "" {
+		t.Fatalf("the last truck didn't pass the queue: %+v", last)
+	}
+	t.Run("one lane", func(t *testing.T) {
+		expectLinearTime(t, func(trucks int) Scenario { return longQueue(trucks, 1) })
+	})
+	t.Run("a lane for each truck", func(t *testing.T) {
+		expectLinearTime(t, func(trucks int) Scenario { return longQueue(trucks, trucks/2) })
+	})
+}
+
+func TestAMonthOfTrafficWithAGreenLane(t *testing.T) {
+	scenario := busyPost(30, 2)
+	scenario.Lanes = []Lane{{"green", []string{"cement"}, 100, true}}
+	if stuck := countStuck(t, scenario); stuck < 15_000 {
+		t.Errorf("only %d trucks were stuck at an overloaded post", stuck)
+	}
+}
+
 func TestTheLongestTimes(t *testing.T) {
 	const longest = 1_000_000_000
 	crossings := mustRun(t, Scenario{
