@@ -5,6 +5,7 @@ import ./src/idle { lane_uses }
 import ./src/plan { Plan }
 import ./src/post { Post }
 import ./src/proofs/bridge
+import ./src/proofs/lanes { lanes_are_kept, yard_is_kept }
 import ./src/report { Report }
 import ./src/rules
 import ./src/scenario { Problem, Scenario }
@@ -56,8 +57,16 @@ export fn run(scenario: Scenario) -> Report fails Problem {
     every crossing in result.crossings { rules.accounts_for_stay(crossing, scenario.until) }
   }
 
-  // The yard never holds more trucks than it has spaces, none of those is free while a truck waits
-  // on the road, and no truck jumps the queue.
+  // Each truck belongs to its cargo's lane, and a reserved space holds only its own lane's trucks.
+  claim if succeeds {
+    every index, truck in scenario.trucks {
+      rules.names_lane(scenario, truck, result.crossings[index])
+        and rules.parks_in_lane(result.crossings[index])
+    }
+  }
+
+  // Neither the yard nor any part of it holds more trucks than it has spaces. A space that a
+  // waiting truck may use never stands empty, or goes to a truck behind it.
   claim if succeeds {
     rules.fills_yard(scenario, result.crossings)
       and rules.enters_in_turn(result.crossings)
@@ -95,7 +104,8 @@ export fn run(scenario: Scenario) -> Report fails Problem {
     bridge.corrections_are_kept(crossings[index], post.visits[index], truck, scenario)
   }
 
-  proof bridge.yard_is_kept(crossings, post.visits, scenario)
+  proof lanes_are_kept(crossings, post.visits, plan.areas, scenario)
+  proof yard_is_kept(crossings, post.visits, plan.areas, scenario)
   proof post.stays_staffed(scenario.until + 1)
   proof bridge.staff_is_kept(crossings, post.visits, post.desks, scenario)
   blockages = post.yard.blockages(scenario.until)

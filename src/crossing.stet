@@ -39,9 +39,16 @@ pub spec fn reports(crossing: Crossing, visit: Visit) -> Bool {
     }
 }
 
+pub spec fn reports_lanes(crossing: Crossing, visit: Visit, areas: [Area]) -> Bool {
+  visit.dossier.trip.lane < areas.size
+    and visit.area < areas.size
+    and crossing.lane == areas[visit.dossier.trip.lane].lane
+    and crossing.space_lane == areas[visit.area].lane
+}
+
 pub fn crossing_of(post: Post, visit: Visit, areas: [Area], until: Int) -> Crossing {
   claim accounts_for_stay(result, until)
-  claim reports(result, visit)
+  claim reports(result, visit) and reports_lanes(result, visit, areas)
   claim every link in result.chain { follows_hours(link, post.desks) }
 
   dossier = visit.dossier

@@ -13,10 +13,17 @@ pub type Parking {
 
 pub spec fn Parking.parked(self) -> Int { @admitted - @vacated.size }
 
+// It's full, or nobody is waiting for it.
+pub spec fn Parking.is_settled(self) -> Bool {
+  @parked() == @spaces or every arrived: Int, truck: Size { not @queue.has(arrived, truck) }
+}
+
 pub fn Parking.new(spaces: Size) -> Parking { Parking { spaces } }
 
 // The arrival and the truck that's next in turn, if there's one waiting and a space for it.
 pub fn Parking.next(self) -> (Int, Size)? {
+  claim (result is none) == @is_settled()
+
   if @admitted - @vacated.size < @spaces { @queue.first() } else { none }
 }
 

@@ -12,7 +12,6 @@ const max_minutes = 1_000_000_000
 pub const shared_area = 0
 
 pub data Plan {
-  yard_spaces: Size,
   areas: List<Area>,  // The shared one, and then one for each of the scenario's lanes.
   offices: List<Staffing>,
   trips: List<Trip>,  // In the order of the scenario's trucks.
@@ -153,12 +152,40 @@ pub spec fn relies_alike(step: Step, approval: Approval, steps: [Step]) -> Bool 
   }
 }
 
+// Each lane has its own spaces, and the rest of the yard is shared.
+pub spec fn are_areas_of(areas: [Area], lanes: [Lane], yard_spaces: Int) -> Bool {
+  opaque
+
+  areas.size == lanes.size + 1
+    and areas[shared_area].lane is none
+    and areas[shared_area].spaces == yard_spaces - lanes.sum(lane => lane.spaces)
+    and areas.sum(area => area.spaces) == yard_spaces
+    and are_distinct(lanes.map(lane => lane.name))
+    and every index in 1..areas.size {
+      areas[index].lane == lanes[index - 1].name and areas[index].spaces == lanes[index - 1].spaces
+    }
+}
+
+// The area is that of the only lane that lists the cargo, or is the shared one if no lane does.
+pub spec fn is_lane_of(area: Int, cargo: Str, lanes: [Lane]) -> Bool {
+  opaque
+
+  every index, lane in lanes { lane.cargoes.has(cargo) == (area == index + 1) }
+}
+
 pub fn Plan.of(scenario: Scenario) -> Plan fails Problem {
   claim if succeeds {
     result.until == scenario.until
-      and result.yard_spaces == scenario.yard_spaces
       and result.trips.size == scenario.trucks.size
       and every index, trip in result.trips { is_trip_of(trip, scenario.trucks[index], scenario) }
+  }
+
+  claim if succeeds {
+    are_areas_of(result.areas, scenario.lanes, scenario.yard_spaces)
+      and every index, trip in result.trips {
+        trip.lane < result.areas.size
+          and is_lane_of(trip.lane, scenario.trucks[index].cargo, scenario.lanes)
+      }
   }
 
   claim if succeeds {
@@ -212,7 +239,7 @@ pub fn Plan.of(scenario: Scenario) -> Plan fails Problem {
     }
   })
 
-  Plan { yard_spaces, areas, offices, trips, until: scenario.until }
+  Plan { areas, offices, trips, until: scenario.until }
 }
 
 fn staffing_of(office: Office) -> Staffing {
@@ -357,8 +384,14 @@ fn linked(step: Step, index: Size, approval: Approval, order: [Size], names: Nam
 }
 
 fn areas_of(lanes: [Lane], yard_spaces: Size) -> List<Area> {
+  claim if succeeds {
+    are_areas_of(result, lanes, yard_spaces) and result.size > shared_area
+  }
+
   var unreserved = yard_spaces
   for index, lane in lanes {
+    invariant unreserved == yard_spaces - lanes[..index].sum(each => each.spaces)
+
     if lane.name.is_empty() {
       fail Problem { kind: :out_of_range, message: "the name of lane {index + 1} is empty" }
     }
@@ -379,9 +412,31 @@ fn areas_of(lanes: [Lane], yard_spaces: Size) -> List<Area> {
 
 // For each cargo that's in a lane, the index of that lane's area.
 fn lanes_by_cargo(lanes: [Lane], cargo_names: Names) -> Map<Text, Size> {
+  claim if succeeds {
+    every cargo: Text { is_lane_of(result.get(cargo) else shared_area, cargo, lanes) }
+  }
+
   var found = Map<Text, Size>()
   for index, lane in lanes {
-    for cargo in lane.cargoes {
+    invariant every cargo, area in found {
+      1 <= area <= index and lanes[area - 1].cargoes.has(cargo)
+    }
+
+    invariant every earlier in 0..index {
+      every cargo in lanes[earlier].cargoes { found.get(cargo) == earlier + 1 }
+    }
+
+    for done, cargo in lane.cargoes {
+      invariant every each, area in found {
+        1 <= area <= index + 1 and lanes[area - 1].cargoes.has(each)
+      }
+
+      invariant every earlier in 0..index {
+        every each in lanes[earlier].cargoes { found.get(each) == earlier + 1 }
+      }
+
+      invariant every each in lane.cargoes[..done] { found.get(each) == index + 1 }
+
       _ = cargo_names.index_of(cargo, "lane '{lane.name}'")
       if found.get(cargo) is some(other) and other != index + 1 {
         message = "cargo '{cargo}' is in two lanes, '{lanes[other - 1].name}' and '{lane.name}'"

@@ -163,25 +163,59 @@ pub spec fn is_in_yard(crossing: Crossing, minute: Int) -> Bool {
 
 pub spec fn has_passed(time: Int?, minute: Int) -> Bool { time is some(at) and at <= minute }
 
-// The yard is never over its limit, and is full whenever a truck is waiting on the road.
-pub spec fn fills_yard(scenario: Scenario, crossings: [Crossing]) -> Bool {
-  every minute in 0..=scenario.until {
-    parked = crossings.count(crossing => is_in_yard(crossing, minute))
-    parked <= scenario.yard_spaces
-      and if crossings.any(crossing => is_on_road(crossing, minute)) {
-        parked == scenario.yard_spaces
-      }
+// The crossing names the lane that lists the truck's cargo, or none if no lane does.
+pub spec fn names_lane(scenario: Scenario, truck: Truck, crossing: Crossing) -> Bool {
+  (every lane in scenario.lanes {
+    lane.cargoes.has(truck.cargo) == (crossing.lane == lane.name)
+  }) and (crossing.lane is none or any lane in scenario.lanes { crossing.lane == lane.name })
+}
+
+// In these, `owner` is the lane that some spaces are reserved for, or none for the shared ones.
+pub spec fn may_use(crossing: Crossing, owner: Text?) -> Bool {
+  owner is none or owner == crossing.lane
+}
+
+// The spaces never have more trucks than they hold, and are all taken whenever a truck that may use
+// them is waiting on the road.
+pub spec fn fills(crossings: [Crossing], owner: Text?, spaces: Int, minute: Int) -> Bool {
+  parked =
+    crossings.count(crossing => crossing.space_lane == owner and is_in_yard(crossing, minute))
+  parked <= spaces and every crossing in crossings {
+    if may_use(crossing, owner) and is_on_road(crossing, minute) { parked == spaces }
   }
 }
 
-// No truck enters before one that arrived earlier, or that arrived with it and is listed earlier.
+// That holds of each lane's spaces and of the rest, and the whole yard is never over its limit.
+pub spec fn fills_yard(scenario: Scenario, crossings: [Crossing]) -> Bool {
+  opaque
+
+  unreserved = scenario.yard_spaces - scenario.lanes.sum(lane => lane.spaces)
+  every minute in 0..=scenario.until {
+    crossings.count(crossing => is_in_yard(crossing, minute)) <= scenario.yard_spaces
+      and fills(crossings, none, unreserved, minute)
+      and every lane in scenario.lanes { fills(crossings, lane.name, lane.spaces, minute) }
+  }
+}
+
+// No truck gets a space before one that may use it and arrived earlier, or that arrived with it and
+// is listed earlier.
 pub spec fn enters_in_turn(crossings: [Crossing]) -> Bool {
+  opaque
+
   every i, ahead in crossings {
     every j, behind in crossings {
       is_ahead = ahead.arrived < behind.arrived or (ahead.arrived == behind.arrived and i < j)
-      if is_ahead and behind.entered is some(minute) { has_passed(ahead.entered, minute) }
+      if is_ahead and may_use(ahead, behind.space_lane) and behind.entered is some(minute) {
+        has_passed(ahead.entered, minute)
+      }
     }
   }
+}
+
+// A truck only takes a space that it may use, and has none if it never entered.
+pub spec fn parks_in_lane(crossing: Crossing) -> Bool {
+  may_use(crossing, crossing.space_lane)
+    and (crossing.entered is not none or crossing.space_lane is none)
 }
 
 // An officer has the approval at the end of that minute, even if it's paused overnight.

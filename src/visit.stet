@@ -31,6 +31,7 @@ pub type Visit {
   claim names_only_steps(@events, @dossier.trip)
   claim if @dossier.departed is some(moment) { moment == @clock and @dossier.entered is not none }
   claim if @dossier.entered is some(moment) { @dossier.trip.arrives <= moment <= @clock }
+  claim @area == shared_area or (@area == @dossier.trip.lane and @dossier.entered is not none)
 
 pub spec fn names_only_steps(events: [Event], trip: Trip) -> Bool {
   every event in events {
@@ -274,8 +275,10 @@ pub fn Visit.start(edit self, step: Size, work: Work, now: Int) {
 
 pub fn Visit.enter_yard(edit self, area: Size, replaced: Size?, now: Int) {
   proved require @dossier.entered is none and @dossier.trip.arrives <= now and @is_current(now)
+  proved require area == shared_area or area == @dossier.trip.lane
   claim @clock == now and @events == old @events and identical(@dossier.trip, old @dossier.trip)
   claim @dossier.entered == now
+    and @area == area
     and @dossier.departed is none
     and @dossier.progress == old @dossier.progress
 

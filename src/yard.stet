@@ -13,9 +13,13 @@ pub type Yard {
   unsettled: List<Size> = [],
   queue_length: Timeline<Int> = Timeline.new(0),
 } where areas.size > shared_area
+  // Each area's queue has just the trucks on the road that may use it.
+  claim are_queues_in_step(@areas, @lanes)
+  claim every area in 1..@areas.size { @areas[area].is_settled() or @unsettled.has(area) }
+  claim not @unsettled.has(shared_area)
 
 // `replaces` is the last truck to have parked in the space, if any has.
-pub data Admission { truck: Size, area: Size, replaces: Size? }
+pub data Admission { truck: Size, arrived: Int, area: Size, replaces: Size? }
 
 pub spec fn may_use(lane: Int, area: Int) -> Bool { area == shared_area or area == lane }
 
@@ -24,9 +28,47 @@ pub spec fn Yard.is_waiting(self, arrived: Int, truck: Size) -> Bool {
   @areas[shared_area].queue.has(arrived, truck)
 }
 
+spec fn are_queues_in_step(areas: [Parking], lanes: [Size]) -> Bool {
+  every area, parking in areas {
+    every arrived: Int, truck: Size {
+      parking.queue.has(arrived, truck)
+        == (areas[shared_area].queue.has(arrived, truck)
+          and truck < lanes.size
+          and may_use(lanes[truck], area))
+    }
+  }
+}
+
 // Nobody is waiting for a space that's free.
 pub spec fn Yard.is_settled(self) -> Bool {
-  every parking in @areas { parking.next() is none }
+  opaque
+
+  every area, parking in @areas {
+    every arrived: Int, truck: Size {
+      if @is_waiting(arrived, truck) and truck < @lanes.size and may_use(@lanes[truck], area) {
+        parking.parked() == parking.spaces
+      }
+    }
+  }
+}
+
+// One area has `change` more trucks parked in it than it had before, and the rest have as many.
+pub spec fn Yard.has_gained(self, before: Yard, changed: Int, change: Int) -> Bool {
+  @has_layout_of(before) and every area, parking in @areas {
+    parking.parked() == before.areas[area].parked() + if area == changed { change } else { 0 }
+  }
+}
+
+// No truck that may use the area is ahead of this one on the road.
+pub spec fn Yard.is_first_for(self, area: Int, arrived: Int, truck: Size) -> Bool {
+  truck < @lanes.size
+    and may_use(@lanes[truck], area)
+    and @is_waiting(arrived, truck)
+    and every minute: Int, other: Size {
+      if @is_waiting(minute, other) and other < @lanes.size and may_use(@lanes[other], area) {
+        arrived < minute or (arrived == minute and truck <= other)
+      }
+    }
 }
 
 pub spec fn Yard.has_layout_of(self, other: Yard) -> Bool {
@@ -36,10 +78,23 @@ pub spec fn Yard.has_layout_of(self, other: Yard) -> Bool {
 }
 
 pub fn Yard.new(spaces: [Size], take lanes: List<Size>) -> Yard {
+  claim result.is_settled() and result.lanes == lanes and result.areas.size == spaces.size
+  claim every area, parking in result.areas {
+    parking.spaces == spaces[area] and parking.parked() == 0
+  }
+
+  claim every arrived: Int, truck: Size { not result.is_waiting(arrived, truck) }
+
   Yard { areas: spaces.map(Parking.new), lanes }
 }
 
 pub fn Yard.arrive(edit self, truck: Size, now: Int) {
+  claim @has_gained(old self, shared_area, 0)
+  claim every arrived: Int, other: Size {
+    @is_waiting(arrived, other)
+      == ((old self).is_waiting(arrived, other) or (arrived == now and other == truck))
+  }
+
   @areas[shared_area].queue.add(now, truck)
   lane = @lanes[truck]
   if lane != shared_area {
@@ -55,6 +110,23 @@ pub fn Yard.arrive(edit self, truck: Size, now: Int) {
 // Reserved spaces are filled before shared ones. Each truck still gets the space that it would if
 // they went in strictly by turn, since only a lane's own trucks compete for its spaces.
 pub fn Yard.admit(edit self, now: Int) -> Admission? {
+  claim if result is none {
+    @is_settled() and @has_gained(old self, shared_area, 0) and every arrived: Int, truck: Size {
+      @is_waiting(arrived, truck) == (old self).is_waiting(arrived, truck)
+    }
+  }
+
+  claim if result is some(admission) {
+    @has_gained(old self, admission.area, 1)
+      and admission.area < @areas.size
+      and (old self).is_first_for(admission.area, admission.arrived, admission.truck)
+      and every arrived: Int, truck: Size {
+        @is_waiting(arrived, truck)
+          == ((old self).is_waiting(arrived, truck)
+            and (arrived != admission.arrived or truck != admission.truck))
+      }
+  }
+
   area = @area_to_fill()
   (arrived, truck) = try @areas[area].next()
   replaces = @areas[area].occupy()
@@ -62,12 +134,21 @@ pub fn Yard.admit(edit self, now: Int) -> Admission? {
   lane = @lanes[truck]
   if lane != shared_area { @areas[lane].queue.remove(arrived, truck) }
   @queue_length.set(now, @areas[shared_area].queue.size())
-  Admission { truck, area, replaces }
+  Admission { truck, arrived, area, replaces }
 }
 
 // A lane that has both a free space and a truck waiting, or else the shared area.
 fn Yard.area_to_fill(edit self) -> Size {
+  claim identical(@areas, old @areas) and @lanes == old @lanes
+  claim if result == shared_area {
+    every area in 1..@areas.size { @areas[area].is_settled() }
+  } else {
+    result < @areas.size and not @areas[result].is_settled()
+  }
+
   while @unsettled.last() is some(lane) {
+    invariant every area in 1..@areas.size { @areas[area].is_settled() or @unsettled.has(area) }
+
     if @areas[lane].next() is not none { return lane }
     _ = @unsettled.pop()
   }
@@ -76,6 +157,11 @@ fn Yard.area_to_fill(edit self) -> Size {
 }
 
 pub fn Yard.vacate(edit self, area: Size, last_parked: Size?) {
+  claim @has_gained(old self, area, -1)
+  claim every arrived: Int, truck: Size {
+    @is_waiting(arrived, truck) == (old self).is_waiting(arrived, truck)
+  }
+
   @areas[area].vacate(last_parked)
   if area != shared_area { @unsettled.push(area) }
 }

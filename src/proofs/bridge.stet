@@ -10,7 +10,6 @@ import /src/rules
 import /src/scenario { Approval, Scenario, Truck }
 import /src/visit { Visit }
 import ./story
-import ./traffic { is_fair, parked, passages, was_filled }
 import ./workload { all_logged, is_staffed, logged, logged_among }
 
 pub spec fn has_distinct_names(scenario: Scenario) -> Bool {
@@ -147,22 +146,6 @@ pub proof fn corrections_are_kept(
       and rules.has_no_stale_permit(scenario, truck, crossing, step.name)
   } by {
     step_is_corrected(crossing, visit, truck, scenario, index)
-  }
-}
-
-pub proof fn yard_is_kept(crossings: [Crossing], visits: [Visit], scenario: Scenario) {
-  require crossings.size == visits.size,
-    every index, visit in visits { reports(crossings[index], visit) }
-  require is_fair(passages(visits))
-  require every minute in 0..=scenario.until {
-    was_filled(passages(visits), 0, scenario.yard_spaces, minute)
-  }
-
-  claim rules.fills_yard(scenario, crossings) and rules.enters_in_turn(crossings)
-
-  prove every minute in 0..=scenario.until {
-    crossings.count(crossing => rules.is_in_yard(crossing, minute))
-      == parked(passages(visits), 0, minute)
   }
 }
 

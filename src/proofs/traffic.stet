@@ -89,7 +89,11 @@ pub spec fn is_fair(trucks: [Passage]) -> Bool {
 }
 
 pub spec fn is_in_order(trucks: [Passage], yard: Yard, agenda: Agenda, now: Int) -> Bool {
-  is_counted(trucks, yard, now) and is_queued(trucks, yard, agenda, now) and is_fair(trucks)
+  yard.lanes.size == trucks.size
+    and (every index, truck in trucks { yard.lanes[index] == truck.lane })
+    and is_counted(trucks, yard, now)
+    and is_queued(trucks, yard, agenda, now)
+    and is_fair(trucks)
 }
 
 // Time passes, with nothing on the agenda before `later`.
@@ -100,6 +104,22 @@ pub proof fn order_lasts(trucks: [Passage], yard: Yard, agenda: Agenda, now: Int
   }
 
   claim is_in_order(trucks, yard, agenda, later)
+
+  prove every area, parking in yard.areas {
+    every index, truck in trucks {
+      if may_use(truck.lane, area) and truck.entered is none and truck.arrives < later {
+        parking.parked() == parking.spaces
+      }
+    }
+  } by {
+    prove if truck.entered is none and truck.arrives < later {
+      yard.is_waiting(truck.arrives, index)
+    }
+  }
+
+  prove every area in 0..yard.areas.size {
+    every minute in now..=later { parked(trucks, area, minute) == parked(trucks, area, now) }
+  }
 }
 
 // One truck enters or leaves in this minute, which changes no earlier one.
@@ -111,7 +131,7 @@ pub proof fn counts_move(
   index: Int,
   moved: Passage,
 ) {
-  require is_counted(trucks, before, now), 0 <= index < trucks.size, after.has_layout_of(before)
+  require is_counted(trucks, before, now), 0 <= index < trucks.size
 
   spec truck = trucks[index]
 
@@ -122,11 +142,7 @@ pub proof fn counts_move(
     moved.entered == truck.entered and moved.departed == now and moved.area == truck.area
   }
 
-  spec change = if truck.entered is none { 1 } else { -1 }
-
-  require every area, parking in after.areas {
-    parking.parked() == before.areas[area].parked() + if area == moved.area { change } else { 0 }
-  }
+  require after.has_gained(before, moved.area, if truck.entered is none { 1 } else { -1 })
 
   claim is_counted(trucks.with_item_at(index, moved), after, now)
 }
