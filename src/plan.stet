@@ -418,14 +418,6 @@ fn lanes_by_cargo(lanes: [Lane], cargo_names: Names) -> Map<Text, Size> {
 
   var found = Map<Text, Size>()
   for index, lane in lanes {
-    invariant every cargo, area in found {
-      1 <= area <= index and lanes[area - 1].cargoes.has(cargo)
-    }
-
-    invariant every earlier in 0..index {
-      every cargo in lanes[earlier].cargoes { found.get(cargo) == earlier + 1 }
-    }
-
     for done, cargo in lane.cargoes {
       invariant every each, area in found {
         1 <= area <= index + 1 and lanes[area - 1].cargoes.has(each)

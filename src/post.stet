@@ -207,9 +207,6 @@ fn Post.grant_and_expire(edit self, truck: Size) {
       if visit.dossier.permit(index, @now)?.expires is some(expiry) { @agenda.add(expiry, truck) }
     }
   }
-
-  prove passages(@visits) == passages(old @visits)
-  proof stays_queued(passages(@visits), @yard, old @agenda, @agenda, @now)
 }
 
 // Lets the next truck into the yard, if there's one waiting and a space for it.

@@ -78,15 +78,6 @@ spec fn parked_below(trucks: [Passage], area: Int, minute: Int) -> Int {
   trucks.count(truck => 0 <= truck.area < area and is_parked(truck, minute))
 }
 
-proof fn one_more_area(trucks: [Passage], area: Int, minute: Int) {
-  require area >= 0
-  claim parked_below(trucks, area + 1, minute)
-    == parked_below(trucks, area, minute) + parked(trucks, area, minute)
-  decreases trucks.size
-
-  if trucks.size > 0 { one_more_area(trucks[..trucks.size - 1], area, minute) }
-}
-
 proof fn areas_add_up(trucks: [Passage], areas: [Area], minute: Int) {
   require every index, area in areas { parked(trucks, index, minute) <= area.spaces }
   claim parked_below(trucks, areas.size, minute) <= areas.sum(area => area.spaces)
@@ -94,7 +85,6 @@ proof fn areas_add_up(trucks: [Passage], areas: [Area], minute: Int) {
 
   if areas.size == 0 { return }
   areas_add_up(trucks, areas[..areas.size - 1], minute)
-  one_more_area(trucks, areas.size - 1, minute)
 }
 
 pub proof fn yard_is_kept(
@@ -113,7 +103,6 @@ pub proof fn yard_is_kept(
   claim rules.fills_yard(scenario, crossings) and rules.enters_in_turn(crossings)
 
   spec trucks = passages(visits)
-  prove are_told_apart(areas)
   prove are_shown(crossings, trucks, areas)
   prove every minute in 0..=scenario.until {
     every index, area in areas { rules.fills(crossings, area.lane, area.spaces, minute) }
@@ -125,7 +114,5 @@ pub proof fn yard_is_kept(
     crossings.count(crossing => rules.is_in_yard(crossing, minute)) <= scenario.yard_spaces
   } by {
     areas_add_up(trucks, areas, minute)
-    prove crossings.count(crossing => rules.is_in_yard(crossing, minute))
-      == parked_below(trucks, areas.size, minute)
   }
 }

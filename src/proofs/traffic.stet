@@ -105,18 +105,6 @@ pub proof fn order_lasts(trucks: [Passage], yard: Yard, agenda: Agenda, now: Int
 
   claim is_in_order(trucks, yard, agenda, later)
 
-  prove every area, parking in yard.areas {
-    every index, truck in trucks {
-      if may_use(truck.lane, area) and truck.entered is none and truck.arrives < later {
-        parking.parked() == parking.spaces
-      }
-    }
-  } by {
-    prove if truck.entered is none and truck.arrives < later {
-      yard.is_waiting(truck.arrives, index)
-    }
-  }
-
   prove every area in 0..yard.areas.size {
     every minute in now..=later { parked(trucks, area, minute) == parked(trucks, area, now) }
   }

@@ -88,7 +88,5 @@ proof fn logs_corrections(
     story = story_of(earlier, step.name)
     event = Event { at: now, approval: step.name, kind: :reopened }
     heeds_corrections(story, before.progress[index], trip, index, clock, event)
-
-    in_hours_event(story, before.progress[index], Progress { round: :rework }, step, event, clock)
   }
 }
