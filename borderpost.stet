@@ -104,6 +104,17 @@ export fn run(scenario: Scenario) -> Report fails Problem {
     bridge.corrections_are_kept(crossings[index], post.visits[index], truck, scenario)
   }
 
+  // The prover can find this by itself, but only after a long search.
+  prove every index, truck in scenario.trucks {
+    rules.has_known_cargo(scenario, truck) and every approval in scenario.approvals {
+      if rules.is_required(scenario, truck, approval) {
+        rules.left_with(crossings[index], approval)
+      }
+    }
+  } by {
+    bridge.leaves_with_permits(crossings[index], post.visits[index], truck, scenario)
+  }
+
   proof lanes_are_kept(crossings, post.visits, plan.areas, scenario)
   proof yard_is_kept(crossings, post.visits, plan.areas, scenario)
   proof post.stays_staffed(scenario.until + 1)

@@ -239,6 +239,9 @@ pub fn Plan.of(scenario: Scenario) -> Plan fails Problem {
     }
   })
 
+  // These two steps keep the search for the claims short.
+  prove every index, trip in trips { is_trip_of(trip, scenario.trucks[index], scenario) }
+  prove every trip in trips { trip.is_in_time() }
   Plan { areas, offices, trips, until: scenario.until }
 }
 
@@ -406,8 +409,8 @@ fn areas_of(lanes: [Lane], yard_spaces: Size) -> List<Area> {
   }
 
   _ = Names.of("lane", lanes.map(lane => lane.name))
-  var areas: List<Area> = [Area { lane: none, spaces: unreserved }]
-  areas + lanes.map(lane => Area { lane: lane.name, spaces: lane.spaces })
+  shared: List<Area> = [Area { lane: none, spaces: unreserved }]
+  shared + lanes.map(lane => Area { lane: lane.name, spaces: lane.spaces })
 }
 
 // For each cargo that's in a lane, the index of that lane's area.

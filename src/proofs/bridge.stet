@@ -261,6 +261,18 @@ pub proof fn staff_is_kept(
   }
 }
 
+pub proof fn leaves_with_permits(
+  crossing: Crossing,
+  visit: Visit,
+  truck: Truck,
+  scenario: Scenario,
+) {
+  require is_crossing_of(crossing, visit, truck, scenario)
+  claim rules.has_known_cargo(scenario, truck) and every approval in scenario.approvals {
+    if rules.is_required(scenario, truck, approval) { rules.left_with(crossing, approval) }
+  }
+}
+
 pub proof fn hours_are_kept(crossing: Crossing, visit: Visit, truck: Truck, scenario: Scenario) {
   require is_crossing_of(crossing, visit, truck, scenario)
   claim rules.works_in_hours(scenario, crossing)
