@@ -1,9 +1,10 @@
 # Trucks and Their Papers
 
 `borderpost` is a library, written in Stet and called from Go, that simulates a border post shared by
-two countries. You give it office hours, approvals, cargoes, trucks and yard space. It returns each
-truck's crossing time, the chain of waits and work that determined its departure, the permits that
-expired while other offices were deciding, and the periods when the yard was blocked.
+two countries. You give it office hours, approvals, cargoes, trucks, yard space and any lanes. It
+returns each truck's crossing time, the chain of waits and work that determined its departure, the
+permits that expired while other offices were deciding, the periods when the yard was blocked, and how
+long each lane's spaces stood idle.
 
 ## Try it
 
@@ -29,17 +30,32 @@ Maize 1: arrived Mon 08:30, left Wed 08:20 after 47h50
   ! plant permit expired Tue 13:10, while waiting for aflatoxin test
 ```
 
+To try a green lane, add this to the sample:
+
+```json
+"lanes": [{"name": "green", "cargoes": ["fuel"], "spaces": 1, "isPriority": true}]
+```
+
+A truck that takes one of its spaces then has `, in green's space` at the end of its first line. After
+the blockages, the planner prints a line for each lane, and one for the trucks in none:
+
+```text
+Lane green: trucks 1, mean stay 0h00, longest 0h00, idle 48h35
+No lane: trucks 3, mean stay 47h58, longest 48h35
+```
+
 ## The planner's files
 
 A file is one JSON object, like [the sample](hosts/go/cmd/planner/sample.json).
 
 | Entry | Required keys | Optional keys |
 |-|-|-|
-| The scenario | `yardSpaces`, `until`, `offices`, `approvals`, `cargoes`, `trucks` | |
+| The scenario | `yardSpaces`, `until`, `offices`, `approvals`, `cargoes`, `trucks` | `lanes` |
 | An office | `name`, `officers`, `hours` | |
 | A shift, in `hours` | `opens`, `closes` | |
 | An approval | `name`, `office`, `minutes` | `isInspection`, `documents`, `reliesOn`, `validFor`, `renewalMinutes` |
 | A cargo | `name`, `approvals` | |
+| A lane | `name`, `cargoes`, `spaces` | `isPriority` |
 | A truck | `name`, `cargo`, `arrives` | `lodged`, `corrections` |
 | A lodged document or a correction | `document`, `at` | |
 
@@ -109,6 +125,12 @@ by calling `RunWithin`. The planner sets no cap, so give its files a realistic `
 - **Time** is in whole minutes, and office hours repeat every week. Nothing is random.
 - **Trucks** wait on the road for a yard space, in order of arrival, and leave as soon as all their
   approvals are valid. That may never happen, so a run stops at `Until`.
+- **A lane** has the trucks that carry its cargoes. Its spaces come out of the yard's total, and the
+  rest are shared. A truck takes one of its lane's if it can, and passes others only to do that. The
+  lane's idle time adds up the minutes that each of its spaces stood empty while any truck was on the
+  road.
+- **Priority** puts all work on a lane's trucks ahead of ordinary work, but interrupts none. It counts
+  for nothing on the road.
 - **Documents** can be lodged ahead of their truck or behind it. The driver hands in the rest on
   entering the yard.
 - **An approval** joins its office's queue when its documents are in and the approvals that it relies
@@ -138,10 +160,14 @@ These are proved of every report that the Stet library returns. The claims are o
   link begins where the last one ended, and they add up to the whole stay. A link about an approval
   says "office closed" in just the minutes that the office it names was closed. That it names the
   right approval and office, and any other cause that a chain gives, is only tested.
-- **The yard.** At the end of each minute, it has no more trucks than spaces, and it's full if any
-  truck is on the road. No truck enters in an earlier minute than one that was ahead of it, or
-  leaves without entering. That a truck needs a free space even to drive straight through is only
-  tested, and so is the list of blockages.
+- **Lanes.** A crossing gives the lane that lists its truck's cargo, if any does. A truck that took a
+  reserved space took one of that lane's. That it does so whenever one is free is only tested, and so
+  are the idle times.
+- **The yard.** At the end of each minute, it has no more trucks than spaces, and the same goes for
+  each lane's spaces and for the shared ones. If a truck is on the road then, every space that it may
+  use is taken. No truck enters in an earlier minute than one that was ahead of it, unless it takes a
+  space that the other may not use, and none leaves without entering. That a truck needs a free space
+  even to drive straight through is only tested, and so is the list of blockages.
 - **Offices.** Going by the events, no office has more approvals in hand at the end of a minute than
   it has officers. Work starts only while its office is open, and an inspection only if the office
   stays open for long enough. If work is granted, that's just as the office has been open for the
@@ -154,12 +180,12 @@ one would come back as `ErrStopped`: that each link lasts at least a minute, tha
 approvals loses, adds or repeats none and puts each after those it relies on, that work taken from a queue
 was waiting there, and every index and sum.
 
-The rest is only tested, including the order of service, joint inspections, the reporting and
-renewal of expired permits, and all the Go code. Besides worked examples, over 3,400 invented
+The rest is only tested, including priority and the order of service, joint inspections, the reporting
+and renewal of expired permits, and all the Go code. Besides worked examples, over 4,900 invented
 scenarios are compared with a separate [minute-by-minute model](tests/model.tests). That covers each
-event and missed correction, and in each minute of each chain, both what was happening and
-[which thing it should follow](tests/model_chain.tests). Of those scenarios, 900 are set around the
-end of a week, and 60 last for three weeks.
+event, missed correction and idle time, and in each minute of each chain, both what was happening and
+[which thing it should follow](tests/model_chain.tests). Of those scenarios, 1,500 have lanes, 900 are
+set around the end of a week, and 60 last for three weeks.
 
 The rules for the planner's files are only tested too. In [100 drawn files](hosts/go/cmd/planner/drawn_test.go),
 each key in turn is left out, made `null` and repeated. Whatever is accepted is compared with what Go's
