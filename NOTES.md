@@ -1,9 +1,7 @@
 # Notes
 
 ## Open questions
-- **What should a run give if a lane's idle time doesn't fit in 64 bits?** That takes over nine
-  billion reserved spaces. Taken as a refusal that names the lane, and only when the true figure is
-  too large, so that no wrong one is ever reported.
+None.
 
 ## Rules that must always hold
 1. A truck leaves only when every approval required for its cargo is valid at that moment.
@@ -14,13 +12,15 @@
    trucks, and no space holds two at once. A space that a waiting truck may use never goes to a
    truck behind it.
 6. No office works while it's closed, or on more approvals than it has officers.
-7. Nobody waits for nothing: a cleared truck leaves, a space that a waiting truck may use never
-   stands empty, and a free officer takes work that can start, including the renewal of whatever
-   has expired.
+7. Nobody waits for nothing: a cleared truck leaves if the gate is open, a space that a waiting truck
+   may use never stands empty, and a free officer takes work that can start, including the renewal
+   of whatever has expired.
 8. The planner never makes up a required value, and never drops one that the file gives.
 9. A file that keeps README.md's rules gives the report that a Go caller gets for the same values.
 10. No officer starts ordinary work while they could start priority work.
 11. A scenario without lanes gives the same answers as it did before there were any.
+12. No truck leaves while the gate is shut.
+13. A scenario without gate hours gives the same answers as it did before there were any.
 
 ## Other rules
 - Within a minute, corrections come first, then grants and expiries, departures, entries to the
@@ -59,10 +59,17 @@
   very space until it leaves, even if one of its lane's comes free.
 - After a minute's departures, the first truck on the road that may use a free space enters, and so
   on until none can. Priority counts for nothing on the road.
-- A truck that's already cleared still needs a yard space, and passes through in no time.
+- A truck that's already cleared still needs a yard space. It passes through in no time if the gate
+  is open, and otherwise stays in that space until the minute that the gate opens.
+- The gate is open in a shift's opening minute, and shut in its closing minute. Any number of trucks
+  can leave in one minute, and every lane uses the same gate.
+- While a truck waits for the gate, its permits can still expire and corrections still reach it, even
+  in the minute that the gate opens. It then leaves once it's cleared again and the gate is open.
+- A truck whose permits are never all valid while the gate is open isn't refused or given up on.
 - "Yard full" means that every space the truck may use is taken. A blockage is any period with trucks
   on the road, even while reserved spaces stand empty.
-- A lane's idle time adds up the minutes that each of its spaces stood empty during a blockage.
+- A lane's idle time adds up the minutes that each of its spaces stood empty during a blockage. If
+  that doesn't fit in 64 bits, the run is refused, naming the lane.
 - The planner's line for a lane counts the lane's trucks, whichever space they took, if any. Stays
   include unfinished ones, means round down, and no trucks gives 0h00.
 - A cargo has to list every approval that its approvals rely on. One that's listed twice counts once.
@@ -72,6 +79,7 @@
 - A scenario is also refused if a lane's name is empty or another lane's, a lane lists an unknown
   cargo or has negative spaces, a cargo is in two lanes, more spaces are reserved than the yard has,
   or some truck could use no space at all. A cargo that's listed twice in one lane counts once.
+- A gate shift is refused as an office's is, naming the gate. A planner's file calls it "gate shift 2".
 - An inspection's renewal has to fit an opening too, unless its permit never expires.
 - Times go up to a billion minutes, so that sums of them can't overflow. Work and permits last at
   least a minute. A yard has at least one space, and an office at least one officer.
@@ -79,6 +87,8 @@
   to the yard, then to a document, and then to an approval. Among those it goes to the one that's
   listed first, by the approval that's waiting for them or else by the cargo. For a truck that never
   left, all that wasn't settled by the end of the run ties.
+- A chain says "gate closed" in just the minutes when the truck is in the yard and cleared. While
+  anything else is outstanding, it follows that, even if the gate is shut too.
 - A chain's wait for the yard can end while the truck is still on the road, if an approval that was
   settled later expires or is reopened then.
 - In a planner's file, a key whose value is `null` still counts toward giving that key twice, and an
