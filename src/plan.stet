@@ -2,6 +2,7 @@
 
 import graph
 import ./calendar { Calendar, Shift, week }
+import ./gate { Gate }
 import ./report { Round }
 import ./scenario { Approval, Cargo, Filing, Lane, Office, Problem, Scenario, Truck }
 
@@ -13,6 +14,7 @@ pub const shared_area = 0
 
 pub data Plan {
   areas: List<Area>,  // The shared one, and then one for each of the scenario's lanes.
+  gate: Gate,
   offices: List<Staffing>,
   trips: List<Trip>,  // In the order of the scenario's trucks.
   until: Int,
@@ -206,6 +208,7 @@ pub fn Plan.of(scenario: Scenario) -> Plan fails Problem {
 
   check_minutes(scenario.until, 0, "the end of the run")
   yard_spaces = checked_count(scenario.yard_spaces, "the number of yard spaces")
+  check_shifts(scenario.gate_hours, "the gate")
 
   offices = scenario.offices.map(staffing_of)
   office_names = Names.of("office", offices.map(office => office.name))
@@ -242,7 +245,7 @@ pub fn Plan.of(scenario: Scenario) -> Plan fails Problem {
   // These two steps keep the search for the claims short.
   prove every index, trip in trips { is_trip_of(trip, scenario.trucks[index], scenario) }
   prove every trip in trips { trip.is_in_time() }
-  Plan { areas, offices, trips, until: scenario.until }
+  Plan { areas, gate: Gate.of(scenario.gate_hours), offices, trips, until: scenario.until }
 }
 
 fn staffing_of(office: Office) -> Staffing {
@@ -250,10 +253,7 @@ fn staffing_of(office: Office) -> Staffing {
 
   owner = "office '{office.name}'"
   officers = checked_count(office.officers, "the number of officers in {owner}")
-  for shift in office.hours {
-    check_range(shift.opens, 0, week - 1, "an opening time of {owner}")
-    check_range(shift.closes, shift.opens + 1, shift.opens + week, "a closing time of {owner}")
-  }
+  check_shifts(office.hours, owner)
 
   calendar = Calendar.of(office.hours)
     else fail Problem { kind: :never_grantable, message: "{owner} never opens" }
@@ -498,6 +498,13 @@ fn Names.index_of(self, name: Str, owner: Str) -> Size {
 
   @indexes.get(name)
     else fail Problem { kind: :unknown_name, message: "{owner} names an unknown {@noun}, '{name}'" }
+}
+
+fn check_shifts(shifts: [Shift], owner: Str) {
+  for shift in shifts {
+    check_range(shift.opens, 0, week - 1, "an opening time of {owner}")
+    check_range(shift.closes, shift.opens + 1, shift.opens + week, "a closing time of {owner}")
+  }
 }
 
 fn check_minutes(minutes: Int, least: Int, what: Str) {

@@ -132,3 +132,22 @@ test "an inspection's renewal has to fit an opening only if the permit can expir
 
   expect answer.starts_with(expected)
 }
+
+test "the gate keeps its shifts each week, and is always open if it has none" {
+  minutes = [359, 360, 1079, 1080, week + 360]
+  var scenario = sample()
+  expect minutes.all(minute => Plan.of(scenario).gate.is_open(minute))
+  scenario.gate_hours = [Shift { opens: 360, closes: 1080 }]
+  expect minutes.filter(minute => Plan.of(scenario).gate.is_open(minute)) == [360, 1079, week + 360]
+}
+
+test "a gate shift is refused as an office's is, naming the gate" {
+  expect refusal((edit s) => { s.gate_hours = [Shift { opens: 600, closes: 600 }] })
+    == "out_of_range: a closing time of the gate is 600, and has to be at least 601"
+
+  opens = each(Int.min_value(), -1, 0, 600, week - 1, week, Int.max_value())
+  closes = each(Int.min_value(), 0, 601, week, week + 600, week + 601, Int.max_value())
+  shifts: List<Shift> = [Shift { opens: 0, closes: 60 }, Shift { opens, closes }]
+  expect refusal((edit s) => { s.gate_hours = shifts })
+    == refusal((edit s) => { s.offices[0].hours = shifts }).replace("office 'customs'", "the gate")
+}

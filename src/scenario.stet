@@ -12,6 +12,7 @@ pub data Scenario {
   // The last minute to simulate. A run needs one, since permits can take turns to expire forever.
   until: Int,
   lanes: List<Lane> = [],
+  gate_hours: List<Shift> = [],  // When trucks can leave. With no shifts, they always can.
 }
 
 // One agency of one country. Each officer works on one approval at a time.

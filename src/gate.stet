@@ -1,0 +1,16 @@
+// The yard's way out, which keeps hours as an office does.
+
+import ./calendar { Calendar, Shift }
+
+pub type Gate { calendar: Calendar? }  // It has none if it was given no shifts.
+
+// With no shifts, the gate is always open.
+pub fn Gate.of(shifts: [Shift]) -> Gate {
+  if shifts.is_empty() { return Gate { calendar: none } }
+  calendar = Calendar.of(shifts) else panic("a shift lasts at least a minute")
+  Gate { calendar }
+}
+
+pub fn Gate.is_open(self, minute: Int) -> Bool {
+  if @calendar is some(calendar) { calendar.is_open(minute) } else { true }
+}
