@@ -3,7 +3,8 @@
 // It walks back from the end of the stay, following one thing at a time. It begins with whatever
 // was settled last. On reaching a time when that approval couldn't start, it turns to what that was
 // waiting for. On reaching a time when the approval was still valid, before an expiry or a
-// correction, it turns to whatever was keeping the truck there instead.
+// correction, it turns to whatever was keeping the truck there instead. It turns to the gate only
+// if nothing else was.
 
 import ./desk { Desk }
 import ./dossier { Work }
@@ -14,14 +15,14 @@ import ./rules { agrees_with, covers }
 import ./visit { Visit }
 
 // Something that a truck can be waiting for.
-type Need = yard | document(Text) | approval(Size)
+type Need = yard | document(Text) | approval(Size) | gate
 
 // A need that wasn't met at some minute. `met` is when it next was, if that's within the stay.
 data Unmet { need: Need, met: Int? }
 
 // A link about an approval agrees with the hours of the desk that it names.
 pub spec fn follows_hours(link: Link, desks: [Desk]) -> Bool {
-  link.kind is :yard_full | :document_late or any desk in desks {
+  link.kind is :yard_full | :document_late | :gate_closed or any desk in desks {
     desk.office.name == link.office and agrees_with(link, desk.office.calendar.hours)
   }
 }
@@ -45,7 +46,7 @@ pub fn chain_of(post: Post, visit: Visit, end: Int) -> List<Link> {
     link = link_ending_at(post, visit, need, cursor)
     cursor = max(link.from, arrival)  // What happened before the truck came is no part of its stay.
     links.push(Link { ..link, from: cursor })
-    followed = need
+    followed = if need is :gate { none } else { need }  // Before that, something else kept it.
   }
 
   links.reversed()
@@ -69,7 +70,7 @@ fn cause_at(visit: Visit, minute: Int, start: Need, end: Int) -> Need {
 fn holdup(visit: Visit, minute: Int) -> Need {
   var unmet: List<Unmet?> = [unmet_yard(visit, minute)]
   for step in 0..visit.histories.size { unmet.push(unmet_approval(visit, step, minute)) }
-  last_to_be_met(unmet)
+  if unmet.all(each => each is none) { :gate } else { last_to_be_met(unmet) }
 }
 
 // What kept an approval from starting in that minute.
@@ -117,7 +118,16 @@ fn link_ending_at(post: Post, visit: Visit, need: Need, to: Int) -> Link {
     }
     :document(subject) => Link { kind: :document_late, from, to, subject }
     :approval(step) => approval_link(post, visit, step, to)
+    :gate => gate_link(post, visit, to)
   }
+}
+
+// It goes back for as long as the gate had been shut, and the truck had been ready to leave.
+fn gate_link(post: Post, visit: Visit, to: Int) -> Link {
+  entered = visit.dossier.entered else panic("a truck that waits for the gate is in the yard")
+  var from = max(post.gate.last_closing(to - 1), entered)
+  for history in visit.histories { from = max(from, history.validity.span_at(to - 1).from) }
+  Link { kind: :gate_closed, from, to, subject: "" }
 }
 
 fn approval_link(post: Post, visit: Visit, index: Size, to: Int) -> Link {

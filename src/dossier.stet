@@ -172,6 +172,20 @@ fn dependents(procedure: Procedure, document: Str) -> List<Bool> {
   flags
 }
 
+// Whether the truck is in the yard, with all its approvals valid.
+pub fn Dossier.is_cleared(self, now: Int) -> Bool {
+  claim result
+    == (@entered is not none
+      and every index, step in @steps() { is_valid(step, @progress[index].stage, now) })
+
+  if @entered is none { return false }
+  for index in 0..@progress.size {
+    if @permit(index, now) is none { return false }
+  }
+
+  true
+}
+
 // Lets the truck out of the yard if it's cleared, and returns whether it did.
 pub fn Dossier.depart_if_cleared(edit self, now: Int) -> Bool {
   require @departed is none
@@ -180,11 +194,7 @@ pub fn Dossier.depart_if_cleared(edit self, now: Int) -> Bool {
       and every index, step in @steps() { is_valid(step, @progress[index].stage, now) })
   claim @departed == if result { some(now) } else { none }
 
-  if @entered is none { return false }
-  for index in 0..@progress.size {
-    if @permit(index, now) is none { return false }
-  }
-
+  if not @is_cleared(now) { return false }
   @departed = now
   true
 }

@@ -5,6 +5,7 @@ part proofs/post
 import ./agenda { Agenda }
 import ./desk { Desk }
 import ./dossier { Work }
+import ./gate { Gate }
 import ./plan { Plan, Step, Trip }
 import ./proofs/story { fits_hours }
 import ./proofs/traffic {
@@ -20,6 +21,7 @@ pub type Post {
   pub readonly desks: List<Desk>,    // For each of the plan's offices.
   pub readonly visits: List<Visit>,  // For each of the plan's trips.
   pub readonly yard: Yard,
+  pub readonly gate: Gate,
   // When to look at which truck. An entry that's no longer needed is harmless, so none is
   // withdrawn.
   agenda: Agenda,
@@ -48,6 +50,7 @@ pub fn Post.after(plan: Plan) -> Post {
     desks: plan.offices.map(office => Desk.new(office)),
     visits: plan.trips.map(Visit.new),
     yard: Yard.new(plan.areas.map(area => area.spaces), plan.trips.map(trip => trip.lane)),
+    gate: plan.gate,
     agenda: agenda_of(plan.trips),
   }
 
@@ -224,9 +227,16 @@ fn Post.admit(edit self) -> Size? {
   admission.truck
 }
 
+// If the gate is shut, a cleared truck is looked at again when it opens. It may have lost a permit
+// by then.
 fn Post.depart_if_cleared(edit self, truck: Size) {
   proved require @is_at(truck)
   claim @continues(old self) and @is_at(truck)
+
+  if not @gate.is_open(@now) {
+    if @visits[truck].dossier.is_cleared(@now) { @agenda.add(@gate.next_opening(@now), truck) }
+    return
+  }
 
   spec (trucks, yard) = (passages(@visits), @yard)
   edit visit = @visits[truck]

@@ -47,6 +47,7 @@ pub type LinkKind =
   | inspection
   | joint_inspection
   | abandoned_work  // A correction cut this work short.
+  | gate_closed     // Nothing else kept the truck. There's no subject.
 
 // An approval that's valid from `granted` up to `expires`, or for good if that's none.
 pub data Permit { approval: Text, granted: Int, expires: Int? }

@@ -273,10 +273,10 @@ pub spec fn works_in_hours(scenario: Scenario, crossing: Crossing) -> Bool {
   }
 }
 
-// Unless it's about the yard or a document, the link names an office, and says that it was closed
-// in just the minutes that it was.
+// Unless it's about the yard, a document or the gate, the link names an office, and says that it
+// was closed in just the minutes that it was.
 pub spec fn shows_hours(link: Link, offices: [Office]) -> Bool {
-  link.kind is :yard_full | :document_late or any office in offices {
+  link.kind is :yard_full | :document_late | :gate_closed or any office in offices {
     office.name == link.office and agrees_with(link, office.hours)
   }
 }

@@ -73,11 +73,15 @@ fn passes(behind: Crossing, ahead: Crossing) -> Bool {
     and minute < (ahead.entered else Int.max_value())
 }
 
-test "the fixed set has every kind of link, and trucks that do and don't leave" {
+test "the fixed set has every kind of link but the gate's, and trucks that do and don't leave" {
   crossings =
     List.filled_by(300, seed => run(invented_scenario(seed))).flat_map(each => each.crossings)
   links = crossings.flat_map(crossing => crossing.chain)
-  for kind in LinkKind.all { expect links.count(link => link.kind == kind) >= 10 }
+  for kind in LinkKind.all {
+    count = links.count(link => link.kind == kind)
+    expect if kind is :gate_closed { count == 0 } else { count >= 10 }
+  }
+
   for round in Round.all { expect links.count(link => link.round == round) >= 10 }
   expect crossings.count(crossing => not crossing.missed_corrections.is_empty()) >= 10
   expect 10 <= crossings.count(crossing => crossing.departed is none) <= crossings.size / 2
