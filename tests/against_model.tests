@@ -1,8 +1,10 @@
 import /borderpost { run }
 import /src/calendar { week }
-import /src/report { Blockage, Crossing, LaneUse, Link, LinkKind, Permit, Round }
+import /src/report { Blockage, Crossing, EventKind, LaneUse, Link, LinkKind, Permit, Round }
 import /src/scenario { Filing, Scenario }
-import ./invented { delayed, hurried_scenario, invented_scenario, lengthy_scenario, with_lanes }
+import ./invented {
+  delayed, hurried_scenario, invented_scenario, lengthy_scenario, with_gate, with_lanes,
+}
 import ./model { Model, first_minute }
 import ./model_chain { Subject, subjects }
 
@@ -85,6 +87,50 @@ test "the fixed set has every kind of link but the gate's, and trucks that do an
   for round in Round.all { expect links.count(link => link.round == round) >= 10 }
   expect crossings.count(crossing => not crossing.missed_corrections.is_empty()) >= 10
   expect 10 <= crossings.count(crossing => crossing.departed is none) <= crossings.size / 2
+}
+
+test "runs with gate hours go as they do in the model" (seed: u32) {
+  expect_same_run(with_gate(with_lanes(invented_scenario(seed), seed), seed))
+}
+
+test "so does a fixed set of them, at either pace, with and without lanes" {
+  set_time_limit(120s)
+  is_hurried = each(false, true)
+  has_lanes = each(false, true)
+  for seed in 0..400 {
+    scenario = if is_hurried { hurried_scenario(seed) } else { invented_scenario(seed) }
+    expect_same_run(with_gate(if has_lanes { with_lanes(scenario, seed) } else { scenario }, seed))
+  }
+}
+
+test "so do those in which a week ends, and those that last for weeks" {
+  set_time_limit(120s)
+  for seed in 0..300 {
+    expect_same_run(delayed(with_gate(invented_scenario(seed), seed), 99_000 * week - seed % 100))
+  }
+
+  for seed in 0..20 { expect_same_run(with_gate(lengthy_scenario(seed), seed)) }
+}
+
+test "the set with gate hours has every kind of link, and trucks that lose permits at the gate" {
+  crossings = List
+    .filled_by(400, seed => run(with_gate(invented_scenario(seed), seed)))
+    .flat_map(each => each.crossings)
+  links = crossings.flat_map(crossing => crossing.chain)
+  for kind in LinkKind.all { expect links.count(link => link.kind == kind) >= 10 }
+
+  held = crossings.filter(each => each.chain.last()?.kind == :gate_closed)
+  expect 10 <= held.count(each => each.departed is none) <= held.size - 10
+  for loss in [EventKind.expired, EventKind.reopened] {
+    expect crossings.count(each => ends_wait_for_gate(each, loss)) >= 10
+  }
+}
+
+fn ends_wait_for_gate(crossing: Crossing, kind: EventKind) -> Bool {
+  crossing.chain.any(link => {
+    link.kind is :gate_closed
+      and crossing.events.any(event => event.at == link.to and event.kind == kind)
+  })
 }
 
 fn expect_same_run(scenario: Scenario) {
@@ -186,6 +232,10 @@ fn expect_true_link(link: Link, model: Model, index: Size) {
         paper => paper.document == link.subject and paper.at >= link.to
       )
     }
+    :gate_closed => {
+      expect link.subject == "" and link.office == "" and link.round is :first
+      for minute in link.from..link.to { expect not model.is_gate_open(minute) }
+    }
     else => {
       case = model.case_of(index, link.subject)
       expect link.office == case.office.name
@@ -208,6 +258,7 @@ fn expect_same_subjects(crossing: Crossing, model: Model, index: Size) {
     subject: Subject = match link.kind {
       :yard_full => :yard
       :document_late => :document(link.subject)
+      :gate_closed => :gate
       else => :approval(link.subject)
     }
 
@@ -228,6 +279,11 @@ fn expect_connected_chain(crossing: Crossing, model: Model, index: Size) {
       expect model.case_of(index, next.subject).events.has((link.to, :reopened))
     }
 
+    if next.kind is :gate_closed {
+      expect is_settled_at_end(link, model, index)
+      continue
+    }
+
     if next.subject == link.subject { continue }
     case = model.case_of(index, next.subject)
     was_lost = case.events.has((link.to, :expired)) or case.events.has((link.to, :reopened))
@@ -243,6 +299,7 @@ fn is_settled_at_end(link: Link, model: Model, index: Size) -> Bool {
   match link.kind {
     :yard_full => vehicle.entered == link.to
     :document_late => vehicle.truck.lodged.has(Filing { document: link.subject, at: link.to })
+    :gate_closed => model.is_gate_open(link.to)
     else => model.case_of(index, link.subject).events.has((link.to, :granted))
   }
 }

@@ -2,6 +2,7 @@ import /borderpost { run }
 import /src/calendar { Shift, week }
 import /src/report { Blockage, Expiry, LaneUse, Link }
 import /src/scenario { Approval, Cargo, Lane, Scenario, Truck }
+import ./invented { invented_scenario, with_lanes }
 import ./samples { filing, post_with, review }
 
 // The gate is open from 06:00 to 18:00 on both days. A truck's initial gives its cargo.
@@ -125,4 +126,10 @@ test "a truck whose permit is only ever valid at night never leaves" {
   scenario.approvals[0].valid_for = 100
   expect chain(scenario)
     == ["0-30 review entry", "30-130 gate_closed", "130-2880 office_closed entry"]
+}
+
+test "a gate that only shuts after the run has ended changes nothing" (seed: u32) {
+  scenario = with_lanes(invented_scenario(seed), seed)
+  gate_hours: List<Shift> = [Shift { opens: 0, closes: scenario.until + 1 }]
+  expect run(Scenario { ..scenario, gate_hours }) == run(scenario)
 }

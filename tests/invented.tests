@@ -36,13 +36,8 @@ pub fn invented_scenario(seed: Int) -> Scenario {
 pub fn delayed(take scenario: Scenario, minutes: Int) -> Scenario {
   var later = scenario
   later.until += minutes
-  for edit office in later.offices {
-    for edit shift in office.hours {
-      opens = (shift.opens + minutes) % week
-      shift = Shift { opens, closes: opens + shift.closes - shift.opens }
-    }
-  }
-
+  for edit office in later.offices { delay(edit office.hours, minutes) }
+  delay(edit later.gate_hours, minutes)
   for edit truck in later.trucks {
     truck.arrives += minutes
     for edit filing in truck.lodged { filing.at += minutes }
@@ -50,6 +45,13 @@ pub fn delayed(take scenario: Scenario, minutes: Int) -> Scenario {
   }
 
   later
+}
+
+fn delay(edit hours: List<Shift>, minutes: Int) {
+  for edit shift in hours {
+    opens = (shift.opens + minutes) % week
+    shift = Shift { opens, closes: opens + shift.closes - shift.opens }
+  }
 }
 
 // A run of three weeks. Most offices open for only an hour or two a week, so a review may take more
@@ -130,6 +132,18 @@ pub fn with_lanes(take scenario: Scenario, seed: Int) -> Scenario {
   reserved = laned.lanes.sum(lane => lane.spaces)
   laned.yard_spaces = max(reserved + Int(needs_shared) + rng.below(2), 1)
   laned
+}
+
+// The scenario with a gate whose shifts are in no order, may overlap, and may last just a minute.
+pub fn with_gate(take scenario: Scenario, seed: Int) -> Scenario {
+  var rng = random.new(seed + 2)
+  longest = 1 + rng.below(40)
+  gate_hours = List.filled_by(1 + rng.below(10), _ => {
+    opens = (rng.below(200) - 20).floor_mod(week)
+    Shift { opens, closes: opens + 1 + rng.below(longest) }
+  })
+
+  Scenario { ..scenario, gate_hours }
 }
 
 fn invented_office(edit rng: Rng, name: Str) -> Office {

@@ -1,6 +1,7 @@
 // A slow, plain border post, written from README.md and NOTES.md. It looks at everything in every
 // minute, keeps no queues or counters, and calls none of the library's code.
 
+import /src/calendar { Shift }
 import /src/report { EventKind, LinkKind, Round }
 import /src/scenario { Approval, Cargo, Filing, Lane, Office, Scenario, Truck }
 
@@ -140,11 +141,16 @@ fn Model.grant_and_expire(edit self) {
   }
 }
 
+pub fn Model.is_gate_open(self, minute: Int) -> Bool {
+  @scenario.gate_hours.is_empty() or is_open(@scenario.gate_hours, minute)
+}
+
 fn Model.move_vehicles(edit self) {
+  can_leave = @is_gate_open(@now)
   loop {
     for index, edit vehicle in @vehicles {
       is_cleared = @cases.all(case => case.vehicle != index or case.granted is not none)
-      if vehicle.is_parked() and is_cleared { vehicle.departed = @now }
+      if vehicle.is_parked() and is_cleared and can_leave { vehicle.departed = @now }
     }
 
     next = @vehicles.find_min_by(each => (not @can_enter(each), each.truck.arrives)) else return
@@ -204,16 +210,16 @@ fn Case.minutes(self) -> Int {
   @approval.minutes
 }
 
-fn is_open(office: Office, minute: Int) -> Bool {
-  office.hours.any(shift => (minute - shift.opens).floor_mod(10_080) < shift.closes - shift.opens)
+fn is_open(hours: [Shift], minute: Int) -> Bool {
+  hours.any(shift => (minute - shift.opens).floor_mod(10_080) < shift.closes - shift.opens)
 }
 
 // Why a case that's ready can't start. An inspection may ignore one that it's joining.
 fn Model.reason_to_wait(self, case: Case, is_joining: Bool = false) -> LinkKind? {
   is_inspection = case.approval.is_inspection
-  if not is_open(case.office, @now) { return :office_closed }
+  if not is_open(case.office.hours, @now) { return :office_closed }
   if is_inspection
-      and any minute in @now..@now + case.minutes() { not is_open(case.office, minute) } {
+      and any minute in @now..@now + case.minutes() { not is_open(case.office.hours, minute) } {
     return :closing_soon
   }
 
@@ -280,7 +286,11 @@ fn Model.spend_minute(edit self) {
 
       doing = if case.approval.is_inspection { :inspection } else { :review }
       if case.is_joint { doing = :joint_inspection }
-      if is_open(case.office, @now) { case.work_left = left - 1 } else { doing = :office_closed }
+      if is_open(case.office.hours, @now) {
+        case.work_left = left - 1
+      } else {
+        doing = :office_closed
+      }
     }
 
     if doing is some(kind) { case.diary[@now] = (kind, case.round) }

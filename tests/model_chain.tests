@@ -2,7 +2,7 @@
 
 import ./model { Case, Model }
 
-pub type Subject = yard | document(Text) | approval(Text)
+pub type Subject = yard | document(Text) | approval(Text) | gate
 
 // One for each minute of the vehicle's stay.
 pub fn subjects(model: Model, index: Size) -> List<Subject> {
@@ -12,6 +12,8 @@ pub fn subjects(model: Model, index: Size) -> List<Subject> {
     // What a later minute was spent on is followed back for as long as it was outstanding.
     var subject = if found.last() is some(later) and is_outstanding(model, index, later, minute) {
       copy later
+    } else if is_outstanding(model, index, :gate, minute) {
+      Subject.gate
     } else {
       settled_last(model, index, needs_of_truck(model, index), minute)
     }
@@ -72,6 +74,14 @@ fn is_outstanding(model: Model, index: Size, need: Subject, minute: Int) -> Bool
     :approval(name) => {
       latest = model.case_of(index, name).events.last_where(((at, _)) => at <= minute)
       latest is not some((_, :granted))
+    }
+    :gate => {
+      // It only counts while nothing else keeps the truck.
+      for other in needs_of_truck(model, index) {
+        if is_outstanding(model, index, other, minute) { return false }
+      }
+
+      not model.is_gate_open(minute)
     }
   }
 }
