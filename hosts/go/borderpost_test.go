@@ -10,7 +10,8 @@ import (
 	"testing"
 )
 
-// Apart from lanes, this uses every field of a scenario, and its report every field of a report.
+// Apart from lanes and gate hours, this uses every field of a scenario, and its report every field
+// of a report.
 func sample() Scenario {
 	return Scenario{
 		YardSpaces: 1,
@@ -106,6 +107,16 @@ func TestATruckInALaneMayTakeASharedSpace(t *testing.T) {
 	}
 }
 
+func TestGateHoursCross(t *testing.T) {
+	scenario := sample()
+	scenario.GateHours = []Shift{{0, 90}, {100, 110}}
+	got := mustRun(t, scenario).Crossings[0]
+	want := Link{GateClosed, 90, 95, "", "", First} // The correction at 95 is no longer too late.
+	if !slices.Contains(got.Chain, want) || got.MissedCorrections != nil {
+		t.Errorf("got %+v", got)
+	}
+}
+
 func TestATruckMayStillBeOnTheRoad(t *testing.T) {
 	scenario := sample()
 	scenario.Until = 89
@@ -128,6 +139,7 @@ func TestRefusals(t *testing.T) {
 		{func(s *Scenario) { s.Trucks[0].Name = "\xff" }, ErrNotUTF8, `"\xff"`},
 		{func(s *Scenario) { s.Lanes = []Lane{{Name: "\xfe"}} }, ErrNotUTF8, `"\xfe"`},
 		{func(s *Scenario) { s.Lanes = []Lane{{Name: "green", Spaces: -1}} }, ErrOutOfRange, "'green' is -1"},
+		{func(s *Scenario) { s.GateHours = []Shift{{-1, 60}} }, ErrOutOfRange, "the gate is -1"},
 	} {
 		scenario := sample()
 		test.change(&scenario)

@@ -4,3 +4,4 @@
 #undef borderpost_Text
 #undef borderpost_TextList
 #undef borderpost_FilingList
+#undef borderpost_ShiftList

@@ -123,6 +123,7 @@ func TestNoKindOfWaitSlowsARunDown(t *testing.T) {
 		YardFull:     func(s *Scenario) { s.YardSpaces = 1 },
 		OfficeClosed: func(s *Scenario) { s.Offices[1].Hours = Daily(7, 0, 4*Hour) },
 		ClosingSoon:  func(s *Scenario) { s.Offices[1].Hours = Daily(7, 0, 8*Hour) },
+		GateClosed:   func(s *Scenario) { s.Cargoes[0].Approvals, s.GateHours = nil, Daily(7, 8*Hour, Day) },
 		DocumentLate: func(s *Scenario) {
 			for i := range s.Trucks {
 				s.Trucks[i].Lodged = []Filing{{"bond", Day}}
@@ -188,6 +189,19 @@ func TestAMonthOfTrafficWithAGreenLane(t *testing.T) {
 	scenario.Lanes = []Lane{{"green", []string{"cement"}, 100, true}}
 	if stuck := countStuck(t, scenario); stuck < 15_000 {
 		t.Errorf("only %d trucks were stuck at an overloaded post", stuck)
+	}
+}
+
+func TestAMonthOfTrafficWithAGateThatShutsAtNight(t *testing.T) {
+	scenario := busyPost(30, 20)
+	scenario.GateHours = Daily(7, 6*Hour, 18*Hour)
+	if stuck := countStuck(t, scenario); stuck != 0 {
+		t.Errorf("%d trucks never left a well-staffed post", stuck)
+	}
+	for _, crossing := range mustRun(t, scenario).Crossings {
+		if left := crossing.Departed; left != nil && (*left%Day < 6*Hour || *left%Day >= 18*Hour) {
+			t.Fatalf("left at night: %+v", crossing)
+		}
 	}
 }
 

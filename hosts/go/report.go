@@ -53,6 +53,7 @@ const (
 	Inspection      LinkKind = "inspection"
 	JointInspection LinkKind = "joint inspection"
 	AbandonedWork   LinkKind = "abandoned work" // A correction cut this work short.
+	GateClosed      LinkKind = "gate closed"    // Nothing else kept the truck. There's no subject.
 )
 
 var linkKinds = []LinkKind{
@@ -66,6 +67,7 @@ var linkKinds = []LinkKind{
 	C.borderpost_LinkKind_inspection:       Inspection,
 	C.borderpost_LinkKind_joint_inspection: JointInspection,
 	C.borderpost_LinkKind_abandoned_work:   AbandonedWork,
+	C.borderpost_LinkKind_gate_closed:      GateClosed,
 }
 
 // A Round says why an approval is being sought.

@@ -27,6 +27,7 @@ type Scenario struct {
 	Lanes      []Lane
 	Trucks     []Truck
 	Until      Minutes // The last minute to simulate.
+	GateHours  []Shift // When trucks can leave. With no shifts, they always can.
 }
 
 // An Office is one agency of one country. Each officer works on one approval at a time.
@@ -104,15 +105,19 @@ func (l *lender) scenario(s Scenario) C.borderpost_Scenario {
 	c.cargoes.data, c.cargoes.size = lend(l, s.Cargoes, l.cargo)
 	c.lanes.data, c.lanes.size = lend(l, s.Lanes, l.lane)
 	c.trucks.data, c.trucks.size = lend(l, s.Trucks, l.truck)
+	c.gate_hours = l.shifts(s.GateHours)
 	return c
 }
 
 func (l *lender) office(o Office) C.borderpost_Office {
-	c := C.borderpost_Office{name: l.text(o.Name), officers: C.int64_t(o.Officers)}
-	c.hours.data, c.hours.size = lend(l, o.Hours, func(s Shift) C.borderpost_Shift {
+	return C.borderpost_Office{name: l.text(o.Name), officers: C.int64_t(o.Officers), hours: l.shifts(o.Hours)}
+}
+
+func (l *lender) shifts(shifts []Shift) C.borderpost_ShiftList {
+	data, size := lend(l, shifts, func(s Shift) C.borderpost_Shift {
 		return C.borderpost_Shift{opens: C.int64_t(s.Opens), closes: C.int64_t(s.Closes)}
 	})
-	return c
+	return C.borderpost_ShiftList{data: data, size: size}
 }
 
 func (l *lender) approval(a Approval) C.borderpost_Approval {

@@ -132,7 +132,7 @@ func (d *drawing) scenario() *object {
 	return d.object("the scenario", "yardSpaces", d.number(), "until", d.number(),
 		"offices", d.list("office %d", office), "approvals", d.list("approval %d", approval),
 		"cargoes", d.list("cargo %d", cargo), "trucks", d.list("truck %d", truck),
-		"lanes?", d.list("lane %d", lane))
+		"lanes?", d.list("lane %d", lane), "gateHours?", d.list("gate shift %d", shift))
 }
 
 func forDrawnFiles(check func(d *drawing, file *object)) {

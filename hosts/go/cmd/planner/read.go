@@ -16,14 +16,14 @@ import (
 // A file may leave these fields out, and has to give all the others.
 var optional = map[string]bool{
 	"IsInspection": true, "Documents": true, "ReliesOn": true, "ValidFor": true, "RenewalMinutes": true,
-	"Lodged": true, "Corrections": true, "Lanes": true, "IsPriority": true,
+	"Lodged": true, "Corrections": true, "Lanes": true, "IsPriority": true, "GateHours": true,
 }
 
 // What a refusal calls an item of each list.
 var itemNouns = map[string]string{
 	"Offices": "office", "Hours": "shift", "Approvals": "approval", "Documents": "document",
 	"ReliesOn": "prerequisite", "Cargoes": "cargo", "Trucks": "truck", "Lodged": "lodged document",
-	"Corrections": "correction", "Lanes": "lane",
+	"Corrections": "correction", "Lanes": "lane", "GateHours": "gate shift",
 }
 
 // readScenario reads a file by README.md's rules. Its keys are the names of the Scenario's fields.
