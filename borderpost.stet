@@ -91,6 +91,22 @@ export fn run(scenario: Scenario) -> Report fails Problem {
     }
   }
 
+  // No truck leaves while the gate is shut.
+  claim if succeeds {
+    every crossing in result.crossings {
+      rules.left_by_open_gate(crossing.departed, scenario.gate_hours)
+    }
+  }
+
+  // A chain only blames the gate for minutes when it was shut, and the truck was in the yard.
+  claim if succeeds {
+    every crossing in result.crossings {
+      every link in crossing.chain {
+        rules.shows_gate(link, crossing.entered, scenario.gate_hours)
+      }
+    }
+  }
+
   plan = Plan.of(scenario)
   post = Post.after(plan)
   crossings = post.visits.map(visit => crossing_of(post, visit, plan.areas, scenario.until))

@@ -11,7 +11,7 @@ import ./dossier { Work }
 import ./plan { Step }
 import ./post { Post }
 import ./report { Link, LinkKind, Round }
-import ./rules { agrees_with, covers }
+import ./rules { agrees_with, covers, shows_gate }
 import ./visit { Visit }
 
 // Something that a truck can be waiting for.
@@ -32,6 +32,7 @@ pub fn chain_of(post: Post, visit: Visit, end: Int) -> List<Link> {
   claim covers(result, visit.dossier.trip.arrives, end)
   claim result.sum(link => link.to - link.from) == end - visit.dossier.trip.arrives
   claim every link in result { follows_hours(link, post.desks) }
+  claim every link in result { shows_gate(link, visit.dossier.entered, post.gate.hours) }
 
   arrival = visit.dossier.trip.arrives
   var links = List<Link>(), cursor = end, followed: Need? = none
@@ -109,6 +110,7 @@ fn unmet_approval(visit: Visit, step: Size, minute: Int) -> Unmet? {
 // What was happening to a need just before `to`, as far back as that stayed the same.
 fn link_ending_at(post: Post, visit: Visit, need: Need, to: Int) -> Link {
   claim result.to == to and follows_hours(result, post.desks)
+  claim shows_gate(result, visit.dossier.entered, post.gate.hours)
 
   from = visit.dossier.trip.arrives
   match need {
@@ -131,7 +133,7 @@ fn gate_link(post: Post, visit: Visit, to: Int) -> Link {
 }
 
 fn approval_link(post: Post, visit: Visit, index: Size, to: Int) -> Link {
-  claim result.to == to and follows_hours(result, post.desks)
+  claim result.to == to and follows_hours(result, post.desks) and result.kind is not :gate_closed
 
   step = visit.dossier.steps()[index]
   desk = post.desks[step.office]

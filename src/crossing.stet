@@ -5,7 +5,7 @@ import ./dossier { Dossier, is_permit_for }
 import ./plan { Area, Step }
 import ./post { Post }
 import ./report { Crossing, Permit }
-import ./rules { accounts_for_stay }
+import ./rules { accounts_for_stay, shows_gate }
 import ./visit { Visit }
 
 // There's a permit for each step, and all are valid at `moment`.
@@ -50,6 +50,7 @@ pub fn crossing_of(post: Post, visit: Visit, areas: [Area], until: Int) -> Cross
   claim accounts_for_stay(result, until)
   claim reports(result, visit) and reports_lanes(result, visit, areas)
   claim every link in result.chain { follows_hours(link, post.desks) }
+  claim every link in result.chain { shows_gate(link, result.entered, post.gate.hours) }
 
   dossier = visit.dossier
   end = dossier.departed else until

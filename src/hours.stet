@@ -11,6 +11,11 @@ pub spec fn is_open(hours: [Shift], minute: Int) -> Bool {
   }
 }
 
+// A gate that has no shifts is always open.
+pub spec fn is_gate_open(hours: [Shift], minute: Int) -> Bool {
+  hours.size == 0 or is_open(hours, minute)
+}
+
 pub spec fn is_open_throughout(hours: [Shift], from: Int, to: Int) -> Bool {
   every minute in from..to { is_open(hours, minute) }
 }

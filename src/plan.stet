@@ -178,6 +178,7 @@ pub spec fn is_lane_of(area: Int, cargo: Str, lanes: [Lane]) -> Bool {
 pub fn Plan.of(scenario: Scenario) -> Plan fails Problem {
   claim if succeeds {
     result.until == scenario.until
+      and result.gate.hours == scenario.gate_hours
       and result.trips.size == scenario.trucks.size
       and every index, trip in result.trips { is_trip_of(trip, scenario.trucks[index], scenario) }
   }

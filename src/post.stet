@@ -13,6 +13,7 @@ import ./proofs/traffic {
 }
 import ./proofs/workload { all_working, freed, is_staffed, needed, staffing_lasts }
 import ./queue { Ticket }
+import ./rules { left_by_open_gate }
 import ./scenario { Filing }
 import ./visit { Reopened, Visit }
 import ./yard { Yard }
@@ -33,6 +34,9 @@ pub type Post {
   claim every visit in @visits {
     visit.dossier.trip.is_served_by(@desks.map(desk => desk.office))
   }
+
+  // No truck leaves while the gate is shut.
+  claim every visit in @visits { left_by_open_gate(visit.dossier.departed, @gate.hours) }
 
 // Returns the post as it stands after the plan's last minute.
 pub fn Post.after(plan: Plan) -> Post {
@@ -117,6 +121,7 @@ fn Post.advance_to(edit self, minute: Int) {
   claim @yard.is_settled()
     and @yard.has_layout_of(old @yard)
     and are_same_offices(@desks, old @desks)
+    and @gate.hours == (old @gate).hours
 
   proof staffing_lasts(@visits, @desks, @now, minute)
   @now = minute

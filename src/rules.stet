@@ -1,7 +1,7 @@
 // The rules that `run` is proved to keep, in terms of only the scenario and the report.
 
 import ./calendar { Shift }
-import ./hours { is_open, is_open_throughout, open_minutes }
+import ./hours { is_gate_open, is_open, is_open_throughout, open_minutes }
 import ./report { Crossing, Event, EventKind, Link, Permit }
 import ./scenario { Approval, Office, Scenario, Truck }
 
@@ -283,6 +283,20 @@ pub spec fn shows_hours(link: Link, offices: [Office]) -> Bool {
 
 pub spec fn agrees_with(link: Link, hours: [Shift]) -> Bool {
   every minute in link.from..link.to { is_open(hours, minute) == (link.kind is not :office_closed) }
+}
+
+// If the truck left, the gate was open in that minute.
+pub spec fn left_by_open_gate(departed: Int?, hours: [Shift]) -> Bool {
+  if departed is some(moment) { is_gate_open(hours, moment) } else { true }
+}
+
+// A wait for the gate names nothing. All through it, the gate was shut and the truck had entered.
+pub spec fn shows_gate(link: Link, entered: Int?, hours: [Shift]) -> Bool {
+  if link.kind is not :gate_closed { return true }
+  link.subject == ""
+    and link.office == ""
+    and has_passed(entered, link.from)
+    and every minute in link.from..link.to { not is_gate_open(hours, minute) }
 }
 
 // Work is started, and then granted. It's only done again once it has been reopened, or has been

@@ -54,6 +54,7 @@ spec fn Post.has_time_for(self, ticket: Ticket) -> Bool {
 
 pub spec fn Post.follows(self, plan: Plan) -> Bool {
   @visits.size == plan.trips.size
+    and @gate.hours == plan.gate.hours
     and @yard.areas.size == plan.areas.size
     and (every area, parking in @yard.areas { parking.spaces == plan.areas[area].spaces })
     and @desks.size == plan.offices.size
@@ -66,10 +67,11 @@ spec fn are_same_offices(desks: [Desk], before: [Desk]) -> Bool {
     and every index, desk in desks { identical(desk.office, before[index].office) }
 }
 
-// It has the same trucks and offices, at the same time, and the agenda has only gained what's yet
-// to come.
+// It has the same trucks, offices and gate, at the same time, and the agenda has only gained what's
+// yet to come.
 spec fn Post.continues(self, before: Post) -> Bool {
   @now == before.now
+    and @gate.hours == before.gate.hours
     and @yard.has_layout_of(before.yard)
     and (not before.is_scheduled(none) or @is_scheduled(none))
     and are_same_offices(@desks, before.desks)
