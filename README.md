@@ -1,10 +1,10 @@
 # Trucks and Their Papers
 
 `borderpost` is a library, written in Stet and called from Go, that simulates a border post shared by
-two countries. You give it office hours, approvals, cargoes, trucks, yard space and any lanes. It
-returns each truck's crossing time, the chain of waits and work that determined its departure, the
-permits that expired while other offices were deciding, the periods when the yard was blocked, and how
-long each lane's spaces stood idle.
+two countries. You give it office hours, approvals, cargoes, trucks, yard space, and any lanes and
+gate hours. It returns each truck's crossing time, the chain of waits and work that determined its
+departure, the permits that expired while other offices were deciding, the periods when the yard was
+blocked, and how long each lane's spaces stood idle.
 
 ## Try it
 
@@ -44,15 +44,27 @@ Lane green: trucks 1, mean stay 0h00, longest 0h00, idle 48h35
 No lane: trucks 3, mean stay 47h58, longest 48h35
 ```
 
+To shut the exit gate from 18:00 to 06:00, give it a shift for each day of the run:
+
+```json
+"gateHours": [{"opens": 360, "closes": 1080}, {"opens": 1800, "closes": 2520}, {"opens": 3240, "closes": 3960}]
+```
+
+A truck that's cleared at night then has a line like this in its chain:
+
+```text
+  Mon 18:10   11h50  gate closed
+```
+
 ## The planner's files
 
 A file is one JSON object, like [the sample](hosts/go/cmd/planner/sample.json).
 
 | Entry | Required keys | Optional keys |
 |-|-|-|
-| The scenario | `yardSpaces`, `until`, `offices`, `approvals`, `cargoes`, `trucks` | `lanes` |
+| The scenario | `yardSpaces`, `until`, `offices`, `approvals`, `cargoes`, `trucks` | `lanes`, `gateHours` |
 | An office | `name`, `officers`, `hours` | |
-| A shift, in `hours` | `opens`, `closes` | |
+| A shift, in `hours` or `gateHours` | `opens`, `closes` | |
 | An approval | `name`, `office`, `minutes` | `isInspection`, `documents`, `reliesOn`, `validFor`, `renewalMinutes` |
 | A cargo | `name`, `approvals` | |
 | A lane | `name`, `cargoes`, `spaces` | `isPriority` |
@@ -117,14 +129,18 @@ func main() {
 of 1,000 trucks a day takes about 7 seconds and 1.7 GB.
 
 **A stuck truck can use up the memory.** A truck whose permits take turns to expire is never given up
-on, and its report grows until the run ends. So choose a realistic `Until`, or cap the library's memory
-by calling `RunWithin`. The planner sets no cap, so give its files a realistic `until`.
+on, and its report grows until the run ends. The same goes for one whose permits are never all valid
+while the gate is open. So choose a realistic `Until`, or cap the library's memory by calling
+`RunWithin`. The planner sets no cap, so give its files a realistic `until`.
 
 ## How the post works
 
-- **Time** is in whole minutes, and office hours repeat every week. Nothing is random.
+- **Time** is in whole minutes, and office and gate hours repeat every week. Nothing is random.
 - **Trucks** wait on the road for a yard space, in order of arrival, and leave as soon as all their
-  approvals are valid. That may never happen, so a run stops at `Until`.
+  approvals are valid and the gate is open. That may never happen, so a run stops at `Until`.
+- **The gate** is only the way out, and is always open if it has no shifts. A truck that's cleared
+  while it's shut keeps its space, and its permits can still expire or be reopened. Its chain says
+  "gate closed" only for minutes in which nothing else keeps it.
 - **A lane** has the trucks that carry its cargoes. Its spaces come out of the yard's total, and the
   rest are shared. A truck takes one of its lane's if it can, and passes others only to do that. The
   lane's idle time adds up the minutes that each of its spaces stood empty while any truck was on the
@@ -148,8 +164,11 @@ These are proved of every report that the Stet library returns. The claims are o
 - **Crossings.** Each truck has its crossing, in the scenario's order.
 - **Departures.** A truck that left has a permit for each approval that its cargo lists. Each lasts
   just as long as the scenario allows, was valid in the minute that the truck left, and comes from
-  work that's in its events. That a truck leaves as soon as it's cleared is only tested, and so is
-  that one that never left is shown with just its valid permits.
+  work that's in its events. That a truck leaves as soon as it's cleared and the gate is open is only
+  tested, and so is that one that never left is shown with just its valid permits.
+- **The gate.** No truck leaves while it's shut. A "gate closed" link has no subject and no office,
+  and in each of its minutes the gate was shut and the truck was in the yard. That it's given just
+  when nothing else keeps the truck is only tested.
 - **Corrections.** One that's made by the last minute of a stay reopens, in that minute, each of the
   truck's approvals that depends on the document, directly or through others, unless it's already
   waiting to be done from scratch. Nothing else is ever reopened, and a granted approval is only
@@ -178,14 +197,16 @@ The proofs don't say that a run returns a report. That a good scenario is accept
 refused, is only tested. Some things that the proofs rely on are checked on every call, so a slip in
 one would come back as `ErrStopped`: that each link lasts at least a minute, that sorting a cargo's
 approvals loses, adds or repeats none and puts each after those it relies on, that work taken from a queue
-was waiting there, and every index and sum.
+was waiting there, that the gate was shut and the truck had entered when a chain turns to the gate, and
+every index and sum.
 
 The rest is only tested, including priority and the order of service, joint inspections, the reporting
-and renewal of expired permits, and all the Go code. Besides worked examples, over 4,900 invented
+and renewal of expired permits, and all the Go code. Besides worked examples, over 6,800 invented
 scenarios are compared with a separate [minute-by-minute model](tests/model.tests). That covers each
 event, missed correction and idle time, and in each minute of each chain, both what was happening and
-[which thing it should follow](tests/model_chain.tests). Of those scenarios, 1,500 have lanes, 900 are
-set around the end of a week, and 60 last for three weeks.
+[which thing it should follow](tests/model_chain.tests). Of those scenarios, 2,300 have lanes, 1,920
+have gate hours, 1,200 are set around the end of a week, and 80 last for three weeks. That a scenario
+without gate hours gives the same answers as before is only tested, by the rest of them.
 
 The rules for the planner's files are only tested too. In [100 drawn files](hosts/go/cmd/planner/drawn_test.go),
 each key in turn is left out, made `null` and repeated. Whatever is accepted is compared with what Go's
