@@ -162,43 +162,45 @@ These are proved of every report that the Stet library returns. The claims are o
 [`run`](borderpost.stet), and [their terms](src/rules.stet) mention only the scenario and the report.
 
 - **Crossings.** Each truck has its crossing, in the scenario's order.
-- **Departures.** A truck that left has a permit for each approval that its cargo lists. Each lasts
-  just as long as the scenario allows, was valid in the minute that the truck left, and comes from
-  work that's in its events. That a truck leaves as soon as it's cleared and the gate is open is only
-  tested, and so is that one that never left is shown with just its valid permits.
-- **The gate.** No truck leaves while it's shut. A "gate closed" link has no subject and no office,
-  and in each of its minutes the gate was shut and the truck was in the yard. That it's given just
-  when nothing else keeps the truck is only tested.
-- **Corrections.** One that's made by the last minute of a stay reopens, in that minute, each of the
-  truck's approvals that depends on the document, directly or through others, unless it's already
-  waiting to be done from scratch. Nothing else is ever reopened, and a granted approval is only
-  done again if it's reopened or has run out. A permit that depends on the document comes from work
-  that began no earlier than the correction. The missed corrections are just those that came after
-  the truck left.
-- **Chains.** Each runs from the truck's arrival to its departure, or to the end of the run. Each
-  link begins where the last one ended, and they add up to the whole stay. A link about an approval
-  says "office closed" in just the minutes that the office it names was closed. That it names the
-  right approval and office, and any other cause that a chain gives, is only tested.
-- **Lanes.** A crossing gives the lane that lists its truck's cargo, if any does. A truck that took a
-  reserved space took one of that lane's. That it does so whenever one is free is only tested, and so
-  are the idle times.
+- **Departures.** A truck that left had a valid permit, in that minute, for each approval that its
+  cargo lists. Each permit lasts just as long as the scenario allows, and comes from work that's in the
+  truck's events. Only tested: that a truck leaves as soon as it's cleared and the gate is open, and
+  which permits are shown for one that never left.
+- **The gate.** No truck leaves while it's shut.
+- **Corrections.** A correction reopens, in that minute, each of the truck's approvals that depends on
+  the document, directly or through others, unless it's already waiting to be done from scratch.
+  Nothing else is ever reopened. Their permits then come from work that began no earlier than the
+  correction. A granted approval is only done again if it's reopened or has run out. A correction is
+  listed as missed if, and only if, it came after the truck left.
+- **Chains.** Each runs from the truck's arrival to its departure, or to the end of the run, with no gap
+  or overlap, and adds up to the whole stay. A link about an approval says "office closed" in just the
+  minutes that the office it names was closed. A "gate closed" link has no subject and no office. Only
+  tested: that a chain blames the right thing, such as the right approval and office, or the gate just
+  when nothing else keeps the truck.
+- **Lanes.** A crossing gives the lane that lists its truck's cargo, if any does. A reserved space is
+  only taken by its own lane's trucks. Only tested: that a truck takes one of its lane's spaces
+  whenever one is free, and the idle times.
 - **The yard.** At the end of each minute, it has no more trucks than spaces, and the same goes for
   each lane's spaces and for the shared ones. If a truck is on the road then, every space that it may
   use is taken. No truck enters in an earlier minute than one that was ahead of it, unless it takes a
-  space that the other may not use, and none leaves without entering. That a truck needs a free space
-  even to drive straight through is only tested, and so is the list of blockages.
+  space that the other may not use, and none leaves without entering. Only tested: that a truck needs
+  a free space even to drive straight through, and the list of blockages.
 - **Offices.** Going by the events, no office has more approvals in hand at the end of a minute than
   it has officers. Work starts only while its office is open, and an inspection only if the office
-  stays open for long enough. If work is granted, that's just as the office has been open for the
-  minutes that it takes. That work waits for its documents, the truck and other approvals, starts as
-  soon as it can, and is always granted once it's done, is only tested.
+  stays open for long enough. An approval is only granted in the minute that its work ends, counting
+  just the office's open minutes. Only tested: that work waits for its documents, the truck and other
+  approvals, starts as soon as it can, and is always granted once it's done.
 
 The proofs don't say that a run returns a report. That a good scenario is accepted, and a bad one
-refused, is only tested. Some things that the proofs rely on are checked on every call, so a slip in
-one would come back as `ErrStopped`: that each link lasts at least a minute, that sorting a cargo's
-approvals loses, adds or repeats none and puts each after those it relies on, that work taken from a queue
-was waiting there, that the gate was shut and the truck had entered when a chain turns to the gate, and
-every index and sum.
+refused, is only tested. These rules are checked on every call, so a slip in one would come back as
+`ErrStopped` and not as a wrong report:
+
+- A chain only says "gate closed" while the gate is shut and the truck is in the yard.
+- Each link lasts at least a minute.
+- Putting a cargo's approvals in order loses, adds and repeats none, and puts each after those that it
+  relies on.
+- Work that an officer takes was waiting in the queue.
+- Every index and sum is in range.
 
 The rest is only tested, including priority and the order of service, joint inspections, the reporting
 and renewal of expired permits, and all the Go code. Besides worked examples, over 6,800 invented
