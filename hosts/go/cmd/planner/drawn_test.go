@@ -63,8 +63,7 @@ func (d *drawing) number() any {
 }
 
 func (d *drawing) text() any {
-	return d.oneOf(`""`, `"null"`, `"name"`, `"\"}], \\"`, `"caf\u00e9"`, "\"caf\xe9\"",
-		fmt.Sprintf(`"n%d"`, d.IntN(100)))
+	return d.oneOf(`""`, `"null"`, `"name"`, `"\"}], \\"`, `"caf\u00e9"`, `"café"`, fmt.Sprintf(`"n%d"`, d.IntN(100)))
 }
 
 func (d *drawing) spell(key string) string {
