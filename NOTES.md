@@ -21,6 +21,7 @@ None.
 11. A scenario without lanes gives the same answers as it did before there were any.
 12. No truck leaves while the gate is shut.
 13. A scenario without gate hours gives the same answers as it did before there were any.
+14. The planner reads every name exactly as the file gives it, or refuses the file.
 
 ## Other rules
 - Within a minute, corrections come first, then grants and expiries, departures, entries to the
@@ -93,7 +94,9 @@ None.
   settled later expires or is reopened then.
 - In a planner's file, a key whose value is `null` still counts toward giving that key twice, and an
   unknown key is refused even if it's `null`.
-- The library's refusals name things by name, and needn't give a key and a place. Text that isn't
-  JSON at all gets the file and the words of Go's decoder.
+- The library's refusals name things by name, and needn't give a key and a place. UTF-8 text that
+  isn't JSON at all gets the file and the words of Go's decoder.
+- A file that isn't UTF-8, or has half of a surrogate pair, is always refused for that, with "UTF-8"
+  in the line. If its syntax is broken too, or another slip comes first, the line gives no key or entry.
 - A refusal spells a known key as README.md does, whatever its capitals in the file. It shows a line
   break in a name as `\n` or `\r`.

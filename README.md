@@ -71,6 +71,8 @@ A file is one JSON object, like [the sample](hosts/go/cmd/planner/sample.json).
 | A truck | `name`, `cargo`, `arrives` | `lodged`, `corrections` |
 | A lodged document or a correction | `document`, `at` | |
 
+- A file has to be UTF-8, and the planner doesn't guess at other encodings. An escape for half of a
+  surrogate pair, such as `"\udce9"`, is refused too. Any name that's proper Unicode is read exactly.
 - A file is refused if it leaves out a required key, or has a key that isn't listed here.
 - No object may have a key twice, even with the same value. Capitals don't matter, so `arrives` and
   `Arrives` are the same key.
@@ -212,4 +214,5 @@ without gate hours gives the same answers as before is only tested, by the rest 
 
 The rules for the planner's files are only tested too. In [100 drawn files](hosts/go/cmd/planner/drawn_test.go),
 each key in turn is left out, made `null` and repeated. Whatever is accepted is compared with what Go's
-own decoder reads.
+own decoder reads. Each name in turn is also replaced with [a drawn one](hosts/go/cmd/planner/drawn_names_test.go),
+which has to be read exactly, and with one that isn't proper Unicode, which has to be refused.

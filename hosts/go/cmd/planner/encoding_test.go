@@ -84,3 +84,9 @@ func TestAFileInUTF16IsRefused(t *testing.T) {
 func TestAWrongEncodingIsNamedAheadOfTheSyntaxThatItBreaks(t *testing.T) {
 	expectRefusal(t, twoPapersWith("T1", "\x95\x5c"), "the file isn't UTF-8")
 }
+
+func TestARefusalSaysUTF8WhereverTheFlawIs(t *testing.T) {
+	expectRefusal(t, twoPapersWith("arrives", "arriv\xe9s"), "a key in truck 1 isn't UTF-8")
+	expectRefusal(t, twoPapersWith("T1", `T\ud83d`, "until", "till"),
+		`the file isn't UTF-8: \ud83d is half of a surrogate pair`)
+}

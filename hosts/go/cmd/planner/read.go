@@ -8,7 +8,6 @@ import (
 	"reflect"
 	"strconv"
 	"strings"
-	"unicode/utf8"
 
 	"borderpost"
 )
@@ -27,19 +26,32 @@ var itemNouns = map[string]string{
 }
 
 // readScenario reads a file by README.md's rules. Its keys are the names of the Scenario's fields.
-// Go's decoder only checks the syntax, since it would take a missing value to be zero, and read a
-// repeated key over the first.
 func readScenario(in io.Reader) (borderpost.Scenario, error) {
-	var scenario borderpost.Scenario
-	var text json.RawMessage
-	decoder := json.NewDecoder(in)
-	if err := decoder.Decode(&text); err != nil {
-		return scenario, err
+	data, err := io.ReadAll(in)
+	if err != nil {
+		return borderpost.Scenario{}, err
 	}
-	if _, err := decoder.Token(); err != io.EOF {
+	text := string(data)
+	scenario, err := parseScenario(text)
+	if err != nil && !errors.Is(err, errNotUTF8) { // A wrong encoding can look like any other slip.
+		if flaw := checkUTF8(text); flaw != nil {
+			err = fmt.Errorf("the file %w", flaw)
+		}
+	}
+	return scenario, err
+}
+
+// parseScenario has Go's decoder check only the syntax, since it would take a missing value to be
+// zero, and read a repeated key over the first.
+func parseScenario(text string) (borderpost.Scenario, error) {
+	var scenario borderpost.Scenario
+	if !json.Valid([]byte(text)) {
+		if err := json.NewDecoder(strings.NewReader(text)).Decode(new(json.RawMessage)); err != nil {
+			return scenario, err
+		}
 		return scenario, errors.New("there's more after the scenario")
 	}
-	file := reader{rest: string(text)}
+	file := reader{rest: text}
 	err := file.value(file.next(), reflect.ValueOf(&scenario).Elem(), &place{})
 	return scenario, err
 }
@@ -64,7 +76,11 @@ func (r *reader) value(token string, into reflect.Value, at *place) error {
 		if token[0] != '"' {
 			return fmt.Errorf("%s has to be a string", at)
 		}
-		into.SetString(unquote(token))
+		name, err := unquote(token)
+		if err != nil {
+			return fmt.Errorf("%s %w", at, err)
+		}
+		into.SetString(name)
 	case reflect.Bool:
 		if token != "true" && token != "false" {
 			return fmt.Errorf("%s has to be true or false", at)
@@ -85,7 +101,10 @@ func (r *reader) value(token string, into reflect.Value, at *place) error {
 func (r *reader) object(into reflect.Value, at *place) error {
 	seen, given := make([]bool, into.NumField()), make([]bool, into.NumField())
 	for token := r.next(); token != "}"; token = r.next() {
-		key := unquote(token)
+		key, err := unquote(token)
+		if err != nil {
+			return fmt.Errorf("a key in %s %w", at.entry(), err)
+		}
 		index, field := fieldFor(into.Type(), key)
 		if index < 0 { // A misspelled "validFor" would make a permit last forever.
 			return fmt.Errorf("%s has an unknown key, %q", at.entry(), key)
@@ -147,15 +166,6 @@ func (r *reader) next() string {
 	}
 	r.rest = text[size:]
 	return text[:size]
-}
-
-func unquote(token string) string {
-	if !strings.Contains(token, `\`) && utf8.ValidString(token) {
-		return token[1 : len(token)-1]
-	}
-	var text string
-	_ = json.Unmarshal([]byte(token), &text) // The token is a valid string, so this can't fail.
-	return text
 }
 
 // fieldFor returns an index of -1 if the key is unknown.
