@@ -3,9 +3,16 @@ package borderpost
 import (
 	"errors"
 	"fmt"
+	"math/rand/v2"
 	"reflect"
+	"runtime"
+	"runtime/pprof"
+	"sort"
+	"strings"
 	"sync"
+	"sync/atomic"
 	"testing"
+	"time"
 )
 
 // This is the post in README.md's "Call it", with a truck every ten minutes.
@@ -72,4 +79,89 @@ func TestRunsThatFailDoNotHoldUpLaterOnes(t *testing.T) {
 	if got := mustRun(t, scenario); !reflect.DeepEqual(got, want) {
 		t.Errorf("the last run gave %+v", got)
 	}
+}
+
+// drawnRuns returns runs that end in every way that a caller can bring about. Some have just enough
+// memory, and some a byte less, so it would show if one run's memory counted against another's cap.
+func drawnRuns(random *rand.Rand) (runs []func() (Report, error)) {
+	add := func(scenario Scenario, maxBytes int) {
+		runs = append(runs, func() (Report, error) { return RunWithin(scenario, uint(maxBytes)) })
+	}
+	for _, spoil := range []func(*Scenario){
+		func(s *Scenario) { s.YardSpaces = 0 },
+		func(s *Scenario) { s.Trucks[1].Name = s.Trucks[0].Name },
+		func(s *Scenario) { s.Trucks[1].Cargo = "tee" },
+		func(s *Scenario) { s.Trucks[1].Name = "\xff" },
+		func(s *Scenario) { s.Offices[0].Hours = nil },
+	} {
+		draw := func() Scenario {
+			scenario := teaPost(2 + random.IntN(300))
+			scenario.YardSpaces, scenario.Offices[0].Officers = 1+random.IntN(30), 1+random.IntN(4)
+			return scenario
+		}
+		good, bad := draw(), draw()
+		spoil(&bad)
+		enough := 1 + sort.Search(1<<26, func(less int) bool {
+			_, err := RunWithin(good, uint(1+less))
+			return err == nil
+		})
+		for _, maxBytes := range []int{0, enough, enough - 1, 1 + random.IntN(enough)} {
+			add(good, maxBytes)
+			add(bad, maxBytes)
+		}
+		runs = append(runs, func() (Report, error) { return Run(good) })
+	}
+	return runs
+}
+
+// A program only dies at 10,000 threads, and whether it gets there is down to timing. So this asks
+// for more: the threads have to go by the machine's size, and not by the sweep's.
+func TestAnySweepGivesEachRunItsOwnAnswerOnAFewThreads(t *testing.T) {
+	mostThreads := 20 + 3*(runtime.NumCPU()+runtime.GOMAXPROCS(0))
+	for seed, size := range []int{10, 300, 5000} {
+		random := rand.New(rand.NewPCG(uint64(seed), 3))
+		runs := drawnRuns(random)
+		reports, errs := make([]Report, len(runs)), make([]error, len(runs))
+		for i, run := range runs {
+			reports[i], errs[i] = run()
+		}
+
+		order := random.Perm(size + len(runs))
+		atOnce(len(order), func(index int) {
+			i := order[index] % len(runs)
+			if got, err := runs[i](); !reflect.DeepEqual(got, reports[i]) || !reflect.DeepEqual(err, errs[i]) {
+				t.Errorf("run %d gave %v or another report, and alone it gave %v", i, err, errs[i])
+			}
+		})
+		if threads := pprof.Lookup("threadcreate").Count(); threads > mostThreads {
+			t.Fatalf("%d runs took %d threads, and %d should do", len(order), threads, mostThreads)
+		}
+	}
+}
+
+// This counts the goroutines that are inside the library, since a busy machine would upset a timing.
+func TestASweepHasARunOnEveryCore(t *testing.T) {
+	scenario, cores := busyPost(5, 20), min(runtime.NumCPU(), runtime.GOMAXPROCS(0))
+	var isDone atomic.Bool
+	atOnce(1+2*cores, func(index int) {
+		if index > 0 {
+			for !isDone.Load() {
+				if _, err := Run(scenario); err != nil {
+					t.Error(err)
+					return
+				}
+			}
+			return
+		}
+
+		defer isDone.Store(true)
+		stacks, most := make([]byte, cores<<16), 0
+		for start := time.Now(); most < cores; time.Sleep(time.Millisecond) {
+			if time.Since(start) > 30*time.Second {
+				t.Errorf("only %d runs went on at once, on %d cores", most, cores)
+				return
+			}
+			most = max(most, strings.Count(string(stacks[:runtime.Stack(stacks, true)]), "_Cfunc_borderpost_try_run("))
+		}
+	})
 }
