@@ -22,6 +22,7 @@ None.
 12. No truck leaves while the gate is shut.
 13. A scenario without gate hours gives the same answers as it did before there were any.
 14. The planner reads every name exactly as the file gives it, or refuses the file.
+15. However many runs are started at once, each gives the answer that it would give alone.
 
 ## Other rules
 - Within a minute, corrections come first, then grants and expiries, departures, entries to the

@@ -130,6 +130,9 @@ func main() {
 [scenario.go](hosts/go/scenario.go) and [report.go](hosts/go/report.go) describe every field. A year
 of 1,000 trucks a day takes about 7 seconds and 1.7 GB.
 
+You can start any number of runs at once, and each gives the answer that it would give alone. One runs
+on each core, and the rest wait for their turn, so a short run can wait behind long ones.
+
 **A stuck truck can use up the memory.** A truck whose permits take turns to expire is never given up
 on, and its report grows until the run ends. The same goes for one whose permits are never all valid
 while the gate is open. So choose a realistic `Until`, or cap the library's memory by calling
@@ -216,3 +219,6 @@ The rules for the planner's files are only tested too. In [100 drawn files](host
 each key in turn is left out, made `null` and repeated. Whatever is accepted is compared with what Go's
 own decoder reads. Each name in turn is also replaced with [a drawn one](hosts/go/cmd/planner/drawn_names_test.go),
 which has to be read exactly, and with one that isn't proper Unicode, which has to be refused.
+
+That runs at once give the answers that they would alone is only tested, by [sweeps](hosts/go/sweep_test.go)
+of up to 20,000 runs.

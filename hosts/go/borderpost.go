@@ -40,13 +40,20 @@ var problems = []error{
 	C.borderpost_ProblemKind_never_grantable: ErrNeverGrantable,
 }
 
+// A run holds a thread, and Go kills a program that has over 10,000. So runs take turns, one on each
+// core, and a goroutine that's waiting here holds none.
+var turns = make(chan struct{}, runtime.NumCPU())
+
 // Run runs a scenario to its end. The same scenario always gives the same report, and any number of
-// goroutines may call Run at once.
+// goroutines may call Run at once. When there's a run on every core, the rest wait for their turn.
 func Run(scenario Scenario) (Report, error) { return RunWithin(scenario, 0) }
 
 // RunWithin is like Run, but stops if the library needs more than maxBytes of memory, unless that's
 // zero. A truck that's stuck renewing its permits goes on adding to its report until the run ends.
 func RunWithin(scenario Scenario, maxBytes uint) (Report, error) {
+	turns <- struct{}{}
+	defer func() { <-turns }()
+
 	// The reason that a call stopped is kept for each thread.
 	runtime.LockOSThread()
 	defer runtime.UnlockOSThread()
