@@ -90,3 +90,18 @@ func TestARefusalSaysUTF8WhereverTheFlawIs(t *testing.T) {
 	expectRefusal(t, twoPapersWith("T1", `T\ud83d`, "until", "till"),
 		`the file isn't UTF-8: \ud83d is half of a surrogate pair`)
 }
+
+const mark = "\xef\xbb\xbf"
+
+func TestOneByteOrderMarkAtTheStartIsIgnored(t *testing.T) {
+	expectReleaseToStand(t, mark+twoPapers, "T1")
+	expectRefusal(t, mark, "EOF") // That's what an empty file gets.
+	expectRefusal(t, mark+twoPapersWith("T1", "T\xe9"), `"name" in truck 1 isn't UTF-8`)
+}
+
+func TestAnyOtherByteOrderMarkIsKept(t *testing.T) {
+	expectRefusal(t, mark+mark+twoPapers, "invalid character 'ï' looking for beginning of value")
+	expectRefusal(t, " "+mark+twoPapers, "invalid character 'ï' looking for beginning of value")
+	expectRefusal(t, twoPapers+mark, "there's more after the scenario")
+	expectReleaseToStand(t, twoPapersWith("T1", mark+"T1"), mark+"T1")
+}
