@@ -73,6 +73,7 @@ A file is one JSON object, like [the sample](hosts/go/cmd/planner/sample.json).
 
 - A file has to be UTF-8, and the planner doesn't guess at other encodings. An escape for half of a
   surrogate pair, such as `"\udce9"`, is refused too. Any name that's proper Unicode is read exactly.
+- One byte order mark at the very start of a file is ignored.
 - A file is refused if it leaves out a required key, or has a key that isn't listed here.
 - No object may have a key twice, even with the same value. Capitals don't matter, so `arrives` and
   `Arrives` are the same key.

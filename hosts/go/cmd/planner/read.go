@@ -31,7 +31,7 @@ func readScenario(in io.Reader) (borderpost.Scenario, error) {
 	if err != nil {
 		return borderpost.Scenario{}, err
 	}
-	text := string(data)
+	text := strings.TrimPrefix(string(data), "\ufeff") // Some editors begin with a byte order mark.
 	scenario, err := parseScenario(text)
 	if err != nil && !errors.Is(err, errNotUTF8) { // A wrong encoding can look like any other slip.
 		if flaw := checkUTF8(text); flaw != nil {
