@@ -1,6 +1,7 @@
 package borderpost
 
 import (
+	"io/fs"
 	"os"
 	"os/exec"
 	"path/filepath"
@@ -52,5 +53,32 @@ func TestTheReadmesProgramBuildsFromAVendoredCopy(t *testing.T) {
 	vendorInto(t, program)
 	if got := goIn(t, program, "run", "-mod=vendor", "."); got != "office closed 60\ninspection 45\n" {
 		t.Errorf("got %q", got)
+	}
+}
+
+// Go leaves a subfolder's files out unless it's told of them, and Stet decides what's in lib.
+func TestAVendoredCopyHasEveryFileAndGivesTheSameReport(t *testing.T) {
+	t.Parallel()
+	program := t.TempDir()
+	must(t, os.CopyFS(program, os.DirFS("cmd/planner")))
+	vendorInto(t, program)
+
+	must(t, filepath.WalkDir(".", func(path string, entry fs.DirEntry, err error) error {
+		if path == "cmd" {
+			return fs.SkipDir
+		}
+		if err != nil || entry.IsDir() || path == "go.mod" || strings.HasSuffix(path, "_test.go") {
+			return err
+		}
+		if _, err := os.Stat(filepath.Join(program, "vendor", "borderpost", path)); err != nil {
+			t.Errorf("%s wasn't vendored", path)
+		}
+		return nil
+	}))
+
+	want, err := os.ReadFile("cmd/planner/sample.txt")
+	must(t, err)
+	if got := goIn(t, program, "run", "-mod=vendor", ".", "sample.json"); got != string(want) {
+		t.Errorf("got:\n%s", got)
 	}
 }
