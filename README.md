@@ -94,6 +94,7 @@ planner: post.json: correction 1 of truck 2 has no "at"
 
 Build the library as above, and add it to your own Go module with
 `go mod edit -require borderpost@v0.0.0 -replace borderpost=PATH/hosts/go`, where PATH is this folder.
+`go mod vendor` copies the built library too, so run it again after a new build.
 
 ```go
 package main

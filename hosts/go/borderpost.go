@@ -8,17 +8,18 @@ package borderpost
 import "C"
 
 import (
-	_ "embed"
+	"embed"
 	"errors"
 	"fmt"
 	"runtime"
 	"unsafe"
 )
 
-// Go's cache ignores an archive in LDFLAGS, so this is what makes it notice a new build.
+// Go only knows of a subfolder's files if they're embedded. So this is what makes its cache notice a
+// new build, and `go mod vendor` copy it. The linker leaves the unused bytes out of a program.
 //
-//go:embed lib/libborderpost.a
-var _ string
+//go:embed lib
+var _ embed.FS
 
 // Every error from Run wraps one of these, and its message says what's at fault.
 var (
