@@ -44,10 +44,13 @@ Lane green: trucks 1, mean stay 0h00, longest 0h00, idle 48h35
 No lane: trucks 3, mean stay 47h58, longest 48h35
 ```
 
-To shut the exit gate from 18:00 to 06:00, give it a shift for each day of the run:
+To shut the exit gate from 18:00 to 06:00, give it a shift for each day of the week. They repeat
+every week, however long the run is:
 
 ```json
-"gateHours": [{"opens": 360, "closes": 1080}, {"opens": 1800, "closes": 2520}, {"opens": 3240, "closes": 3960}]
+"gateHours": [{"opens": 360, "closes": 1080}, {"opens": 1800, "closes": 2520}, {"opens": 3240, "closes": 3960},
+  {"opens": 4680, "closes": 5400}, {"opens": 6120, "closes": 6840}, {"opens": 7560, "closes": 8280},
+  {"opens": 9000, "closes": 9720}]
 ```
 
 A truck that's cleared at night then has a line like this in its chain:
@@ -137,12 +140,25 @@ on each core, and the rest wait for their turn, so a short run can wait behind l
 
 **A stuck truck can use up the memory.** A truck whose permits take turns to expire is never given up
 on, and its report grows until the run ends. The same goes for one whose permits are never all valid
-while the gate is open. So choose a realistic `Until`, or cap the library's memory by calling
-`RunWithin`. The planner sets no cap, so give its files a realistic `until`.
+while the gate is open. Neither is flagged as a truck that can never leave.
+
+**So can a growing backlog,** even if nothing expires. Each waiting truck's chain gets longer whenever
+its office closes or opens, so the memory grows with the square of the run's length: twice as long
+takes nearly four times as much. With 1,000 trucks a day and an office that can review 360, the planner
+took 0.13 GB for 30 days, 0.45 GB for 60 and 1.7 GB for 120.
+
+So choose a realistic `Until`, or cap the library's memory by calling `RunWithin`. The planner sets no
+cap, so give its files a realistic `until`.
+
+**The cap isn't a limit on your program.** It counts only the library's own memory, for that one run.
+It leaves out Go's copies of the scenario and the report, the rest of your program, and any other runs.
+A run that was capped at 200 MiB succeeded with a peak of 260 MiB, so leave room.
 
 ## How the post works
 
 - **Time** is in whole minutes, and office and gate hours repeat every week. Nothing is random.
+- **Names** are compared exactly, so `invoice` and `Invoice` are two documents. If one approval reads
+  each, there's no warning, and correcting one doesn't reopen the approval that reads the other.
 - **Trucks** wait on the road for a yard space, in order of arrival, and leave as soon as all their
   approvals are valid and the gate is open. That may never happen, so a run stops at `Until`.
 - **The gate** is only the way out, and is always open if it has no shifts. A truck that's cleared
@@ -162,6 +178,13 @@ while the gate is open. So choose a realistic `Until`, or cap the library's memo
 - **An inspection** needs the truck in the yard, and starts only if it can end by closing time. The
   truck's other inspections join it if their officers are free. The rest wait until all those end.
 - **A correction** reopens the approvals that read the document, and those that rely on them.
+
+**Renewals can swamp an office until no truck leaves.** Permits are renewed for trucks on the road and
+at the gate too, and a chain counts that time against the office. Take one yard space, one officer who's
+always there, a 30-minute review that reads no document and lasts four hours, and a 30-minute inspection
+that relies on it. If 16 trucks arrive together they all leave, but with 17, none does. The report doesn't
+name the cause. The signs are trucks that are "still here" after long waits for "yard full" and
+"officers busy", while the same permits expire again and again.
 
 ## What's proved, and what's tested
 

@@ -1,5 +1,8 @@
 # Reviews
 
+The bugs in the two reviews of 2027-01-08 have been mended. The owner settled their questions by keeping
+the program's behavior, which README.md describes.
+
 ## 2027-01-08, of 33700e5 (gate hours)
 
 There's one bug, in how the planner reads a file. None was found in the library or the gate.

@@ -50,7 +50,8 @@ var turns = make(chan struct{}, runtime.NumCPU())
 func Run(scenario Scenario) (Report, error) { return RunWithin(scenario, 0) }
 
 // RunWithin is like Run, but stops if the library needs more than maxBytes of memory, unless that's
-// zero. A truck that's stuck renewing its permits goes on adding to its report until the run ends.
+// zero. A stuck truck or a growing backlog goes on adding to the report until the run ends. The cap
+// is for this run alone, and leaves out Go's copies of the scenario and the report.
 func RunWithin(scenario Scenario, maxBytes uint) (Report, error) {
 	turns <- struct{}{}
 	defer func() { <-turns }()
