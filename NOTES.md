@@ -52,8 +52,6 @@ None.
 - An approval loses its place in a queue if one that it relies on stops being valid.
 - Work on a truck's approvals can begin when it arrives or its first document is lodged.
 - An approval that expires before its truck arrives isn't renewed until the truck does.
-- From then on it's renewed wherever the truck is, on the road or at the gate, and that time counts
-  against the office. An inspection still needs the truck in the yard.
 - Nothing is renewed before it expires, and no approval is ever refused.
 - A truck whose permits take turns to expire is never given up on, since that's just what a planner
   needs to see. It keeps its space, and renews until the run ends.
