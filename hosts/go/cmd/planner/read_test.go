@@ -1,89 +1,19 @@
 package main
 
 import (
-	"encoding/json"
-	"errors"
-	"os"
-	"os/exec"
-	"path/filepath"
 	"strings"
 	"testing"
 	"time"
-
-	"borderpost"
 )
 
-// The tests run their own program as the planner, to see its exit code and both of its outputs.
-func TestMain(m *testing.M) {
-	if os.Getenv("RUN_AS_PLANNER") != "" {
-		main()
-		return
+// These test a file's syntax, keys and values.
+
+func TestMalformedScenariosAreRefused(t *testing.T) {
+	for _, text := range []string{``, `{} {}`, `{"until": 1.5}`, `{"approvals": [{"validFr": 5}]}`} {
+		if _, err := readScenario(strings.NewReader(text)); err == nil {
+			t.Errorf("accepted %q", text)
+		}
 	}
-	os.Exit(m.Run())
-}
-
-type outcome struct {
-	code           int
-	stdout, stderr string
-}
-
-// runPlanner gives the planner a file called post.json.
-func runPlanner(t *testing.T, text string) outcome {
-	t.Helper()
-	program, err := os.Executable()
-	if err != nil {
-		t.Fatal(err)
-	}
-	var stdout, stderr strings.Builder
-	planner := exec.Command(program, "post.json")
-	planner.Dir, planner.Env = t.TempDir(), append(os.Environ(), "RUN_AS_PLANNER=1")
-	planner.Stdout, planner.Stderr = &stdout, &stderr
-	if err := os.WriteFile(filepath.Join(planner.Dir, "post.json"), []byte(text), 0o600); err != nil {
-		t.Fatal(err)
-	}
-	if err := planner.Run(); planner.ProcessState == nil {
-		t.Fatal(err)
-	}
-	return outcome{planner.ProcessState.ExitCode(), stdout.String(), stderr.String()}
-}
-
-func expectRefusal(t *testing.T, text, why string) {
-	t.Helper()
-	want := outcome{code: 1, stderr: "planner: post.json: " + why + "\n"}
-	if got := runPlanner(t, text); got != want {
-		t.Errorf("got  %#v\nwant %#v", got, want)
-	}
-}
-
-func expectFirstLine(t *testing.T, text, line string) {
-	t.Helper()
-	got := runPlanner(t, text)
-	if got.code != 0 || got.stderr != "" || !strings.HasPrefix(got.stdout, line+"\n") {
-		t.Errorf("got  %#v\nwant %q", got, line)
-	}
-}
-
-const teaPost = `{"yardSpaces": 1, "until": 1440,
- "offices": [{"name": "customs", "officers": 1, "hours": [{"opens": 0, "closes": 10080}]}],
- "approvals": [{"name": "entry", "office": "customs", "minutes": 30, "documents": ["invoice"]}],
- "cargoes": [{"name": "tea", "approvals": ["entry"]}],
- "trucks": [{"name": "A", "cargo": "tea", "arrives": 600}]}`
-
-// teaPostWith takes pairs of a text and what to put in its place.
-func teaPostWith(changes ...string) string { return strings.NewReplacer(changes...).Replace(teaPost) }
-
-func TestTheTeaPost(t *testing.T) {
-	expectFirstLine(t, teaPost, "A: arrived Mon 10:00, left Mon 10:30 after 0h30")
-}
-
-func TestASecondListOfTrucksIsRefused(t *testing.T) {
-	text := teaPostWith(`600}]`, `600, "lodged": [{"document": "invoice", "at": 900}]}],
-		"trucks": [{"name": "B", "cargo": "tea", "arrives": 610}]`)
-	expectRefusal(t, text, `the scenario has "trucks" twice`)
-}
-
-func TestASecondArrivalIsRefused(t *testing.T) {
-	expectRefusal(t, teaPostWith(`600`, `600, "Arrives": 700`), `truck 1 has "arrives" twice`)
 }
 
 func TestARefusalSaysWhereAFileIsMalformed(t *testing.T) {
@@ -102,6 +32,16 @@ func TestARefusalSaysWhereAFileIsMalformed(t *testing.T) {
 	} {
 		expectRefusal(t, teaPostWith(slip.old, slip.new), slip.why)
 	}
+}
+
+func TestASecondListOfTrucksIsRefused(t *testing.T) {
+	text := teaPostWith(`600}]`, `600, "lodged": [{"document": "invoice", "at": 900}]}],
+		"trucks": [{"name": "B", "cargo": "tea", "arrives": 610}]`)
+	expectRefusal(t, text, `the scenario has "trucks" twice`)
+}
+
+func TestASecondArrivalIsRefused(t *testing.T) {
+	expectRefusal(t, teaPostWith(`600`, `600, "Arrives": 700`), `truck 1 has "arrives" twice`)
 }
 
 func TestATruckNeedsAnArrival(t *testing.T) {
@@ -138,26 +78,29 @@ func TestAZeroThatIsWrittenOutIsKept(t *testing.T) {
 	expectFirstLine(t, text, "A: arrived Mon 00:00, left Mon 00:30 after 0h30")
 }
 
-func TestTheSampleReadsAsItStandsAndAsGoWritesIt(t *testing.T) {
-	sample, sampleErr := os.ReadFile("sample.json")
-	report, reportErr := os.ReadFile("sample.txt")
-	var scenario borderpost.Scenario
-	readErr := json.Unmarshal(sample, &scenario)
-	rewritten, writeErr := json.Marshal(scenario)
-	if err := errors.Join(sampleErr, reportErr, readErr, writeErr); err != nil {
-		t.Fatal(err)
+func TestALaneHasPriorityOnlyIfItSaysSo(t *testing.T) {
+	changes := []string{`"yardSpaces": 2`, `"yardSpaces": 4`, `"cargo": "maize"`, `"cargo": "tea"`}
+	expectLines(t, lanePostWith(changes...), "F1: arrived Mon 00:20, left Mon 01:30 after 1h10, in green's space")
+	expectLines(t, lanePostWith(append(changes, `"spaces": 1`, `"spaces": 1, "isPriority": true`)...),
+		"F1: arrived Mon 00:20, left Mon 01:00 after 0h40, in green's space")
+}
+
+func TestAnEmptyListOfLanesIsTheSameAsNone(t *testing.T) {
+	want := runPlanner(t, lanePostWith(`"lanes": [`+greenLane+`],`, ``))
+	if want.code != 0 || strings.Contains(strings.ToLower(want.stdout), "lane") {
+		t.Fatalf("got %#v", want)
 	}
-	for _, text := range [][]byte{sample, rewritten} {
-		if got := runPlanner(t, string(text)); got != (outcome{stdout: string(report)}) {
-			t.Errorf("got %#v from %s", got, text)
+	for _, empty := range []string{`null`, `[]`} {
+		if got := runPlanner(t, lanePostWith(`[`+greenLane+`]`, empty)); got != want {
+			t.Errorf("got  %#v\nwant %#v", got, want)
 		}
 	}
 }
 
-func TestARefusalIsOneLineWhateverItQuotes(t *testing.T) {
-	expectRefusal(t, teaPostWith(`"arrives"`, `"arr\nives"`), `truck 1 has an unknown key, "arr\nives"`)
-	expectRefusal(t, teaPostWith(`"cargo": "tea"`, `"cargo": "te\r\na"`),
-		`unknown name: truck 'A' names an unknown cargo, 'te\r\na'`)
+func TestAGateWithNoShiftsIsAlwaysOpen(t *testing.T) {
+	for _, hours := range []string{`, "gateHours": []`, `, "gateHours": null`, ``} {
+		expectFirstLine(t, gatePost(hours), "T1: arrived Mon 17:40, left Mon 18:10 after 0h30")
+	}
 }
 
 // One large file takes about as long as sixteen small ones, or over ten times as long if the time

@@ -2,41 +2,11 @@ package main
 
 import (
 	"encoding/binary"
-	"strings"
 	"testing"
 	"unicode/utf16"
 )
 
-// These are "invoice" and "bill of lading" in Arabic.
-const invoice, bill = "فاتورة", "بوليصة"
-
-// Only the invoice is corrected, and "release" doesn't read that.
-const twoPapers = `{"yardSpaces": 1, "until": 1440,
- "offices": [{"name": "customs", "officers": 2, "hours": [{"opens": 0, "closes": 10080}]}],
- "approvals": [
-  {"name": "entry", "office": "customs", "minutes": 30, "documents": ["` + invoice + `"]},
-  {"name": "release", "office": "customs", "minutes": 300, "documents": ["` + bill + `"]}],
- "cargoes": [{"name": "tea", "approvals": ["entry", "release"]}],
- "trucks": [{"name": "T1", "cargo": "tea", "arrives": 0,
-  "corrections": [{"at": 200, "document": "` + invoice + `"}]}]}`
-
-// twoPapersWith takes pairs of a text and what to put in its place.
-func twoPapersWith(changes ...string) string {
-	return strings.NewReplacer(changes...).Replace(twoPapers)
-}
-
-func expectReleaseToStand(t *testing.T, text, truck string) {
-	t.Helper()
-	want := outcome{stdout: truck + `: arrived Mon 00:00, left Mon 05:00 after 5h00
-  Mon 00:00    5h00  review: release
-
-Where the time went:
-     5h00  review: customs
-`}
-	if got := runPlanner(t, text); got != want {
-		t.Errorf("got  %#v\nwant %#v", got, want)
-	}
-}
+// These test a file's encoding, and the names in it.
 
 func TestTwoProperNamesStayTwo(t *testing.T) {
 	for _, names := range [][2]string{

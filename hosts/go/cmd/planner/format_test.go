@@ -1,0 +1,173 @@
+package main
+
+import (
+	"fmt"
+	"math/rand/v2"
+	"os"
+	"regexp"
+	"strings"
+	"testing"
+
+	"borderpost"
+)
+
+// These test the lines of a report.
+
+func TestATruckThatNeverLeft(t *testing.T) {
+	var got strings.Builder
+	from := borderpost.Week + borderpost.Day
+	chain := []borderpost.Link{{Kind: borderpost.YardFull, From: from, To: from + 90}}
+	writeCrossing(&got, borderpost.Crossing{Truck: "A", Arrived: from, Stay: 90, Chain: chain})
+	want := "A: arrived week 2 Tue 00:00, still here after 1h30\n  week 2 Tue 00:00    1h30  yard full\n\n"
+	if got.String() != want {
+		t.Errorf("got %q", got.String())
+	}
+}
+
+func TestAWaitForTheGate(t *testing.T) {
+	want := outcome{stdout: `T1: arrived Mon 17:40, left Tue 06:00 after 12h20
+  Mon 17:40    0h30  review: entry
+  Mon 18:10   11h50  gate closed
+
+Where the time went:
+    11h50  gate closed
+     0h30  review: customs
+`}
+	if got := runPlanner(t, gatePost(`, "gateHours": `+dayShifts)); got != want {
+		t.Errorf("got  %#v\nwant %#v", got, want)
+	}
+}
+
+// B's licence expires while it's on the road, and from then on that's what it waits for.
+func TestAWaitForTheYardThatEndsBeforeTheSpaceIsFree(t *testing.T) {
+	report, err := borderpost.Run(borderpost.Scenario{
+		YardSpaces: 1,
+		Offices: []borderpost.Office{
+			{Name: "customs", Officers: 1, Hours: borderpost.Daily(7, 0, borderpost.Day)},
+			{Name: "health", Officers: 1, Hours: borderpost.Daily(7, 0, 10)},
+		},
+		Approvals: []borderpost.Approval{
+			{Name: "search", Office: "customs", Minutes: 5 * borderpost.Hour},
+			{Name: "licence", Office: "health", Minutes: 10, ValidFor: 50},
+		},
+		Cargoes: []borderpost.Cargo{
+			{Name: "tea", Approvals: []string{"search"}},
+			{Name: "maize", Approvals: []string{"licence"}},
+		},
+		Trucks: []borderpost.Truck{{Name: "A", Cargo: "tea"}, {Name: "B", Cargo: "maize"}},
+		Until:  borderpost.Week,
+	})
+	if err != nil {
+		t.Fatal(err)
+	}
+	want := `A: arrived Mon 00:00, left Mon 05:00 after 5h00
+  Mon 00:00    5h00  review: search
+
+B: arrived Mon 00:00, left Tue 00:10 after 24h10
+  Mon 00:00    1h00  yard full: waiting for A's space
+  Mon 01:00   23h00  office closed: licence (renewal)
+`
+	if got := format(report); !strings.HasPrefix(got, want) {
+		t.Errorf("got:\n%s", got)
+	}
+}
+
+// The sample post, with a crowded yard, permits that soon expire, and late or corrected papers.
+func crowdedSample(t *testing.T, random *rand.Rand) borderpost.Scenario {
+	text, err := os.ReadFile("sample.json")
+	if err != nil {
+		t.Fatal(err)
+	}
+	scenario, err := readScenario(strings.NewReader(string(text)))
+	if err != nil {
+		t.Fatal(err)
+	}
+
+	below := func(limit int64) borderpost.Minutes { return borderpost.Minutes(random.Int64N(limit)) }
+	for i := range scenario.Approvals {
+		scenario.Approvals[i].ValidFor = below(2) * below(600)
+	}
+	for i := range 6 {
+		scenario.Trucks = append(scenario.Trucks, borderpost.Truck{
+			Name: fmt.Sprint("Extra ", i), Cargo: scenario.Cargoes[i%3].Name, Arrives: below(1000),
+			Lodged:      []borderpost.Filing{{Document: "invoice", At: below(1000)}, {Document: "manifest"}},
+			Corrections: []borderpost.Filing{{Document: "invoice", At: below(2000)}},
+		})
+	}
+	return scenario
+}
+
+func TestALineEndsWithADepartureJustIfItSaysSo(t *testing.T) {
+	untilLeft := regexp.MustCompile(`until (.*) left$`)
+	random, counts := rand.New(rand.NewPCG(1, 2)), map[bool]int{}
+	for range 300 {
+		report, err := borderpost.Run(crowdedSample(t, random))
+		if err != nil {
+			t.Fatal(err)
+		}
+		departures := map[string]*borderpost.Minutes{}
+		for _, crossing := range report.Crossings {
+			departures[crossing.Truck] = crossing.Departed
+		}
+
+		for _, crossing := range report.Crossings {
+			var out strings.Builder
+			writeCrossing(&out, crossing)
+			lines := strings.Split(out.String(), "\n")[1:]
+			for i, link := range crossing.Chain {
+				left := departures[link.Subject]
+				if left == nil {
+					continue
+				}
+				match := untilLeft.FindStringSubmatch(lines[i])
+				saysSo := match != nil && match[1] == link.Subject
+				if saysSo != (*left == link.To) {
+					t.Fatalf("%s left %s, but the line is %q", link.Subject, clock(*left), lines[i])
+				}
+				counts[saysSo]++
+			}
+		}
+	}
+	if counts[true] < 10 || counts[false] < 10 {
+		t.Errorf("too few lines of one kind: %v", counts)
+	}
+}
+
+func TestAGreenLane(t *testing.T) {
+	expectLines(t, lanePost,
+		"M2: arrived Mon 00:10, left Mon 10:00 after 9h50",
+		"  Mon 00:10    4h50  yard full until M1 left",
+		"  Mon 05:00    5h00  review: test",
+		"",
+		"F1: arrived Mon 00:20, left Mon 00:50 after 0h30, in green's space",
+		"  Mon 00:20    0h30  review: entry",
+		"",
+		"Yard blocked from Mon 00:10 to Mon 05:00, with up to 1 on the road",
+		"Lane green: trucks 1, mean stay 0h30, longest 0h30, idle 4h20",
+		"No lane: trucks 2, mean stay 7h25, longest 9h50",
+		"Where the time went:")
+}
+
+func TestUnfinishedStaysAndALaneWithNoTrucks(t *testing.T) {
+	blue := `{"name": "blue", "cargoes": ["tea"], "spaces": 0}`
+	text := lanePostWith(`1440`, `200`, greenLane, greenLane+", "+blue)
+	expectLines(t, text, "M2: arrived Mon 00:10, still here after 3h10")
+	expectLines(t, text,
+		"Lane green: trucks 1, mean stay 0h30, longest 0h30, idle 2h40",
+		"Lane blue: trucks 0, mean stay 0h00, longest 0h00, idle 0h00",
+		"No lane: trucks 2, mean stay 3h15, longest 3h20")
+	expectLines(t, lanePostWith(`1440`, `40`), "F1: arrived Mon 00:20, still here after 0h20, in green's space")
+}
+
+// M2 and F1 carry fuel here, and their stays are 30 and 49 minutes.
+func TestALaneCountsItsTrucksInSharedSpacesAndRoundsDown(t *testing.T) {
+	text := lanePostWith(`"yardSpaces": 2`, `"yardSpaces": 3`,
+		`"maize", "arrives": 10`, `"fuel", "arrives": 10`, `"arrives": 20`, `"arrives": 21`)
+	expectLines(t, text, "F1: arrived Mon 00:21, left Mon 01:10 after 0h49")
+	expectLines(t, text, "Lane green: trucks 2, mean stay 0h39, longest 0h49, idle 0h00")
+}
+
+func TestEveryTruckMayBeInALane(t *testing.T) {
+	expectLines(t, lanePostWith(`"spaces": 1`, `"spaces": 2`, `"cargo": "maize"`, `"cargo": "fuel"`),
+		"No lane: trucks 0, mean stay 0h00, longest 0h00")
+}
