@@ -145,7 +145,7 @@ func TestEveryCharacterReachesTheReport(t *testing.T) {
 	}
 	plain, _ := json.Marshal(name.String())
 	for _, spelling := range []string{string(plain), `"` + escaped.String() + `"`} {
-		got := runPlanner(t, teaPostWith(`"A"`, spelling))
+		got := runPlanner(t, teaPost.with(`"name": "A"`, `"name": `+spelling))
 		if got.code != 0 || !strings.HasPrefix(got.stdout, name.String()+": arrived") {
 			t.Errorf("the name was changed, or refused with %.200q", got.stderr)
 		}

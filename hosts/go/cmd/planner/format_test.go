@@ -25,17 +25,15 @@ func TestATruckThatNeverLeft(t *testing.T) {
 }
 
 func TestAWaitForTheGate(t *testing.T) {
-	want := outcome{stdout: `T1: arrived Mon 17:40, left Tue 06:00 after 12h20
+	dayShifts := `[{"opens": 360, "closes": 1080}, {"opens": 1800, "closes": 2520}]`
+	expectReport(t, eveningPost.withKey("gateHours", dayShifts), `T1: arrived Mon 17:40, left Tue 06:00 after 12h20
   Mon 17:40    0h30  review: entry
   Mon 18:10   11h50  gate closed
 
 Where the time went:
     11h50  gate closed
      0h30  review: customs
-`}
-	if got := runPlanner(t, gatePost(`, "gateHours": `+dayShifts)); got != want {
-		t.Errorf("got  %#v\nwant %#v", got, want)
-	}
+`)
 }
 
 // B's licence expires while it's on the road, and from then on that's what it waits for.
@@ -150,24 +148,27 @@ func TestAGreenLane(t *testing.T) {
 
 func TestUnfinishedStaysAndALaneWithNoTrucks(t *testing.T) {
 	blue := `{"name": "blue", "cargoes": ["tea"], "spaces": 0}`
-	text := lanePostWith(`1440`, `200`, greenLane, greenLane+", "+blue)
-	expectLines(t, text, "M2: arrived Mon 00:10, still here after 3h10")
-	expectLines(t, text,
+	file := lanePost.with(`"until": 1440`, `"until": 200`).with(greenLane, greenLane+", "+blue)
+	expectLines(t, file, "M2: arrived Mon 00:10, still here after 3h10")
+	expectLines(t, file,
 		"Lane green: trucks 1, mean stay 0h30, longest 0h30, idle 2h40",
 		"Lane blue: trucks 0, mean stay 0h00, longest 0h00, idle 0h00",
 		"No lane: trucks 2, mean stay 3h15, longest 3h20")
-	expectLines(t, lanePostWith(`1440`, `40`), "F1: arrived Mon 00:20, still here after 0h20, in green's space")
+	expectLines(t, lanePost.with(`"until": 1440`, `"until": 40`),
+		"F1: arrived Mon 00:20, still here after 0h20, in green's space")
 }
 
 // M2 and F1 carry fuel here, and their stays are 30 and 49 minutes.
 func TestALaneCountsItsTrucksInSharedSpacesAndRoundsDown(t *testing.T) {
-	text := lanePostWith(`"yardSpaces": 2`, `"yardSpaces": 3`,
-		`"maize", "arrives": 10`, `"fuel", "arrives": 10`, `"arrives": 20`, `"arrives": 21`)
-	expectLines(t, text, "F1: arrived Mon 00:21, left Mon 01:10 after 0h49")
-	expectLines(t, text, "Lane green: trucks 2, mean stay 0h39, longest 0h49, idle 0h00")
+	file := lanePost.
+		with(`"yardSpaces": 2`, `"yardSpaces": 3`).
+		with(`"cargo": "maize", "arrives": 10`, `"cargo": "fuel", "arrives": 10`).
+		with(`"arrives": 20`, `"arrives": 21`)
+	expectLines(t, file, "F1: arrived Mon 00:21, left Mon 01:10 after 0h49")
+	expectLines(t, file, "Lane green: trucks 2, mean stay 0h39, longest 0h49, idle 0h00")
 }
 
 func TestEveryTruckMayBeInALane(t *testing.T) {
-	expectLines(t, lanePostWith(`"spaces": 1`, `"spaces": 2`, `"cargo": "maize"`, `"cargo": "fuel"`),
+	expectLines(t, lanePost.with(`"spaces": 1`, `"spaces": 2`).withEvery(`"cargo": "maize"`, `"cargo": "fuel"`),
 		"No lane: trucks 0, mean stay 0h00, longest 0h00")
 }

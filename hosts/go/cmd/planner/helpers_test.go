@@ -25,7 +25,7 @@ type outcome struct {
 }
 
 // runPlanner gives the planner a file called post.json.
-func runPlanner(t *testing.T, text string) outcome {
+func runPlanner(t *testing.T, file post) outcome {
 	t.Helper()
 	program, err := os.Executable()
 	if err != nil {
@@ -35,7 +35,7 @@ func runPlanner(t *testing.T, text string) outcome {
 	planner := exec.Command(program, "post.json")
 	planner.Dir, planner.Env = t.TempDir(), append(os.Environ(), "RUN_AS_PLANNER=1")
 	planner.Stdout, planner.Stderr = &stdout, &stderr
-	if err := os.WriteFile(filepath.Join(planner.Dir, "post.json"), []byte(text), 0o600); err != nil {
+	if err := os.WriteFile(filepath.Join(planner.Dir, "post.json"), []byte(file), 0o600); err != nil {
 		t.Fatal(err)
 	}
 	if err := planner.Run(); planner.ProcessState == nil {
@@ -44,40 +44,48 @@ func runPlanner(t *testing.T, text string) outcome {
 	return outcome{planner.ProcessState.ExitCode(), stdout.String(), stderr.String()}
 }
 
-func expectRefusal(t *testing.T, text, why string) {
+func expectOutcome(t *testing.T, file post, want outcome) {
 	t.Helper()
-	want := outcome{code: 1, stderr: "planner: post.json: " + why + "\n"}
-	if got := runPlanner(t, text); got != want {
+	if got := runPlanner(t, file); got != want {
 		t.Errorf("got  %#v\nwant %#v", got, want)
 	}
 }
 
-func expectFirstLine(t *testing.T, text, line string) {
+func expectRefusal(t *testing.T, file post, why string) {
 	t.Helper()
-	got := runPlanner(t, text)
-	if got.code != 0 || got.stderr != "" || !strings.HasPrefix(got.stdout, line+"\n") {
-		t.Errorf("got  %#v\nwant %q", got, line)
-	}
+	expectOutcome(t, file, outcome{code: 1, stderr: "planner: post.json: " + why + "\n"})
 }
 
-// expectLines expects the report to have these whole lines, one after another.
-func expectLines(t *testing.T, text string, lines ...string) {
+func expectReport(t *testing.T, file post, report string) {
 	t.Helper()
-	want := "\n" + strings.Join(lines, "\n") + "\n"
-	if got := runPlanner(t, text); got.code != 0 || got.stderr != "" || !strings.Contains("\n"+got.stdout, want) {
+	expectOutcome(t, file, outcome{stdout: report})
+}
+
+// expectFirstLines expects the report to begin with these whole lines.
+func expectFirstLines(t *testing.T, file post, lines ...string) {
+	t.Helper()
+	want := strings.Join(lines, "\n") + "\n"
+	if got := runPlanner(t, file); got.code != 0 || got.stderr != "" || !strings.HasPrefix(got.stdout, want) {
 		t.Errorf("got  %#v\nwant %q", got, want)
 	}
 }
 
-func expectReleaseToStand(t *testing.T, text, truck string) {
+// expectLines expects the report to have these whole lines, one after another.
+func expectLines(t *testing.T, file post, lines ...string) {
 	t.Helper()
-	want := outcome{stdout: truck + `: arrived Mon 00:00, left Mon 05:00 after 5h00
+	want := "\n" + strings.Join(lines, "\n") + "\n"
+	if got := runPlanner(t, file); got.code != 0 || got.stderr != "" || !strings.Contains("\n"+got.stdout, want) {
+		t.Errorf("got  %#v\nwant %q", got, want)
+	}
+}
+
+// expectReleaseToStand expects the report that twoPapers gets if its documents are told apart.
+func expectReleaseToStand(t *testing.T, file post, truck string) {
+	t.Helper()
+	expectReport(t, file, truck+`: arrived Mon 00:00, left Mon 05:00 after 5h00
   Mon 00:00    5h00  review: release
 
 Where the time went:
      5h00  review: customs
-`}
-	if got := runPlanner(t, text); got != want {
-		t.Errorf("got  %#v\nwant %#v", got, want)
-	}
+`)
 }

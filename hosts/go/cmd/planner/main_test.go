@@ -32,36 +32,33 @@ func TestTheSampleReadsAsItStandsAndAsGoWritesIt(t *testing.T) {
 	if err := errors.Join(sampleErr, reportErr, readErr, writeErr); err != nil {
 		t.Fatal(err)
 	}
-	for _, text := range [][]byte{sample, rewritten} {
-		if got := runPlanner(t, string(text)); got != (outcome{stdout: string(report)}) {
-			t.Errorf("got %#v from %s", got, text)
-		}
-	}
+	expectReport(t, post(sample), string(report))
+	expectReport(t, post(rewritten), string(report))
 }
 
 func TestTheTeaPost(t *testing.T) {
-	expectFirstLine(t, teaPost, "A: arrived Mon 10:00, left Mon 10:30 after 0h30")
+	expectFirstLines(t, teaPost, "A: arrived Mon 10:00, left Mon 10:30 after 0h30")
 }
 
 func TestARefusalIsOneLineWhateverItQuotes(t *testing.T) {
-	expectRefusal(t, teaPostWith(`"arrives"`, `"arr\nives"`), `truck 1 has an unknown key, "arr\nives"`)
-	expectRefusal(t, teaPostWith(`"cargo": "tea"`, `"cargo": "te\r\na"`),
+	expectRefusal(t, teaPost.with(`"arrives"`, `"arr\nives"`), `truck 1 has an unknown key, "arr\nives"`)
+	expectRefusal(t, teaPost.with(`"cargo": "tea"`, `"cargo": "te\r\na"`),
 		`unknown name: truck 'A' names an unknown cargo, 'te\r\na'`)
 }
 
 func TestBadLanesAreRefused(t *testing.T) {
-	expectRefusal(t, lanePostWith(`"spaces": 1`, `"spaces": 3`),
+	expectRefusal(t, lanePost.with(`"spaces": 1`, `"spaces": 3`),
 		"out of range: with lane 'green', more spaces are reserved than the yard's 2")
-	expectRefusal(t, lanePostWith(greenLane, greenLane+`, {"name": "blue", "cargoes": ["fuel"], "spaces": 0}`),
+	expectRefusal(t, lanePost.with(greenLane, greenLane+`, {"name": "blue", "cargoes": ["fuel"], "spaces": 0}`),
 		"duplicate name: cargo 'fuel' is in two lanes, 'green' and 'blue'")
-	expectRefusal(t, lanePostWith(`"spaces": 1`, `"spaces": 2`),
+	expectRefusal(t, lanePost.with(`"spaces": 1`, `"spaces": 2`),
 		"out of range: truck 'M1' could use no space, since all are reserved for other cargoes")
-	expectRefusal(t, lanePostWith(`, "spaces": 1`, ``), `lane 1 has no "spaces"`)
+	expectRefusal(t, lanePost.with(`, "spaces": 1`, ``), `lane 1 has no "spaces"`)
 }
 
 func TestBadGateShiftsAreRefused(t *testing.T) {
-	expectRefusal(t, gatePost(`, "gateHours": [{"opens": 600, "closes": 600}]`),
+	expectRefusal(t, eveningPost.withKey("gateHours", `[{"opens": 600, "closes": 600}]`),
 		"out of range: a closing time of the gate is 600, and has to be at least 601")
-	expectRefusal(t, gatePost(`, "gateHours": [{"opens": 360, "closes": 1080}, {"opens": 1800}]`),
+	expectRefusal(t, eveningPost.withKey("gateHours", `[{"opens": 360, "closes": 1080}, {"opens": 1800}]`),
 		`gate shift 2 has no "closes"`)
 }

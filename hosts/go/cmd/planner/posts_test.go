@@ -1,29 +1,52 @@
 package main
 
-import "strings"
+import (
+	"fmt"
+	"strings"
+)
 
-// These are the files that the tests begin from.
+// These are the files that the tests begin from, and the ways to change one.
 
-const teaPost = `{"yardSpaces": 1, "until": 1440,
+// A post is the text of a planner's file.
+type post string
+
+// with replaces a text that's in the file just once. It panics otherwise, since the test would go on
+// to try some other file than it says.
+func (p post) with(old, new string) post {
+	if count := strings.Count(string(p), old); count != 1 {
+		panic(fmt.Sprintf("%q is found %d times in:\n%s", old, count, p))
+	}
+	return p.withEvery(old, new)
+}
+
+// withEvery replaces a text wherever it is, and panics if that's nowhere.
+func (p post) withEvery(old, new string) post {
+	if !strings.Contains(string(p), old) {
+		panic(fmt.Sprintf("%q isn't found in:\n%s", old, p))
+	}
+	return post(strings.ReplaceAll(string(p), old, new))
+}
+
+// withKey adds a key to the scenario, after all its others.
+func (p post) withKey(key, value string) post {
+	return post(fmt.Sprintf("%s, %q: %s}", p[:len(p)-1], key, value))
+}
+
+const teaPost post = `{"yardSpaces": 1, "until": 1440,
  "offices": [{"name": "customs", "officers": 1, "hours": [{"opens": 0, "closes": 10080}]}],
  "approvals": [{"name": "entry", "office": "customs", "minutes": 30, "documents": ["invoice"]}],
  "cargoes": [{"name": "tea", "approvals": ["entry"]}],
  "trucks": [{"name": "A", "cargo": "tea", "arrives": 600}]}`
 
-// teaPostWith takes pairs of a text and what to put in its place.
-func teaPostWith(changes ...string) string { return strings.NewReplacer(changes...).Replace(teaPost) }
+// Its truck is cleared at 18:10. It has no gate hours until a test adds some.
+var eveningPost = teaPost.
+	with(`"yardSpaces": 1, "until": 1440`, `"yardSpaces": 2, "until": 2880`).
+	with(`"name": "A"`, `"name": "T1"`).
+	with(`"arrives": 600`, `"arrives": 1060`)
 
-const dayShifts = `[{"opens": 360, "closes": 1080}, {"opens": 1800, "closes": 2520}]`
+const greenLane = `{"name": "green", "cargoes": ["fuel"], "spaces": 1}`
 
-// gatePost takes what to add after the scenario's other keys.
-func gatePost(more string) string {
-	return teaPostWith(`"yardSpaces": 1, "until": 1440`, `"yardSpaces": 2, "until": 2880`,
-		`"A"`, `"T1"`, `600}]`, `1060}]`+more)
-}
-
-const (
-	greenLane = `{"name": "green", "cargoes": ["fuel"], "spaces": 1}`
-	lanePost  = `{"yardSpaces": 2, "until": 1440, "lanes": [` + greenLane + `],
+const lanePost post = `{"yardSpaces": 2, "until": 1440, "lanes": [` + greenLane + `],
  "offices": [{"name": "customs", "officers": 1, "hours": [{"opens": 0, "closes": 10080}]},
   {"name": "lab", "officers": 2, "hours": [{"opens": 0, "closes": 10080}]}],
  "approvals": [{"name": "entry", "office": "customs", "minutes": 30, "documents": ["invoice"]},
@@ -32,16 +55,12 @@ const (
   {"name": "maize", "approvals": ["test"]}],
  "trucks": [{"name": "M1", "cargo": "maize", "arrives": 0}, {"name": "M2", "cargo": "maize", "arrives": 10},
   {"name": "F1", "cargo": "fuel", "arrives": 20}]}`
-)
-
-// lanePostWith takes pairs of a text and what to put in its place.
-func lanePostWith(changes ...string) string { return strings.NewReplacer(changes...).Replace(lanePost) }
 
 // These are "invoice" and "bill of lading" in Arabic.
 const invoice, bill = "فاتورة", "بوليصة"
 
 // Only the invoice is corrected, and "release" doesn't read that.
-const twoPapers = `{"yardSpaces": 1, "until": 1440,
+const twoPapers post = `{"yardSpaces": 1, "until": 1440,
  "offices": [{"name": "customs", "officers": 2, "hours": [{"opens": 0, "closes": 10080}]}],
  "approvals": [
   {"name": "entry", "office": "customs", "minutes": 30, "documents": ["` + invoice + `"]},
@@ -49,8 +68,3 @@ const twoPapers = `{"yardSpaces": 1, "until": 1440,
  "cargoes": [{"name": "tea", "approvals": ["entry", "release"]}],
  "trucks": [{"name": "T1", "cargo": "tea", "arrives": 0,
   "corrections": [{"at": 200, "document": "` + invoice + `"}]}]}`
-
-// twoPapersWith takes pairs of a text and what to put in its place.
-func twoPapersWith(changes ...string) string {
-	return strings.NewReplacer(changes...).Replace(twoPapers)
-}

@@ -15,25 +15,30 @@ func TestTheReadmesGateShutsEachNightOfARunOfAnyLength(t *testing.T) {
 	if err != nil {
 		t.Fatal(err)
 	}
-	hours := regexp.MustCompile(`"gateHours": \[[^\]]*\]`).Find(readme)
+	hours := regexp.MustCompile(`"gateHours": (\[[^\]]*\])`).FindStringSubmatch(string(readme))[1]
 	for day := range borderpost.Minutes(15) {
 		arrives := day*borderpost.Day + 18*borderpost.Hour
-		text := teaPostWith(`1440`, `30000`, `600}]`, fmt.Sprintf(`%d}], %s`, arrives, hours))
-		expectFirstLine(t, text,
+		file := teaPost.
+			with(`"until": 1440`, `"until": 30000`).
+			with(`"arrives": 600`, fmt.Sprintf(`"arrives": %d`, arrives)).
+			withKey("gateHours", hours)
+		expectFirstLines(t, file,
 			fmt.Sprintf("A: arrived %s, left %s after 12h00", clock(arrives), clock(arrives+12*borderpost.Hour)))
 	}
 }
 
 func TestRenewalsCanSwampAnOfficeAsTheReadmeSays(t *testing.T) {
+	search := `{"name": "search", "office": "customs", "minutes": 30, "isInspection": true, "reliesOn": ["entry"]}`
 	for trucks, want := range map[int]int{16: 16, 17: 0} {
 		var list []string
 		for i := range trucks {
 			list = append(list, fmt.Sprintf(`{"name": "T%d", "cargo": "tea", "arrives": 0}`, i))
 		}
-		got := runPlanner(t, teaPostWith(`1440`, `10080`, `["entry"]`, `["entry", "search"]`,
-			`"documents": ["invoice"]}`, `"validFor": 240},
-			{"name": "search", "office": "customs", "minutes": 30, "isInspection": true, "reliesOn": ["entry"]}`,
-			`{"name": "A", "cargo": "tea", "arrives": 600}`, strings.Join(list, ", ")))
+		got := runPlanner(t, teaPost.
+			with(`"until": 1440`, `"until": 10080`).
+			with(`"approvals": ["entry"]`, `"approvals": ["entry", "search"]`).
+			with(`"documents": ["invoice"]}`, `"validFor": 240}, `+search).
+			with(`{"name": "A", "cargo": "tea", "arrives": 600}`, strings.Join(list, ", ")))
 		if left := strings.Count(got.stdout, ", left "); got.code != 0 || left != want {
 			t.Errorf("%d of %d trucks left, and the planner said %q", left, trucks, got.stderr)
 		}
