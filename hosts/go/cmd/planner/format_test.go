@@ -13,6 +13,10 @@ import (
 
 // These test the lines of a report.
 
+func TestAReportOfNoTrucks(t *testing.T) {
+	expectReport(t, teaPost.with(`{"name": "A", "cargo": "tea", "arrives": 600}`, ``), "Where the time went:\n")
+}
+
 func TestATruckThatNeverLeft(t *testing.T) {
 	var got strings.Builder
 	from := borderpost.Week + borderpost.Day
@@ -131,6 +135,42 @@ func TestALineEndsWithADepartureJustIfItSaysSo(t *testing.T) {
 	}
 }
 
+func TestAnExpiryNamesAllThatWasBeingDecided(t *testing.T) {
+	file := teaPost.
+		with(`"officers": 1`, `"officers": 3`).
+		with(`"documents": ["invoice"]}`, `"documents": ["invoice"], "validFor": 60},
+			{"name": "bond", "office": "customs", "minutes": 100},
+			{"name": "assay", "office": "customs", "minutes": 110}`).
+		with(`"approvals": ["entry"]`, `"approvals": ["entry", "bond", "assay"]`)
+	expectFirstLines(t, file,
+		"A: arrived Mon 10:00, left Mon 12:00 after 2h00",
+		"  Mon 10:00    1h30  review: assay",
+		"  Mon 11:30    0h30  review: entry (renewal)",
+		"  ! entry expired Mon 11:30, while waiting for bond and assay")
+}
+
+func TestMissedCorrectionsKeepTheirOrderEvenPastTheEndOfTheRun(t *testing.T) {
+	file := teaPost.with(`"arrives": 600`, `"arrives": 600,
+		"corrections": [{"document": "invoice", "at": 20000}, {"document": "invoice", "at": 631}]`)
+	expectFirstLines(t, file,
+		"A: arrived Mon 10:00, left Mon 10:30 after 0h30",
+		"  Mon 10:00    0h30  review: entry",
+		"  ! invoice corrected week 2 Sun 21:20, too late",
+		"  ! invoice corrected Mon 10:31, too late")
+}
+
+func TestTotalsThatTieGoInTheOrderOfTheirWords(t *testing.T) {
+	file := teaPost.
+		with(`"arrives": 600`, `"arrives": 570, "lodged": [{"document": "invoice", "at": 600}]`).
+		withKey("gateHours", `[{"opens": 660, "closes": 720}]`)
+	expectFirstLines(t, file, "A: arrived Mon 09:30, left Mon 11:00 after 1h30")
+	expectLines(t, file,
+		"Where the time went:",
+		"     0h30  document late",
+		"     0h30  gate closed",
+		"     0h30  review: customs")
+}
+
 func TestAGreenLane(t *testing.T) {
 	expectLines(t, lanePost,
 		"M2: arrived Mon 00:10, left Mon 10:00 after 9h50",
@@ -171,4 +211,20 @@ func TestALaneCountsItsTrucksInSharedSpacesAndRoundsDown(t *testing.T) {
 func TestEveryTruckMayBeInALane(t *testing.T) {
 	expectLines(t, lanePost.with(`"spaces": 1`, `"spaces": 2`).withEvery(`"cargo": "maize"`, `"cargo": "fuel"`),
 		"No lane: trucks 0, mean stay 0h00, longest 0h00")
+}
+
+func TestALaneStandsIdleWhileTheGateBlocksTheYard(t *testing.T) {
+	file := teaPost.
+		with(`"yardSpaces": 1`, `"yardSpaces": 3`).
+		with(`"arrives": 600}`, `"arrives": 600}, {"name": "B", "cargo": "tea", "arrives": 610}`).
+		withKey("lanes", `[{"name": "green", "cargoes": [], "spaces": 2}]`).
+		withKey("gateHours", `[{"opens": 720, "closes": 721}]`)
+	expectFirstLines(t, file, "A: arrived Mon 10:00, left Mon 12:00 after 2h00")
+	expectLines(t, file,
+		"B: arrived Mon 10:10, still here after 13h50",
+		"  Mon 10:10    1h50  yard full until A left")
+	expectLines(t, file,
+		"Yard blocked from Mon 10:10 to Mon 12:00, with up to 1 on the road",
+		"Lane green: trucks 0, mean stay 0h00, longest 0h00, idle 3h40",
+		"No lane: trucks 2, mean stay 7h55, longest 13h50")
 }

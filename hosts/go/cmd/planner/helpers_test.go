@@ -24,24 +24,31 @@ type outcome struct {
 	stdout, stderr string
 }
 
-// runPlanner gives the planner a file called post.json.
-func runPlanner(t *testing.T, file post) outcome {
+// runIn runs the planner in a folder, with these arguments.
+func runIn(t *testing.T, folder string, args ...string) outcome {
 	t.Helper()
 	program, err := os.Executable()
 	if err != nil {
 		t.Fatal(err)
 	}
 	var stdout, stderr strings.Builder
-	planner := exec.Command(program, "post.json")
-	planner.Dir, planner.Env = t.TempDir(), append(os.Environ(), "RUN_AS_PLANNER=1")
+	planner := exec.Command(program, args...)
+	planner.Dir, planner.Env = folder, append(os.Environ(), "RUN_AS_PLANNER=1")
 	planner.Stdout, planner.Stderr = &stdout, &stderr
-	if err := os.WriteFile(filepath.Join(planner.Dir, "post.json"), []byte(file), 0o600); err != nil {
-		t.Fatal(err)
-	}
 	if err := planner.Run(); planner.ProcessState == nil {
 		t.Fatal(err)
 	}
 	return outcome{planner.ProcessState.ExitCode(), stdout.String(), stderr.String()}
+}
+
+// runPlanner gives the planner a file called post.json.
+func runPlanner(t *testing.T, file post) outcome {
+	t.Helper()
+	folder := t.TempDir()
+	if err := os.WriteFile(filepath.Join(folder, "post.json"), []byte(file), 0o600); err != nil {
+		t.Fatal(err)
+	}
+	return runIn(t, folder, "post.json")
 }
 
 func expectOutcome(t *testing.T, file post, want outcome) {

@@ -40,6 +40,19 @@ func TestTheTeaPost(t *testing.T) {
 	expectFirstLines(t, teaPost, "A: arrived Mon 10:00, left Mon 10:30 after 0h30")
 }
 
+func TestThePlannerNeedsOneFileThatExists(t *testing.T) {
+	usage := outcome{code: 2, stderr: "usage: planner SCENARIO.json\n"}
+	for args, want := range map[string]outcome{
+		"":                        usage,
+		"sample.json sample.json": usage,
+		"none.json":               {code: 1, stderr: "planner: open none.json: no such file or directory\n"},
+	} {
+		if got := runIn(t, ".", strings.Fields(args)...); got != want {
+			t.Errorf("with %q, got  %#v\nwant %#v", args, got, want)
+		}
+	}
+}
+
 func TestARefusalIsOneLineWhateverItQuotes(t *testing.T) {
 	expectRefusal(t, teaPost.with(`"arrives"`, `"arr\nives"`), `truck 1 has an unknown key, "arr\nives"`)
 	expectRefusal(t, teaPost.with(`"cargo": "tea"`, `"cargo": "te\r\na"`),
