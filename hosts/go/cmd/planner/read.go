@@ -25,35 +25,51 @@ var itemNouns = map[string]string{
 	"Corrections": "correction", "Lanes": "lane", "GateHours": "gate shift",
 }
 
-// readScenario reads a file by README.md's rules. Its keys are the names of the Scenario's fields.
+// readScenario reads a file by README.md's rules. If it has several faults, this alone decides which
+// one the refusal names.
 func readScenario(in io.Reader) (borderpost.Scenario, error) {
+	var scenario borderpost.Scenario
 	data, err := io.ReadAll(in)
 	if err != nil {
-		return borderpost.Scenario{}, err
+		return scenario, err
 	}
 	text := strings.TrimPrefix(string(data), "\ufeff") // Some editors begin with a byte order mark.
-	scenario, err := parseScenario(text)
-	if err != nil && !errors.Is(err, errNotUTF8) { // A wrong encoding can look like any other slip.
-		if flaw := checkUTF8(text); flaw != nil {
-			err = fmt.Errorf("the file %w", flaw)
-		}
+
+	// Broken syntax comes ahead of any slip against the rules, and the first slip ahead of the rest.
+	fault := checkSyntax(text)
+	if fault == nil {
+		fault = readValues(text, &scenario)
 	}
-	return scenario, err
+	if fault == nil {
+		return scenario, nil
+	}
+
+	// But a wrong encoding can look like either, so it's named in their place. If the first slip was
+	// itself in the encoding, that's kept, since it also says where.
+	if flaw := checkUTF8(text); flaw != nil && !errors.Is(fault, errNotUTF8) {
+		return scenario, fmt.Errorf("the file %w", flaw)
+	}
+	return scenario, fault
 }
 
-// parseScenario has Go's decoder check only the syntax, since it would take a missing value to be
-// zero, and read a repeated key over the first.
-func parseScenario(text string) (borderpost.Scenario, error) {
-	var scenario borderpost.Scenario
-	if !json.Valid([]byte(text)) {
-		if err := json.NewDecoder(strings.NewReader(text)).Decode(new(json.RawMessage)); err != nil {
-			return scenario, err
-		}
-		return scenario, errors.New("there's more after the scenario")
+// checkSyntax refuses a text that isn't just one JSON value.
+func checkSyntax(text string) error {
+	if json.Valid([]byte(text)) {
+		return nil
 	}
+	// Valid is quick, but doesn't say what's wrong. So a bad file is gone through again, for the
+	// decoder's words. The decoder stops after one value, so if that's good, the fault comes later.
+	if err := json.NewDecoder(strings.NewReader(text)).Decode(new(json.RawMessage)); err != nil {
+		return err
+	}
+	return errors.New("there's more after the scenario")
+}
+
+// readValues fills in a scenario from valid JSON, and stops at the first slip. Go's decoder won't do,
+// since it would take a missing value to be zero, and read a repeated key over the first.
+func readValues(text string, scenario *borderpost.Scenario) error {
 	file := reader{rest: text}
-	err := file.value(file.next(), reflect.ValueOf(&scenario).Elem(), &place{})
-	return scenario, err
+	return file.value(file.next(), reflect.ValueOf(scenario).Elem(), &place{})
 }
 
 // A reader goes once through a text that's known to be valid JSON.

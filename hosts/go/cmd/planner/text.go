@@ -10,7 +10,7 @@ import (
 	"unicode/utf8"
 )
 
-// A refusal puts this after the thing that's at fault.
+// Every error from checkUTF8 wraps this. Its words follow the thing that's at fault, such as "the file".
 var errNotUTF8 = errors.New("isn't UTF-8")
 
 // unquote returns just what a JSON string says, or else fails.
