@@ -6,24 +6,12 @@ import (
 	"fmt"
 	"io"
 	"reflect"
+	"slices"
 	"strconv"
 	"strings"
 
 	"borderpost"
 )
-
-// A file may leave these fields out, and has to give all the others.
-var optional = map[string]bool{
-	"IsInspection": true, "Documents": true, "ReliesOn": true, "ValidFor": true, "RenewalMinutes": true,
-	"Lodged": true, "Corrections": true, "Lanes": true, "IsPriority": true, "GateHours": true,
-}
-
-// What a refusal calls an item of each list.
-var itemNouns = map[string]string{
-	"Offices": "office", "Hours": "shift", "Approvals": "approval", "Documents": "document",
-	"ReliesOn": "prerequisite", "Cargoes": "cargo", "Trucks": "truck", "Lodged": "lodged document",
-	"Corrections": "correction", "Lanes": "lane", "GateHours": "gate shift",
-}
 
 // readScenario reads a file by README.md's rules. If it has several faults, this alone decides which
 // one the refusal names.
@@ -82,7 +70,7 @@ func (r *reader) value(token string, into reflect.Value, at *place) error {
 		if token != "{" {
 			return fmt.Errorf("%s has to be an object", at)
 		}
-		return r.object(into, at)
+		return r.object(keysOf(into.Addr().Interface()), at)
 	case reflect.Slice:
 		if token != "[" {
 			return fmt.Errorf("%s has to be a list", at)
@@ -114,36 +102,36 @@ func (r *reader) value(token string, into reflect.Value, at *place) error {
 	return nil
 }
 
-func (r *reader) object(into reflect.Value, at *place) error {
-	seen, given := make([]bool, into.NumField()), make([]bool, into.NumField())
+func (r *reader) object(keys []key, at *place) error {
+	seen, given := make([]bool, len(keys)), make([]bool, len(keys))
 	for token := r.next(); token != "}"; token = r.next() {
-		key, err := unquote(token)
+		spelling, err := unquote(token)
 		if err != nil {
 			return fmt.Errorf("a key in %s %w", at.entry(), err)
 		}
-		index, field := fieldFor(into.Type(), key)
+		index := slices.IndexFunc(keys, func(k key) bool { return strings.EqualFold(k.name, spelling) })
 		if index < 0 { // A misspelled "validFor" would make a permit last forever.
-			return fmt.Errorf("%s has an unknown key, %q", at.entry(), key)
+			return fmt.Errorf("%s has an unknown key, %q", at.entry(), spelling)
 		}
 		if seen[index] {
-			return fmt.Errorf("%s has %q twice", at.entry(), keyFor(field))
+			return fmt.Errorf("%s has %q twice", at.entry(), keys[index].name)
 		}
 		seen[index] = true
 
-		start := r.next()
+		start, field := r.next(), reflect.ValueOf(keys[index].field).Elem()
 		if start == "null" { // That's an empty list, or else the same as leaving the key out.
-			given[index] = into.Field(index).Kind() == reflect.Slice
+			given[index] = field.Kind() == reflect.Slice
 			continue
 		}
-		if err := r.value(start, into.Field(index), &place{owner: at, field: field}); err != nil {
+		if err := r.value(start, field, &place{owner: at, key: &keys[index]}); err != nil {
 			return err
 		}
 		given[index] = true
 	}
 
-	for index, isGiven := range given {
-		if field := into.Type().Field(index).Name; !isGiven && !optional[field] {
-			return fmt.Errorf("%s has no %q", at.entry(), keyFor(field))
+	for index, key := range keys {
+		if !given[index] && !key.isOptional {
+			return fmt.Errorf("%s has no %q", at.entry(), key.name)
 		}
 	}
 	return nil
@@ -155,7 +143,7 @@ func (r *reader) list(into reflect.Value, at *place) error {
 		index := into.Len()
 		into.Grow(1)
 		into.SetLen(index + 1)
-		if err := r.value(token, into.Index(index), &place{at.owner, at.field, index + 1}); err != nil {
+		if err := r.value(token, into.Index(index), &place{at.owner, at.key, index + 1}); err != nil {
 			return err
 		}
 	}
@@ -184,23 +172,11 @@ func (r *reader) next() string {
 	return text[:size]
 }
 
-// fieldFor returns an index of -1 if the key is unknown.
-func fieldFor(owner reflect.Type, key string) (index int, field string) {
-	for index := range owner.NumField() {
-		if field := owner.Field(index).Name; strings.EqualFold(field, key) {
-			return index, field
-		}
-	}
-	return -1, ""
-}
-
-func keyFor(field string) string { return strings.ToLower(field[:1]) + field[1:] }
-
 // A place is where a value is in the file. The zero place is the whole scenario.
 type place struct {
-	owner *place // The object that has the field.
-	field string
-	item  int // This counts from 1 for an item of the field's list, and is 0 for the field itself.
+	owner *place // The object that has the key.
+	key   *key
+	item  int // This counts from 1 for an item of the key's list, and is 0 for the key's whole value.
 }
 
 // entry names the scenario or an item, as in "correction 1 of truck 2".
@@ -209,9 +185,9 @@ func (p *place) entry() string {
 	case p.owner == nil:
 		return "the scenario"
 	case p.owner.owner == nil:
-		return fmt.Sprintf("%s %d", itemNouns[p.field], p.item)
+		return fmt.Sprintf("%s %d", p.key.itemNoun, p.item)
 	default:
-		return fmt.Sprintf("%s %d of %s", itemNouns[p.field], p.item, p.owner.entry())
+		return fmt.Sprintf("%s %d of %s", p.key.itemNoun, p.item, p.owner.entry())
 	}
 }
 
@@ -221,8 +197,8 @@ func (p *place) String() string {
 	case p.owner == nil:
 		return p.entry()
 	case p.item == 0:
-		return fmt.Sprintf("%q in %s", keyFor(p.field), p.owner.entry())
+		return fmt.Sprintf("%q in %s", p.key.name, p.owner.entry())
 	default:
-		return fmt.Sprintf("%s, in %q,", p.entry(), keyFor(p.field))
+		return fmt.Sprintf("%s, in %q,", p.entry(), p.key.name)
 	}
 }
