@@ -2,14 +2,7 @@ import ./src/calendar { Shift, week }
 import ./src/report { Blockage, Crossing, Expiry, Permit }
 import ./src/scenario { Approval, Filing, Truck }
 import ./tests/samples { filing, inspection, post_with, review, truck }
-
-fn departures(scenario: Scenario) -> List<Int> {
-  run(scenario).crossings.map(crossing => crossing.departed else panic("a truck is stuck"))
-}
-
-fn story(crossing: Crossing) -> List<Text> {
-  crossing.events.map(event => "{event.at} {event.approval} {event.kind.name}")
-}
+import ./tests/summaries { departures, story }
 
 expect run(post_with([], [])) == Report { crossings: [], blockages: [] }
 expect departures(post_with([], [truck("A", 7)])) == [7]
@@ -27,7 +20,7 @@ test "a tie between one truck's approvals goes by its cargo's list, and by no ot
   relies_on: List<Text> = each(["entry", "bond"], ["bond", "entry"])
   release = Approval { ..review("release", "health", 10), relies_on }
   approvals = [release, review("entry", "customs", 10), review("bond", "customs", 10)]
-  expect story(run(post_with(approvals, [truck("A", 0)])).crossings[0])[0] == "0 entry started"
+  expect story(post_with(approvals, [truck("A", 0)]), "A")[0] == "0 entry started"
 }
 
 test "papers move ahead of their truck, or behind it" {
@@ -80,7 +73,7 @@ test "an approval leaves its queue when one that it relies on expires" {
   release = Approval { ..review("release", "customs", 10), relies_on: ["licence"] }
   var scenario = post_with([licence, release], [truck("A", 0)])
   scenario.offices[0].hours = [Shift { opens: 100, closes: 200 }]
-  expect story(run(scenario).crossings[0]) == [
+  expect story(scenario, "A") == [
     "0 licence started",
     "10 licence granted",
     "95 licence expired",
@@ -109,9 +102,9 @@ test "a truck can leave in the run's last minute" {
 
 test "inspections are combined when their officers are free together" {
   approvals = [inspection("search", "customs", 30), inspection("sample", "health", 20)]
-  crossing = run(post_with(approvals, [truck("A", 0)])).crossings[0]
-  expect crossing.departed == 30
-  expect story(crossing)[..2] == ["0 search started_jointly", "0 sample started_jointly"]
+  scenario = post_with(approvals, [truck("A", 0)])
+  expect departures(scenario) == [30]
+  expect story(scenario, "A")[..2] == ["0 search started_jointly", "0 sample started_jointly"]
 }
 
 test "an officer who comes a minute late has to inspect afterward" {
@@ -139,8 +132,7 @@ test "an officer joins an inspection ahead of older work" {
   lodged: List<Filing> = [filing("invoice", 5), filing("certificate", 8)]
   var scenario = post_with(approvals, [Truck { ..truck("A", 0), lodged }])
   for edit office in scenario.offices { office.hours = [Shift { opens: 10, closes: 100 }] }
-  expect story(run(scenario).crossings[0])[..2]
-    == ["10 search started_jointly", "10 sample started_jointly"]
+  expect story(scenario, "A")[..2] == ["10 search started_jointly", "10 sample started_jointly"]
 }
 
 // Uncorrected, the licence is granted at 10, the release at 20 and the assay at 100.

@@ -1,62 +1,26 @@
 import /borderpost { run }
 import /src/calendar { Shift }
 import /src/report { Blockage, Crossing, LaneUse }
-import /src/scenario { Approval, Cargo, Lane, Scenario, Truck }
+import /src/scenario { Lane, Scenario }
 import ./invented { invented_scenario }
-import ./samples { filing, inspection, post_with, review }
+import ./samples { filing, inspection, mixed_post }
+import ./summaries { chain, departures, passages, refusal, story }
 
-// Customs has one officer, and the lab has two. A truck's initial gives its cargo.
-fn post(arrivals: [(Str, Int)]) -> Scenario {
-  entry = Approval { ..review("entry", "customs", 30), documents: ["invoice"] }
-  assay = Approval { ..review("test", "standards", 300), documents: ["sample form"] }
-  var scenario = Scenario {
-    ..post_with([entry, assay], []),
-    yard_spaces: 2,
-    until: 1440,
-    cargoes: [
-      Cargo { name: "fuel", approvals: ["entry"] },
-      Cargo { name: "tea", approvals: ["entry"] },
-      Cargo { name: "maize", approvals: ["test"] },
-      Cargo { name: "empty", approvals: [] },
-    ],
-    lanes: [lane("green", "fuel", 1)],
-  }
-
-  scenario.offices[2].officers = 2
-  for (name, arrives) in arrivals {
-    cargo = scenario.cargoes.first_where(each => each.name[0] == name[0].lower_ascii())?.name
-    scenario.trucks.push(Truck { name, cargo: cargo else panic("no cargo"), arrives })
-  }
-
-  scenario
+// One of the two spaces is for fuel, and the run lasts a day.
+fn lane_post(arrivals: [(Str, Int)]) -> Scenario {
+  Scenario { ..mixed_post(arrivals), until: 1440, lanes: [lane("green", "fuel", 1)] }
 }
 
 fn lane(name: Str, cargo: Str, spaces: Int) -> Lane { Lane { name, cargoes: [cargo], spaces } }
 
-fn maize_and_fuel() -> Scenario { post([("M1", 0), ("M2", 10), ("F1", 20)]) }
-
-// When each truck entered and left, and whose space it took.
-fn passages(scenario: Scenario) -> List<Text> {
-  run(scenario).crossings.map(each => {
-    "{each.truck} {each.entered else -1}-{each.departed else -1} {each.space_lane else "shared"}"
-  })
-}
-
-fn chain(crossing: Crossing) -> List<Text> {
-  crossing.chain.map(link => "{link.from}-{link.to} {link.kind.name} {link.subject}")
-}
+fn maize_and_fuel() -> Scenario { lane_post([("M1", 0), ("M2", 10), ("F1", 20)]) }
 
 fn idle_times(scenario: Scenario) -> List<Int> { run(scenario).lanes.map(each => each.idle) }
-
-fn refusal(scenario: Scenario) -> Text {
-  _ = run(scenario) catch problem { return "{problem.kind.name}: {problem}" }
-  "accepted"
-}
 
 fn refusal_of(lanes: [Lane]) -> Text { refusal(Scenario { ..maize_and_fuel(), lanes }) }
 
 test "a truck belongs to its cargo's lane, which may list that twice" {
-  var scenario = post([("T1", 0), ("M1", 0), ("F1", 0)])
+  var scenario = lane_post([("T1", 0), ("M1", 0), ("F1", 0)])
   scenario.lanes.push(Lane { name: "blue", cargoes: ["tea", "empty", "tea"], spaces: 0 })
   expect run(scenario).crossings.map(crossing => crossing.lane) == ["blue", none, "green"]
 }
@@ -88,52 +52,52 @@ test "all the spaces can be reserved, so long as each truck may use one" {
   stranded = "out_of_range: truck 'M1' could use no space, since all are reserved for other cargoes"
   expect refusal_of([green]) == stranded
   expect refusal_of([green, lane("blue", "maize", 0)]) == stranded
-  expect refusal(Scenario { ..post([("F1", 20)]), lanes: [green] }) == "accepted"
+  expect refusal(Scenario { ..lane_post([("F1", 20)]), lanes: [green] }) == "accepted"
 }
 
 test "fuel passes the maize that's waiting, into its lane's space" {
   scenario = maize_and_fuel()
   report = run(scenario)
   expect passages(scenario) == ["M1 0-300 shared", "M2 300-600 shared", "F1 20-50 green"]
-  expect chain(report.crossings[1]) == ["10-300 yard_full M1", "300-600 review test"]
+  expect chain(scenario, "M2") == ["10-300 yard_full M1", "300-600 review test"]
   expect report.blockages == [Blockage { from: 10, to: 300, longest_queue: 1 }]
   expect report.lanes == [LaneUse { lane: "green", idle: 260 }]
   expect run(Scenario { ..scenario, lanes: [] }).crossings[2].departed == 330
 }
 
 test "a truck takes a shared space if its lane's are taken, and keeps it" {
-  scenario = post([("F1", 0), ("F2", 5), ("T1", 10), ("F3", 15)])
-  crossings = run(scenario).crossings
+  scenario = lane_post([("F1", 0), ("F2", 5), ("T1", 10), ("F3", 15)])
   expect passages(scenario)
     == ["F1 0-30 green", "F2 5-60 shared", "T1 60-120 shared", "F3 30-90 green"]
-  expect crossings[1].lane == "green"
-  expect chain(crossings[2])[0] == "10-60 yard_full F2"
-  expect chain(crossings[3])[0] == "15-30 yard_full F1"
+  expect run(scenario).crossings[1].lane == "green"
+  expect chain(scenario, "T1")[0] == "10-60 yard_full F2"
+  expect chain(scenario, "F3")[0] == "15-30 yard_full F1"
   expect idle_times(scenario) == [0]
 }
 
 test "when both kinds of space come free, a lane's first truck takes the lane's" {
-  var scenario = post([("T1", 0), ("F1", 0), ("F2", 5), ("F3", 6), ("T2", 7)])
+  var scenario = lane_post([("T1", 0), ("F1", 0), ("F2", 5), ("F3", 6), ("T2", 7)])
   scenario.offices[0].officers = 2
   expect passages(scenario)[2..] == ["F2 30-60 green", "F3 30-60 shared", "T2 60-90 shared"]
 }
 
 test "driving straight through takes a space that the truck may use" {
-  var scenario = post([("M1", 0), ("M2", 10), ("E1", 20)])
+  var scenario = lane_post([("M1", 0), ("M2", 10), ("E1", 20)])
   expect passages(scenario)[2] == "E1 600-600 shared" and idle_times(scenario) == [590]
   scenario.lanes[0].cargoes.push("empty")
   expect passages(scenario)[2] == "E1 20-20 green" and idle_times(scenario) == [290]
 }
 
 test "a truck that never entered took no lane's space" {
-  crossing = run(Scenario { ..post([("F1", 0), ("F2", 0), ("F3", 0)]), until: 29 }).crossings[2]
+  crossing =
+    run(Scenario { ..lane_post([("F1", 0), ("F2", 0), ("F3", 0)]), until: 29 }).crossings[2]
   expect crossing.entered is none and crossing.lane == "green" and crossing.space_lane is none
 }
 
 test "each of a lane's spaces counts toward its idle time, up to the end of the run" {
   var scenario = Scenario { ..maize_and_fuel(), until: 200 }
   scenario.lanes.push(lane("blue", "tea", 0))
-  expect passages(scenario)[1] == "M2 -1--1 shared"
+  expect passages(scenario)[1] == "M2 never entered"
   expect idle_times(scenario) == [160, 0]
   scenario.yard_spaces = 5
   scenario.lanes[1].spaces = 3
@@ -142,7 +106,7 @@ test "each of a lane's spaces counts toward its idle time, up to the end of the 
 
 test "an idle time is exact for as long as it fits, and is refused after that" {
   spaces = 1 << 40
-  var scenario = Scenario { ..post([("M1", 0), ("M2", 0)]), yard_spaces: spaces + 1 }
+  var scenario = Scenario { ..lane_post([("M1", 0), ("M2", 0)]), yard_spaces: spaces + 1 }
   scenario.lanes[0].spaces = spaces
   scenario.approvals[1].minutes = 1_000_000_000
   scenario.until = (1 << 23) - 1
@@ -158,26 +122,23 @@ fn with_priority(take scenario: Scenario, yard_spaces: Int) -> Scenario {
   changed
 }
 
-fn departures(scenario: Scenario) -> List<Int> {
-  run(scenario).crossings.map(crossing => crossing.departed else panic("a truck is stuck"))
-}
-
 test "priority counts for nothing on the road" {
-  var scenario = with_priority(post([("T1", 0), ("T2", 5), ("F1", 10)]), yard_spaces: 1)
+  var scenario = with_priority(lane_post([("T1", 0), ("T2", 5), ("F1", 10)]), yard_spaces: 1)
   scenario.lanes[0].spaces = 0
   expect run(scenario).crossings.map(crossing => crossing.entered) == [0, 30, 60]
 }
 
 test "priority work goes ahead of older work, without interrupting any, and so does its rework" {
-  var scenario = with_priority(post([("T1", 0), ("T2", 5), ("F1", 10), ("F2", 40)]), yard_spaces: 4)
+  var scenario =
+    with_priority(lane_post([("T1", 0), ("T2", 5), ("F1", 10), ("F2", 40)]), yard_spaces: 4)
   expect departures(scenario) == [30, 120, 60, 90]
-  expect chain(run(scenario).crossings[1]) == ["5-90 officers_busy entry", "90-120 review entry"]
+  expect chain(scenario, "T2") == ["5-90 officers_busy entry", "90-120 review entry"]
   scenario.trucks[2].corrections = [filing("invoice", 45)]
   expect departures(scenario) == [30, 135, 105, 75]
 }
 
 test "papers that are lodged ahead have priority, but no officer is kept for those that are late" {
-  var scenario = with_priority(post([("T1", 0), ("T2", 5), ("F1", 200)]), yard_spaces: 4)
+  var scenario = with_priority(lane_post([("T1", 0), ("T2", 5), ("F1", 200)]), yard_spaces: 4)
   scenario.trucks[2].lodged = [filing("invoice", 30)]
   expect departures(scenario) == [30, 90, 200]
   scenario.trucks[2].arrives = 10
@@ -186,13 +147,14 @@ test "papers that are lodged ahead have priority, but no officer is kept for tho
 }
 
 test "all priority lanes are equal" {
-  var scenario = with_priority(post([("F1", 0), ("T1", 5), ("F2", 6), ("T2", 7)]), yard_spaces: 4)
+  var scenario =
+    with_priority(lane_post([("F1", 0), ("T1", 5), ("F2", 6), ("T2", 7)]), yard_spaces: 4)
   scenario.lanes.push(Lane { ..lane("blue", "tea", 0), is_priority: true })
   expect departures(scenario) == [30, 60, 90, 120]
 }
 
 test "an ordinary inspection joins another only with an officer that's left over" {
-  var scenario = post([("M1", 0), ("F1", 10)])
+  var scenario = lane_post([("M1", 0), ("F1", 10)])
   for edit office in scenario.offices { office.hours = [Shift { opens: 480, closes: 1440 }] }
   scenario.approvals += [
     inspection("search", "customs", 30),
@@ -201,11 +163,11 @@ test "an ordinary inspection joins another only with an officer that's left over
   scenario.cargoes[0].approvals = ["search"]
   scenario.cargoes[2].approvals = ["sampling", "search"]
   expect departures(scenario) == [510, 540]
-  expect chain(run(scenario).crossings[0])[1] == "480-510 joint_inspection search"
+  expect chain(scenario, "M1")[1] == "480-510 joint_inspection search"
 
   scenario = with_priority(scenario, yard_spaces: 2)
   expect departures(scenario) == [540, 510]
-  expect run(scenario).crossings[0].events.map(each => "{each.at} {each.approval} {each.kind.name}")
+  expect story(scenario, "M1")
     == ["480 sampling started", "500 sampling granted", "510 search started", "540 search granted"]
 }
 

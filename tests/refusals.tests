@@ -1,9 +1,9 @@
 import random
-import /borderpost { run }
 import /src/calendar { Shift, week }
 import /src/scenario { Approval, Scenario }
 import ./model { Model }
 import ./samples { post_with, review, truck }
+import ./summaries { refusal }
 
 // One truck needs a search, from an office whose openings are about as long as that. Another office
 // keeps the truck until the run ends, so a search that expires is due for renewal.
@@ -34,22 +34,17 @@ fn waits_for_good(scenario: Scenario) -> Bool {
     and scenario.until - since > week
 }
 
-fn is_refused(scenario: Scenario) -> Bool {
-  _ = run(scenario) catch problem {
-    expect problem.kind is :never_grantable
-    return true
-  }
-
-  false
-}
-
 test "an approval is refused for its office's hours just if a truck would wait for it for good" {
   set_time_limit(120s)
   var refusals = 0
   for seed in 0..200 {
     scenario = lone_search(seed)
-    expect is_refused(scenario) == waits_for_good(scenario)
-    if is_refused(scenario) { refusals += 1 }
+    if waits_for_good(scenario) {
+      expect refusal(scenario).starts_with("never_grantable: ")
+      refusals += 1
+    } else {
+      expect refusal(scenario) == "accepted"
+    }
   }
 
   expect 40 <= refusals <= 160

@@ -17,6 +17,39 @@ pub fn post_with(approvals: [Approval], trucks: [Truck]) -> Scenario {
   }
 }
 
+// A post with two spaces and four cargoes. Fuel and tea need a short review, maize needs a long
+// test from an office that has two officers, and an empty truck needs nothing. Each truck is given
+// as a name and an arrival, and its initial says what it carries.
+pub fn mixed_post(arrivals: [(Str, Int)]) -> Scenario {
+  entry = Approval { ..review("entry", "customs", 30), documents: ["invoice"] }
+  assay = Approval { ..review("test", "standards", 300), documents: ["sample form"] }
+  var scenario = Scenario {
+    ..post_with([entry, assay], arrivals.map(((name, arrives)) => mixed_truck(name, arrives))),
+    yard_spaces: 2,
+    cargoes: [
+      Cargo { name: "fuel", approvals: ["entry"] },
+      Cargo { name: "tea", approvals: ["entry"] },
+      Cargo { name: "maize", approvals: ["test"] },
+      Cargo { name: "empty", approvals: [] },
+    ],
+  }
+
+  scenario.offices[2].officers = 2
+  scenario
+}
+
+fn mixed_truck(name: Str, arrives: Int) -> Truck {
+  cargo = match name[0] {
+    'F' => "fuel"
+    'T' => "tea"
+    'M' => "maize"
+    'E' => "empty"
+    else => panic("a truck's initial gives its cargo")
+  }
+
+  Truck { name, cargo, arrives }
+}
+
 pub fn review(name: Str, office: Str, minutes: Int) -> Approval {
   Approval { name, office, minutes }
 }
