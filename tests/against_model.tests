@@ -1,336 +1,62 @@
-import /borderpost { run }
+// Runs invented scenarios through both the library and the model. comparison.tests says what has to
+// agree, and variety.tests shows that these scenarios have enough going on.
+
 import /src/calendar { week }
-import /src/report { Blockage, Crossing, EventKind, LaneUse, Link, LinkKind, Permit, Round }
-import /src/scenario { Filing, Scenario }
+import /src/scenario { Scenario }
+import ./comparison { expect_same_run }
 import ./invented {
   delayed, hurried_scenario, invented_scenario, lengthy_scenario, with_gate, with_lanes,
 }
-import ./model { Model, first_minute }
-import ./model_chain { Subject, subjects }
 
-test "trucks, papers and blockages move as they do in the model" (seed: u32) {
-  expect_same_run(invented_scenario(seed))
+// What's added to an invented scenario.
+type Extras = plain | lanes | gate | lanes_and_gate
+
+fn Extras.added_to(self, take scenario: Scenario, seed: Int) -> Scenario {
+  match self {
+    :plain => scenario
+    :lanes => with_lanes(scenario, seed)
+    :gate => with_gate(scenario, seed)
+    :lanes_and_gate => with_gate(with_lanes(scenario, seed), seed)
+  }
 }
 
-test "so they do in a fixed set of scenarios" {
-  set_time_limit(120s)
-  for seed in 0..1500 { expect_same_run(invented_scenario(seed)) }
+test "a scenario from any seed runs as it does in the model" (seed: u32) {
+  for extras in Extras.all {
+    expect_same_run(extras.added_to(invented_scenario(seed), seed))
+  }
 }
 
-test "so they do when a week ends in the middle of the run, however late that is" {
+test "a fixed set of ordinary scenarios runs as it does in the model" {
   set_time_limit(120s)
-  weeks = each(1, 2, 99_000)
+  (extras, count): (Extras, Int) =
+    each((:plain, 1500), (:lanes, 750), (:gate, 400), (:lanes_and_gate, 400))
+  for seed in 0..count {
+    expect_same_run(extras.added_to(invented_scenario(seed), seed))
+  }
+}
+
+test "a rush, a run that's cut short and names that are listed twice go as they do in the model" {
+  set_time_limit(120s)
+  (extras, count): (Extras, Int) =
+    each((:plain, 1000), (:lanes, 750), (:gate, 400), (:lanes_and_gate, 400))
+  for seed in 0..count {
+    expect_same_run(extras.added_to(hurried_scenario(seed), seed))
+  }
+}
+
+test "a run in which a week ends goes as it does in the model, however late that is" {
+  set_time_limit(120s)
+  (extras, weeks): (Extras, Int) = each((:plain, 1), (:plain, 2), (:plain, 99_000), (:gate, 99_000))
   for seed in 0..300 {
-    expect_same_run(delayed(invented_scenario(seed), weeks * week - seed % 100))
+    scenario = extras.added_to(invented_scenario(seed), seed)
+    expect_same_run(delayed(scenario, weeks * week - seed % 100))
   }
 }
 
-test "so they do in a rush, in a run that's cut short, and with names that are listed twice" {
+test "stays, reviews and permits that last for weeks go as they do in the model" {
   set_time_limit(120s)
-  for seed in 0..1000 { expect_same_run(hurried_scenario(seed)) }
-}
-
-test "so they do when stays, reviews and permits last for weeks" {
-  set_time_limit(120s)
-  var crossings = List<Crossing>()
-  for seed in 0..60 {
-    scenario = lengthy_scenario(seed)
-    expect_same_run(scenario)
-    crossings.extend(run(scenario).crossings)
+  (extras, count): (Extras, Int) = each((:plain, 60), (:gate, 20))
+  for seed in 0..count {
+    expect_same_run(extras.added_to(lengthy_scenario(seed), seed))
   }
-
-  expect crossings.count(crossing => crossing.departed is not none and crossing.stay > week) >= 10
-  expect crossings.count(crossing => crossing.expiries.any(expiry => expiry.at > week)) >= 10
-}
-
-test "so they do with lanes" (seed: u32) {
-  expect_same_run(with_lanes(invented_scenario(seed), seed))
-}
-
-test "so they do in a fixed set of scenarios with lanes, at either pace" {
-  set_time_limit(120s)
-  is_hurried = each(false, true)
-  for seed in 0..750 {
-    scenario = if is_hurried { hurried_scenario(seed) } else { invented_scenario(seed) }
-    expect_same_run(with_lanes(scenario, seed))
-  }
-}
-
-test "the set with lanes has trucks that pass others, spill over, and wait for a lane's space" {
-  scenarios = List.filled_by(300, seed => with_lanes(invented_scenario(seed), seed))
-  expect scenarios.count(each => each.yard_spaces == each.lanes.sum(lane => lane.spaces)) >= 10
-
-  runs = scenarios.map(scenario => run(scenario).crossings)
-  expect runs.count(all => all.any(ahead => all.any(behind => passes(behind, ahead)))) >= 10
-
-  waited = runs.flat_map(all => all.filter(each => each.entered is some(at) and at > each.arrived))
-  expect waited.count(each => each.lane is not none and each.space_lane is none) >= 10
-  expect waited.count(each => each.space_lane is not none and each.entered != each.departed) >= 10
-  expect waited.count(each => each.space_lane is not none and each.entered == each.departed) >= 10
-}
-
-fn passes(behind: Crossing, ahead: Crossing) -> Bool {
-  ahead.arrived < behind.arrived
-    and behind.entered is some(minute)
-    and minute < (ahead.entered else Int.max_value())
-}
-
-test "the fixed set has every kind of link but the gate's, and trucks that do and don't leave" {
-  crossings =
-    List.filled_by(300, seed => run(invented_scenario(seed))).flat_map(each => each.crossings)
-  links = crossings.flat_map(crossing => crossing.chain)
-  for kind in LinkKind.all {
-    count = links.count(link => link.kind == kind)
-    expect if kind is :gate_closed { count == 0 } else { count >= 10 }
-  }
-
-  for round in Round.all { expect links.count(link => link.round == round) >= 10 }
-  expect crossings.count(crossing => not crossing.missed_corrections.is_empty()) >= 10
-  expect 10 <= crossings.count(crossing => crossing.departed is none) <= crossings.size / 2
-}
-
-test "runs with gate hours go as they do in the model" (seed: u32) {
-  expect_same_run(with_gate(with_lanes(invented_scenario(seed), seed), seed))
-}
-
-test "so does a fixed set of them, at either pace, with and without lanes" {
-  set_time_limit(120s)
-  is_hurried = each(false, true)
-  has_lanes = each(false, true)
-  for seed in 0..400 {
-    scenario = if is_hurried { hurried_scenario(seed) } else { invented_scenario(seed) }
-    expect_same_run(with_gate(if has_lanes { with_lanes(scenario, seed) } else { scenario }, seed))
-  }
-}
-
-test "so do those in which a week ends, and those that last for weeks" {
-  set_time_limit(120s)
-  for seed in 0..300 {
-    expect_same_run(delayed(with_gate(invented_scenario(seed), seed), 99_000 * week - seed % 100))
-  }
-
-  for seed in 0..20 { expect_same_run(with_gate(lengthy_scenario(seed), seed)) }
-}
-
-test "the set with gate hours has every kind of link, and trucks that lose permits at the gate" {
-  crossings = List
-    .filled_by(400, seed => run(with_gate(invented_scenario(seed), seed)))
-    .flat_map(each => each.crossings)
-  links = crossings.flat_map(crossing => crossing.chain)
-  for kind in LinkKind.all { expect links.count(link => link.kind == kind) >= 10 }
-
-  held = crossings.filter(each => each.chain.last()?.kind == :gate_closed)
-  expect 10 <= held.count(each => each.departed is none) <= held.size - 10
-  for loss in [EventKind.expired, EventKind.reopened] {
-    expect crossings.count(each => ends_wait_for_gate(each, loss)) >= 10
-  }
-}
-
-fn ends_wait_for_gate(crossing: Crossing, kind: EventKind) -> Bool {
-  crossing.chain.any(link => {
-    link.kind is :gate_closed
-      and crossing.events.any(event => event.at == link.to and event.kind == kind)
-  })
-}
-
-fn expect_same_run(scenario: Scenario) {
-  report = run(scenario)
-  model = Model.after(scenario)
-  expect report.crossings.size == scenario.trucks.size
-  for index, crossing in report.crossings {
-    expect_same_crossing(crossing, model, index)
-    expect_true_expiries(crossing, model, index)
-    expect_connected_chain(crossing, model, index)
-    for link in crossing.chain { expect_true_link(link, model, index) }
-    expect_same_subjects(crossing, model, index)
-  }
-
-  expect_one_heir_each(report.crossings)
-  expect_no_priority_passed_over(model)
-  expect report.blockages == blockages(model)
-  expect report.lanes == lane_uses(model)
-}
-
-fn expect_same_crossing(crossing: Crossing, model: Model, index: Size) {
-  vehicle = model.vehicles[index]
-  expect (crossing.truck, crossing.arrived) == (vehicle.truck.name, vehicle.truck.arrives)
-  expect (crossing.entered, crossing.departed) == (vehicle.entered, vehicle.departed)
-  expect crossing.lane == vehicle.lane?.name and crossing.space_lane == vehicle.space
-  expect crossing.events.map(event => event.at).is_sorted()
-  expect crossing.missed_corrections == vehicle.missed
-
-  cases = model.cases.filter(case => case.vehicle == index)
-  expect crossing.events.size == cases.sum(case => case.events.size)
-  for case in cases {
-    name = case.approval.name
-    events = crossing.events.filter(event => event.approval == name)
-    expect events.map(event => (event.at, event.kind)) == case.events
-  }
-
-  expect crossing.permits == cases.filter_map(case => {
-    granted = try case.granted
-    expires = case.approval.valid_for.map(minutes => granted + minutes)
-    Permit { approval: case.approval.name, granted, expires }
-  })
-}
-
-// No space holds two trucks at once, so no two that parked got the same truck's space.
-fn expect_one_heir_each(crossings: [Crossing]) {
-  blamed = crossings.filter(each => each.entered != each.departed).filter_map(each => {
-    copy each.chain.first_where(link => link.kind is :yard_full)?.subject
-  })
-
-  expect Set.of(blamed).size == blamed.size
-}
-
-// When an office starts ordinary work, any priority work that's left waiting for its officers is an
-// inspection of a truck that was already undergoing another.
-fn expect_no_priority_passed_over(model: Model) {
-  for ordinary in model.cases.filter(case => not model.is_priority(case)) {
-    for (minute, event) in ordinary.events {
-      if event is not (:started | :started_jointly) { continue }
-      for case in model.cases {
-        if not model.is_priority(case) or case.office.name != ordinary.office.name { continue }
-        if case.diary.get(minute) is not some((:officers_busy, _)) { continue }
-        expect case.approval.is_inspection and model.cases.any(other => {
-          other.vehicle == case.vehicle
-            and other.diary.get(minute) is some((:inspection | :joint_inspection, _))
-            and other.events.all(((at, _)) => at != minute)
-        })
-      }
-    }
-  }
-}
-
-fn expect_true_expiries(crossing: Crossing, model: Model, index: Size) {
-  expect crossing.expiries.size == crossing.events.count(event => event.kind is :expired)
-  for expiry in crossing.expiries {
-    expect model.case_of(index, expiry.approval).events.has((expiry.at, :expired))
-    expect expiry.still_deciding == model.cases.filter_map(case => {
-      is_deciding = case.vehicle == index and case.diary.has(expiry.at - 1)
-      if is_deciding { copy case.approval.name } else { none }
-    })
-  }
-}
-
-// What the link says was happening was happening in the model, in each of its minutes.
-fn expect_true_link(link: Link, model: Model, index: Size) {
-  vehicle = model.vehicles[index]
-  match link.kind {
-    :yard_full => {
-      expect vehicle.is_on_road(link.from) and vehicle.is_on_road(link.to - 1)
-      replaced = model.vehicles.first_where(other => other.truck.name == link.subject)
-      expect replaced?.departed == vehicle.entered
-      if replaced is some(other) {
-        expect other.entered != other.departed and other.space == vehicle.space
-      }
-
-      for minute in link.from..link.to { expect not model.has_space_for(vehicle, minute) }
-    }
-    :document_late => {
-      expect vehicle.truck.lodged.any(
-        paper => paper.document == link.subject and paper.at >= link.to
-      )
-    }
-    :gate_closed => {
-      expect link.subject == "" and link.office == "" and link.round is :first
-      for minute in link.from..link.to { expect not model.is_gate_open(minute) }
-    }
-    else => {
-      case = model.case_of(index, link.subject)
-      expect link.office == case.office.name
-      for minute in link.from..link.to {
-        (kind, round) = case.diary.get(minute) else panic("the approval wasn't with its office")
-        outcome = case.events.first_where(((at, _)) => at > minute).map(((_, event)) => event)
-        is_work = kind is :review | :inspection | :joint_inspection
-        expect link.kind == if is_work and outcome == :reopened { :abandoned_work } else { kind }
-        expect link.round == round
-      }
-    }
-  }
-}
-
-// In each minute, the chain follows what the model's does.
-fn expect_same_subjects(crossing: Crossing, model: Model, index: Size) {
-  expected = subjects(model, index)
-  expect crossing.stay == expected.size
-  for link in crossing.chain {
-    subject: Subject = match link.kind {
-      :yard_full => :yard
-      :document_late => :document(link.subject)
-      :gate_closed => :gate
-      else => :approval(link.subject)
-    }
-
-    for minute in link.from..link.to { expect subject == expected[minute - crossing.arrived] }
-  }
-}
-
-// The chain ends with what let the truck go, and only changes its subject for a reason.
-fn expect_connected_chain(crossing: Crossing, model: Model, index: Size) {
-  for position, link in crossing.chain {
-    next = crossing.chain.get(position + 1) else {
-      expect crossing.departed is none or is_settled_at_end(link, model, index)
-      return
-    }
-
-    // One wait or one piece of work isn't split in two.
-    if (next.kind, next.subject, next.round) == (link.kind, link.subject, link.round) {
-      expect model.case_of(index, next.subject).events.has((link.to, :reopened))
-    }
-
-    if next.kind is :gate_closed {
-      expect is_settled_at_end(link, model, index)
-      continue
-    }
-
-    if next.subject == link.subject { continue }
-    case = model.case_of(index, next.subject)
-    was_lost = case.events.has((link.to, :expired)) or case.events.has((link.to, :reopened))
-    was_needed = link.kind is :yard_full
-      or case.approval.documents.has(link.subject)
-      or case.approval.relies_on.has(link.subject)
-    expect was_lost or (was_needed and is_settled_at_end(link, model, index))
-  }
-}
-
-fn is_settled_at_end(link: Link, model: Model, index: Size) -> Bool {
-  vehicle = model.vehicles[index]
-  match link.kind {
-    :yard_full => vehicle.entered == link.to
-    :document_late => vehicle.truck.lodged.has(Filing { document: link.subject, at: link.to })
-    :gate_closed => model.is_gate_open(link.to)
-    else => model.case_of(index, link.subject).events.has((link.to, :granted))
-  }
-}
-
-fn blockages(model: Model) -> List<Blockage> {
-  var found = List<Blockage>(), from = first_minute(model.scenario)
-  queue = List.filled_by(model.scenario.until - from, passed => {
-    model.vehicles.count(vehicle => vehicle.is_on_road(from + passed))
-  })
-
-  for lengths in queue.chunks_by(length => length > 0) {
-    to = from + lengths.size
-    if lengths.max() is some(longest_queue) and longest_queue > 0 {
-      found.push(Blockage { from, to, longest_queue })
-    }
-
-    from = to
-  }
-
-  found
-}
-
-fn lane_uses(model: Model) -> List<LaneUse> {
-  model.scenario.lanes.map(lane => {
-    var idle = 0
-    for minute in first_minute(model.scenario)..model.scenario.until {
-      if model.vehicles.any(vehicle => vehicle.is_on_road(minute)) {
-        idle += lane.spaces - model.parked_in(lane.name, minute)
-      }
-    }
-
-    LaneUse { lane: lane.name, idle }
-  })
 }
