@@ -33,30 +33,6 @@ pub type Visit {
   claim if @dossier.entered is some(moment) { @dossier.trip.arrives <= moment <= @clock }
   claim @area == shared_area or (@area == @dossier.trip.lane and @dossier.entered is not none)
 
-pub spec fn names_only_steps(events: [Event], trip: Trip) -> Bool {
-  every event in events {
-    any step in trip.procedure.steps { step.name == event.approval }
-  }
-}
-
-pub spec fn is_logged(dossier: Dossier, events: [Event], clock: Int) -> Bool {
-  every index, step in dossier.trip.procedure.steps {
-    heeds(story_of(events, step.name), dossier.progress[index], dossier.trip, index, clock)
-      and is_in_hours(story_of(events, step.name), dossier.progress[index], step)
-      and is_orderly(story_of(events, step.name), step.valid_for)
-  }
-}
-
-// It can be moved on to `now` without missing a correction.
-pub spec fn Visit.is_current(self, now: Int) -> Bool {
-  @clock <= now and has_no_correction(@dossier.trip, @clock, now)
-}
-
-// It has had each correction that's made by the end of its stay, in a run that ends at `until`.
-pub spec fn Visit.is_finished(self, until: Int) -> Bool {
-  @clock <= until and (@dossier.departed is not none or @is_current(until))
-}
-
 pub data History {
   progress: Timeline<Progress> = Timeline.new(Progress {}),
   validity: Timeline<Bool> = Timeline.new(false),
@@ -89,20 +65,6 @@ pub fn Visit.apply_corrections(edit self, now: Int) -> List<Reopened> {
   proof logs_corrections(dossier, @dossier, events, @events, clock, now)
   proof past_is_kept(self, old self, now)
   reopened
-}
-
-// Any work that's under way already was.
-pub spec fn has_no_new_work(dossier: Dossier, before: Dossier) -> Bool {
-  every index, progress in dossier.progress {
-    if progress.stage is :working(_) { before.progress.get(index) == progress }
-  }
-}
-
-// The dossiers differ only in their progress.
-pub spec fn has_same_trip(dossier: Dossier, other: Dossier) -> Bool {
-  identical(dossier.trip, other.trip)
-    and dossier.entered == other.entered
-    and dossier.departed == other.departed
 }
 
 // This and `reopen` take just the fields, since Visit's claims only hold again once all of a

@@ -1,6 +1,44 @@
-// Why each of a Visit's methods keeps its claims.
+// The terms that Visit's claims are stated in, and why each of its methods keeps them.
 
 part of visit
+
+pub spec fn names_only_steps(events: [Event], trip: Trip) -> Bool {
+  every event in events {
+    any step in trip.procedure.steps { step.name == event.approval }
+  }
+}
+
+pub spec fn is_logged(dossier: Dossier, events: [Event], clock: Int) -> Bool {
+  every index, step in dossier.trip.procedure.steps {
+    heeds(story_of(events, step.name), dossier.progress[index], dossier.trip, index, clock)
+      and is_in_hours(story_of(events, step.name), dossier.progress[index], step)
+      and is_orderly(story_of(events, step.name), step.valid_for)
+  }
+}
+
+// It can be moved on to `now` without missing a correction.
+pub spec fn Visit.is_current(self, now: Int) -> Bool {
+  @clock <= now and has_no_correction(@dossier.trip, @clock, now)
+}
+
+// It has had each correction that's made by the end of its stay, in a run that ends at `until`.
+pub spec fn Visit.is_finished(self, until: Int) -> Bool {
+  @clock <= until and (@dossier.departed is not none or @is_current(until))
+}
+
+// Any work that's under way already was.
+pub spec fn has_no_new_work(dossier: Dossier, before: Dossier) -> Bool {
+  every index, progress in dossier.progress {
+    if progress.stage is :working(_) { before.progress.get(index) == progress }
+  }
+}
+
+// The dossiers differ only in their progress.
+pub spec fn has_same_trip(dossier: Dossier, other: Dossier) -> Bool {
+  identical(dossier.trip, other.trip)
+    and dossier.entered == other.entered
+    and dossier.departed == other.departed
+}
 
 // The step has been reopened and that has been logged, or else neither has changed.
 spec fn is_reopened_if(
