@@ -2,9 +2,8 @@
 
 part proofs/calendar
 
-import ./hours {
-  is_open, is_open_throughout, open_minutes, repeats_weekly, steady_minutes, whole_weeks_minutes,
-}
+import ./hours { is_open, is_open_throughout, open_minutes }
+import ./proofs/minutes { repeats_weekly, steady_minutes, whole_weeks_minutes }
 
 pub const week = 7 * 24 * 60
 
