@@ -4,7 +4,7 @@ import ./src/crossing { crossing_of }
 import ./src/idle { lane_uses }
 import ./src/plan { Plan }
 import ./src/post { Post }
-import ./src/proofs/bridge
+import ./src/proofs/bridge { staff_is_kept, trucks_keep_rules }
 import ./src/proofs/lanes { lanes_are_kept, yard_is_kept }
 import ./src/report { Report }
 import ./src/rules
@@ -110,32 +110,14 @@ export fn run(scenario: Scenario) -> Report fails Problem {
   plan = Plan.of(scenario)
   post = Post.after(plan)
   crossings = post.visits.map(visit => crossing_of(post, visit, plan.areas, scenario.until))
-  prove every index, truck in scenario.trucks {
-    rules.keeps_corrections(scenario, truck, crossings[index])
-      and rules.works_in_hours(scenario, crossings[index])
-      and rules.earns_permits(scenario, crossings[index])
-  } by {
-    bridge.permits_are_earned(crossings[index], post.visits[index], truck, scenario)
-    bridge.hours_are_kept(crossings[index], post.visits[index], truck, scenario)
-    bridge.corrections_are_kept(crossings[index], post.visits[index], truck, scenario)
-  }
+  blockages = post.yard.blockages(scenario.until)
+  lanes = lane_uses(plan, post.visits, blockages)
 
-  // The prover can find this by itself, but only after a long search.
-  prove every index, truck in scenario.trucks {
-    rules.has_known_cargo(scenario, truck) and every approval in scenario.approvals {
-      if rules.is_required(scenario, truck, approval) {
-        rules.left_with(crossings[index], approval)
-      }
-    }
-  } by {
-    bridge.leaves_with_permits(crossings[index], post.visits[index], truck, scenario)
-  }
-
+  // These carry what's proved of the post over to the claims above.
+  proof trucks_keep_rules(crossings, post.visits, scenario)
   proof lanes_are_kept(crossings, post.visits, plan.areas, scenario)
   proof yard_is_kept(crossings, post.visits, plan.areas, scenario)
   proof post.stays_staffed(scenario.until + 1)
-  proof bridge.staff_is_kept(crossings, post.visits, post.desks, scenario)
-  blockages = post.yard.blockages(scenario.until)
-  lanes = lane_uses(plan, post.visits, blockages)
+  proof staff_is_kept(crossings, post.visits, post.desks, scenario)
   Report { crossings, blockages, lanes }
 }

@@ -313,3 +313,32 @@ pub proof fn permits_are_earned(
     )
   }
 }
+
+// Each truck's crossing keeps the rules on its own permits, corrections and hours of work.
+pub proof fn trucks_keep_rules(crossings: [Crossing], visits: [Visit], scenario: Scenario) {
+  require crossings.size == scenario.trucks.size, visits.size == scenario.trucks.size
+  require every index, truck in scenario.trucks {
+    is_crossing_of(crossings[index], visits[index], truck, scenario)
+  }
+
+  claim every index, truck in scenario.trucks {
+    rules.keeps_corrections(scenario, truck, crossings[index])
+      and rules.works_in_hours(scenario, crossings[index])
+      and rules.earns_permits(scenario, crossings[index])
+  } by {
+    permits_are_earned(crossings[index], visits[index], truck, scenario)
+    hours_are_kept(crossings[index], visits[index], truck, scenario)
+    corrections_are_kept(crossings[index], visits[index], truck, scenario)
+  }
+
+  claim every index, truck in scenario.trucks {
+    rules.has_known_cargo(scenario, truck) and every approval in scenario.approvals {
+      if rules.is_required(scenario, truck, approval) {
+        rules.left_with(crossings[index], approval)
+      }
+    }
+  } by {
+    // The prover can find this by itself, but only after a long search.
+    leaves_with_permits(crossings[index], visits[index], truck, scenario)
+  }
+}
