@@ -1,4 +1,4 @@
-// An office's opening hours, which repeat every week.
+// The opening hours of an office or of the gate, which repeat every week.
 
 part proofs/calendar
 
@@ -7,14 +7,15 @@ import ./proofs/minutes { repeats_weekly, steady_minutes, whole_weeks_minutes }
 
 pub const week = 7 * 24 * 60
 
-// A time when an office is open, in minutes from the start of the week. It includes `opens` and not
-// `closes`, and may run on into the next week.
+// A time when an office or the gate is open, in minutes from the start of the week. It includes
+// `opens` and not `closes`, and may run on into the next week.
 pub data Shift { opens: Int, closes: Int }
 
+// When one office, or the gate, is open.
 pub type Calendar {
   pub readonly hours: ProofOnly<List<Shift>>,
   is_open_at: List<Bool>,  // For each minute of the week.
-  changes: List<Int>,      // The minutes of the week when the office opens or closes, in order.
+  changes: List<Int>,      // The minutes of the week when it opens or closes, in order.
   weekly_minutes: Int,
 } where is_open_at.size == week, weekly_minutes > 0
   claim every minute in 0..week { @is_open_at[minute] == is_open(@hours, minute) }
@@ -32,7 +33,7 @@ spec fn lists_changes(changes: [Int], is_open_at: [Bool], to: Int) -> Bool {
     }
 }
 
-// Shifts that touch or overlap make one opening. Returns none if the office would never open.
+// Shifts that touch or overlap make one opening. Returns none if there would be no opening at all.
 pub fn Calendar.of(shifts: [Shift]) -> Calendar? {
   claim if result is some(calendar) { calendar.hours == shifts }
 
@@ -68,7 +69,7 @@ pub fn Calendar.is_open(self, minute: Int) -> Bool {
   @is_open_at[minute.floor_mod(week)]
 }
 
-// The first time after `minute` that the office opens or closes, or none if it's always open.
+// The first time after `minute` that it opens or closes, or none if it's always open.
 pub fn Calendar.next_change(self, minute: Int) -> Int? {
   claim if result is some(change) { change > minute and is_steady(@hours, minute, change) } by {
     if result is some(change) { steady_between_changes(self, minute, change) }
@@ -82,7 +83,7 @@ pub fn Calendar.next_change(self, minute: Int) -> Int? {
   minute - offset + (@changes.get(passed) else (first + week))
 }
 
-// The last time up to `minute` that the office opened or closed, or none if it's always open.
+// The last time up to `minute` that it opened or closed, or none if it's always open.
 pub fn Calendar.last_change(self, minute: Int) -> Int? {
   claim if result is some(change) {
     change <= minute and is_steady(@hours, change, minute + 1)
@@ -102,7 +103,7 @@ pub fn Calendar.last_change(self, minute: Int) -> Int? {
   minute - offset + (@changes.get(passed - 1) else (last - week))
 }
 
-// The first time after `minute` that the office opens, or none if it never closes.
+// The first time after `minute` that it opens, or none if it never closes.
 pub fn Calendar.next_opening(self, minute: Int) -> Int? {
   claim if result is some(opening) { opening > minute }
 
@@ -110,7 +111,7 @@ pub fn Calendar.next_opening(self, minute: Int) -> Int? {
   if @is_open(change) { change } else { @next_change(change) }
 }
 
-// Whether the office is open for `minutes` from `start` without a break.
+// Whether it's open for `minutes` from `start` without a break.
 pub fn Calendar.stays_open(self, start: Int, minutes: Int) -> Bool {
   claim if result { is_open_throughout(@hours, start, start + minutes) } by {
     open_without_changes(self)
@@ -125,7 +126,7 @@ pub fn Calendar.ever_stays_open(self, minutes: Int) -> Bool {
   @changes.is_empty() or @changes.any(change => @stays_open(change, minutes))
 }
 
-// When `minutes` of work that begins at `start` ends, if it pauses while the office is closed.
+// When `minutes` of work that begins at `start` ends, if the work pauses between openings.
 pub fn Calendar.finish(self, start: Int, minutes: Int) -> Int {
   require minutes > 0
   claim result > start
@@ -148,7 +149,7 @@ pub fn Calendar.finish(self, start: Int, minutes: Int) -> Int {
   now + left
 }
 
-// The office neither opens nor closes between these times.
+// The hours have no opening or closing between these times.
 pub spec fn is_steady(hours: [Shift], from: Int, to: Int) -> Bool {
   every minute in from..to { is_open(hours, minute) == is_open(hours, from) }
 }

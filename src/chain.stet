@@ -115,7 +115,7 @@ fn link_ending_at(post: Post, visit: Visit, need: Need, to: Int) -> Link {
   from = visit.dossier.trip.arrives
   match need {
     :yard => {
-      subject = visit.replaced.map(truck => post.visits[truck].dossier.trip.truck) else ""
+      subject = visit.last_parked.map(truck => post.visits[truck].dossier.trip.truck) else ""
       Link { kind: :yard_full, from, to, subject }
     }
     :document(subject) => Link { kind: :document_late, from, to, subject }

@@ -186,8 +186,9 @@ pub fn Dossier.is_cleared(self, now: Int) -> Bool {
   true
 }
 
-// Lets the truck out of the yard if it's cleared, and returns whether it did.
-pub fn Dossier.depart_if_cleared(edit self, now: Int) -> Bool {
+// Closes the dossier with the truck's departure if it's cleared, and returns whether it did. A
+// dossier knows nothing of the gate, so the caller has to see that it's open.
+pub fn Dossier.close_if_cleared(edit self, now: Int) -> Bool {
   require @departed is none
   claim result
     == (@entered is not none

@@ -39,18 +39,18 @@ test "a truck can leave in a permit's last minute, and not in the next" {
   var dossier = sample()
   dossier.enter_yard(100)
   for index in [licence, search, release] {
-    expect not dossier.depart_if_cleared(100)
+    expect not dossier.close_if_cleared(100)
     dossier.grant(index, 100)
   }
 
   now = each(149, 150)
-  expect dossier.depart_if_cleared(now) == (now == 149)
+  expect dossier.close_if_cleared(now) == (now == 149)
 }
 
 test "a cleared truck still has to pass through the yard" {
   var dossier = sample()
   for index in [licence, search, release] { dossier.grant(index, 100) }
-  expect not dossier.depart_if_cleared(100)
+  expect not dossier.close_if_cleared(100)
 }
 
 test "a permit that expires before its truck arrives is renewed on arrival" {

@@ -1,5 +1,5 @@
-// What an office's hours mean, for claims. This is slow and plain, and shares nothing with
-// Calendar.
+// What the hours of an office or of the gate mean, for claims. This is slow and plain, and shares
+// nothing with Calendar.
 
 import ./calendar { Shift }
 
@@ -20,7 +20,7 @@ pub spec fn is_open_throughout(hours: [Shift], from: Int, to: Int) -> Bool {
   every minute in from..to { is_open(hours, minute) }
 }
 
-// How many of the minutes from `from` up to `to` the office is open for.
+// How many of the minutes from `from` up to `to` are open.
 pub spec fn open_minutes(hours: [Shift], from: Int, to: Int) -> Int {
   claim result >= 0
   decreases to - from

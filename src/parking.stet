@@ -31,9 +31,9 @@ pub fn Parking.next(self) -> (Int, Size)? {
 pub fn Parking.occupy(edit self) -> Size? {
   proved require @parked() < @spaces
 
-  replaces = if @admitted < @spaces { none } else { @vacated[@admitted - @spaces] }
+  last_parked = if @admitted < @spaces { none } else { @vacated[@admitted - @spaces] }
   @admitted += 1
-  replaces
+  last_parked
 }
 
 pub fn Parking.vacate(edit self, last_parked: Size?) { @vacated.push(last_parked) }

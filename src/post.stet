@@ -130,12 +130,12 @@ fn Post.advance_to(edit self, minute: Int) {
   var changed = List<Size>()
   while @agenda.first() is some((due, truck)) and due == minute {
     if not @turn_to(truck) { continue }
-    @depart_if_cleared(truck)
+    @try_to_let_out(truck)
     changed.push(truck)
   }
 
   while @admit() is some(truck) {
-    @depart_if_cleared(truck)
+    @try_to_let_out(truck)
     changed.push(truck)
   }
 
@@ -225,16 +225,16 @@ fn Post.admit(edit self) -> Size? {
 
   spec (trucks, yard) = (passages(@visits), @yard)
   admission = try @yard.admit(@now)
-  @visits[admission.truck].enter_yard(admission.area, admission.replaces, @now)
+  @visits[admission.truck].enter_yard(admission.area, admission.last_parked, @now)
   spec moved = passage_of(@visits[admission.truck])
   prove passages(@visits) == trucks.with_item_at(admission.truck, moved)
   proof counts_move(trucks, yard, @yard, @now, admission.truck, moved)
   admission.truck
 }
 
-// If the gate is shut, a cleared truck is looked at again when it opens. It may have lost a permit
-// by then.
-fn Post.depart_if_cleared(edit self, truck: Size) {
+// Lets a truck out if it's cleared and the gate is open, and frees its space. If the gate is shut,
+// a cleared truck is looked at again when it opens, since it may have lost a permit by then.
+fn Post.try_to_let_out(edit self, truck: Size) {
   proved require @is_at(truck)
   claim @continues(old self) and @is_at(truck)
 
@@ -245,10 +245,10 @@ fn Post.depart_if_cleared(edit self, truck: Size) {
 
   spec (trucks, yard) = (passages(@visits), @yard)
   edit visit = @visits[truck]
-  if not visit.depart_if_cleared(@now) { return }
+  if not visit.end_if_cleared(@now) { return }
 
-  // A truck that drives straight through held nobody up, so the blame stays where it was.
-  @yard.vacate(visit.area, if visit.dossier.entered == @now { visit.replaced } else { truck })
+  // A truck that drives straight through never parked, so the blame stays where it was.
+  @yard.vacate(visit.area, if visit.dossier.entered == @now { visit.last_parked } else { truck })
   spec moved = passage_of(@visits[truck])
   prove passages(@visits) == trucks.with_item_at(truck, moved)
   proof counts_move(trucks, yard, @yard, @now, truck, moved)

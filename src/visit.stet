@@ -23,7 +23,7 @@ pub type Visit {
   // The area that its yard space is in, once it has entered.
   pub readonly area: Size = shared_area,
   // The last truck to have parked in its yard space before it.
-  pub readonly replaced: Size? = none,
+  pub readonly last_parked: Size? = none,
   // The last minute that it has been brought up to.
   pub readonly clock: ProofOnly<Int> = proof_only(-1),
 }
@@ -235,7 +235,7 @@ pub fn Visit.start(edit self, step: Size, work: Work, now: Int) {
   proof work_changes(@dossier, dossier, step)
 }
 
-pub fn Visit.enter_yard(edit self, area: Size, replaced: Size?, now: Int) {
+pub fn Visit.enter_yard(edit self, area: Size, last_parked: Size?, now: Int) {
   proved require @dossier.entered is none and @dossier.trip.arrives <= now and @is_current(now)
   proved require area == shared_area or area == @dossier.trip.lane
   claim @clock == now and @events == old @events and identical(@dossier.trip, old @dossier.trip)
@@ -246,12 +246,13 @@ pub fn Visit.enter_yard(edit self, area: Size, replaced: Size?, now: Int) {
 
   @dossier.enter_yard(now)
   @area = area
-  @replaced = replaced
+  @last_parked = last_parked
   @clock = proof_only(now)
 }
 
-// Returns whether the truck left.
-pub fn Visit.depart_if_cleared(edit self, now: Int) -> Bool {
+// Ends the visit by closing its dossier, and returns whether it did. Call this only at an open
+// gate.
+pub fn Visit.end_if_cleared(edit self, now: Int) -> Bool {
   proved require @clock == now
   claim @clock == now and @events == old @events and identical(@dossier.trip, old @dossier.trip)
   claim @dossier.entered == old @dossier.entered and old @dossier.departed is none
@@ -262,7 +263,7 @@ pub fn Visit.depart_if_cleared(edit self, now: Int) -> Bool {
     @dossier.departed is none
   }
 
-  @dossier.depart_if_cleared(now)
+  @dossier.close_if_cleared(now)
 }
 
 fn event_of(dossier: Dossier, step: Size, kind: EventKind, now: Int) -> Event {

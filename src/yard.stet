@@ -18,8 +18,8 @@ pub type Yard {
   claim every area in 1..@areas.size { @areas[area].is_settled() or @unsettled.has(area) }
   claim not @unsettled.has(shared_area)
 
-// `replaces` is the last truck to have parked in the space, if any has.
-pub data Admission { truck: Size, arrived: Int, area: Size, replaces: Size? }
+// `last_parked` is the last truck to have parked in the space, if any has.
+pub data Admission { truck: Size, arrived: Int, area: Size, last_parked: Size? }
 
 pub spec fn may_use(lane: Int, area: Int) -> Bool { area == shared_area or area == lane }
 
@@ -129,12 +129,12 @@ pub fn Yard.admit(edit self, now: Int) -> Admission? {
 
   area = @area_to_fill()
   (arrived, truck) = try @areas[area].next()
-  replaces = @areas[area].occupy()
+  last_parked = @areas[area].occupy()
   @areas[shared_area].queue.remove(arrived, truck)
   lane = @lanes[truck]
   if lane != shared_area { @areas[lane].queue.remove(arrived, truck) }
   @queue_length.set(now, @areas[shared_area].queue.size())
-  Admission { truck, arrived, area, replaces }
+  Admission { truck, arrived, area, last_parked }
 }
 
 // A lane that has both a free space and a truck waiting, or else the shared area.

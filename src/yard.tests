@@ -1,12 +1,12 @@
 test "trucks enter in order of arrival, each in place of one that left" {
   var yard = Yard.new([2], List.filled(8, shared_area))
   for now, truck in [7, 3, 5] { yard.arrive(truck, now) }
-  expect yard.admit(2) == Admission { truck: 7, arrived: 0, area: shared_area, replaces: none }
-  expect yard.admit(2) == Admission { truck: 3, arrived: 1, area: shared_area, replaces: none }
+  expect yard.admit(2) == Admission { truck: 7, arrived: 0, area: shared_area, last_parked: none }
+  expect yard.admit(2) == Admission { truck: 3, arrived: 1, area: shared_area, last_parked: none }
   expect yard.admit(2) is none
 
   yard.vacate(shared_area, 3)
-  expect yard.admit(9) == Admission { truck: 5, arrived: 2, area: shared_area, replaces: 3 }
+  expect yard.admit(9) == Admission { truck: 5, arrived: 2, area: shared_area, last_parked: 3 }
 }
 
 test "a blockage lasts for as long as anyone is on the road" {

@@ -92,9 +92,9 @@ fn expect_true_link(link: Link, model: Model, index: Size) {
   match link.kind {
     :yard_full => {
       expect vehicle.is_on_road(link.from) and vehicle.is_on_road(link.to - 1)
-      replaced = model.vehicles.first_where(other => other.truck.name == link.subject)
-      expect replaced?.departed == vehicle.entered
-      if replaced is some(other) {
+      last_parked = model.vehicles.first_where(other => other.truck.name == link.subject)
+      expect last_parked?.departed == vehicle.entered
+      if last_parked is some(other) {
         expect other.entered != other.departed and other.space == vehicle.space
       }
 

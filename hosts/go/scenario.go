@@ -37,7 +37,8 @@ type Office struct {
 	Hours    []Shift
 }
 
-// A Shift repeats every week. It opens within the first week, and may run on into the next.
+// A Shift is a time when an office or the gate is open, and repeats every week. It opens within the
+// first week, and may run on into the next.
 type Shift struct{ Opens, Closes Minutes }
 
 // Daily returns the same shift for each of the week's first few days.
