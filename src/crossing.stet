@@ -40,10 +40,10 @@ pub spec fn reports(crossing: Crossing, visit: Visit) -> Bool {
 }
 
 pub spec fn reports_lanes(crossing: Crossing, visit: Visit, areas: [Area]) -> Bool {
-  visit.dossier.trip.lane < areas.size
+  visit.dossier.trip.own_area < areas.size
     and visit.area < areas.size
-    and crossing.lane == areas[visit.dossier.trip.lane].lane
-    and crossing.space_lane == areas[visit.area].lane
+    and crossing.lane == areas[visit.dossier.trip.own_area].lane_name
+    and crossing.space_lane == areas[visit.area].lane_name
 }
 
 pub fn crossing_of(post: Post, visit: Visit, areas: [Area], until: Int) -> Crossing {
@@ -56,8 +56,8 @@ pub fn crossing_of(post: Post, visit: Visit, areas: [Area], until: Int) -> Cross
   end = dossier.departed else until
   Crossing {
     truck: dossier.trip.truck,
-    lane: areas[dossier.trip.lane].lane,
-    space_lane: areas[visit.area].lane,
+    lane: areas[dossier.trip.own_area].lane_name,
+    space_lane: areas[visit.area].lane_name,
     arrived: dossier.trip.arrives,
     entered: dossier.entered,
     departed: dossier.departed,

@@ -8,7 +8,7 @@ import ./visit { Visit }
 // Each space was idle throughout the blockages, except while a truck was parked in it.
 pub fn lane_uses(plan: Plan, visits: [Visit], blockages: [Blockage]) -> List<LaneUse>
     fails Problem {
-  if plan.areas.all(area => area.lane is none) { return [] }
+  if plan.areas.all(area => area.lane_name is none) { return [] }
 
   blocked = BlockedTime.of(blockages)
   var idle = plan.areas.map(area => i128(area.spaces) * blocked.before(plan.until))
@@ -20,7 +20,7 @@ pub fn lane_uses(plan: Plan, visits: [Visit], blockages: [Blockage]) -> List<Lan
 
   var uses = List<LaneUse>()
   for index, area in plan.areas {
-    lane = area.lane else continue
+    lane = area.lane_name else continue
     minutes = Int.of(idle[index]) else {
       message = "the idle time of lane '{lane}' is {idle[index]}, which is too large to report"
       fail Problem { kind: :out_of_range, message }

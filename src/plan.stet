@@ -9,7 +9,8 @@ import ./scenario { Approval, Cargo, Filing, Lane, Office, Problem, Scenario, Tr
 // About 1,900 years, which keeps every sum of times far from overflowing.
 const max_minutes = 1_000_000_000
 
-// The area that any truck may use. It also stands for the lane of a truck that's in none.
+// The index of the area that any truck may use. It's also the own area of a truck that's in no
+// lane.
 pub const shared_area = 0
 
 pub data Plan {
@@ -21,7 +22,7 @@ pub data Plan {
 }
 
 // The yard's spaces that are reserved for one lane, or else those that are shared.
-pub data Area { lane: Text?, spaces: Size }
+pub data Area { lane_name: Text?, spaces: Size }
 
 pub data Staffing { name: Text, officers: Size, calendar: Calendar }
 
@@ -29,7 +30,8 @@ pub data Staffing { name: Text, officers: Size, calendar: Calendar }
 pub data Trip {
   truck: Text,
   arrives: Int,
-  lane: Size = shared_area,  // An index into the plan's areas.
+  // An index into the plan's areas: that of its lane, or the shared one if it's in no lane.
+  own_area: Size = shared_area,
   is_priority: Bool = false,
   procedure: Frozen<Procedure>,
   lodged: List<Filing>,
@@ -159,17 +161,18 @@ pub spec fn are_areas_of(areas: [Area], lanes: [Lane], yard_spaces: Int) -> Bool
   opaque
 
   areas.size == lanes.size + 1
-    and areas[shared_area].lane is none
+    and areas[shared_area].lane_name is none
     and areas[shared_area].spaces == yard_spaces - lanes.sum(lane => lane.spaces)
     and areas.sum(area => area.spaces) == yard_spaces
     and are_distinct(lanes.map(lane => lane.name))
     and every index in 1..areas.size {
-      areas[index].lane == lanes[index - 1].name and areas[index].spaces == lanes[index - 1].spaces
+      areas[index].lane_name == lanes[index - 1].name
+        and areas[index].spaces == lanes[index - 1].spaces
     }
 }
 
 // The area is that of the only lane that lists the cargo, or is the shared one if no lane does.
-pub spec fn is_lane_of(area: Int, cargo: Str, lanes: [Lane]) -> Bool {
+pub spec fn is_own_area(area: Int, cargo: Str, lanes: [Lane]) -> Bool {
   opaque
 
   every index, lane in lanes { lane.cargoes.has(cargo) == (area == index + 1) }
@@ -186,8 +189,8 @@ pub fn Plan.of(scenario: Scenario) -> Plan fails Problem {
   claim if succeeds {
     are_areas_of(result.areas, scenario.lanes, scenario.yard_spaces)
       and every index, trip in result.trips {
-        trip.lane < result.areas.size
-          and is_lane_of(trip.lane, scenario.trucks[index].cargo, scenario.lanes)
+        trip.own_area < result.areas.size
+          and is_own_area(trip.own_area, scenario.trucks[index].cargo, scenario.lanes)
       }
   }
 
@@ -231,12 +234,12 @@ pub fn Plan.of(scenario: Scenario) -> Plan fails Problem {
   trips = scenario.trucks.map(truck => {
     check_truck(truck, documents, scenario.until)
     cargo = cargo_names.index_of(truck.cargo, "truck '{truck.name}'")
-    lane = lane_of(truck, cargo_lanes, areas)
+    lane = cargo_lanes.get(truck.cargo)
     Trip {
       truck: truck.name,
       arrives: truck.arrives,
-      lane,
-      is_priority: lane != shared_area and scenario.lanes[lane - 1].is_priority,
+      own_area: own_area_of(truck, lane, areas),
+      is_priority: lane is some(index) and scenario.lanes[index].is_priority,
       procedure: procedures[cargo],
       lodged: truck.lodged,
       corrections: truck.corrections,
@@ -410,50 +413,51 @@ fn areas_of(lanes: [Lane], yard_spaces: Size) -> List<Area> {
   }
 
   _ = Names.of("lane", lanes.map(lane => lane.name))
-  shared: List<Area> = [Area { lane: none, spaces: unreserved }]
-  shared + lanes.map(lane => Area { lane: lane.name, spaces: lane.spaces })
+  shared: List<Area> = [Area { lane_name: none, spaces: unreserved }]
+  shared + lanes.map(lane => Area { lane_name: lane.name, spaces: lane.spaces })
 }
 
-// For each cargo that's in a lane, the index of that lane's area.
+// For each cargo that's in a lane, that lane's index in the scenario.
 fn lanes_by_cargo(lanes: [Lane], cargo_names: Names) -> Map<Text, Size> {
   claim if succeeds {
-    every cargo: Text { is_lane_of(result.get(cargo) else shared_area, cargo, lanes) }
+    every cargo: Text {
+      every index, lane in lanes { lane.cargoes.has(cargo) == (result.get(cargo) == index) }
+    }
   }
 
   var found = Map<Text, Size>()
   for index, lane in lanes {
     for done, cargo in lane.cargoes {
-      invariant every each, area in found {
-        1 <= area <= index + 1 and lanes[area - 1].cargoes.has(each)
-      }
-
+      invariant every each, other in found { other <= index and lanes[other].cargoes.has(each) }
       invariant every earlier in 0..index {
-        every each in lanes[earlier].cargoes { found.get(each) == earlier + 1 }
+        every each in lanes[earlier].cargoes { found.get(each) == earlier }
       }
 
-      invariant every each in lane.cargoes[..done] { found.get(each) == index + 1 }
+      invariant every each in lane.cargoes[..done] { found.get(each) == index }
 
       _ = cargo_names.index_of(cargo, "lane '{lane.name}'")
-      if found.get(cargo) is some(other) and other != index + 1 {
-        message = "cargo '{cargo}' is in two lanes, '{lanes[other - 1].name}' and '{lane.name}'"
+      if found.get(cargo) is some(other) and other != index {
+        message = "cargo '{cargo}' is in two lanes, '{lanes[other].name}' and '{lane.name}'"
         fail Problem { kind: :duplicate_name, message }
       }
 
-      found[cargo] = index + 1
+      found[cargo] = index
     }
   }
 
   found
 }
 
-fn lane_of(truck: Truck, cargo_lanes: Map<Text, Size>, areas: [Area]) -> Size {
-  lane = cargo_lanes.get(truck.cargo) else shared_area
-  if areas[lane].spaces == 0 and areas[shared_area].spaces == 0 {
+// The index of the area that goes with a truck's lane. The shared area comes first, so each lane's
+// is one later than the lane itself is in the scenario.
+fn own_area_of(truck: Truck, lane: Size?, areas: [Area]) -> Size {
+  own_area = if lane is some(index) { index + 1 } else { shared_area }
+  if areas[own_area].spaces == 0 and areas[shared_area].spaces == 0 {
     message = "truck '{truck.name}' could use no space, since all are reserved for other cargoes"
     fail Problem { kind: :out_of_range, message }
   }
 
-  lane
+  own_area
 }
 
 fn check_truck(truck: Truck, documents: Set<Text>, until: Int) {

@@ -53,7 +53,7 @@ pub fn Post.after(plan: Plan) -> Post {
   var post = Post {
     desks: plan.offices.map(office => Desk.new(office)),
     visits: plan.trips.map(Visit.new),
-    yard: Yard.new(plan.areas.map(area => area.spaces), plan.trips.map(trip => trip.lane)),
+    yard: Yard.new(plan.areas.map(area => area.spaces), plan.trips.map(trip => trip.own_area)),
     gate: plan.gate,
     agenda: agenda_of(plan.trips),
   }

@@ -31,7 +31,7 @@ pub type Visit {
   claim names_only_steps(@events, @dossier.trip)
   claim if @dossier.departed is some(moment) { moment == @clock and @dossier.entered is not none }
   claim if @dossier.entered is some(moment) { @dossier.trip.arrives <= moment <= @clock }
-  claim @area == shared_area or (@area == @dossier.trip.lane and @dossier.entered is not none)
+  claim @area == shared_area or (@area == @dossier.trip.own_area and @dossier.entered is not none)
 
 pub data History {
   progress: Timeline<Progress> = Timeline.new(Progress {}),
@@ -237,7 +237,7 @@ pub fn Visit.start(edit self, step: Size, work: Work, now: Int) {
 
 pub fn Visit.enter_yard(edit self, area: Size, last_parked: Size?, now: Int) {
   proved require @dossier.entered is none and @dossier.trip.arrives <= now and @is_current(now)
-  proved require area == shared_area or area == @dossier.trip.lane
+  proved require area == shared_area or area == @dossier.trip.own_area
   claim @clock == now and @events == old @events and identical(@dossier.trip, old @dossier.trip)
   claim @dossier.entered == now
     and @area == area

@@ -1,5 +1,6 @@
-// The yard, and the queue on the road outside it. A truck is an index into the plan's trips, and a
-// lane or an area is an index into its areas.
+// The yard, and the queue on the road outside it. A truck is an index into the plan's trips, and an
+// area is an index into its areas. A truck may use its own area, which is its lane's, and the
+// shared one. For a truck that's in no lane, those are the same.
 
 import ./parking { Parking }
 import ./plan { shared_area }
@@ -8,33 +9,34 @@ import ./timeline { Timeline }
 
 pub type Yard {
   pub readonly areas: List<Parking>,
-  pub readonly lanes: List<Size>,  // For each truck.
-  // The lanes that may have both a free space and a truck waiting, so the rest needn't be searched.
+  pub readonly own_areas: List<Size>,  // For each truck.
+  // The reserved areas that may have both a free space and a truck waiting, so the rest needn't be
+  // searched.
   unsettled: List<Size> = [],
   queue_length: Timeline<Int> = Timeline.new(0),
 } where areas.size > shared_area
   // Each area's queue has just the trucks on the road that may use it.
-  claim are_queues_in_step(@areas, @lanes)
+  claim are_queues_in_step(@areas, @own_areas)
   claim every area in 1..@areas.size { @areas[area].is_settled() or @unsettled.has(area) }
   claim not @unsettled.has(shared_area)
 
 // `last_parked` is the last truck to have parked in the space, if any has.
 pub data Admission { truck: Size, arrived: Int, area: Size, last_parked: Size? }
 
-pub spec fn may_use(lane: Int, area: Int) -> Bool { area == shared_area or area == lane }
+pub spec fn may_use(own_area: Int, area: Int) -> Bool { area == shared_area or area == own_area }
 
 // The truck is on the road, and arrived in that minute.
 pub spec fn Yard.is_waiting(self, arrived: Int, truck: Size) -> Bool {
   @areas[shared_area].queue.has(arrived, truck)
 }
 
-spec fn are_queues_in_step(areas: [Parking], lanes: [Size]) -> Bool {
+spec fn are_queues_in_step(areas: [Parking], own_areas: [Size]) -> Bool {
   every area, parking in areas {
     every arrived: Int, truck: Size {
       parking.queue.has(arrived, truck)
         == (areas[shared_area].queue.has(arrived, truck)
-          and truck < lanes.size
-          and may_use(lanes[truck], area))
+          and truck < own_areas.size
+          and may_use(own_areas[truck], area))
     }
   }
 }
@@ -45,7 +47,9 @@ pub spec fn Yard.is_settled(self) -> Bool {
 
   every area, parking in @areas {
     every arrived: Int, truck: Size {
-      if @is_waiting(arrived, truck) and truck < @lanes.size and may_use(@lanes[truck], area) {
+      if @is_waiting(arrived, truck)
+          and truck < @own_areas.size
+          and may_use(@own_areas[truck], area) {
         parking.parked() == parking.spaces
       }
     }
@@ -61,31 +65,33 @@ pub spec fn Yard.has_gained(self, before: Yard, changed: Int, change: Int) -> Bo
 
 // No truck that may use the area is ahead of this one on the road.
 pub spec fn Yard.is_first_for(self, area: Int, arrived: Int, truck: Size) -> Bool {
-  truck < @lanes.size
-    and may_use(@lanes[truck], area)
+  truck < @own_areas.size
+    and may_use(@own_areas[truck], area)
     and @is_waiting(arrived, truck)
     and every minute: Int, other: Size {
-      if @is_waiting(minute, other) and other < @lanes.size and may_use(@lanes[other], area) {
+      if @is_waiting(minute, other)
+          and other < @own_areas.size
+          and may_use(@own_areas[other], area) {
         arrived < minute or (arrived == minute and truck <= other)
       }
     }
 }
 
 pub spec fn Yard.has_layout_of(self, other: Yard) -> Bool {
-  @lanes == other.lanes
+  @own_areas == other.own_areas
     and @areas.size == other.areas.size
     and every area, parking in @areas { parking.spaces == other.areas[area].spaces }
 }
 
-pub fn Yard.new(spaces: [Size], take lanes: List<Size>) -> Yard {
-  claim result.is_settled() and result.lanes == lanes and result.areas.size == spaces.size
+pub fn Yard.new(spaces: [Size], take own_areas: List<Size>) -> Yard {
+  claim result.is_settled() and result.own_areas == own_areas and result.areas.size == spaces.size
   claim every area, parking in result.areas {
     parking.spaces == spaces[area] and parking.parked() == 0
   }
 
   claim every arrived: Int, truck: Size { not result.is_waiting(arrived, truck) }
 
-  Yard { areas: spaces.map(Parking.new), lanes }
+  Yard { areas: spaces.map(Parking.new), own_areas }
 }
 
 pub fn Yard.arrive(edit self, truck: Size, now: Int) {
@@ -96,10 +102,10 @@ pub fn Yard.arrive(edit self, truck: Size, now: Int) {
   }
 
   @areas[shared_area].queue.add(now, truck)
-  lane = @lanes[truck]
-  if lane != shared_area {
-    @areas[lane].queue.add(now, truck)
-    @unsettled.push(lane)
+  own_area = @own_areas[truck]
+  if own_area != shared_area {
+    @areas[own_area].queue.add(now, truck)
+    @unsettled.push(own_area)
   }
 
   @queue_length.set(now, @areas[shared_area].queue.size())
@@ -131,25 +137,25 @@ pub fn Yard.admit(edit self, now: Int) -> Admission? {
   (arrived, truck) = try @areas[area].next()
   last_parked = @areas[area].occupy()
   @areas[shared_area].queue.remove(arrived, truck)
-  lane = @lanes[truck]
-  if lane != shared_area { @areas[lane].queue.remove(arrived, truck) }
+  own_area = @own_areas[truck]
+  if own_area != shared_area { @areas[own_area].queue.remove(arrived, truck) }
   @queue_length.set(now, @areas[shared_area].queue.size())
   Admission { truck, arrived, area, last_parked }
 }
 
-// A lane that has both a free space and a truck waiting, or else the shared area.
+// A reserved area that has both a free space and a truck waiting, or else the shared area.
 fn Yard.area_to_fill(edit self) -> Size {
-  claim identical(@areas, old @areas) and @lanes == old @lanes
+  claim identical(@areas, old @areas) and @own_areas == old @own_areas
   claim if result == shared_area {
     every area in 1..@areas.size { @areas[area].is_settled() }
   } else {
     result < @areas.size and not @areas[result].is_settled()
   }
 
-  while @unsettled.last() is some(lane) {
+  while @unsettled.last() is some(reserved) {
     invariant every area in 1..@areas.size { @areas[area].is_settled() or @unsettled.has(area) }
 
-    if @areas[lane].next() is not none { return lane }
+    if @areas[reserved].next() is not none { return reserved }
     _ = @unsettled.pop()
   }
 

@@ -2,7 +2,7 @@
 // none of it runs.
 
 import /src/crossing { reports, reports_lanes }
-import /src/plan { Area, are_areas_of, is_lane_of, shared_area }
+import /src/plan { Area, are_areas_of, is_own_area, shared_area }
 import /src/report { Crossing }
 import /src/rules
 import /src/scenario { Scenario }
@@ -15,22 +15,23 @@ spec fn are_reported(crossings: [Crossing], visits: [Visit], areas: [Area]) -> B
   }
 }
 
-// The crossing has the passage's times, and the names of its lane and its area.
+// The crossing has the passage's times, and the lane names of its own area and of the one it parked
+// in.
 spec fn shows(crossing: Crossing, truck: Passage, areas: [Area]) -> Bool {
   crossing.arrived == truck.arrives
     and crossing.entered == truck.entered
     and crossing.departed == truck.departed
-    and 0 <= truck.lane < areas.size
+    and 0 <= truck.own_area < areas.size
     and 0 <= truck.area < areas.size
-    and crossing.lane == areas[truck.lane].lane
-    and crossing.space_lane == areas[truck.area].lane
+    and crossing.lane == areas[truck.own_area].lane_name
+    and crossing.space_lane == areas[truck.area].lane_name
 }
 
 // A name stands for just one area, and only the shared one has none.
 spec fn are_told_apart(areas: [Area]) -> Bool {
   every i, area in areas {
-    (area.lane is none) == (i == shared_area)
-      and every j, other in areas { i == j or area.lane != other.lane }
+    (area.lane_name is none) == (i == shared_area)
+      and every j, other in areas { i == j or area.lane_name != other.lane_name }
   }
 }
 
@@ -50,7 +51,7 @@ pub proof fn lanes_are_kept(
     are_areas_of(areas, scenario.lanes, scenario.yard_spaces)
   require visits.size == scenario.trucks.size,
     every index, truck in scenario.trucks {
-      is_lane_of(visits[index].dossier.trip.lane, truck.cargo, scenario.lanes)
+      is_own_area(visits[index].dossier.trip.own_area, truck.cargo, scenario.lanes)
     }
 
   claim every index, truck in scenario.trucks {
@@ -67,10 +68,10 @@ proof fn area_is_filled(
 ) {
   require are_shown(crossings, trucks, areas), 0 <= area < areas.size
   require was_filled(trucks, area, areas[area].spaces, minute)
-  claim rules.fills(crossings, areas[area].lane, areas[area].spaces, minute)
+  claim rules.fills(crossings, areas[area].lane_name, areas[area].spaces, minute)
 
   prove crossings.count(
-    crossing => crossing.space_lane == areas[area].lane and rules.is_in_yard(crossing, minute)
+    crossing => crossing.space_lane == areas[area].lane_name and rules.is_in_yard(crossing, minute)
   ) == parked(trucks, area, minute)
 }
 
@@ -105,7 +106,7 @@ pub proof fn yard_is_kept(
   spec trucks = passages(visits)
   prove are_shown(crossings, trucks, areas)
   prove every minute in 0..=scenario.until {
-    every index, area in areas { rules.fills(crossings, area.lane, area.spaces, minute) }
+    every index, area in areas { rules.fills(crossings, area.lane_name, area.spaces, minute) }
   } by {
     area_is_filled(crossings, trucks, areas, index, minute)
   }

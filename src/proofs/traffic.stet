@@ -7,14 +7,14 @@ import /src/visit { Visit }
 import /src/yard { Yard, may_use }
 
 // All that the yard has to do with one truck.
-pub spec data Passage { arrives: Int, lane: Int, area: Int, entered: Int?, departed: Int? }
+pub spec data Passage { arrives: Int, own_area: Int, area: Int, entered: Int?, departed: Int? }
 
 pub spec fn passages(visits: [Visit]) -> [Passage] { visits.map(visit => passage_of(visit)) }
 
 pub spec fn passage_of(visit: Visit) -> Passage {
   Passage {
     arrives: visit.dossier.trip.arrives,
-    lane: visit.dossier.trip.lane,
+    own_area: visit.dossier.trip.own_area,
     area: visit.area,
     entered: visit.dossier.entered,
     departed: visit.dossier.departed,
@@ -32,7 +32,7 @@ pub spec fn parked(trucks: [Passage], area: Int, minute: Int) -> Int {
 // The area was within its limit, and was full if any truck that may use it was on the road.
 pub spec fn was_filled(trucks: [Passage], area: Int, spaces: Int, minute: Int) -> Bool {
   parked(trucks, area, minute) <= spaces and every truck in trucks {
-    if may_use(truck.lane, area)
+    if may_use(truck.own_area, area)
         and truck.arrives <= minute
         and not has_passed(truck.entered, minute) {
       parked(trucks, area, minute) == spaces
@@ -82,15 +82,15 @@ pub spec fn is_fair(trucks: [Passage]) -> Bool {
   every i, ahead in trucks {
     every j, behind in trucks {
       if is_before(ahead.arrives, i, behind.arrives, j) and behind.entered is some(minute) {
-        has_passed(ahead.entered, minute) or not may_use(ahead.lane, behind.area)
+        has_passed(ahead.entered, minute) or not may_use(ahead.own_area, behind.area)
       }
     }
   }
 }
 
 pub spec fn is_in_order(trucks: [Passage], yard: Yard, agenda: Agenda, now: Int) -> Bool {
-  yard.lanes.size == trucks.size
-    and (every index, truck in trucks { yard.lanes[index] == truck.lane })
+  yard.own_areas.size == trucks.size
+    and (every index, truck in trucks { yard.own_areas[index] == truck.own_area })
     and is_counted(trucks, yard, now)
     and is_queued(trucks, yard, agenda, now)
     and is_fair(trucks)
@@ -123,7 +123,7 @@ pub proof fn counts_move(
 
   spec truck = trucks[index]
 
-  require truck.departed is none, moved.arrives == truck.arrives, moved.lane == truck.lane
+  require truck.departed is none, moved.arrives == truck.arrives, moved.own_area == truck.own_area
   require if truck.entered is none {
     moved.entered == now and moved.departed is none
   } else {
