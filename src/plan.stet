@@ -1,13 +1,12 @@
 // A scenario that has been checked, and whose names have been looked up.
 
 import graph
-import ./calendar { Calendar, Shift, week }
+import ./calendar { Calendar, Shift }
 import ./gate { Gate }
+import ./names { Names, are_distinct }
+import ./ranges { check_minutes, check_range, check_shifts, checked_count }
 import ./report { Round }
 import ./scenario { Approval, Cargo, Filing, Lane, Office, Problem, Scenario, Truck }
-
-// About 1,900 years, which keeps every sum of times far from overflowing.
-const max_minutes = 1_000_000_000
 
 // The index of the area that any truck may use. It's also the own area of a truck that's in no
 // lane.
@@ -82,12 +81,6 @@ pub data Step {
 
 pub fn Step.minutes_in(self, round: Round) -> Int {
   if round is :renewal { @renewal_minutes } else { @minutes }
-}
-
-pub spec fn are_distinct(names: [Text]) -> Bool {
-  every i in 0..names.size {
-    every j in 0..names.size { i == j or names[i] != names[j] }
-  }
 }
 
 pub spec fn is_staffing_of(staffing: Staffing, office: Office) -> Bool {
@@ -476,54 +469,5 @@ fn check_truck(truck: Truck, documents: Set<Text>, until: Int) {
       message = "{owner} files '{filing.document}', which no approval reads"
       fail Problem { kind: :unknown_name, message }
     }
-  }
-}
-
-// The position of each name in a list of offices, approvals or the like.
-type Names { noun: Text, indexes: Map<Text, Size>, list: ProofOnly<List<Text>> }
-  claim every name, index in @indexes { index < @list.size and @list[index] == name }
-
-fn Names.of(noun: Str, names: [Text]) -> Names {
-  claim if succeeds { result.list == names and are_distinct(names) }
-
-  var indexes = Map<Text, Size>()
-  for index, name in names {
-    if indexes.has(name) {
-      fail Problem { kind: :duplicate_name, message: "more than one {noun} is called '{name}'" }
-    }
-
-    indexes[name] = index
-  }
-
-  Names { noun, indexes, list: proof_only(names) }
-}
-
-fn Names.index_of(self, name: Str, owner: Str) -> Size {
-  claim if succeeds { result < @list.size and @list[result] == name }
-
-  @indexes.get(name)
-    else fail Problem { kind: :unknown_name, message: "{owner} names an unknown {@noun}, '{name}'" }
-}
-
-fn check_shifts(shifts: [Shift], owner: Str) {
-  for shift in shifts {
-    check_range(shift.opens, 0, week - 1, "an opening time of {owner}")
-    check_range(shift.closes, shift.opens + 1, shift.opens + week, "a closing time of {owner}")
-  }
-}
-
-fn check_minutes(minutes: Int, least: Int, what: Str) {
-  check_range(minutes, least, max_minutes, what)
-}
-
-fn checked_count(count: Int, what: Str) -> Size {
-  check_range(count, 1, Size.max_items(), what)
-  count
-}
-
-fn check_range(number: Int, least: Int, most: Int, what: Str) {
-  if not least <= number <= most {
-    bound = if number < least { "at least {least}" } else { "at most {most}" }
-    fail Problem { kind: :out_of_range, message: "{what} is {number}, and has to be {bound}" }
   }
 }

@@ -1,4 +1,4 @@
-import ./calendar { Shift }
+import ./calendar { Shift, week }
 import /tests/samples { filing, inspection, post_with, review, truck }
 import /tests/summaries { refusal }
 

@@ -4,7 +4,8 @@
 import /src/crossing { reports }
 import /src/desk { Desk }
 import /src/dossier
-import /src/plan { Procedure, Step, are_distinct, are_steps_of, is_trip_of }
+import /src/names { are_distinct }
+import /src/plan { Procedure, Step, are_steps_of, is_trip_of }
 import /src/report { Crossing, Event }
 import /src/rules
 import /src/scenario { Approval, Scenario, Truck }
