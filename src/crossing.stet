@@ -1,8 +1,9 @@
 // Turns a finished visit into what the planner is told about it.
 
+import ./areas { Area }
 import ./chain { chain_of, follows_hours }
 import ./dossier { Dossier, is_permit_for }
-import ./plan { Area, Step }
+import ./plan { Step }
 import ./post { Post }
 import ./report { Crossing, Permit }
 import ./rules { accounts_for_stay, shows_gate }

@@ -1,16 +1,15 @@
 // A scenario that has been checked, and whose names have been looked up.
 
 import graph
+import ./areas {
+  Area, are_areas_of, areas_of, is_own_area, lanes_by_cargo, own_area_of, shared_area,
+}
 import ./calendar { Calendar, Shift }
 import ./gate { Gate }
 import ./names { Names, are_distinct }
 import ./ranges { check_minutes, check_range, check_shifts, checked_count }
 import ./report { Round }
-import ./scenario { Approval, Cargo, Filing, Lane, Office, Problem, Scenario, Truck }
-
-// The index of the area that any truck may use. It's also the own area of a truck that's in no
-// lane.
-pub const shared_area = 0
+import ./scenario { Approval, Cargo, Filing, Office, Problem, Scenario, Truck }
 
 pub data Plan {
   areas: List<Area>,  // The shared one, and then one for each of the scenario's lanes.
@@ -19,9 +18,6 @@ pub data Plan {
   trips: List<Trip>,  // In the order of the scenario's trucks.
   until: Int,
 }
-
-// The yard's spaces that are reserved for one lane, or else those that are shared.
-pub data Area { lane_name: Text?, spaces: Size }
 
 pub data Staffing { name: Text, officers: Size, calendar: Calendar }
 
@@ -147,28 +143,6 @@ pub spec fn relies_alike(step: Step, approval: Approval, steps: [Step]) -> Bool 
   step.relies_on.size == approval.relies_on.size and every i, earlier in step.relies_on {
     earlier < steps.size and steps[earlier].name == approval.relies_on[i]
   }
-}
-
-// Each lane has its own spaces, and the rest of the yard is shared.
-pub spec fn are_areas_of(areas: [Area], lanes: [Lane], yard_spaces: Int) -> Bool {
-  opaque
-
-  areas.size == lanes.size + 1
-    and areas[shared_area].lane_name is none
-    and areas[shared_area].spaces == yard_spaces - lanes.sum(lane => lane.spaces)
-    and areas.sum(area => area.spaces) == yard_spaces
-    and are_distinct(lanes.map(lane => lane.name))
-    and every index in 1..areas.size {
-      areas[index].lane_name == lanes[index - 1].name
-        and areas[index].spaces == lanes[index - 1].spaces
-    }
-}
-
-// The area is that of the only lane that lists the cargo, or is the shared one if no lane does.
-pub spec fn is_own_area(area: Int, cargo: Str, lanes: [Lane]) -> Bool {
-  opaque
-
-  every index, lane in lanes { lane.cargoes.has(cargo) == (area == index + 1) }
 }
 
 pub fn Plan.of(scenario: Scenario) -> Plan fails Problem {
@@ -381,76 +355,6 @@ fn linked(step: Step, index: Size, approval: Approval, order: [Size], names: Nam
   })
 
   Step { ..step, approval: proof_only(index), relies_on }
-}
-
-fn areas_of(lanes: [Lane], yard_spaces: Size) -> List<Area> {
-  claim if succeeds {
-    are_areas_of(result, lanes, yard_spaces) and result.size > shared_area
-  }
-
-  var unreserved = yard_spaces
-  for index, lane in lanes {
-    invariant unreserved == yard_spaces - lanes[..index].sum(each => each.spaces)
-
-    if lane.name.is_empty() {
-      fail Problem { kind: :out_of_range, message: "the name of lane {index + 1} is empty" }
-    }
-
-    check_range(lane.spaces, 0, Int.max_value(), "the number of spaces of lane '{lane.name}'")
-    if lane.spaces > unreserved {
-      message = "with lane '{lane.name}', more spaces are reserved than the yard's {yard_spaces}"
-      fail Problem { kind: :out_of_range, message }
-    }
-
-    unreserved -= lane.spaces
-  }
-
-  _ = Names.of("lane", lanes.map(lane => lane.name))
-  shared: List<Area> = [Area { lane_name: none, spaces: unreserved }]
-  shared + lanes.map(lane => Area { lane_name: lane.name, spaces: lane.spaces })
-}
-
-// For each cargo that's in a lane, that lane's index in the scenario.
-fn lanes_by_cargo(lanes: [Lane], cargo_names: Names) -> Map<Text, Size> {
-  claim if succeeds {
-    every cargo: Text {
-      every index, lane in lanes { lane.cargoes.has(cargo) == (result.get(cargo) == index) }
-    }
-  }
-
-  var found = Map<Text, Size>()
-  for index, lane in lanes {
-    for done, cargo in lane.cargoes {
-      invariant every each, other in found { other <= index and lanes[other].cargoes.has(each) }
-      invariant every earlier in 0..index {
-        every each in lanes[earlier].cargoes { found.get(each) == earlier }
-      }
-
-      invariant every each in lane.cargoes[..done] { found.get(each) == index }
-
-      _ = cargo_names.index_of(cargo, "lane '{lane.name}'")
-      if found.get(cargo) is some(other) and other != index {
-        message = "cargo '{cargo}' is in two lanes, '{lanes[other].name}' and '{lane.name}'"
-        fail Problem { kind: :duplicate_name, message }
-      }
-
-      found[cargo] = index
-    }
-  }
-
-  found
-}
-
-// The index of the area that goes with a truck's lane. The shared area comes first, so each lane's
-// is one later than the lane itself is in the scenario.
-fn own_area_of(truck: Truck, lane: Size?, areas: [Area]) -> Size {
-  own_area = if lane is some(index) { index + 1 } else { shared_area }
-  if areas[own_area].spaces == 0 and areas[shared_area].spaces == 0 {
-    message = "truck '{truck.name}' could use no space, since all are reserved for other cargoes"
-    fail Problem { kind: :out_of_range, message }
-  }
-
-  own_area
 }
 
 fn check_truck(truck: Truck, documents: Set<Text>, until: Int) {

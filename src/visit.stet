@@ -2,8 +2,9 @@
 
 part proofs/visit
 
+import ./areas { shared_area }
 import ./dossier { Dossier, Progress, Stage, Work, depends_on, is_unstarted }
-import ./plan { Trip, shared_area }
+import ./plan { Trip }
 import ./proofs/story {
   has_no_correction, has_run_out, heeds, heeds_corrections, heeds_event, in_hours_event,
   is_corrected, is_in_hours, is_planned, leads,

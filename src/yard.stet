@@ -2,8 +2,8 @@
 // area is an index into its areas. A truck may use its own area, which is its lane's, and the
 // shared one. For a truck that's in no lane, those are the same.
 
+import ./areas { shared_area }
 import ./parking { Parking }
-import ./plan { shared_area }
 import ./report { Blockage }
 import ./timeline { Timeline }
 

@@ -1,8 +1,8 @@
 // Carries what's proved of the yard's areas over to the scenario's lanes. It's all for proofs, and
 // none of it runs.
 
+import /src/areas { Area, are_areas_of, is_own_area, shared_area }
 import /src/crossing { reports, reports_lanes }
-import /src/plan { Area, are_areas_of, is_own_area, shared_area }
 import /src/report { Crossing }
 import /src/rules
 import /src/scenario { Scenario }
