@@ -8,8 +8,8 @@
 
 import ./desk { Desk }
 import ./dossier { Work }
-import ./plan { Step }
 import ./post { Post }
+import ./procedure { Step }
 import ./report { Link, LinkKind, Round }
 import ./rules { agrees_with, covers, shows_gate }
 import ./visit { Visit }

@@ -3,8 +3,8 @@
 import ./areas { Area }
 import ./chain { chain_of, follows_hours }
 import ./dossier { Dossier, is_permit_for }
-import ./plan { Step }
 import ./post { Post }
+import ./procedure { Step }
 import ./report { Crossing, Permit }
 import ./rules { accounts_for_stay, shows_gate }
 import ./visit { Visit }

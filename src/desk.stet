@@ -1,7 +1,7 @@
 // An office during a run: its queue, and how many of its officers are busy.
 
-import ./plan { Staffing }
 import ./queue { Queue, Ticket }
+import ./staffing { Staffing }
 import ./timeline { Timeline }
 
 pub type Desk {

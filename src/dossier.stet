@@ -1,6 +1,7 @@
 // How far one truck and its approvals have got, and the rules on what may happen to them next.
 
-import ./plan { Procedure, Step, Trip }
+import ./plan { Trip }
+import ./procedure { Procedure, Step }
 import ./report { Permit, Round }
 
 pub data Progress { stage: Stage = :blocked, round: Round = :first }

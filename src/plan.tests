@@ -1,4 +1,5 @@
 import ./calendar { Shift, week }
+import ./scenario { Approval }
 import /tests/samples { filing, inspection, post_with, review, truck }
 import /tests/summaries { refusal }
 

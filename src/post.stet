@@ -6,7 +6,8 @@ import ./agenda { Agenda }
 import ./desk { Desk }
 import ./dossier { Work }
 import ./gate { Gate }
-import ./plan { Plan, Step, Trip }
+import ./plan { Plan, Trip }
+import ./procedure { Step }
 import ./proofs/story { fits_hours }
 import ./proofs/traffic {
   counts_move, is_in_order, order_lasts, passage_of, passages, stays_queued, was_filled,

@@ -5,7 +5,8 @@ import /src/crossing { reports }
 import /src/desk { Desk }
 import /src/dossier
 import /src/names { are_distinct }
-import /src/plan { Procedure, Step, are_steps_of, is_trip_of }
+import /src/plan { is_trip_of }
+import /src/procedure { Procedure, Step, are_steps_of }
 import /src/report { Crossing, Event }
 import /src/rules
 import /src/scenario { Approval, Scenario, Truck }

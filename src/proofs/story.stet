@@ -3,7 +3,8 @@
 
 import /src/dossier { Progress, depends_on, is_unstarted }
 import /src/hours { is_open, is_open_throughout, open_minutes }
-import /src/plan { Step, Trip }
+import /src/plan { Trip }
+import /src/procedure { Step }
 import /src/report { Event, Round }
 import /src/rules { had_begun, keeps_hours, minutes_due, was_reopened, was_started_since }
 

@@ -3,7 +3,7 @@
 
 import /src/desk { Desk }
 import /src/dossier { Dossier, Progress }
-import /src/plan { Step }
+import /src/procedure { Step }
 import /src/queue { Ticket }
 import /src/report { Event }
 import /src/rules { is_in_hand, story_of }
