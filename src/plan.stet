@@ -7,9 +7,7 @@ import ./areas {
 }
 import ./gate { Gate }
 import ./names { Names, are_distinct }
-import ./procedure {
-  Procedure, check_no_ring, has_terms_of, is_procedure_of, procedure_of, reliances_of, step_of,
-}
+import ./procedure { Procedure, has_terms_of, is_procedure_of, procedures_of }
 import ./ranges { check_minutes, check_range, check_shifts, checked_count }
 import ./scenario { Filing, Problem, Scenario, Truck }
 import ./staffing { Staffing, is_staffing_of, staffing_of }
@@ -86,17 +84,11 @@ pub fn Plan.of(scenario: Scenario) -> Plan fails Problem {
   cargo_names = Names.of("cargo", scenario.cargoes.map(cargo => cargo.name))
   _ = Names.of("truck", scenario.trucks.map(truck => truck.name))
 
-  steps = scenario.approvals.map(approval => step_of(approval, offices, office_names))
-  reliances = reliances_of(scenario.approvals, approval_names)
-  check_no_ring(steps, reliances)
-  procedures = scenario.cargoes.map(cargo => {
-    Frozen.of(procedure_of(cargo, scenario, steps, reliances, approval_names))
-  })
-
+  procedures = procedures_of(scenario, approval_names, offices, office_names)
   areas = areas_of(scenario.lanes, yard_spaces)
   cargo_lanes = lanes_by_cargo(scenario.lanes, cargo_names)
 
-  documents = Set.of(steps.flat_map(step => step.documents))
+  documents = Set.of(scenario.approvals.flat_map(approval => approval.documents))
   trips = scenario.trucks.map(truck => {
     check_truck(truck, documents, scenario.until)
     cargo = cargo_names.index_of(truck.cargo, "truck '{truck.name}'")

@@ -3,7 +3,7 @@
 part proofs/procedure
 
 import graph
-import ./calendar { Shift }
+import ./calendar { Calendar, Shift }
 import ./names { Names }
 import ./ranges { check_minutes }
 import ./report { Round }
@@ -28,10 +28,10 @@ pub data Step {
   renewal_minutes: Int,
   valid_for: Int?,
   documents: List<Text>,
-  relies_on: List<Size> = [],  // Indexes into the procedure's steps.
+  relies_on: List<Size>,  // Indexes into the procedure's steps.
   // Where it came from: the approval, its index in the scenario, and its office's hours.
-  source: ProofOnly<Approval>,
-  approval: ProofOnly<Size> = proof_only(0),
+  approval: ProofOnly<Approval>,
+  approval_index: ProofOnly<Size>,
   hours: ProofOnly<List<Shift>>,
 }
 
@@ -39,57 +39,93 @@ pub fn Step.minutes_in(self, round: Round) -> Int {
   if round is :renewal { @renewal_minutes } else { @minutes }
 }
 
-pub fn step_of(approval: Approval, offices: [Staffing], office_names: Names) -> Step {
+// A scenario's approvals, once they've been checked and the names in them have been looked up. An
+// approval is known here by its index in the scenario.
+type Catalog {
+  names: Names,
+  offices: List<Size>,          // For each approval, the index of its office.
+  reliances: List<List<Size>>,  // For each approval, those that it relies on.
+}
+
+// Returns a procedure for each of the scenario's cargoes.
+pub fn procedures_of(
+  scenario: Scenario,
+  take approval_names: Names,
+  offices: [Staffing],
+  office_names: Names,
+) -> List<Frozen<Procedure>> {
+  proved require approval_names.list == scenario.approvals.map(approval => approval.name)
+  proved require office_names.list == scenario.offices.map(office => office.name)
   claim if succeeds {
-    result.office < office_names.list.size
-      and office_names.list[result.office] == approval.office
-      and result.office < offices.size
-      and result.hours == offices[result.office].calendar.hours
-      and has_terms_of(result, approval)
+    result.size == scenario.cargoes.size and every index, cargo in scenario.cargoes {
+      is_procedure_of(result[index].steps, cargo, scenario)
+    }
   }
 
+  office_indexes = scenario.approvals.map(approval => {
+    office = office_names.index_of(approval.office, "approval '{approval.name}'")
+    check_times(approval, offices[office].calendar)
+    office
+  })
+
+  reliances = scenario.approvals.map(approval => {
+    approval.relies_on.map(name => approval_names.index_of(name, "approval '{approval.name}'"))
+  })
+
+  check_no_ring(scenario.approvals, reliances)
+  catalog = Catalog { names: approval_names, offices: office_indexes, reliances }
+  scenario.cargoes.map(cargo => Frozen.of(catalog.procedure_of(cargo, scenario)))
+}
+
+// `calendar` is that of the approval's office.
+fn check_times(approval: Approval, calendar: Calendar) {
   owner = "approval '{approval.name}'"
-  office = office_names.index_of(approval.office, owner)
-  renewal_minutes = approval.renewal_minutes else approval.minutes
+  renewal_minutes = renewal_minutes_of(approval)
   check_minutes(approval.minutes, 1, "the work on {owner}")
   check_minutes(renewal_minutes, 1, "the renewal of {owner}")
   if approval.valid_for is some(minutes) { check_minutes(minutes, 1, "the validity of {owner}") }
 
-  calendar = offices[office].calendar
   is_ever_renewed = approval.valid_for is not none
   longest = if is_ever_renewed { max(approval.minutes, renewal_minutes) } else { approval.minutes }
   if approval.is_inspection and not calendar.ever_stays_open(longest) {
     message = "{owner} is an inspection, and takes longer than its office ever stays open"
     fail Problem { kind: :never_grantable, message }
   }
-
-  Step {
-    name: approval.name,
-    office,
-    is_inspection: approval.is_inspection,
-    minutes: approval.minutes,
-    renewal_minutes,
-    valid_for: approval.valid_for,
-    documents: approval.documents,
-    source: proof_only(approval),
-    hours: calendar.hours,
-  }
 }
 
-// For each approval, the indexes of those that it relies on.
-pub fn reliances_of(approvals: [Approval], names: Names) -> List<List<Size>> {
-  approvals.map(approval => {
-    approval.relies_on.map(name => names.index_of(name, "approval '{approval.name}'"))
-  })
-}
+fn renewal_minutes_of(approval: Approval) -> Int { approval.renewal_minutes else approval.minutes }
 
-pub fn check_no_ring(all: [Step], reliances: [List<Size>]) {
-  indexes: List<Size> = List.filled_by(all.size, index => index)
+fn check_no_ring(approvals: [Approval], reliances: [List<Size>]) {
+  indexes: List<Size> = List.filled_by(approvals.size, index => index)
   edges = indexes.flat_map(index => reliances[index].map(earlier => (index, earlier)))
   if graph.dependency_order(indexes, edges) is :cycle(ring) {
-    members = ring.map(index => all[index].name).join(", ")
+    members = ring.map(index => approvals[index].name).join(", ")
     fail Problem { kind: :never_grantable, message: "approvals rely on each other: {members}" }
   }
+}
+
+fn Catalog.procedure_of(self, cargo: Cargo, scenario: Scenario) -> Procedure {
+  proved require @is_of(scenario)
+  claim if succeeds { is_procedure_of(result.steps, cargo, scenario) }
+
+  owner = "cargo '{cargo.name}'"
+  required = cargo.approvals.map(name => @names.index_of(name, owner))
+
+  // The planner might have meant to require such an approval or to waive it, so neither is assumed.
+  relied_on = required.flat_map(index => @reliances[index])
+  if relied_on.first_where(index => not required.has(index)) is some(missing) {
+    name = scenario.approvals[missing].name
+    message = "{owner} doesn't require '{name}', which one of its approvals relies on"
+    fail Problem { kind: :never_grantable, message }
+  }
+
+  // The order isn't proved, so it's checked, here and by Procedure's `where`.
+  order = order_of(required, @reliances)
+  if not order.all(index => required.has(index)) or not required.all(index => order.has(index)) {
+    panic("the order has just the cargo's approvals")
+  }
+
+  Procedure { steps: order.map(index => @step_of(index, order, scenario)) }
 }
 
 // A cargo's approvals in the order that it first lists them, except that each is moved ahead of any
@@ -110,56 +146,30 @@ fn order_of(listed: [Size], reliances: [List<Size>]) -> List<Size> {
   backward.reversed()
 }
 
-pub fn procedure_of(
-  cargo: Cargo,
-  scenario: Scenario,
-  all: [Step],
-  reliances: [List<Size>],
-  names: Names,
-) -> Procedure {
-  proved require all.size == scenario.approvals.size and names.list.size == all.size
-  proved require every index, approval in scenario.approvals {
-    is_step_of(all[index], approval, scenario.offices) and names.list[index] == approval.name
+// The step for an approval, in a procedure whose approvals come in that order.
+fn Catalog.step_of(self, index: Size, order: [Size], scenario: Scenario) -> Step {
+  proved require @is_of(scenario)
+  claim result.approval_index == index
+    and is_step_of(result, scenario.approvals[index], scenario.offices)
+  claim result.relies_on.size == @reliances[index].size and every i, earlier in result.relies_on {
+    earlier < order.size and order[earlier] == @reliances[index][i]
   }
 
-  claim if succeeds { is_procedure_of(result.steps, cargo, scenario) }
-
-  owner = "cargo '{cargo.name}'"
-  required = cargo.approvals.map(name => names.index_of(name, owner))
-
-  // The planner might have meant to require such an approval or to waive it, so neither is assumed.
-  relied_on = required.flat_map(index => reliances[index])
-  if relied_on.first_where(index => not required.has(index)) is some(missing) {
-    message = "{owner} doesn't require '{all[missing].name}', which one of its approvals relies on"
-    fail Problem { kind: :never_grantable, message }
+  approval = scenario.approvals[index]
+  office = @offices[index]
+  Step {
+    name: approval.name,
+    office,
+    is_inspection: approval.is_inspection,
+    minutes: approval.minutes,
+    renewal_minutes: renewal_minutes_of(approval),
+    valid_for: approval.valid_for,
+    documents: approval.documents,
+    relies_on: @reliances[index].map(
+      earlier => order.find(earlier) else panic("the order is complete")
+    ),
+    approval: proof_only(approval),
+    approval_index: proof_only(index),
+    hours: proof_only(scenario.offices[office].hours),
   }
-
-  // The order isn't proved, so it's checked, here and by Procedure's `where`.
-  order = order_of(required, reliances)
-  if not order.all(index => required.has(index)) or not required.all(index => order.has(index)) {
-    panic("the order has just the cargo's approvals")
-  }
-
-  Procedure {
-    steps: order.map(index => linked(all[index], index, scenario.approvals[index], order, names)),
-  }
-}
-
-// The step, with the positions in `order` of the approvals that it relies on.
-fn linked(step: Step, index: Size, approval: Approval, order: [Size], names: Names) -> Step {
-  claim if succeeds {
-    identical(result, Step { ..step, approval: result.approval, relies_on: result.relies_on })
-      and result.approval == index
-      and result.relies_on.size == approval.relies_on.size
-      and every i, earlier in result.relies_on {
-        earlier < order.size and names.list.get(order[earlier]) == approval.relies_on[i]
-      }
-  }
-
-  relies_on: List<Size> = approval.relies_on.map(name => {
-    order.find(names.index_of(name, "approval '{approval.name}'"))
-      else panic("the order is complete")
-  })
-
-  Step { ..step, approval: proof_only(index), relies_on }
 }

@@ -185,7 +185,7 @@ proof fn workload_among(
   workload_among(steps, count - 1, events, scenario, office, minute)
   count_differs_at(
     scenario.approvals,
-    steps[count - 1].approval,
+    steps[count - 1].approval_index,
     each => is_among(each, steps[..count], events, name, minute),
     each => is_among(each, steps[..count - 1], events, name, minute),
   )
@@ -280,7 +280,7 @@ pub proof fn hours_are_kept(crossing: Crossing, visit: Visit, truck: Truck, scen
   claim rules.works_in_hours(scenario, crossing)
 
   prove every index, step in visit.dossier.trip.procedure.steps {
-    rules.keeps_hours(rules.story_of(crossing.events, step.name), step.source, step.hours)
+    rules.keeps_hours(rules.story_of(crossing.events, step.name), step.approval, step.hours)
   } by {
     prove story.is_in_hours(
       rules.story_of(crossing.events, step.name),

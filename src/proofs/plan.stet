@@ -12,7 +12,7 @@ pub spec fn Trip.is_in_time(self) -> Bool {
 // Each step has its approval's terms, and the hours of the office that it points to.
 pub spec fn Trip.is_served_by(self, offices: [Staffing]) -> Bool {
   every step in @procedure.steps {
-    has_terms_of(step, step.source)
+    has_terms_of(step, step.approval)
       and step.office < offices.size
       and step.hours == offices[step.office].calendar.hours
   }

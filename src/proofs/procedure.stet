@@ -13,7 +13,7 @@ pub spec fn is_procedure_of(steps: [Step], cargo: Cargo, scenario: Scenario) -> 
 // Each step is one of the scenario's approvals, and its indexes stand for that approval's names.
 pub spec fn are_steps_of(steps: [Step], scenario: Scenario) -> Bool {
   every step in steps {
-    scenario.approvals.get(step.approval) is some(approval)
+    scenario.approvals.get(step.approval_index) is some(approval)
       and is_step_of(step, approval, scenario.offices)
       and relies_alike(step, approval, steps)
   }
@@ -27,7 +27,7 @@ pub spec fn is_step_of(step: Step, approval: Approval, offices: [Office]) -> Boo
 }
 
 pub spec fn has_terms_of(step: Step, approval: Approval) -> Bool {
-  step.source == approval
+  step.approval == approval
     and step.name == approval.name
     and step.is_inspection == approval.is_inspection
     and step.minutes == approval.minutes
@@ -40,4 +40,21 @@ pub spec fn relies_alike(step: Step, approval: Approval, steps: [Step]) -> Bool 
   step.relies_on.size == approval.relies_on.size and every i, earlier in step.relies_on {
     earlier < steps.size and steps[earlier].name == approval.relies_on[i]
   }
+}
+
+// Each of the catalog's indexes stands for the name that the scenario gives there.
+spec fn Catalog.is_of(self, scenario: Scenario) -> Bool {
+  count = scenario.approvals.size
+  @names.list.size == count
+    and @offices.size == count
+    and @reliances.size == count
+    and every index, approval in scenario.approvals {
+      @names.list[index] == approval.name
+        and @offices[index] < scenario.offices.size
+        and scenario.offices[@offices[index]].name == approval.office
+        and @reliances[index].size == approval.relies_on.size
+        and every i, earlier in @reliances[index] {
+          earlier < count and scenario.approvals[earlier].name == approval.relies_on[i]
+        }
+    }
 }

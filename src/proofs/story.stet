@@ -105,12 +105,12 @@ pub proof fn heeds_corrections(
 pub spec fn is_in_hours(story: [Event], progress: Progress, step: Step) -> Bool {
   opaque
 
-  keeps_hours(story, step.source, step.hours)
+  keeps_hours(story, step.approval, step.hours)
     and if progress.stage is :working(work) {
       is_open(step.hours, work.ends - 1)
         and story.last() is some(start)
         and open_minutes(step.hours, start.at, work.ends)
-          == minutes_due(story[..story.size - 1], step.source)
+          == minutes_due(story[..story.size - 1], step.approval)
     }
 }
 
@@ -119,15 +119,15 @@ pub spec fn fits_hours(step: Step, round: Round, now: Int) -> Bool {
   is_open_throughout(
     step.hours,
     now,
-    now + if step.source.is_inspection { minutes_in(step, round) } else { 1 },
+    now + if step.approval.is_inspection { minutes_in(step, round) } else { 1 },
   )
 }
 
 pub spec fn minutes_in(step: Step, round: Round) -> Int {
   if round is :renewal {
-    step.source.renewal_minutes else step.source.minutes
+    step.approval.renewal_minutes else step.approval.minutes
   } else {
-    step.source.minutes
+    step.approval.minutes
   }
 }
 
