@@ -58,7 +58,7 @@ These are the ones that neither SPEC.md nor README.md gives.
 - After a minute's departures, the first truck on the road that may use a free space enters, and so
   on until none can. It keeps that very space until it leaves, even if it's a shared one and one of
   its lane's comes free.
-- A truck that's cleared before it enters passes through its space in no time if the gate is open.
+- A truck whose permits are all valid as it enters passes through in no time, if the gate is open.
 - The gate is open in a shift's opening minute, and shut in its closing minute. Any number of trucks
   can leave in one minute, and every lane uses the same gate.
 

@@ -1,14 +1,21 @@
 # Trucks and Their Papers
 
-`borderpost` is a library, written in Stet and called from Go, that simulates a border post shared by
-two countries. You give it office hours, approvals, cargoes, trucks, yard space, and any lanes and
-gate hours. It returns each truck's crossing time, the chain of waits and work that determined its
-departure, the permits that expired while other offices were deciding, the periods when the yard was
-blocked, and how long each lane's spaces stood idle.
+This project shows where trucks lose their time at a border post that two countries share. You can
+use it to try out changes, such as longer office hours, more officers or a green lane.
+
+It has two parts. `borderpost` is a library, written in Stet and called from Go, that simulates the
+post. The planner is a small Go program that reads a scenario from a JSON file, runs it through the
+library and prints a report.
+
+A scenario gives the office hours, approvals, cargoes, trucks and yard space, and any lanes and gate
+hours. The report gives each truck's crossing time, and the chain of waits and work that determined its
+departure. It also shows the permits that expired while other offices were deciding, the periods when
+the yard was blocked, and how long each lane's spaces stood idle.
 
 ## Try it
 
-You need Stet, Go 1.24 or later, and a C compiler.
+You need Stet, Go 1.24 or later, and a C compiler. From the top of the project, these commands build the
+library and run [a sample scenario](hosts/go/cmd/planner/sample.json) of four trucks:
 
 ```sh
 stet release borderpost.stet --lib c -o hosts/go/lib
@@ -16,8 +23,7 @@ cd hosts/go
 go run ./cmd/planner cmd/planner/sample.json
 ```
 
-The planner is a small caller that reads a scenario from JSON. Its
-[report](hosts/go/cmd/planner/sample.txt) begins:
+The [report](hosts/go/cmd/planner/sample.txt) begins with the first truck's chain:
 
 ```text
 Maize 1: arrived Mon 08:30, left Wed 08:20 after 47h50
@@ -30,7 +36,46 @@ Maize 1: arrived Mon 08:30, left Wed 08:20 after 47h50
   ! plant permit expired Tue 13:10, while waiting for aflatoxin test
 ```
 
-To try a green lane, add this to the sample:
+Each line of a chain says when a wait or some work began, how long it lasted and what it was. This
+truck's plant permit expired while it waited for a slow test, and renewing the permit cost it another
+night. The report ends by adding up all the chains, under "Where the time went".
+
+Before you run a long or crowded scenario of your own, read [the warnings](#warnings).
+
+## How the post works
+
+A truck arrives on the road, enters the yard when there's a space, and leaves by the gate. Its cargo
+lists the approvals that it needs. An office grants each one after a review or an inspection, and the
+truck then holds a permit, which may expire. A truck in the yard is cleared when all its permits are
+valid. [NOTES.md](NOTES.md) has the finer rules, such as how ties are settled.
+
+- **Time** is in whole minutes, and the planner shows minute 0 as the start of a Monday. Office and gate
+  hours repeat every week. Nothing is random.
+- **Names** are compared exactly, so `invoice` and `Invoice` are two documents. If one approval reads
+  each, there's no warning, and correcting one doesn't reopen the approval that reads the other.
+- **Trucks** wait on the road for a yard space, in order of arrival, and leave as soon as all their
+  approvals are valid and the gate is open. That may never happen, so a run stops at `Until`.
+- **The gate** is only the way out, and is always open if it has no shifts. A truck that's cleared
+  while it's shut keeps its space, and its permits can still expire or be reopened. Its chain says
+  "gate closed" in just the minutes when nothing else keeps it.
+- **A lane** has the trucks that carry its cargoes. Its spaces come out of the yard's total, and the
+  rest are shared. A truck takes one of its lane's if it can, and passes others only to do that. The
+  lane's idle time adds up the minutes that each of its spaces stood empty while any truck was on the
+  road.
+- **Priority** puts all work on a lane's trucks ahead of ordinary work, but interrupts none. It counts
+  for nothing on the road.
+- **Documents** can be lodged ahead of their truck or behind it. The driver hands in the rest on
+  entering the yard.
+- **An approval** joins its office's queue when its documents are in and the approvals that it relies
+  on are valid. It takes one officer. When it expires, it goes back to the queue for renewal.
+- **A review** is desk work. It doesn't need the truck, and pauses while its office is closed.
+- **An inspection** needs the truck in the yard, and starts only if it can end by closing time. The
+  truck's other inspections join it if their officers are free. The rest wait until all those end.
+- **A correction** reopens the approvals that read the document, and those that rely on them.
+
+## Try a lane or a gate
+
+To try a green lane, add this key to the sample's object:
 
 ```json
 "lanes": [{"name": "green", "cargoes": ["fuel"], "spaces": 1, "isPriority": true}]
@@ -93,11 +138,11 @@ slips, it names one.
 planner: post.json: correction 1 of truck 2 has no "at"
 ```
 
-## Call it
+## Call it from Go
 
 Build the library as above, and add it to your own Go module with
-`go mod edit -require borderpost@v0.0.0 -replace borderpost=PATH/hosts/go`, where PATH is this folder.
-`go mod vendor` copies the built library too, so run it again after a new build.
+`go mod edit -require borderpost@v0.0.0 -replace borderpost=PATH/hosts/go`, where PATH is the top of this
+project. `go mod vendor` copies the built library too, so run it again after a new build.
 
 ```go
 package main
@@ -138,14 +183,16 @@ of 1,000 trucks a day takes about 7 seconds and 1.7 GB.
 You can start any number of runs at once, and each gives the answer that it would give alone. One runs
 on each core, and the rest wait for their turn, so a short run can wait behind long ones.
 
+## Warnings
+
 **A stuck truck can use up the memory.** A truck whose permits take turns to expire is never given up
 on, and its report grows until the run ends. The same goes for one whose permits are never all valid
 while the gate is open. Neither is flagged as a truck that can never leave.
 
-**So can a growing backlog,** even if nothing expires. Each waiting truck's chain gets longer whenever
-its office closes or opens, so the memory grows with the square of the run's length: twice as long
-takes nearly four times as much. With 1,000 trucks a day and an office that can review 360, the planner
-took 0.13 GB for 30 days, 0.45 GB for 60 and 1.7 GB for 120.
+**A growing backlog can use it up too,** even if nothing expires. Each waiting truck's chain gets longer
+whenever its office closes or opens, so the memory grows with the square of the run's length: twice as
+long takes nearly four times as much. With 1,000 trucks a day and an office that can review 360, the
+planner took 0.13 GB for 30 days, 0.45 GB for 60 and 1.7 GB for 120.
 
 So choose a realistic `Until`, or cap the library's memory by calling `RunWithin`. The planner sets no
 cap, so give its files a realistic `until`.
@@ -154,31 +201,6 @@ cap, so give its files a realistic `until`.
 It leaves out Go's copies of the scenario and the report, the rest of your program, and any other runs.
 A run that was capped at 200 MiB succeeded with a peak of 260 MiB, so leave room.
 
-## How the post works
-
-- **Time** is in whole minutes, and office and gate hours repeat every week. Nothing is random.
-- **Names** are compared exactly, so `invoice` and `Invoice` are two documents. If one approval reads
-  each, there's no warning, and correcting one doesn't reopen the approval that reads the other.
-- **Trucks** wait on the road for a yard space, in order of arrival, and leave as soon as all their
-  approvals are valid and the gate is open. That may never happen, so a run stops at `Until`.
-- **The gate** is only the way out, and is always open if it has no shifts. A truck that's cleared
-  while it's shut keeps its space, and its permits can still expire or be reopened. Its chain says
-  "gate closed" only for minutes in which nothing else keeps it.
-- **A lane** has the trucks that carry its cargoes. Its spaces come out of the yard's total, and the
-  rest are shared. A truck takes one of its lane's if it can, and passes others only to do that. The
-  lane's idle time adds up the minutes that each of its spaces stood empty while any truck was on the
-  road.
-- **Priority** puts all work on a lane's trucks ahead of ordinary work, but interrupts none. It counts
-  for nothing on the road.
-- **Documents** can be lodged ahead of their truck or behind it. The driver hands in the rest on
-  entering the yard.
-- **An approval** joins its office's queue when its documents are in and the approvals that it relies
-  on are valid. It takes one officer. When it expires, it goes back to the queue for renewal.
-- **A review** is desk work. It doesn't need the truck, and pauses while its office is closed.
-- **An inspection** needs the truck in the yard, and starts only if it can end by closing time. The
-  truck's other inspections join it if their officers are free. The rest wait until all those end.
-- **A correction** reopens the approvals that read the document, and those that rely on them.
-
 **Renewals can swamp an office until no truck leaves.** Permits are renewed for trucks on the road and
 at the gate too, and a chain counts that time against the office. Take one yard space, one officer who's
 always there, a 30-minute review that reads no document and lasts four hours, and a 30-minute inspection
@@ -186,44 +208,38 @@ that relies on it. If 16 trucks arrive together they all leave, but with 17, non
 name the cause. The signs are trucks that are "still here" after long waits for "yard full" and
 "officers busy", while the same permits expire again and again.
 
-## What's proved, and what's tested
+## What's proved
 
-These are proved of every report that the Stet library returns. The claims are on
-[`run`](borderpost.stet), and [their terms](src/rules.stet) mention only the scenario and the report.
+Stet's prover shows that these hold of every report that the library returns, whatever the scenario. The
+claims are on [`run`](borderpost.stet), and [their terms](src/rules.stet) mention only the scenario and
+the report. They don't say that a run returns a report, and they don't cover the Go code.
 
 - **Crossings.** Each truck has its crossing, in the scenario's order.
 - **Departures.** A truck that left had a valid permit, in that minute, for each approval that its
-  cargo lists. Each permit lasts just as long as the scenario allows, and comes from work that's in the
-  truck's events. Only tested: that a truck leaves as soon as it's cleared and the gate is open, and
-  which permits are shown for one that never left.
-- **The gate.** No truck leaves while it's shut.
+  cargo lists. Each of those permits lasts just as long as the scenario allows, and comes from work
+  that's in the truck's events.
+- **The gate.** No truck leaves while the gate is shut.
 - **Corrections.** A correction reopens, in that minute, each of the truck's approvals that depends on
   the document, directly or through others, unless it's already waiting to be done from scratch.
   Nothing else is ever reopened. Their permits then come from work that began no earlier than the
   correction. A granted approval is only done again if it's reopened or has run out. A correction is
   listed as missed if, and only if, it came after the truck left.
-- **Chains.** Each runs from the truck's arrival to its departure, or to the end of the run, with no gap
-  or overlap, and adds up to the whole stay. A link about an approval says "office closed" in just the
-  minutes that the office it names was closed. A "gate closed" link has no subject and no office. Only
-  tested: that a chain blames the right thing, such as the right approval and office, or the gate just
-  when nothing else keeps the truck.
+- **Chains.** Each chain runs from the truck's arrival to its departure, or to the end of the run, with
+  no gap or overlap, and adds up to the whole stay. A link about an approval says "office closed" in just
+  the minutes that the office it names was closed. A "gate closed" link has no subject and no office.
 - **Lanes.** A crossing gives the lane that lists its truck's cargo, if any does. A reserved space is
-  only taken by its own lane's trucks. Only tested: that a truck takes one of its lane's spaces
-  whenever one is free, and the idle times.
-- **The yard.** At the end of each minute, it has no more trucks than spaces, and the same goes for
+  only taken by its own lane's trucks.
+- **The yard.** At the end of each minute, the yard has no more trucks than spaces, and the same goes for
   each lane's spaces and for the shared ones. If a truck is on the road then, every space that it may
   use is taken. No truck enters in an earlier minute than one that was ahead of it, unless it takes a
-  space that the other may not use, and none leaves without entering. Only tested: that a truck needs
-  a free space even to drive straight through, and the list of blockages.
+  space that the other may not use, and none leaves without entering.
 - **Offices.** Going by the events, no office has more approvals in hand at the end of a minute than
   it has officers. Work starts only while its office is open, and an inspection only if the office
   stays open for long enough. An approval is only granted in the minute that its work ends, counting
-  just the office's open minutes. Only tested: that work waits for its documents, the truck and other
-  approvals, starts as soon as it can, and is always granted once it's done.
+  just the office's open minutes.
 
-The proofs don't say that a run returns a report. That a good scenario is accepted, and a bad one
-refused, is only tested. These rules are checked on every call, so a slip in one would come back as
-`ErrStopped` and not as a wrong report:
+A few more rules are checked on every call, so a slip in one would come back as `ErrStopped` and not as
+a wrong report:
 
 - A chain only says "gate closed" while the gate is shut and the truck is in the yard.
 - Each link lasts at least a minute.
@@ -232,18 +248,35 @@ refused, is only tested. These rules are checked on every call, so a slip in one
 - Work that an officer takes was waiting in the queue.
 - Every index and sum is in range.
 
-The rest is only tested, including priority and the order of service, joint inspections, the reporting
-and renewal of expired permits, and all the Go code. Besides worked examples, over 6,800 invented
-scenarios are compared with a separate [minute-by-minute model](tests/model.tests). That covers each
-event, missed correction and idle time, and in each minute of each chain, both what was happening and
-[which thing it should follow](tests/model_chain.tests). Of those scenarios, 2,300 have lanes, 1,920
-have gate hours, 1,200 are set around the end of a week, and 80 last for three weeks. That a scenario
-without gate hours gives the same answers as before is only tested, by the rest of them.
+## What's only tested
 
-The rules for the planner's files are only tested too. In [100 drawn files](hosts/go/cmd/planner/drawn_test.go),
-each key in turn is left out, made `null` and repeated. Whatever is accepted is compared with what Go's
+Everything else is only tested. That includes all the Go code, and these rules:
+
+- **Scenarios.** A good scenario is accepted, and a bad one is refused.
+- **Departures.** A truck leaves as soon as it's cleared and the gate is open. One that never left is
+  shown with the right permits.
+- **Expiries.** Expired permits are reported and renewed.
+- **Chains.** A chain blames the right thing, such as the right approval and office, or the gate just
+  when nothing else keeps the truck.
+- **Lanes.** A truck takes one of its lane's spaces whenever one is free, and the idle times are right.
+- **The yard.** A truck needs a free space even to drive straight through, and the list of blockages is
+  right.
+- **Offices.** Work waits for its documents, the truck and other approvals, starts as soon as it can, and
+  is always granted once it's done. Offices keep to priority and the order of service, and combine
+  inspections when they can.
+
+Besides worked examples, over 6,800 invented scenarios are compared with a separate
+[minute-by-minute model](tests/model.tests). That covers each event, missed correction and idle time,
+and in each minute of each chain, both what was happening and
+[which thing it should follow](tests/model_chain.tests). Of those scenarios, 2,300 have lanes, 1,920
+have gate hours, 1,200 are set around the end of a week, and 80 last for three weeks.
+
+The rules for the planner's files are tried on [100 drawn files](hosts/go/cmd/planner/drawn_test.go).
+Each key in turn is left out, made `null` and repeated. Whatever is accepted is compared with what Go's
 own decoder reads. Each name in turn is also replaced with [a drawn one](hosts/go/cmd/planner/drawn_names_test.go),
 which has to be read exactly, and with one that isn't proper Unicode, which has to be refused.
 
-That runs at once give the answers that they would alone is only tested, by [sweeps](hosts/go/sweep_test.go)
-of up to 20,000 runs.
+[Sweeps](hosts/go/sweep_test.go) of up to 20,000 runs at once test that each gives the answer that it
+would give alone.
+
+To check all of this yourself, run `stet prove --thorough` and then `stet test --thorough --scripts`.

@@ -19,6 +19,15 @@ func TestMain(m *testing.M) {
 	os.Exit(m.Run())
 }
 
+func readFile(t *testing.T, path string) string {
+	t.Helper()
+	data, err := os.ReadFile(path)
+	if err != nil {
+		t.Fatal(err)
+	}
+	return string(data)
+}
+
 type outcome struct {
 	code           int
 	stdout, stderr string

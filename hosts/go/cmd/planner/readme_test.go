@@ -2,7 +2,6 @@ package main
 
 import (
 	"fmt"
-	"os"
 	"regexp"
 	"strings"
 	"testing"
@@ -10,12 +9,25 @@ import (
 	"borderpost"
 )
 
-func TestTheReadmesGateShutsEachNightOfARunOfAnyLength(t *testing.T) {
-	readme, err := os.ReadFile("../../../../README.md")
-	if err != nil {
-		t.Fatal(err)
+// fromReadme returns what the pattern's one group first matches in README.md.
+func fromReadme(t *testing.T, pattern string) string {
+	t.Helper()
+	match := regexp.MustCompile(pattern).FindStringSubmatch(readFile(t, "../../../../README.md"))
+	if match == nil {
+		t.Fatalf("README.md has nothing like %s", pattern)
 	}
-	hours := regexp.MustCompile(`"gateHours": (\[[^\]]*\])`).FindStringSubmatch(string(readme))[1]
+	return match[1]
+}
+
+func TestTheSampleRunsAsTheReadmeShows(t *testing.T) {
+	sample := post(strings.TrimSpace(readFile(t, "sample.json")))
+	expectFirstLines(t, sample, fromReadme(t, `(?m)^(Maize 1: .*(?:\n  .*)+)`))
+	expectLines(t, sample.withKey("lanes", fromReadme(t, `"lanes": (\[.*\])`)),
+		fromReadme(t, `(?m)^(Lane green: .*\n.*)`))
+}
+
+func TestTheReadmesGateShutsEachNightOfARunOfAnyLength(t *testing.T) {
+	hours := fromReadme(t, `"gateHours": (\[[^\]]*\])`)
 	for day := range borderpost.Minutes(15) {
 		arrives := day*borderpost.Day + 18*borderpost.Hour
 		file := teaPost.
