@@ -7,7 +7,7 @@ import ./areas {
 }
 import ./gate { Gate }
 import ./names { Names, are_distinct }
-import ./procedure { Procedure, has_terms_of, is_procedure_of, procedures_of }
+import ./procedure { Catalog, Procedure, has_terms_of, is_procedure_of }
 import ./ranges { check_minutes, check_range, check_shifts, checked_count }
 import ./scenario { Filing, Problem, Scenario, Truck }
 import ./staffing { Staffing, is_staffing_of, staffing_of }
@@ -84,7 +84,8 @@ pub fn Plan.of(scenario: Scenario) -> Plan fails Problem {
   cargo_names = Names.of("cargo", scenario.cargoes.map(cargo => cargo.name))
   _ = Names.of("truck", scenario.trucks.map(truck => truck.name))
 
-  procedures = procedures_of(scenario, approval_names, offices, office_names)
+  catalog = Catalog.of(scenario, approval_names, offices, office_names)
+  procedures = scenario.cargoes.map(cargo => Frozen.of(catalog.procedure_of(cargo, scenario)))
   areas = areas_of(scenario.lanes, yard_spaces)
   cargo_lanes = lanes_by_cargo(scenario.lanes, cargo_names)
 

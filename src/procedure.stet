@@ -41,40 +41,41 @@ pub fn Step.minutes_in(self, round: Round) -> Int {
 
 // A scenario's approvals, once they've been checked and the names in them have been looked up. An
 // approval is known here by its index in the scenario.
-type Catalog {
+pub type Catalog {
   names: Names,
   offices: List<Size>,          // For each approval, the index of its office.
   reliances: List<List<Size>>,  // For each approval, those that it relies on.
 }
 
-// Returns a procedure for each of the scenario's cargoes.
-pub fn procedures_of(
+pub fn Catalog.of(
   scenario: Scenario,
-  take approval_names: Names,
+  take names: Names,
   offices: [Staffing],
   office_names: Names,
-) -> List<Frozen<Procedure>> {
-  proved require approval_names.list == scenario.approvals.map(approval => approval.name)
+) -> Catalog {
+  proved require names.list == scenario.approvals.map(approval => approval.name)
   proved require office_names.list == scenario.offices.map(office => office.name)
-  claim if succeeds {
-    result.size == scenario.cargoes.size and every index, cargo in scenario.cargoes {
-      is_procedure_of(result[index].steps, cargo, scenario)
-    }
-  }
+  claim if succeeds { result.is_of(scenario) }
 
-  office_indexes = scenario.approvals.map(approval => {
-    office = office_names.index_of(approval.office, "approval '{approval.name}'")
-    check_times(approval, offices[office].calendar)
-    office
-  })
-
+  office_indexes = scenario.approvals.map(approval => office_of(approval, offices, office_names))
   reliances = scenario.approvals.map(approval => {
-    approval.relies_on.map(name => approval_names.index_of(name, "approval '{approval.name}'"))
+    approval.relies_on.map(name => names.index_of(name, "approval '{approval.name}'"))
   })
 
   check_no_ring(scenario.approvals, reliances)
-  catalog = Catalog { names: approval_names, offices: office_indexes, reliances }
-  scenario.cargoes.map(cargo => Frozen.of(catalog.procedure_of(cargo, scenario)))
+  Catalog { names, offices: office_indexes, reliances }
+}
+
+// The index of an approval's office. It also checks the approval's times, which have to suit that
+// office.
+fn office_of(approval: Approval, offices: [Staffing], office_names: Names) -> Size {
+  claim if succeeds {
+    result < office_names.list.size and office_names.list[result] == approval.office
+  }
+
+  office = office_names.index_of(approval.office, "approval '{approval.name}'")
+  check_times(approval, offices[office].calendar)
+  office
 }
 
 // `calendar` is that of the approval's office.
@@ -104,7 +105,7 @@ fn check_no_ring(approvals: [Approval], reliances: [List<Size>]) {
   }
 }
 
-fn Catalog.procedure_of(self, cargo: Cargo, scenario: Scenario) -> Procedure {
+pub fn Catalog.procedure_of(self, cargo: Cargo, scenario: Scenario) -> Procedure {
   proved require @is_of(scenario)
   claim if succeeds { is_procedure_of(result.steps, cargo, scenario) }
 

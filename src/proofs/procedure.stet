@@ -43,7 +43,9 @@ pub spec fn relies_alike(step: Step, approval: Approval, steps: [Step]) -> Bool 
 }
 
 // Each of the catalog's indexes stands for the name that the scenario gives there.
-spec fn Catalog.is_of(self, scenario: Scenario) -> Bool {
+pub spec fn Catalog.is_of(self, scenario: Scenario) -> Bool {
+  opaque
+
   count = scenario.approvals.size
   @names.list.size == count
     and @offices.size == count
